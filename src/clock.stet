@@ -1,0 +1,44 @@
+// Time is charged in whole clock minutes, and days and specials follow Philippine time.
+import time { TimeOfDay }
+
+// A clock minute, counted from the start of 1970.
+pub type Minute = Int
+
+pub const minutes_per_day = 24 * 60
+
+// The Philippines has no daylight saving time.
+const minutes_ahead_of_utc = 8 * 60
+
+pub fn minute_of(moment: Moment) -> Minute {
+  claim result * 60 <= moment.seconds() < (result + 1) * 60
+
+  moment.seconds().floor_div(60)
+}
+
+pub fn start_of(minute: Minute) -> Moment { Moment.from_seconds(minute * 60) }
+
+// The minutes from `opens` up to, but not including, `closes`.
+pub data Window { opens: Minute, closes: Minute } where opens < closes
+
+pub fn Window.has(self, minute: Minute) -> Bool { @opens <= minute < @closes }
+
+// A local time of day on a whole minute, such as 22:00.
+pub type ClockTime = TimeOfDay where it.second == 0 and it.ms == 0, "must be a whole minute"
+
+fn ClockTime.minute_of_day(self) -> Int { @hour * 60 + @minute }
+
+// Returns what's left of a daily window if it's open now, and otherwise the next one. It lasts a
+// whole day if it opens and closes at the same time.
+pub fn next_window(opens: ClockTime, closes: ClockTime, now: Minute) -> Window {
+  claim now <= result.opens and result.closes <= now + minutes_per_day
+  claim (result.closes + minutes_ahead_of_utc).floor_mod(minutes_per_day) == closes.minute_of_day()
+
+  end = now + minutes_until(closes, (now + minutes_ahead_of_utc).floor_mod(minutes_per_day))
+  length = minutes_until(closes, opens.minute_of_day())
+  Window { opens: max(end - length, now), closes: end }
+}
+
+// From 1 to a whole day.
+fn minutes_until(wanted: ClockTime, minute_of_day: Int) -> Int {
+  (wanted.minute_of_day() - minute_of_day - 1).floor_mod(minutes_per_day) + 1
+}
