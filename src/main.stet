@@ -9,11 +9,13 @@ import server/http
 import server/members
 import server/saved_state
 import ./customers
+import ./offers
 import ./staff
 import ./state { database }
 
 fn add_routes(edit router: http.Router<Text>) {
   staff.add_routes(edit router)
+  offers.add_routes(edit router)
   customers.add_routes(edit router)
   router.health("/healthz", () => true)
 }
