@@ -1,18 +1,49 @@
 // The routes that register customers and look them up.
 import json { Json }
-import server/http { Created, Reply, Request, Response, SignedIn }
+import unicode
+import server/http { Created, Reply, Request, Response }
 import server/verbs { Verbs }
+import ./clock
+import ./staff { Attendant }
 import ./state { Customer, Name, database }
+import ./views { CustomerView }
 
-pub fn add_routes(edit router: http.Router<Text>) { router.write("POST /customers", register) }
+pub fn add_routes(edit router: http.Router<Text>) {
+  router.write("POST /customers", register)
+  router.read("GET /customers", search)
+  router.read("GET /customers/:id", show)
+}
 
 data NewCustomer is Json { name: Name }
 data CustomerSummary is Json { id: Text, name: Text }
 
-fn register(caller: SignedIn<Text>, request: Request, new: NewCustomer) -> Response {
+fn register(caller: Attendant, request: Request, new: NewCustomer) -> Response {
   database.write(request, caller, (state, tx) => {
     id = tx.new_id()
     state.customers.insert(id, Customer { name: new.name })
     Created(CustomerSummary { id, name: new.name }).respond()
   })
+}
+
+type PageSize = Int where 1 <= it <= 200
+
+// `name` is the start of the names to find.
+data Search is http.Query { name: Text = "", cursor: Text = "", limit: PageSize = 50 }
+data Found is Json { customers: List<CustomerSummary>, next: Text? }
+
+fn search(_: Attendant, request: Request, wanted: Search) -> Found {
+  database.read(request, state => {
+    rows = state.customers.all_by(it => it.name).with_prefix(unicode.name_key(wanted.name))
+    page = rows.page(wanted.cursor, wanted.limit, (id, customer) => CustomerSummary {
+      id,
+      name: customer.name,
+    })
+
+    Found { customers: page.items, next: page.next }
+  })
+}
+
+fn show(_: Attendant, request: Request, id: Str) -> CustomerView {
+  now = clock.minute_of(Clock.now())
+  database.read(request, state => views.customer(state, id, now))
 }

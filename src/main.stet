@@ -10,6 +10,7 @@ import server/members
 import server/saved_state
 import ./customers
 import ./offers
+import ./sales
 import ./staff
 import ./state { database }
 
@@ -17,6 +18,7 @@ fn add_routes(edit router: http.Router<Text>) {
   staff.add_routes(edit router)
   offers.add_routes(edit router)
   customers.add_routes(edit router)
+  sales.add_routes(edit router)
   router.health("/healthz", () => true)
 }
 

@@ -1,4 +1,5 @@
 // Prepaid time, and the choice of which package pays for a minute.
+import server/store
 import ./clock { Minute, Window }
 
 pub type Tier = standard | gaming
@@ -28,6 +29,8 @@ pub type Package {
   pub readonly used: Seconds = 0,
 }
   claim @held + @used <= @bought
+
+pub Package is store.Row
 
 pub fn Package.new(kind: Kind) -> Package { Package { kind } }
 

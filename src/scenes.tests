@@ -1,7 +1,7 @@
 // Helpers for the tests that run the real server on a simulated network, disk and clock. A scene
 // begins on 2027-03-01, just after 17:00 in the Philippines.
 import json
-import server/scenarios { TestClient, anonymous, as_user }
+import server/scenarios { Reply, TestClient, anonymous, as_user }
 import ./main
 
 pub fn with_server(scene: fn()) {
@@ -18,3 +18,53 @@ pub fn hired(owner: TestClient, name: Str) -> TestClient {
   expect owner.post("/staff", body).status() == 201
   logged_in(name)
 }
+
+// A cafe with an owner, and Jun at the counter.
+pub data Cafe { owner: TestClient, jun: TestClient }
+
+pub fn with_cafe(scene: fn(Cafe)) {
+  with_server(() => {
+    owner = logged_in("owner")
+    scene(Cafe { owner, jun: hired(owner, "jun") })
+  })
+}
+
+pub fn field(name: Str, value: Str) -> Text { json.object().put(name, value).finish() }
+
+pub fn ordinary(minutes: Int) -> Text {
+  json.object().put("type", "ordinary").put("minutes", minutes).finish()
+}
+
+pub fn group(minutes: Int, tier: Str = "standard") -> Text {
+  json.object().put("type", "group").put("tier", tier).put("minutes", minutes).finish()
+}
+
+pub fn special(opens: Str, closes: Str, tier: Str = "standard") -> Text {
+  json.object()
+    .put("type", "special")
+    .put("tier", tier)
+    .put("opens", opens)
+    .put("closes", closes)
+    .finish()
+}
+
+// Returns the new customer's id.
+pub fn Cafe.customer(self, name: Str) -> Text {
+  @jun.post("/customers", field("name", name)).text_at("id")
+}
+
+// Returns the new offer's id.
+pub fn Cafe.offer(self, terms: Str) -> Text {
+  @owner.post("/offers", `{"name":"Promo","price":20,"gives":` + terms + "}").text_at("id")
+}
+
+pub fn Cafe.try_sell(self, customer: Str, terms: Str) -> Reply {
+  @jun.post("/customers/{customer}/purchases", field("offer", @offer(terms)))
+}
+
+// Returns the id of the package that has the time.
+pub fn Cafe.sell(self, customer: Str, terms: Str) -> Text {
+  @try_sell(customer, terms).text_at("id")
+}
+
+pub fn Cafe.show(self, customer: Str) -> Reply { @jun.get("/customers/{customer}") }

@@ -4,7 +4,7 @@ import unicode
 import server/saved_state { Tx }
 import server/store
 import ./clock { ClockTime }
-import ./packages { Tier }
+import ./packages { Package, Seconds, Tier }
 
 pub type Name = Text
   where it.char_count() <= 100 and not unicode.trim(it).is_empty(), "must be 1 to 100 characters"
@@ -23,25 +23,71 @@ pub data OrdinaryTerms { minutes: Minutes }
 pub data SpecialTerms { tier: Tier, opens: ClockTime, closes: ClockTime }
 pub data GroupTerms { tier: Tier, minutes: Minutes }
 
-pub data Customer { name: Name }
+// `wallet` has the ids of the packages that the customer may draw on, oldest first.
+pub data Customer { name: Name, wallet: List<Text> = [] }
+
+pub data CustomerIndexes { name: store.Index<Text> }
+
+CustomerIndexes is store.Indexes<Text, Customer> {
+  fn add_keys(edit self, _id: Text, customer: Customer) {
+    @name.add(unicode.name_key(customer.name))
+  }
+}
+
+// A line of a customer's statement. `seconds` is what it added to the package, or took from it.
+pub data Entry { at: Moment, package: Text, seconds: Seconds, event: Event }
+
+pub type Event = bought(Sale)
+
+pub data Sale { offer: Name, price: Pesos, attendant: Text }
+
+fn Entry.seconds_added(self) -> Int { @seconds }
 
 pub type State {
   pub offers: store.Table<Text, Offer> = store.Table(),
-  pub customers: store.Table<Text, Customer> = store.Table(),
+  pub customers: store.Table<Text, Customer, store.InMemory, CustomerIndexes> = store.Table(),
+  pub packages: store.Table<Text, Package> = store.Table(),
+  pub entries: store.Table<(Text, Int), Entry> = store.Table(),  // by customer, numbered from 0
 }
 
 pub State is store.Tables
 
 pub const database = saved_state.Database<State>.new()
 
+// For an id that came from a wallet or an entry.
+pub fn State.package(self, id: Str) -> Package {
+  @packages.get(id) else panic("a package is never removed")
+}
+
+pub fn State.edit_package(edit self, id: Str, change: fn(edit Package)) {
+  var package = @package(id)
+  change(edit package)
+  @packages.put(id, package)
+}
+
+pub fn State.add_entry(edit self, customer: Str, take entry: Entry) {
+  @entries.insert((customer, @entries.count_under(customer)), entry)
+}
+
 pub State is saved_state.Stored {
   keeps_members = true
 
   fn rules(before: State, after: State, edit tx: Tx) {
     // A new table won't compile until it's listed here.
-    State { offers: _, customers } = after
+    State { offers: _, customers, packages: _, entries } = after
 
     none_removed = customers.all_changes(before.customers, (_, _, now) => now is not none)
     tx.guard_rule("a customer is never removed", none_removed)
+
+    bought_adds_up = entries.totals_match(
+      before.entries,
+      key: entry => entry.package,
+      amount: entry => entry.seconds_added(),
+      totals: after.packages,
+      totals_before: before.packages,
+      total: package => package.bought,
+    )
+
+    tx.guard_rule("a package has just the time that statements show was added", bought_adds_up)
   }
 }

@@ -1,0 +1,63 @@
+// Selling what's on the price list.
+import error
+import json { Json }
+import server/http { Created, Reply, Request, Response }
+import server/saved_state { Tx }
+import server/verbs { Verbs }
+import ./clock
+import ./staff { Attendant }
+import ./state { Entry, Sale, SpecialTerms, State, database }
+import ./views
+import ./wallets
+
+pub fn add_routes(edit router: http.Router<Text>) {
+  router.write("POST /customers/:id/purchases", record_purchase)
+}
+
+data Purchase is Json { offer: Text }
+
+fn record_purchase(caller: Attendant, request: Request, id: Str, purchase: Purchase) -> Response {
+  database.write(request, caller, (state, tx) => {
+    package = sell(edit state, edit tx, id, purchase.offer)
+    Created(views.package(state, package)).respond()
+  })
+}
+
+// Returns the id of the package that has the time.
+pub fn sell(edit state: State, edit tx: Tx, customer: Str, offer_id: Str) -> Text {
+  offer = error.found(state.offers.get(offer_id))
+  (package, minutes) = match offer.gives {
+    :ordinary(terms) =>
+      (wallets.running_balance(edit state, edit tx, customer, :ordinary), Int(terms.minutes))
+    :group(terms) =>
+      (wallets.open_package(edit state, edit tx, customer, :group(terms.tier)), Int(terms.minutes))
+    :special(terms) => (open_special(edit state, edit tx, customer, terms), 0)
+  }
+
+  sale = Sale { offer: offer.name, price: offer.price, attendant: tx.user_id }
+  wallets.credit(edit state, customer, Entry {
+    at: tx.now,
+    package,
+    seconds: minutes * 60,
+    event: :bought(sale),
+  })
+
+  package
+}
+
+fn open_special(edit state: State, edit tx: Tx, customer: Str, terms: SpecialTerms) -> Text {
+  window = clock.next_window(terms.opens, terms.closes, clock.minute_of(tx.now))
+  wallet = wallets.contents(state, error.found(state.customers.get(customer)).wallet)
+  adds_nothing = wallet.any(package => {
+    package.kind is :special(tier, owned)
+      and tier.covers(terms.tier)
+      and owned.opens <= window.opens
+      and window.closes <= owned.closes
+  })
+
+  if adds_nothing {
+    fail error.conflict("The customer has a special for those hours.", code: "already_covered")
+  }
+
+  wallets.open_package(edit state, edit tx, customer, :special(terms.tier, window))
+}

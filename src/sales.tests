@@ -1,0 +1,54 @@
+import server/scenarios { move_clock }
+import ./scenes { field, group, ordinary, special, with_cafe }
+
+with scenarios
+
+test "top-ups add to one balance, and each group package has its own" {
+  with_cafe(cafe => {
+    ana = cafe.customer("Ana")
+    expect cafe.sell(ana, ordinary(60)) == cafe.sell(ana, ordinary(30))
+    expect cafe.sell(ana, group(300)) != cafe.sell(ana, group(120))
+
+    shown = cafe.show(ana)
+    expect [0, 1, 2].map(at => shown.int_at("packages.{at}.minutes_left")) == [90, 300, 120]
+  })
+}
+
+test "a special is for tonight in Philippine time, and isn't sold twice for the same night" {
+  with_cafe(cafe => {
+    ana = cafe.customer("Ana")
+    sold = cafe.try_sell(ana, special("22:00", "06:00"))
+    expect sold.text_at("opens") == "2027-03-01T14:00:00.000Z"
+    expect sold.text_at("closes") == "2027-03-01T22:00:00.000Z"
+    expect cafe.try_sell(ana, special("23:00", "06:00")).text_at("error") == "already_covered"
+    expect cafe.try_sell(ana, special("22:00", "06:00", "gaming")).status() == 201
+
+    move_clock(13h)
+    expect cafe.show(ana).int_at("packages.size") == 0
+    expect cafe.try_sell(ana, special("22:00", "06:00")).text_at("opens")
+      == "2027-03-02T14:00:00.000Z"
+  })
+}
+
+test "a sale needs a customer and an offer" {
+  with_cafe(cafe => {
+    ana = cafe.customer("Ana")
+    expect cafe.try_sell("nobody", each(ordinary(5), group(5), special("22:00", "06:00"))).status()
+      == 404
+    expect cafe.jun.post("/customers/{ana}/purchases", field("offer", "nothing")).status() == 404
+  })
+}
+
+test "a sale past a quota is refused, and a special that has ended doesn't count" {
+  with_cafe(cafe => {
+    ana = cafe.customer("Ana")
+    for _ in 0..10 { _ = cafe.sell(ana, ordinary(100_000)) }
+    expect cafe.try_sell(ana, ordinary(1)).text_at("error") == "balance_too_large"
+
+    _ = cafe.sell(ana, special("17:00", "18:00"))
+    for _ in 0..18 { _ = cafe.sell(ana, group(5)) }
+    expect cafe.try_sell(ana, group(5)).text_at("error") == "too_many_packages"
+    move_clock(1h)
+    expect cafe.try_sell(ana, group(5)).status() == 201
+  })
+}

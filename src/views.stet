@@ -1,0 +1,54 @@
+// What replies show of the stored rows.
+import error
+import json { Json }
+import ./clock { Minute }
+import ./packages { Tier }
+import ./state { State }
+
+type KindName = special | group | free | ordinary
+
+data Balance { bought: Int, used: Int, unconfirmed: Int, left: Int }
+
+// A special has `opens` and `closes`, and the other kinds have `minutes_left` and `seconds`.
+pub data PackageView is Json {
+  id: Text,
+  kind: KindName,
+  tier: Tier? = none,
+  opens: Moment? = none,
+  closes: Moment? = none,
+  minutes_left: Int? = none,
+  seconds: Balance? = none,
+}
+
+pub fn package(state: State, id: Str) -> PackageView {
+  found = state.package(id)
+  minutes_left = found.left() / 60
+  seconds = Balance {
+    bought: found.bought,
+    used: found.used,
+    unconfirmed: found.held,
+    left: found.left(),
+  }
+
+  match found.kind {
+    :special(tier, window) => PackageView {
+      id,
+      kind: :special,
+      tier,
+      opens: clock.start_of(window.opens),
+      closes: clock.start_of(window.closes),
+    }
+    :group(tier) => PackageView { id, kind: :group, tier, minutes_left, seconds }
+    :free => PackageView { id, kind: :free, minutes_left, seconds }
+    :ordinary => PackageView { id, kind: :ordinary, minutes_left, seconds }
+  }
+}
+
+pub data CustomerView { id: Text, name: Text, packages: List<PackageView> }
+pub CustomerView is Json
+
+pub fn customer(state: State, id: Str, now: Minute) -> CustomerView {
+  found = error.found(state.customers.get(id))
+  unspent = found.wallet.filter(each_id => not state.package(each_id).is_spent(now))
+  CustomerView { id, name: found.name, packages: unspent.map(each_id => package(state, each_id)) }
+}
