@@ -6,7 +6,7 @@ import server/verbs { Verbs }
 import ./clock
 import ./staff { Attendant }
 import ./state { Customer, Name, database }
-import ./views { CustomerView }
+import ./views { CustomerSummary, CustomerView }
 
 pub fn add_routes(edit router: http.Router<Text>) {
   router.write("POST /customers", register)
@@ -15,7 +15,6 @@ pub fn add_routes(edit router: http.Router<Text>) {
 }
 
 data NewCustomer is Json { name: Name }
-data CustomerSummary is Json { id: Text, name: Text }
 
 fn register(caller: Attendant, request: Request, new: NewCustomer) -> Response {
   database.write(request, caller, (state, tx) => {

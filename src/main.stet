@@ -9,6 +9,7 @@ import server/http
 import server/members
 import server/saved_state
 import ./customers
+import ./groups
 import ./offers
 import ./sales
 import ./staff
@@ -19,6 +20,7 @@ fn add_routes(edit router: http.Router<Text>) {
   offers.add_routes(edit router)
   customers.add_routes(edit router)
   sales.add_routes(edit router)
+  groups.add_routes(edit router)
   router.health("/healthz", () => true)
 }
 

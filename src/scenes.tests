@@ -68,3 +68,11 @@ pub fn Cafe.sell(self, customer: Str, terms: Str) -> Text {
 }
 
 pub fn Cafe.show(self, customer: Str) -> Reply { @jun.get("/customers/{customer}") }
+
+pub fn Cafe.join(self, package: Str, customer: Str) -> Reply {
+  @jun.put("/groups/{package}/friends/{customer}", "")
+}
+
+pub fn Cafe.leave(self, package: Str, customer: Str) -> Reply {
+  @jun.delete("/groups/{package}/friends/{customer}")
+}

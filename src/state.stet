@@ -26,11 +26,12 @@ pub data GroupTerms { tier: Tier, minutes: Minutes }
 // `wallet` has the ids of the packages that the customer may draw on, oldest first.
 pub data Customer { name: Name, wallet: List<Text> = [] }
 
-pub data CustomerIndexes { name: store.Index<Text> }
+pub data CustomerIndexes { name: store.Index<Text>, package: store.Index<Text> }
 
 CustomerIndexes is store.Indexes<Text, Customer> {
   fn add_keys(edit self, _id: Text, customer: Customer) {
     @name.add(unicode.name_key(customer.name))
+    for id in customer.wallet { @package.add(id) }
   }
 }
 

@@ -44,6 +44,8 @@ pub fn package(state: State, id: Str) -> PackageView {
   }
 }
 
+pub data CustomerSummary is Json { id: Text, name: Text }
+
 pub data CustomerView { id: Text, name: Text, packages: List<PackageView> }
 pub CustomerView is Json
 
