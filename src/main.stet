@@ -8,6 +8,7 @@ import server/config
 import server/http
 import server/members
 import server/saved_state
+import ./computers
 import ./customers
 import ./groups
 import ./offers
@@ -18,6 +19,7 @@ import ./state { database }
 fn add_routes(edit router: http.Router<Text>) {
   staff.add_routes(edit router)
   offers.add_routes(edit router)
+  computers.add_routes(edit router)
   customers.add_routes(edit router)
   sales.add_routes(edit router)
   groups.add_routes(edit router)

@@ -4,7 +4,7 @@ import unicode
 import server/saved_state { Tx }
 import server/store
 import ./clock { ClockTime }
-import ./packages { Package, Seconds, Tier }
+import ./packages { Package, Seat, Seconds, Tier }
 
 pub type Name = Text
   where it.char_count() <= 100 and not unicode.trim(it).is_empty(), "must be 1 to 100 characters"
@@ -35,6 +35,13 @@ CustomerIndexes is store.Indexes<Text, Customer> {
   }
 }
 
+// A computer's name is a key and part of a path, as in "pc-07".
+pub type ComputerName = Text
+  where 1 <= it.size <= 32 and it.bytes.all(b => b is 'a'..='z' | '0'..='9' | '-'),
+    "must be 1 to 32 lower-case letters, digits or dashes"
+
+pub data Computer { seat: Seat }
+
 // A line of a customer's statement. `seconds` is what it added to the package, or took from it.
 pub data Entry { at: Moment, package: Text, seconds: Seconds, event: Event }
 
@@ -48,6 +55,7 @@ pub type State {
   pub offers: store.Table<Text, Offer> = store.Table(),
   pub customers: store.Table<Text, Customer, store.InMemory, CustomerIndexes> = store.Table(),
   pub packages: store.Table<Text, Package> = store.Table(),
+  pub computers: store.Table<Text, Computer> = store.Table(),    // by name
   pub entries: store.Table<(Text, Int), Entry> = store.Table(),  // by customer, numbered from 0
 }
 
@@ -75,7 +83,7 @@ pub State is saved_state.Stored {
 
   fn rules(before: State, after: State, edit tx: Tx) {
     // A new table won't compile until it's listed here.
-    State { offers: _, customers, packages: _, entries } = after
+    State { offers: _, customers, packages: _, computers: _, entries } = after
 
     none_removed = customers.all_changes(before.customers, (_, _, now) => now is not none)
     tx.guard_rule("a customer is never removed", none_removed)

@@ -1,0 +1,77 @@
+// The owner's list of computers. Each has one key, which is good for its own check-ins alone.
+import error
+import json { Json }
+import server/api_keys
+import server/auth
+import server/http { Request, Response }
+import server/verbs { Verbs }
+import ./packages { Rate, Seat, Tier }
+import ./staff { Attendant, Owner }
+import ./state { Computer, ComputerName, database }
+
+const max_computers = 250
+
+pub fn add_routes(edit router: http.Router<Text>) {
+  router.read("GET /computers", list)
+  router.write("PUT /computers/:name", set_up)
+  router.write("POST /computers/:name/key", issue_key)
+  router.write("DELETE /computers/:name", remove)
+}
+
+data ComputerView is Json { name: Text, tier: Tier, rate: Int }
+data Floor is Json { computers: List<ComputerView> }
+
+fn view(name: Str, computer: Computer) -> ComputerView {
+  ComputerView { name, tier: computer.seat.tier, rate: computer.seat.rate }
+}
+
+fn list(_: Attendant, request: Request) -> Floor {
+  database.read(request, state => Floor {
+    computers: state.computers.all().to_list().map(((name, computer)) => view(name, computer)),
+  })
+}
+
+data Setup is Json { tier: Tier, rate: Rate? }
+
+table usual_rate(tier: Tier) -> Rate {
+  :standard => 60
+  :gaming   => 90
+}
+
+fn set_up(owner: Owner, request: Request, name: ComputerName, setup: Setup) -> Response {
+  seat = Seat { tier: setup.tier, rate: setup.rate else usual_rate(setup.tier) }
+  database.write(request, owner, (state, _) => {
+    if not state.computers.has(name) and state.computers.size() >= max_computers {
+      fail error.conflict("The cafe has too many computers.", code: "too_many_computers")
+    }
+
+    var computer = state.computers.get(name) else Computer { seat }
+    computer.seat = seat
+    state.computers.put(name, computer)
+    http.json_of(200, view(name, computer))
+  })
+}
+
+// The reply is the only place where the key is shown. The computer's last key stops working.
+fn issue_key(
+  owner: verbs.HasRole<Text, staff.owner_role>,
+  request: Request,
+  name: Str,
+) -> Response {
+  token = auth.new_token()
+  database.write(request, owner.caller, (state, tx) => {
+    if not state.computers.has(name) { fail error.not_found() }
+    api_keys.revoke_team_keys(edit tx, name)
+    _ = api_keys.add(edit tx, owner.caller, name, token, rights: :team(name))
+    http.json(201, json.object().put("computer", name).finish()).with_token("key", token)
+  })
+}
+
+fn remove(owner: Owner, request: Request, name: Str) -> Response {
+  database.write(request, owner, (state, tx) => {
+    if not state.computers.has(name) { fail error.not_found() }
+    state.computers.remove(name)
+    api_keys.revoke_team_keys(edit tx, name)
+    http.empty(204)
+  })
+}
