@@ -6,8 +6,10 @@ import server/auth
 import server/http { Request, Response }
 import server/verbs { Verbs }
 import ./packages { Rate, Seat, Tier }
+import ./seating
 import ./staff { Attendant, Owner }
 import ./state { Computer, ComputerName, database }
+import ./views { ComputerView }
 
 const max_computers = 250
 
@@ -18,16 +20,11 @@ pub fn add_routes(edit router: http.Router<Text>) {
   router.write("DELETE /computers/:name", remove)
 }
 
-data ComputerView is Json { name: Text, tier: Tier, rate: Int }
 data Floor is Json { computers: List<ComputerView> }
 
-fn view(name: Str, computer: Computer) -> ComputerView {
-  ComputerView { name, tier: computer.seat.tier, rate: computer.seat.rate }
-}
-
 fn list(_: Attendant, request: Request) -> Floor {
-  database.read(request, state => Floor {
-    computers: state.computers.all().to_list().map(((name, computer)) => view(name, computer)),
+  database.read(request, state => {
+    Floor { computers: state.computers.all().keys().map(name => views.computer(state, name)) }
   })
 }
 
@@ -46,9 +43,10 @@ fn set_up(owner: Owner, request: Request, name: ComputerName, setup: Setup) -> R
     }
 
     var computer = state.computers.get(name) else Computer { seat }
+    if computer.seat != seat { seating.check_is_vacant(computer) }
     computer.seat = seat
     state.computers.put(name, computer)
-    http.json_of(200, view(name, computer))
+    http.json_of(200, views.computer(state, name))
   })
 }
 
@@ -69,7 +67,7 @@ fn issue_key(
 
 fn remove(owner: Owner, request: Request, name: Str) -> Response {
   database.write(request, owner, (state, tx) => {
-    if not state.computers.has(name) { fail error.not_found() }
+    seating.check_is_vacant(error.found(state.computers.get(name)))
     state.computers.remove(name)
     api_keys.revoke_team_keys(edit tx, name)
     http.empty(204)

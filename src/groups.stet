@@ -21,13 +21,10 @@ data GroupView is Json { package: Flat<PackageView>, friends: List<CustomerSumma
 
 fn view(state: State, id: Str) -> GroupView {
   check_is_group(state, id)
-  friends = state.customers.all_with_key(it => it.package, id).to_list()
+  friends = state.customers.all_with_key(it => it.package, id).keys()
   GroupView {
     package: Flat(views.package(state, id)),
-    friends: friends.map(((friend_id, friend)) => CustomerSummary {
-      id: friend_id,
-      name: friend.name,
-    }),
+    friends: friends.map(friend => views.summary(state, friend)),
   }
 }
 

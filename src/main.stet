@@ -13,6 +13,7 @@ import ./customers
 import ./groups
 import ./offers
 import ./sales
+import ./seating
 import ./staff
 import ./state { database }
 
@@ -23,6 +24,7 @@ fn add_routes(edit router: http.Router<Text>) {
   customers.add_routes(edit router)
   sales.add_routes(edit router)
   groups.add_routes(edit router)
+  seating.add_routes(edit router)
   router.health("/healthz", () => true)
 }
 

@@ -76,3 +76,17 @@ pub fn Cafe.join(self, package: Str, customer: Str) -> Reply {
 pub fn Cafe.leave(self, package: Str, customer: Str) -> Reply {
   @jun.delete("/groups/{package}/friends/{customer}")
 }
+
+pub fn Cafe.set_up(self, name: Str, tier: Str = "standard") {
+  expect @owner.put("/computers/{name}", field("tier", tier)).status() == 200
+}
+
+pub fn Cafe.seat(self, customer: Str, computer: Str) -> Reply {
+  @jun.put("/customers/{customer}/seat", field("computer", computer))
+}
+
+pub fn Cafe.unseat(self, customer: Str) -> Reply { @jun.delete("/customers/{customer}/seat") }
+
+pub fn Cafe.pause(self, customer: Str) -> Reply { @jun.post("/customers/{customer}/pause", "") }
+
+pub fn Cafe.resume(self, customer: Str) -> Reply { @jun.post("/customers/{customer}/resume", "") }

@@ -40,7 +40,18 @@ pub type ComputerName = Text
   where 1 <= it.size <= 32 and it.bytes.all(b => b is 'a'..='z' | '0'..='9' | '-'),
     "must be 1 to 32 lower-case letters, digits or dashes"
 
-pub data Computer { seat: Seat }
+// A customer's place at a computer.
+pub data Sitting { customer: Text, is_paused: Bool = false }
+
+pub data Computer { seat: Seat, sitting: Sitting? = none }
+
+pub data ComputerIndexes { customer: store.Index<Text> }
+
+ComputerIndexes is store.Indexes<Text, Computer> {
+  fn add_keys(edit self, _name: Text, computer: Computer) {
+    if computer.sitting is some(sitting) { @customer.add_unique(sitting.customer) }
+  }
+}
 
 // A line of a customer's statement. `seconds` is what it added to the package, or took from it.
 pub data Entry { at: Moment, package: Text, seconds: Seconds, event: Event }
@@ -55,7 +66,8 @@ pub type State {
   pub offers: store.Table<Text, Offer> = store.Table(),
   pub customers: store.Table<Text, Customer, store.InMemory, CustomerIndexes> = store.Table(),
   pub packages: store.Table<Text, Package> = store.Table(),
-  pub computers: store.Table<Text, Computer> = store.Table(),    // by name
+  // by name
+  pub computers: store.Table<Text, Computer, store.InMemory, ComputerIndexes> = store.Table(),
   pub entries: store.Table<(Text, Int), Entry> = store.Table(),  // by customer, numbered from 0
 }
 
@@ -72,6 +84,12 @@ pub fn State.edit_package(edit self, id: Str, change: fn(edit Package)) {
   var package = @package(id)
   change(edit package)
   @packages.put(id, package)
+}
+
+// Returns the name of the computer that the customer sits at.
+pub fn State.seat_of(self, customer: Str) -> Text? {
+  (name, _) = try @computers.find(it => it.customer, customer)
+  name
 }
 
 pub fn State.add_entry(edit self, customer: Str, take entry: Entry) {

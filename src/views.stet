@@ -3,7 +3,7 @@ import error
 import json { Json }
 import ./clock { Minute }
 import ./packages { Tier }
-import ./state { State }
+import ./state { Computer, State }
 
 type KindName = special | group | free | ordinary
 
@@ -46,11 +46,47 @@ pub fn package(state: State, id: Str) -> PackageView {
 
 pub data CustomerSummary is Json { id: Text, name: Text }
 
-pub data CustomerView { id: Text, name: Text, packages: List<PackageView> }
+pub data CustomerView { id: Text, name: Text, computer: Text?, packages: List<PackageView> }
 pub CustomerView is Json
 
 pub fn customer(state: State, id: Str, now: Minute) -> CustomerView {
   found = error.found(state.customers.get(id))
   unspent = found.wallet.filter(each_id => not state.package(each_id).is_spent(now))
-  CustomerView { id, name: found.name, packages: unspent.map(each_id => package(state, each_id)) }
+  CustomerView {
+    id,
+    name: found.name,
+    computer: state.seat_of(id),
+    packages: unspent.map(each_id => package(state, each_id)),
+  }
+}
+
+type Status = vacant | paused | seated
+
+pub data ComputerView is Json {
+  name: Text,
+  tier: Tier,
+  rate: Int,
+  status: Status,
+  customer: CustomerSummary?,
+}
+
+pub fn computer(state: State, name: Str) -> ComputerView {
+  Computer { seat, sitting } = error.found(state.computers.get(name))
+  status: Status = match sitting {
+    none => :vacant
+    some(taken) => if taken.is_paused { :paused } else { :seated }
+  }
+
+  ComputerView {
+    name,
+    tier: seat.tier,
+    rate: seat.rate,
+    status,
+    customer: sitting.map(taken => summary(state, taken.customer)),
+  }
+}
+
+pub fn summary(state: State, id: Str) -> CustomerSummary {
+  found = state.customers.get(id) else panic("a customer is never removed")
+  CustomerSummary { id, name: found.name }
 }

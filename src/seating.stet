@@ -1,0 +1,92 @@
+// The attendant seats, moves and pauses customers.
+import error
+import json { Json }
+import server/http { Request, Response }
+import server/verbs { Verbs }
+import ./staff { Attendant }
+import ./state { Computer, Sitting, State, database }
+import ./views
+
+pub fn add_routes(edit router: http.Router<Text>) {
+  router.write("PUT /customers/:id/seat", assign_seat)
+  router.write("DELETE /customers/:id/seat", end_sitting)
+  router.write("POST /customers/:id/pause", pause)
+  router.write("POST /customers/:id/resume", resume)
+}
+
+data Assignment is Json { computer: Text }
+
+fn assign_seat(caller: Attendant, request: Request, id: Str, wanted: Assignment) -> Response {
+  database.write(request, caller, (state, _) => {
+    seat(edit state, id, wanted.computer)
+    http.json_of(200, views.computer(state, wanted.computer))
+  })
+}
+
+fn end_sitting(caller: Attendant, request: Request, id: Str) -> Response {
+  database.write(request, caller, (state, _) => {
+    _ = unseat(edit state, computer_of(state, id))
+    http.empty(204)
+  })
+}
+
+fn pause(caller: Attendant, request: Request, id: Str) -> Response {
+  database.write(request, caller, (state, _) => {
+    name = set_paused(edit state, id, true)
+    http.json_of(200, views.computer(state, name))
+  })
+}
+
+fn resume(caller: Attendant, request: Request, id: Str) -> Response {
+  database.write(request, caller, (state, _) => {
+    name = set_paused(edit state, id, false)
+    http.json_of(200, views.computer(state, name))
+  })
+}
+
+pub fn check_is_vacant(computer: Computer) {
+  if computer.sitting is not none {
+    fail error.conflict("Someone is at that computer.", code: "occupied")
+  }
+}
+
+fn computer_of(state: State, customer: Str) -> Text {
+  if not state.customers.has(customer) { fail error.not_found() }
+  state.seat_of(customer)
+    else fail error.conflict("The customer isn't at a computer.", code: "not_seated")
+}
+
+// Seats the customer, or moves them. Someone who is paused stays paused.
+pub fn seat(edit state: State, customer: Str, name: Str) {
+  if not state.customers.has(customer) { fail error.not_found() }
+  current = state.seat_of(customer)
+  if current == name { return }
+  check_is_vacant(error.found(state.computers.get(name)))
+
+  is_paused = current is some(old_name) and unseat(edit state, old_name).is_paused
+  set_sitting(edit state, name, Sitting { customer, is_paused })
+}
+
+// Returns the name of the customer's computer.
+pub fn set_paused(edit state: State, customer: Str, is_paused: Bool) -> Text {
+  name = computer_of(state, customer)
+  if sitting_at(state, name).is_paused != is_paused {
+    set_sitting(edit state, name, Sitting { customer, is_paused })
+  }
+
+  name
+}
+
+fn unseat(edit state: State, name: Str) -> Sitting {
+  sitting = sitting_at(state, name)
+  set_sitting(edit state, name, none)
+  sitting
+}
+
+fn sitting_at(state: State, name: Str) -> Sitting {
+  state.computers.get(name)?.sitting else panic("the index of seats names only occupied computers")
+}
+
+fn set_sitting(edit state: State, name: Str, take sitting: Sitting?) {
+  _ = state.computers.update(name, computer => { computer.sitting = sitting })
+}
