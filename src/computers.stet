@@ -7,8 +7,9 @@ import server/http { Request, Response }
 import server/verbs { Verbs }
 import ./packages { Rate, Seat, Tier }
 import ./seating
+import ./meter
 import ./staff { Attendant, Owner }
-import ./state { Computer, ComputerName, database }
+import ./state { Computer, ComputerName }
 import ./views { ComputerView }
 
 const max_computers = 250
@@ -23,7 +24,7 @@ pub fn add_routes(edit router: http.Router<Text>) {
 data Floor is Json { computers: List<ComputerView> }
 
 fn list(_: Attendant, request: Request) -> Floor {
-  database.read(request, state => {
+  meter.read(request, state => {
     Floor { computers: state.computers.all().keys().map(name => views.computer(state, name)) }
   })
 }
@@ -37,7 +38,7 @@ table usual_rate(tier: Tier) -> Rate {
 
 fn set_up(owner: Owner, request: Request, name: ComputerName, setup: Setup) -> Response {
   seat = Seat { tier: setup.tier, rate: setup.rate else usual_rate(setup.tier) }
-  database.write(request, owner, (state, _) => {
+  meter.write(request, owner, (state, _) => {
     if not state.computers.has(name) and state.computers.size() >= max_computers {
       fail error.conflict("The cafe has too many computers.", code: "too_many_computers")
     }
@@ -57,7 +58,7 @@ fn issue_key(
   name: Str,
 ) -> Response {
   token = auth.new_token()
-  database.write(request, owner.caller, (state, tx) => {
+  meter.write(request, owner.caller, (state, tx) => {
     if not state.computers.has(name) { fail error.not_found() }
     api_keys.revoke_team_keys(edit tx, name)
     _ = api_keys.add(edit tx, owner.caller, name, token, rights: :team(name))
@@ -66,8 +67,9 @@ fn issue_key(
 }
 
 fn remove(owner: Owner, request: Request, name: Str) -> Response {
-  database.write(request, owner, (state, tx) => {
+  meter.write(request, owner, (state, tx) => {
     seating.check_is_vacant(error.found(state.computers.get(name)))
+    for minute in meter.held_minutes(state, name) { meter.give_back(edit state, name, minute) }
     state.computers.remove(name)
     api_keys.revoke_team_keys(edit tx, name)
     http.empty(204)

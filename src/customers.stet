@@ -3,9 +3,9 @@ import json { Json }
 import unicode
 import server/http { Created, Reply, Request, Response }
 import server/verbs { Verbs }
-import ./clock
+import ./meter
 import ./staff { Attendant }
-import ./state { Customer, Name, database }
+import ./state { Customer, Name }
 import ./views { CustomerSummary, CustomerView }
 
 pub fn add_routes(edit router: http.Router<Text>) {
@@ -17,7 +17,7 @@ pub fn add_routes(edit router: http.Router<Text>) {
 data NewCustomer is Json { name: Name }
 
 fn register(caller: Attendant, request: Request, new: NewCustomer) -> Response {
-  database.write(request, caller, (state, tx) => {
+  meter.write(request, caller, (state, tx) => {
     id = tx.new_id()
     state.customers.insert(id, Customer { name: new.name })
     Created(CustomerSummary { id, name: new.name }).respond()
@@ -31,7 +31,7 @@ data Search is http.Query { name: Text = "", cursor: Text = "", limit: PageSize 
 data Found is Json { customers: List<CustomerSummary>, next: Text? }
 
 fn search(_: Attendant, request: Request, wanted: Search) -> Found {
-  database.read(request, state => {
+  meter.read(request, state => {
     rows = state.customers.all_by(it => it.name).with_prefix(unicode.name_key(wanted.name))
     page = rows.page(wanted.cursor, wanted.limit, (id, customer) => CustomerSummary {
       id,
@@ -43,6 +43,5 @@ fn search(_: Attendant, request: Request, wanted: Search) -> Found {
 }
 
 fn show(_: Attendant, request: Request, id: Str) -> CustomerView {
-  now = clock.minute_of(Clock.now())
-  database.read(request, state => views.customer(state, id, now))
+  meter.read(request, state => views.customer(state, id))
 }

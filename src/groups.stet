@@ -5,9 +5,9 @@ import format { Flat }
 import json { Json }
 import server/http { Request, Response }
 import server/verbs { Verbs }
-import ./clock { Minute }
+import ./meter
 import ./staff { Attendant }
-import ./state { State, database }
+import ./state { State }
 import ./views { CustomerSummary, PackageView }
 import ./wallets
 
@@ -29,18 +29,18 @@ fn view(state: State, id: Str) -> GroupView {
 }
 
 fn show(_: Attendant, request: Request, id: Str) -> GroupView {
-  database.read(request, state => view(state, id))
+  meter.read(request, state => view(state, id))
 }
 
 fn add_friend(caller: Attendant, request: Request, id: Str, customer: Str) -> Response {
-  database.write(request, caller, (state, tx) => {
-    join(edit state, id, customer, clock.minute_of(tx.now))
+  meter.write(request, caller, (state, _) => {
+    join(edit state, id, customer)
     http.json_of(200, view(state, id))
   })
 }
 
 fn remove_friend(caller: Attendant, request: Request, id: Str, customer: Str) -> Response {
-  database.write(request, caller, (state, _) => {
+  meter.write(request, caller, (state, _) => {
     leave(edit state, id, customer)
     http.json_of(200, view(state, id))
   })
@@ -51,14 +51,14 @@ fn check_is_group(state: State, id: Str) {
   if error.found(state.packages.get(id)).kind is not :group(_) { fail error.not_found() }
 }
 
-pub fn join(edit state: State, id: Str, customer: Str, now: Minute) {
+pub fn join(edit state: State, id: Str, customer: Str) {
   check_is_group(state, id)
   if error.found(state.customers.get(customer)).wallet.has(id) { return }
-  if state.package(id).is_spent(now) {
+  if state.package(id).is_spent(state.minute) {
     fail error.conflict("The package has been used up.", code: "used_up")
   }
 
-  wallets.admit(edit state, customer, id, now)
+  wallets.admit(edit state, customer, id)
 }
 
 pub fn leave(edit state: State, id: Str, customer: Str) {

@@ -4,8 +4,9 @@ import format { Flat }
 import json { Json }
 import server/http { Created, Reply, Request, Response }
 import server/verbs { Verbs }
+import ./meter
 import ./staff { Attendant, Owner }
-import ./state { Offer, database }
+import ./state { Offer }
 
 const max_offers = 500
 
@@ -21,7 +22,7 @@ data ListedOffer is Json { id: Text, offer: Flat<Offer> }
 data PriceList is Json { offers: List<ListedOffer> }
 
 fn list(_: Attendant, request: Request) -> PriceList {
-  database.read(request, state => {
+  meter.read(request, state => {
     PriceList {
       offers: state.offers.all()
         .to_list()
@@ -31,7 +32,7 @@ fn list(_: Attendant, request: Request) -> PriceList {
 }
 
 fn add(owner: Owner, request: Request, offer: Offer) -> Response {
-  database.write(request, owner, (state, tx) => {
+  meter.write(request, owner, (state, tx) => {
     if state.offers.size() >= max_offers {
       fail error.conflict("The price list is full.", code: "too_many_offers")
     }
@@ -44,7 +45,7 @@ fn add(owner: Owner, request: Request, offer: Offer) -> Response {
 
 // Whatever has been sold stays good.
 fn withdraw(owner: Owner, request: Request, id: Str) -> Response {
-  database.write(request, owner, (state, _) => {
+  meter.write(request, owner, (state, _) => {
     if not state.offers.has(id) { fail error.not_found() }
     state.offers.remove(id)
     http.empty(204)

@@ -5,8 +5,9 @@ import server/http { Created, Reply, Request, Response }
 import server/saved_state { Tx }
 import server/verbs { Verbs }
 import ./clock
+import ./meter
 import ./staff { Attendant }
-import ./state { Entry, Sale, SpecialTerms, State, database }
+import ./state { Entry, Sale, SpecialTerms, State }
 import ./views
 import ./wallets
 
@@ -17,7 +18,7 @@ pub fn add_routes(edit router: http.Router<Text>) {
 data Purchase is Json { offer: Text }
 
 fn record_purchase(caller: Attendant, request: Request, id: Str, purchase: Purchase) -> Response {
-  database.write(request, caller, (state, tx) => {
+  meter.write(request, caller, (state, tx) => {
     package = sell(edit state, edit tx, id, purchase.offer)
     Created(views.package(state, package)).respond()
   })
@@ -46,7 +47,7 @@ pub fn sell(edit state: State, edit tx: Tx, customer: Str, offer_id: Str) -> Tex
 }
 
 fn open_special(edit state: State, edit tx: Tx, customer: Str, terms: SpecialTerms) -> Text {
-  window = clock.next_window(terms.opens, terms.closes, clock.minute_of(tx.now))
+  window = clock.next_window(terms.opens, terms.closes, state.minute)
   wallet = wallets.contents(state, error.found(state.customers.get(customer)).wallet)
   adds_nothing = wallet.any(package => {
     package.kind is :special(tier, owned)
@@ -59,5 +60,7 @@ fn open_special(edit state: State, edit tx: Tx, customer: Str, terms: SpecialTer
     fail error.conflict("The customer has a special for those hours.", code: "already_covered")
   }
 
-  wallets.open_package(edit state, edit tx, customer, :special(terms.tier, window))
+  id = wallets.open_package(edit state, edit tx, customer, :special(terms.tier, window))
+  meter.apply_special(edit state, customer, id)
+  id
 }

@@ -3,8 +3,9 @@ import error
 import json { Json }
 import server/http { Request, Response }
 import server/verbs { Verbs }
+import ./meter
 import ./staff { Attendant }
-import ./state { Computer, Sitting, State, database }
+import ./state { Computer, Sitting, State }
 import ./views
 
 pub fn add_routes(edit router: http.Router<Text>) {
@@ -17,28 +18,28 @@ pub fn add_routes(edit router: http.Router<Text>) {
 data Assignment is Json { computer: Text }
 
 fn assign_seat(caller: Attendant, request: Request, id: Str, wanted: Assignment) -> Response {
-  database.write(request, caller, (state, _) => {
+  meter.write(request, caller, (state, _) => {
     seat(edit state, id, wanted.computer)
     http.json_of(200, views.computer(state, wanted.computer))
   })
 }
 
 fn end_sitting(caller: Attendant, request: Request, id: Str) -> Response {
-  database.write(request, caller, (state, _) => {
+  meter.write(request, caller, (state, _) => {
     _ = unseat(edit state, computer_of(state, id))
     http.empty(204)
   })
 }
 
 fn pause(caller: Attendant, request: Request, id: Str) -> Response {
-  database.write(request, caller, (state, _) => {
+  meter.write(request, caller, (state, _) => {
     name = set_paused(edit state, id, true)
     http.json_of(200, views.computer(state, name))
   })
 }
 
 fn resume(caller: Attendant, request: Request, id: Str) -> Response {
-  database.write(request, caller, (state, _) => {
+  meter.write(request, caller, (state, _) => {
     name = set_paused(edit state, id, false)
     http.json_of(200, views.computer(state, name))
   })
@@ -87,6 +88,9 @@ fn sitting_at(state: State, name: Str) -> Sitting {
   state.computers.get(name)?.sitting else panic("the index of seats names only occupied computers")
 }
 
+// The minute that's under way is cut short, so it's given back. Earlier ones still wait for the
+// computer's next check-in, since the power may have gone out before the attendant got here.
 fn set_sitting(edit state: State, name: Str, take sitting: Sitting?) {
+  meter.give_back(edit state, name, state.minute)
   _ = state.computers.update(name, computer => { computer.sitting = sitting })
 }

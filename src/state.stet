@@ -3,7 +3,7 @@ import json { Json }
 import unicode
 import server/saved_state { Tx }
 import server/store
-import ./clock { ClockTime }
+import ./clock { ClockTime, Minute, Window }
 import ./packages { Package, Seat, Seconds, Tier }
 
 pub type Name = Text
@@ -40,10 +40,14 @@ pub type ComputerName = Text
   where 1 <= it.size <= 32 and it.bytes.all(b => b is 'a'..='z' | '0'..='9' | '-'),
     "must be 1 to 32 lower-case letters, digits or dashes"
 
-// A customer's place at a computer.
-pub data Sitting { customer: Text, is_paused: Bool = false }
+// A customer's place at a computer. `unlocked_until` is what the computer was told at its last
+// check-in, and is none until it has been told to unlock for this customer.
+pub data Sitting { customer: Text, is_paused: Bool = false, unlocked_until: Minute? = none }
 
-pub data Computer { seat: Seat, sitting: Sitting? = none }
+// A computer's last check-in.
+pub data Contact { minute: Minute }
+
+pub data Computer { seat: Seat, sitting: Sitting? = none, contact: Contact? = none }
 
 pub data ComputerIndexes { customer: store.Index<Text> }
 
@@ -53,14 +57,26 @@ ComputerIndexes is store.Indexes<Text, Computer> {
   }
 }
 
+// A minute that has been drawn from a package, and that its computer hasn't confirmed yet.
+pub data Hold { customer: Text, package: Text, seat: Seat, seconds: Seconds }
+
 // A line of a customer's statement. `seconds` is what it added to the package, or took from it.
 pub data Entry { at: Moment, package: Text, seconds: Seconds, event: Event }
 
-pub type Event = bought(Sale)
+pub type Event = bought(Sale) | charged(Run)
 
 pub data Sale { offer: Name, price: Pesos, attendant: Text }
 
-fn Entry.seconds_added(self) -> Int { @seconds }
+// Minutes in a row at one computer.
+pub data Run { computer: Text, minutes: Window }
+
+fn Entry.seconds_added(self) -> Int {
+  if @event is :bought(_) { @seconds } else { 0 }
+}
+
+fn Entry.seconds_charged(self) -> Int {
+  if @event is :charged(_) { @seconds } else { 0 }
+}
 
 pub type State {
   pub offers: store.Table<Text, Offer> = store.Table(),
@@ -68,7 +84,9 @@ pub type State {
   pub packages: store.Table<Text, Package> = store.Table(),
   // by name
   pub computers: store.Table<Text, Computer, store.InMemory, ComputerIndexes> = store.Table(),
+  pub holds: store.Table<(Text, Minute), Hold> = store.Table(),  // by computer
   pub entries: store.Table<(Text, Int), Entry> = store.Table(),  // by customer, numbered from 0
+  pub minute: Minute = 0,  // The latest minute that has been drawn for.
 }
 
 pub State is store.Tables
@@ -86,6 +104,11 @@ pub fn State.edit_package(edit self, id: Str, change: fn(edit Package)) {
   @packages.put(id, package)
 }
 
+// For an id that came from a sitting or a hold.
+pub fn State.customer(self, id: Str) -> Customer {
+  @customers.get(id) else panic("a customer is never removed")
+}
+
 // Returns the name of the computer that the customer sits at.
 pub fn State.seat_of(self, customer: Str) -> Text? {
   (name, _) = try @computers.find(it => it.customer, customer)
@@ -101,7 +124,7 @@ pub State is saved_state.Stored {
 
   fn rules(before: State, after: State, edit tx: Tx) {
     // A new table won't compile until it's listed here.
-    State { offers: _, customers, packages: _, computers: _, entries } = after
+    State { offers: _, customers, packages: _, computers: _, holds, entries, minute: _ } = after
 
     none_removed = customers.all_changes(before.customers, (_, _, now) => now is not none)
     tx.guard_rule("a customer is never removed", none_removed)
@@ -116,5 +139,27 @@ pub State is saved_state.Stored {
     )
 
     tx.guard_rule("a package has just the time that statements show was added", bought_adds_up)
+
+    used_adds_up = entries.totals_match(
+      before.entries,
+      key: entry => entry.package,
+      amount: entry => entry.seconds_charged(),
+      totals: after.packages,
+      totals_before: before.packages,
+      total: package => package.used,
+    )
+
+    tx.guard_rule("a package has used just the time that statements show was charged", used_adds_up)
+
+    held_adds_up = holds.totals_match(
+      before.holds,
+      key: hold => hold.package,
+      amount: hold => hold.seconds,
+      totals: after.packages,
+      totals_before: before.packages,
+      total: package => package.held,
+    )
+
+    tx.guard_rule("a package holds back just the minutes that await a check-in", held_adds_up)
   }
 }

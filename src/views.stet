@@ -1,7 +1,7 @@
 // What replies show of the stored rows.
 import error
 import json { Json }
-import ./clock { Minute }
+import ./clock
 import ./packages { Tier }
 import ./state { Computer, State }
 
@@ -49,9 +49,9 @@ pub data CustomerSummary is Json { id: Text, name: Text }
 pub data CustomerView { id: Text, name: Text, computer: Text?, packages: List<PackageView> }
 pub CustomerView is Json
 
-pub fn customer(state: State, id: Str, now: Minute) -> CustomerView {
+pub fn customer(state: State, id: Str) -> CustomerView {
   found = error.found(state.customers.get(id))
-  unspent = found.wallet.filter(each_id => not state.package(each_id).is_spent(now))
+  unspent = found.wallet.filter(each_id => not state.package(each_id).is_spent(state.minute))
   CustomerView {
     id,
     name: found.name,
@@ -71,7 +71,7 @@ pub data ComputerView is Json {
 }
 
 pub fn computer(state: State, name: Str) -> ComputerView {
-  Computer { seat, sitting } = error.found(state.computers.get(name))
+  Computer { seat, sitting, contact: _ } = error.found(state.computers.get(name))
   status: Status = match sitting {
     none => :vacant
     some(taken) => if taken.is_paused { :paused } else { :seated }
@@ -87,6 +87,5 @@ pub fn computer(state: State, name: Str) -> ComputerView {
 }
 
 pub fn summary(state: State, id: Str) -> CustomerSummary {
-  found = state.customers.get(id) else panic("a customer is never removed")
-  CustomerSummary { id, name: found.name }
+  CustomerSummary { id, name: state.customer(id).name }
 }

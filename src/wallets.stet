@@ -1,7 +1,6 @@
 // Puts packages into customers' wallets.
 import error
 import server/saved_state { Tx }
-import ./clock { Minute }
 import ./packages { Kind, Package }
 import ./state { Entry, State }
 
@@ -15,9 +14,9 @@ pub fn contents(state: State, wallet: [Text]) -> List<Package> {
 }
 
 // Lets the customer draw on a package, and clears out the ones that are spent.
-pub fn admit(edit state: State, customer_id: Str, package_id: Str, now: Minute) {
+pub fn admit(edit state: State, customer_id: Str, package_id: Str) {
   var customer = error.found(state.customers.get(customer_id))
-  customer.wallet.retain(id => not state.package(id).is_spent(now))
+  customer.wallet.retain(id => not state.package(id).is_spent(state.minute))
   if customer.wallet.size >= max_packages {
     fail error.conflict("The customer has too many packages.", code: "too_many_packages")
   }
@@ -30,7 +29,7 @@ pub fn admit(edit state: State, customer_id: Str, package_id: Str, now: Minute) 
 pub fn open_package(edit state: State, edit tx: Tx, customer_id: Str, kind: Kind) -> Text {
   id = tx.new_id()
   state.packages.insert(id, Package(kind))
-  admit(edit state, customer_id, id, clock.minute_of(tx.now))
+  admit(edit state, customer_id, id)
   id
 }
 

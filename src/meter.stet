@@ -1,0 +1,114 @@
+// Runs down time. As each minute starts, it's held from a package for every unlocked screen. It's
+// charged once its computer confirms it, and otherwise it's given back.
+import error
+import server/http { Request, Response }
+import server/saved_state
+import ./clock { Minute, Window }
+import ./packages { Seat }
+import ./state { Entry, Hold, Run, State, database }
+import ./wallets
+
+// A check-in in one minute keeps a screen unlocked until this many minutes after that one's start.
+pub const patience = 3
+
+// Nothing ticks in the background. Instead each request first draws for the minutes that have
+// started since the last change, which comes to the same. So every route goes through these two.
+pub fn write(
+  request: Request,
+  by: any saved_state.Author,
+  change: saved_state.Edit<State, Response>,
+) -> Response {
+  database.write(request, by, (state, tx) => {
+    catch_up(edit state, clock.minute_of(tx.now))
+    change(edit state, edit tx)
+  })
+}
+
+pub fn read<T: Copy + Owned>(request: Request, look: pure fn(State) -> T fails error.Error) -> T {
+  now = clock.minute_of(Clock.now())
+  database.read(request, saved => {
+    var state = copy saved
+
+    // A change may have been saved since `now`.
+    // allow(lost-edit): the next change draws for the same minutes, and saves them.
+    catch_up(edit state, max(now, saved.minute))
+    look(state)
+  })
+}
+
+pub fn catch_up(edit state: State, now: Minute) {
+  // Every screen has locked after `patience` minutes, so there's nothing to draw for later ones.
+  for minute in state.minute + 1..=min(now, state.minute + patience) {
+    for (name, computer) in state.computers.all().to_list() {
+      if computer.sitting is some(sitting)
+          and sitting.unlocked_until is some(end)
+          and minute < end {
+        hold(edit state, name, minute, sitting.customer, computer.seat)
+      }
+    }
+  }
+
+  state.minute = now
+}
+
+// If nothing can pay, the minute isn't held, and the next check-in locks the screen.
+fn hold(edit state: State, name: Str, minute: Minute, customer: Str, seat: Seat) {
+  wallet = state.customer(customer).wallet
+  contents = wallets.contents(state, wallet)
+  choice = packages.payer(contents, seat, minute) else return
+  seconds = contents[choice].cost(seat)
+  state.edit_package(wallet[choice], package => package.hold(seconds))
+  state.holds.insert((name, minute), Hold { customer, package: wallet[choice], seat, seconds })
+}
+
+// Does nothing if that minute isn't held.
+pub fn give_back(edit state: State, name: Str, minute: Minute) {
+  held = state.holds.get((name, minute)) else return
+  state.holds.remove((name, minute))
+  state.edit_package(held.package, package => package.give_back(held.seconds))
+}
+
+pub fn charge(edit state: State, name: Str, minute: Minute) {
+  held = state.holds.get((name, minute)) else panic("only a minute that's held is charged")
+  state.holds.remove((name, minute))
+  state.edit_package(held.package, package => package.confirm(held.seconds))
+
+  // A statement has one line for a run of minutes that the same package paid for.
+  last = state.entries.count_under(held.customer) - 1
+  if state.entries.get((held.customer, last)) is some(entry)
+      and entry.package == held.package
+      and entry.event is :charged(run)
+      and run.computer == name
+      and run.minutes.closes == minute {
+    longer = Run { ..run, minutes: Window { opens: run.minutes.opens, closes: minute + 1 } }
+    state.entries.put((held.customer, last), Entry {
+      ..entry,
+      seconds: entry.seconds + held.seconds,
+      event: :charged(longer),
+    })
+  } else {
+    run = Run { computer: name, minutes: Window { opens: minute, closes: minute + 1 } }
+    state.add_entry(held.customer, Entry {
+      at: clock.start_of(minute),
+      package: held.package,
+      seconds: held.seconds,
+      event: :charged(run),
+    })
+  }
+}
+
+// The minutes that are held at a computer, oldest first.
+pub fn held_minutes(state: State, name: Str) -> List<Minute> {
+  state.holds.all().under(name).keys().map(((_, minute)) => minute)
+}
+
+// A special that has just been sold takes over the minute that's under way, if it covers it.
+pub fn apply_special(edit state: State, customer: Str, special: Str) {
+  name = state.seat_of(customer) else return
+  now = state.minute
+  held = state.holds.get((name, now)) else return
+  if state.package(special).can_pay(held.seat, now) {
+    give_back(edit state, name, now)
+    hold(edit state, name, now, customer, held.seat)
+  }
+}
