@@ -6,6 +6,7 @@ import server/auth
 import server/http { Request, Response }
 import server/verbs { Verbs }
 import ./packages { Rate, Seat, Tier }
+import ./screens
 import ./seating
 import ./meter
 import ./staff { Attendant, Owner }
@@ -25,7 +26,9 @@ data Floor is Json { computers: List<ComputerView> }
 
 fn list(_: Attendant, request: Request) -> Floor {
   meter.read(request, state => {
-    Floor { computers: state.computers.all().keys().map(name => views.computer(state, name)) }
+    names = state.computers.all().keys()
+    locks = screens.lock_times(state, names)
+    Floor { computers: names.map(name => views.computer_with_lock(state, name, locks.get(name))) }
   })
 }
 

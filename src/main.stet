@@ -8,6 +8,7 @@ import server/config
 import server/http
 import server/members
 import server/saved_state
+import ./check_ins
 import ./computers
 import ./customers
 import ./groups
@@ -25,6 +26,7 @@ fn add_routes(edit router: http.Router<Text>) {
   sales.add_routes(edit router)
   groups.add_routes(edit router)
   seating.add_routes(edit router)
+  check_ins.add_routes(edit router)
   router.health("/healthz", () => true)
 }
 

@@ -1,7 +1,8 @@
 // Helpers for the tests that run the real server on a simulated network, disk and clock. A scene
 // begins on 2027-03-01, just after 17:00 in the Philippines.
+import arrays
 import json
-import server/scenarios { Reply, TestClient, anonymous, as_user }
+import server/scenarios { Reply, TestClient, anonymous, as_user, move_clock }
 import ./main
 
 pub fn with_server(scene: fn()) {
@@ -90,3 +91,53 @@ pub fn Cafe.unseat(self, customer: Str) -> Reply { @jun.delete("/customers/{cust
 pub fn Cafe.pause(self, customer: Str) -> Reply { @jun.post("/customers/{customer}/pause", "") }
 
 pub fn Cafe.resume(self, customer: Str) -> Reply { @jun.post("/customers/{customer}/resume", "") }
+
+// The program on one of the cafe's computers.
+pub data Pc { client: TestClient, unlocked_until: Text = "null" }
+
+// Sets up a computer, and switches it on.
+pub fn Cafe.pc(self, name: Str, tier: Str = "standard") -> Pc {
+  @set_up(name, tier)
+  key = @owner.post("/computers/{name}/key", "").text_at("key")
+  var pc = Pc { client: as_user(name).with_header("authorization", "Bearer {key}") }
+  _ = pc.check_in()
+  pc
+}
+
+// Checks in, but doesn't act on the reply.
+pub fn Pc.send(self) -> Reply {
+  @client.post("/check-in", `{"unlocked_until":` + @unlocked_until + "}")
+}
+
+pub fn Pc.check_in(edit self) -> Reply {
+  reply = @send()
+  @unlocked_until = reply.json_at("unlocked_until")
+  reply
+}
+
+pub fn Pc.is_told_to_lock(self) -> Bool { @unlocked_until == "null" }
+
+// Lets that many minutes pass, with a check-in from each computer after each.
+pub fn play(edit pcs: [Pc], minutes: Int) {
+  for _ in 0..minutes {
+    move_clock(1m)
+    for edit pc in pcs { _ = pc.check_in() }
+  }
+}
+
+// The time that many minutes after 17:00, as replies write it.
+pub fn time_at(minutes: Int) -> Text { "{Moment.from_seconds(1_803_891_600) + 1m * minutes}" }
+
+// The seconds that one of a customer's packages has used, has unconfirmed and has left.
+pub fn Cafe.balance(self, customer: Str, at: Int = 0) -> [Int; 3] {
+  shown = @show(customer)
+  arrays.map(["used", "unconfirmed", "left"], part => shown.int_at("packages.{at}.seconds.{part}"))
+}
+
+// A new customer who has bought this, and is sent to that computer.
+pub fn Cafe.seated(self, name: Str, computer: Str, terms: Str) -> Text {
+  id = @customer(name)
+  _ = @sell(id, terms)
+  expect @seat(id, computer).status() == 200
+  id
+}

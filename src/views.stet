@@ -1,8 +1,9 @@
 // What replies show of the stored rows.
 import error
 import json { Json }
-import ./clock
+import ./clock { Minute }
 import ./packages { Tier }
+import ./screens
 import ./state { Computer, State }
 
 type KindName = special | group | free | ordinary
@@ -46,7 +47,7 @@ pub fn package(state: State, id: Str) -> PackageView {
 
 pub data CustomerSummary is Json { id: Text, name: Text }
 
-pub data CustomerView { id: Text, name: Text, computer: Text?, packages: List<PackageView> }
+pub data CustomerView { id: Text, name: Text, computer: ComputerView?, packages: List<PackageView> }
 pub CustomerView is Json
 
 pub fn customer(state: State, id: Str) -> CustomerView {
@@ -55,34 +56,48 @@ pub fn customer(state: State, id: Str) -> CustomerView {
   CustomerView {
     id,
     name: found.name,
-    computer: state.seat_of(id),
+    computer: if state.seat_of(id) is some(name) { computer(state, name) } else { none },
     packages: unspent.map(each_id => package(state, each_id)),
   }
 }
 
-type Status = vacant | paused | seated
+type Status = vacant | paused | waiting_for_computer | playing | out_of_time
 
+// `paid_by` is the package that the present minute is drawn from.
 pub data ComputerView is Json {
   name: Text,
   tier: Tier,
   rate: Int,
+  is_online: Bool,
   status: Status,
   customer: CustomerSummary?,
+  paid_by: Text?,
+  locks_at: Moment?,
 }
 
 pub fn computer(state: State, name: Str) -> ComputerView {
-  Computer { seat, sitting, contact: _ } = error.found(state.computers.get(name))
+  computer_with_lock(state, name, screens.lock_time(state, name))
+}
+
+// For a caller that has made the forecast already.
+pub fn computer_with_lock(state: State, name: Str, lock: Minute?) -> ComputerView {
+  Computer { seat, sitting, contact } = error.found(state.computers.get(name))
   status: Status = match sitting {
     none => :vacant
-    some(taken) => if taken.is_paused { :paused } else { :seated }
+    some(taken) if taken.is_paused => :paused
+    some(_) if contact is none => :waiting_for_computer
+    some(_) => if lock is none { :out_of_time } else { :playing }
   }
 
   ComputerView {
     name,
     tier: seat.tier,
     rate: seat.rate,
+    is_online: contact is not none,
     status,
     customer: sitting.map(taken => summary(state, taken.customer)),
+    paid_by: state.holds.get((name, state.minute))?.package,
+    locks_at: lock.map(minute => clock.start_of(minute)),
   }
 }
 

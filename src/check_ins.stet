@@ -1,0 +1,78 @@
+// A computer checks in, which confirms the minutes that have passed, and learns how long its screen
+// may stay unlocked.
+import error
+import format { Flat }
+import json { Json }
+import server/api_keys
+import server/http { Request, Response, SignedIn }
+import server/rules
+import server/verbs { Verbs }
+import ./clock { Minute }
+import ./meter
+import ./screens
+import ./state { Contact, State }
+import ./views { ComputerView }
+
+pub fn add_routes(edit router: http.Router<Text>) {
+  router.with(
+    http.Options { caller_kinds: ["team_key"] },
+    group => group.write("POST /check-in", receive),
+  )
+}
+
+// `unlocked_until` repeats the last reply that the computer received, which isn't the last one sent
+// if that was lost. It's required, though it may be null, or a computer that left it out by mistake
+// would never be charged for.
+data CheckIn is Json { unlocked_until: Moment?? }
+
+data Instruction { now: Moment, unlocked_until: Moment?, computer: Flat<ComputerView> }
+Instruction is Json { writes_null = true }
+
+fn receive(caller: SignedIn<Text>, request: Request, sent: CheckIn) -> Response {
+  obeyed = error.check_field("unlocked_until", sent.unlocked_until, "is needed")
+
+  // A repeat is a new check-in, and an old reply would be of no use to it.
+  meter.write(request, rules.caller(caller).ignore_idempotency_key(), (state, tx) => {
+    name = api_keys.team_of(tx.members, caller) else fail error.new(401, code: "bad_key")
+    (until, lock) = check_in(edit state, name, obeyed.map(moment => clock.minute_of(moment)))
+    http.json_of(200, Instruction {
+      now: tx.now,
+      unlocked_until: until.map(minute => clock.start_of(minute)),
+      computer: Flat(views.computer_with_lock(state, name, lock)),
+    })
+  })
+}
+
+// Returns how long the screen may stay unlocked without another check-in, and when it will lock if
+// the check-ins go on.
+pub fn check_in(edit state: State, name: Str, obeyed: Minute?) -> (Minute?, Minute?) {
+  var computer = error.found(state.computers.get(name))
+  now = state.minute
+  for minute in meter.held_minutes(state, name) {
+    match verdict(minute, obeyed, now) {
+      :used => meter.charge(edit state, name, minute)
+      :locked => meter.give_back(edit state, name, minute)
+      :under_way => {}
+    }
+  }
+
+  computer.contact = Contact { minute: now }
+  state.computers.put(name, computer)
+
+  lock = screens.lock_time(state, name)
+  until = lock.map(minute => min(minute, now + meter.patience))
+  if edit computer.sitting is some(sitting) { sitting.unlocked_until = until }
+  state.computers.put(name, computer)
+  (until, lock)
+}
+
+type Verdict = used | under_way | locked
+
+// What a check-in says about a held minute, given when the screen was going to lock.
+fn verdict(minute: Minute, obeyed: Minute?, now: Minute) -> Verdict {
+  // A minute is charged just if it's over, and the screen was unlocked to its end.
+  claim (result is :used) == (minute + 1 <= now and obeyed is some(lock) and minute + 1 <= lock)
+
+  if not (obeyed is some(lock) and minute < lock) { return :locked }
+  if minute < now { :used } else { :under_way }
+}

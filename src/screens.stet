@@ -1,0 +1,72 @@
+// Works out which screens should be unlocked, and until when.
+import ./clock { Minute }
+import ./forecast { Sitter }
+import ./packages { Package }
+import ./state { Computer, State }
+
+// Returns when each of these screens should lock, by the computer's name. It leaves out those that
+// should be locked now, and may include their friends'.
+pub fn lock_times(state: State, names: [Text]) -> Map<Text, Minute> {
+  var seen = Set<Text>(), locks = Map<Text, Minute>()
+  next = state.minute + 1
+  for name in names {
+    if seen.has(name) { continue }
+    players = circle_of(state, name)
+    for at, lock in forecast_for(state, players, next) {
+      member = players[at].name
+      seen.add(member)
+
+      // If the next minute is paid for, the rest of this one is free.
+      if lock > next or state.holds.has((member, state.minute)) { locks[member] = lock }
+    }
+  }
+
+  locks
+}
+
+pub fn lock_time(state: State, name: Str) -> Minute? { lock_times(state, [name]).get(name) }
+
+// Someone whose time is running, or will be from their computer's next check-in.
+data Player { name: Text, seat: packages.Seat, wallet: List<Text> }
+
+fn player_at(state: State, name: Str) -> Player? {
+  Computer { seat, sitting, contact } = try state.computers.get(name)
+  taken = try sitting
+  if taken.is_paused or contact is none { return none }
+  Player { name, seat, wallet: state.customer(taken.customer).wallet }
+}
+
+// The player at this computer, their friends, their friends' friends and so on, since each can
+// bring another's lock forward. They're in the order in which the meter draws for them.
+fn circle_of(state: State, name: Str) -> List<Player> {
+  var circle: List<Player> = [player_at(state, name) else return []]
+  var computers = Set.of([Text(name)]), package_ids = Set<Text>(), done = 0
+  while done < circle.size {
+    for id in copy circle[done].wallet {
+      if not package_ids.add(id) { continue }
+      for friend in state.customers.all_with_key(it => it.package, id).keys() {
+        other = state.seat_of(friend) else continue
+        if computers.add(other) and player_at(state, other) is some(player) { circle.push(player) }
+      }
+    }
+
+    done += 1
+  }
+
+  circle.sorted_by(player => player.name[..])
+}
+
+fn forecast_for(state: State, players: [Player], start: Minute) -> List<Minute> {
+  var pool = List<Package>(), positions = Map<Text, Size>(), sitters = List<Sitter>()
+  for player in players {
+    for id in player.wallet {
+      if positions.has(id) { continue }
+      positions[id] = pool.size
+      pool.push(state.package(id))
+    }
+
+    sitters.push(Sitter { seat: player.seat, wallet: player.wallet.map(id => positions[id]) })
+  }
+
+  forecast.lock_times(pool, sitters, start)
+}
