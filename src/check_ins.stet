@@ -10,7 +10,7 @@ import server/verbs { Verbs }
 import ./clock { Minute }
 import ./meter
 import ./screens
-import ./state { Contact, State }
+import ./state { BootId, Contact, State }
 import ./views { ComputerView }
 
 pub fn add_routes(edit router: http.Router<Text>) {
@@ -23,7 +23,7 @@ pub fn add_routes(edit router: http.Router<Text>) {
 // `unlocked_until` repeats the last reply that the computer received, which isn't the last one sent
 // if that was lost. It's required, though it may be null, or a computer that left it out by mistake
 // would never be charged for.
-data CheckIn is Json { unlocked_until: Moment?? }
+data CheckIn is Json { boot_id: BootId, unlocked_until: Moment?? }
 
 data Instruction { now: Moment, unlocked_until: Moment?, computer: Flat<ComputerView> }
 Instruction is Json { writes_null = true }
@@ -34,7 +34,8 @@ fn receive(caller: SignedIn<Text>, request: Request, sent: CheckIn) -> Response 
   // A repeat is a new check-in, and an old reply would be of no use to it.
   meter.write(request, rules.caller(caller).ignore_idempotency_key(), (state, tx) => {
     name = api_keys.team_of(tx.members, caller) else fail error.new(401, code: "bad_key")
-    (until, lock) = check_in(edit state, name, obeyed.map(moment => clock.minute_of(moment)))
+    (until, lock) =
+      check_in(edit state, name, sent.boot_id, obeyed.map(moment => clock.minute_of(moment)))
     http.json_of(200, Instruction {
       now: tx.now,
       unlocked_until: until.map(minute => clock.start_of(minute)),
@@ -45,18 +46,28 @@ fn receive(caller: SignedIn<Text>, request: Request, sent: CheckIn) -> Response 
 
 // Returns how long the screen may stay unlocked without another check-in, and when it will lock if
 // the check-ins go on.
-pub fn check_in(edit state: State, name: Str, obeyed: Minute?) -> (Minute?, Minute?) {
+pub fn check_in(
+  edit state: State,
+  name: Str,
+  boot_id: BootId,
+  obeyed: Minute?,
+) -> (Minute?, Minute?) {
+  // A power cut may be too short to show as a silence.
+  if state.computers.get(name)?.contact is some(last) and last.boot_id != boot_id {
+    meter.lose_contact(edit state, name)
+  }
+
   var computer = error.found(state.computers.get(name))
   now = state.minute
   for minute in meter.held_minutes(state, name) {
     match verdict(minute, obeyed, now) {
-      :used => meter.charge(edit state, name, minute)
+      :used => meter.settle(edit state, name, minute, :charged)
       :locked => meter.give_back(edit state, name, minute)
       :under_way => {}
     }
   }
 
-  computer.contact = Contact { minute: now }
+  computer.contact = Contact { minute: now, boot_id }
   state.computers.put(name, computer)
 
   lock = screens.lock_time(state, name)

@@ -1,4 +1,4 @@
-import server/scenarios { move_clock }
+import server/scenarios { move_clock, power_loss, start }
 import ./scenes { group, ordinary, play, special, time_at, with_cafe }
 
 with scenarios
@@ -121,10 +121,99 @@ test "a check-in needs a computer's latest key, and has to say what it was last 
     (replaced, pc) = (cafe.pc("pc-1"), cafe.pc("pc-1"))
     expect replaced.send().status() == 401
     expect scenes.Pc { client: cafe.owner }.send().status() == 401
-    expect pc.client.post("/check-in", `{}`).status() == 400
+    expect pc.client.post("/check-in", `{"boot_id":"boot-1"}`).status() == 400
 
     _ = cafe.owner.delete("/computers/pc-1")
     cafe.set_up("pc-1")
     expect pc.send().status() == 401
+  })
+}
+
+test "after a blackout of any length, nobody is charged past their last check-in" {
+  with_cafe(cafe => {
+    var pcs = [cafe.pc("pc-1")]
+    ana = cafe.seated("Ana", "pc-1", ordinary(30))
+    play(edit pcs, 6)
+    expect cafe.balance(ana) == [240, 60, 1500]
+
+    is_server_out = each(false, true)
+    if is_server_out { power_loss() }
+    move_clock(each(5s, 1m, 2m, 3m, 5h))
+    if is_server_out { start([]) }
+
+    pcs[0].reboot()
+    expect pcs[0].check_in().text_at("status") == "paused"
+    play(edit pcs, 2)
+    expect pcs[0].is_told_to_lock() and cafe.balance(ana) == [240, 0, 1560]
+    expect cafe.resume(ana).text_at("status") == "playing"
+  })
+}
+
+test "unconfirmed time runs down, and comes back by itself when the computer stays silent" {
+  with_cafe(cafe => {
+    var pc = cafe.pc("pc-1")
+    ana = cafe.seated("Ana", "pc-1", ordinary(30))
+    _ = pc.check_in()
+    move_clock(2m)
+    expect cafe.balance(ana) == [0, 120, 1680]
+    move_clock(1m)
+    expect cafe.balance(ana) == [0, 0, 1800]
+    expect cafe.resume(ana).text_at("status") == "waiting_for_computer"
+
+    // Only the network was down, but what has been returned stays returned.
+    expect pc.check_in().text_at("status") == "playing"
+    expect cafe.balance(ana) == [0, 0, 1800]
+  })
+}
+
+test "what the attendant does in the dark confirms nothing" {
+  with_cafe(cafe => {
+    var pc = cafe.pc("pc-1")
+    cafe.set_up("pc-2")
+    ana = cafe.seated("Ana", "pc-1", ordinary(30))
+    _ = pc.check_in()
+    move_clock(2m)
+    reply = match each(0..3) {
+      0 => cafe.pause(ana)
+      1 => cafe.seat(ana, "pc-2")
+      else => cafe.unseat(ana)
+    }
+
+    expect reply.status() < 300
+    pc.reboot()
+    _ = pc.check_in()
+    expect cafe.balance(ana) == [0, 0, 1800]
+  })
+}
+
+test "a friend who still has power gets the group's minutes that come back" {
+  with_cafe(cafe => {
+    var pcs = ["pc-1", "pc-2"].map(name => cafe.pc(name))
+    (ana, ben) = (cafe.customer("Ana"), cafe.customer("Ben"))
+    barkada = cafe.sell(ana, group(10))
+    _ = cafe.join(barkada, ben)
+    for at, friend in [ana, ben] { _ = cafe.seat(friend, "pc-{at + 1}") }
+    for edit pc in pcs { _ = pc.check_in() }
+
+    play(edit pcs[1..], 10)
+    expect cafe.show(ben).text_at("computer.locks_at") == time_at(11)
+    play(edit pcs[1..], 1)
+    expect cafe.jun.get("/groups/{barkada}").int_at("seconds.used") == 600
+  })
+}
+
+test "a clock that jumps and is put right costs nobody any time" {
+  with_cafe(cafe => {
+    var pcs = [cafe.pc("pc-1")]
+    ana = cafe.seated("Ana", "pc-1", ordinary(30))
+    play(edit pcs, 3)
+    jump = each(-2h, 48h)
+    for step in [jump, -jump] {
+      move_clock(step)
+      expect pcs[0].check_in().text_at("status") == "paused"
+    }
+
+    expect cafe.balance(ana) == [60, 0, 1740]
+    expect cafe.resume(ana).text_at("locks_at") == time_at(33)
   })
 }

@@ -72,7 +72,7 @@ fn issue_key(
 fn remove(owner: Owner, request: Request, name: Str) -> Response {
   meter.write(request, owner, (state, tx) => {
     seating.check_is_vacant(error.found(state.computers.get(name)))
-    for minute in meter.held_minutes(state, name) { meter.give_back(edit state, name, minute) }
+    meter.lose_contact(edit state, name)
     state.computers.remove(name)
     api_keys.revoke_team_keys(edit tx, name)
     http.empty(204)

@@ -5,10 +5,11 @@ import server/http { Request, Response }
 import server/saved_state
 import ./clock { Minute, Window }
 import ./packages { Seat }
-import ./state { Entry, Hold, Run, State, database }
+import ./state { Entry, Hold, Outcome, Run, Sitting, State, database }
 import ./wallets
 
 // A check-in in one minute keeps a screen unlocked until this many minutes after that one's start.
+// A computer that hasn't checked in again by then is taken to have lost power.
 pub const patience = 3
 
 // Nothing ticks in the background. Instead each request first draws for the minutes that have
@@ -37,18 +38,43 @@ pub fn read<T: Copy + Owned>(request: Request, look: pure fn(State) -> T fails e
 }
 
 pub fn catch_up(edit state: State, now: Minute) {
-  // Every screen has locked after `patience` minutes, so there's nothing to draw for later ones.
+  // If the clock was set back, there's no telling how long ago the check-ins were.
+  if now < state.minute {
+    for name in state.computers.all().keys() { lose_contact(edit state, name) }
+  }
+
+  // Every computer has been given up on after `patience` minutes, so later ones change nothing.
   for minute in state.minute + 1..=min(now, state.minute + patience) {
-    for (name, computer) in state.computers.all().to_list() {
-      if computer.sitting is some(sitting)
-          and sitting.unlocked_until is some(end)
-          and minute < end {
-        hold(edit state, name, minute, sitting.customer, computer.seat)
-      }
-    }
+    start_minute(edit state, minute)
   }
 
   state.minute = now
+}
+
+fn start_minute(edit state: State, minute: Minute) {
+  // This comes first, so that friends who still have power can draw on what comes back.
+  for (name, computer) in state.computers.all().to_list() {
+    if computer.contact is some(last) and minute >= last.minute + patience {
+      lose_contact(edit state, name)
+    }
+  }
+
+  for (name, computer) in state.computers.all().to_list() {
+    if computer.sitting is some(sitting) and sitting.unlocked_until is some(end) and minute < end {
+      hold(edit state, name, minute, sitting.customer, computer.seat)
+    }
+  }
+}
+
+// The computer has lost power, so all that it hasn't confirmed is returned. Its customer may have
+// gone home by the time it's back, so they're paused until the attendant says otherwise.
+pub fn lose_contact(edit state: State, name: Str) {
+  for minute in held_minutes(state, name) { settle(edit state, name, minute, :returned) }
+  _ = state.computers.update(name, computer => {
+    computer.contact = none
+    computer.sitting =
+      computer.sitting.map(sitting => Sitting { customer: sitting.customer, is_paused: true })
+  })
 }
 
 // If nothing can pay, the minute isn't held, and the next check-in locks the screen.
@@ -61,38 +87,43 @@ fn hold(edit state: State, name: Str, minute: Minute, customer: Str, seat: Seat)
   state.holds.insert((name, minute), Hold { customer, package: wallet[choice], seat, seconds })
 }
 
-// Does nothing if that minute isn't held.
+// Gives back a minute that the customer didn't have whole. Does nothing if it isn't held.
 pub fn give_back(edit state: State, name: Str, minute: Minute) {
   held = state.holds.get((name, minute)) else return
   state.holds.remove((name, minute))
   state.edit_package(held.package, package => package.give_back(held.seconds))
 }
 
-pub fn charge(edit state: State, name: Str, minute: Minute) {
-  held = state.holds.get((name, minute)) else panic("only a minute that's held is charged")
+// Charges or returns a held minute, and puts it on the customer's statement.
+pub fn settle(edit state: State, name: Str, minute: Minute, outcome: Outcome) {
+  held = state.holds.get((name, minute)) else panic("only a minute that's held is settled")
   state.holds.remove((name, minute))
-  state.edit_package(held.package, package => package.confirm(held.seconds))
+  state.edit_package(held.package, package => match outcome {
+    :charged => package.confirm(held.seconds)
+    :returned => package.give_back(held.seconds)
+  })
 
-  // A statement has one line for a run of minutes that the same package paid for.
+  // A statement has one line for a run of minutes that went the same way.
   last = state.entries.count_under(held.customer) - 1
   if state.entries.get((held.customer, last)) is some(entry)
       and entry.package == held.package
-      and entry.event is :charged(run)
+      and entry.event is :ran(run)
       and run.computer == name
+      and run.outcome == outcome
       and run.minutes.closes == minute {
     longer = Run { ..run, minutes: Window { opens: run.minutes.opens, closes: minute + 1 } }
     state.entries.put((held.customer, last), Entry {
       ..entry,
       seconds: entry.seconds + held.seconds,
-      event: :charged(longer),
+      event: :ran(longer),
     })
   } else {
-    run = Run { computer: name, minutes: Window { opens: minute, closes: minute + 1 } }
+    run = Run { computer: name, minutes: Window { opens: minute, closes: minute + 1 }, outcome }
     state.add_entry(held.customer, Entry {
       at: clock.start_of(minute),
       package: held.package,
       seconds: held.seconds,
-      event: :charged(run),
+      event: :ran(run),
     })
   }
 }

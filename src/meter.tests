@@ -1,6 +1,6 @@
 import ./packages { Kind }
 import ./seating
-import ./state { Computer, Customer, Sitting }
+import ./state { Computer, Customer }
 
 const gaming = Seat { tier: :gaming, rate: 90 }
 
@@ -34,7 +34,7 @@ test "minutes are held only while the screen is unlocked, however late the meter
 test "minutes in a row are one line of the statement" {
   var state = ana_playing()
   catch_up(edit state, 103)
-  for minute in [101, 102] { charge(edit state, "rig", minute) }
+  for minute in [101, 102] { settle(edit state, "rig", minute, :charged) }
   expect state.package("hours").held == 0 and state.package("hours").used == 180
   expect state.entries.all().values().map(entry => Int(entry.seconds)) == [180]
 }

@@ -93,7 +93,7 @@ pub fn Cafe.pause(self, customer: Str) -> Reply { @jun.post("/customers/{custome
 pub fn Cafe.resume(self, customer: Str) -> Reply { @jun.post("/customers/{customer}/resume", "") }
 
 // The program on one of the cafe's computers.
-pub data Pc { client: TestClient, unlocked_until: Text = "null" }
+pub data Pc { client: TestClient, boots: Int = 1, unlocked_until: Text = "null" }
 
 // Sets up a computer, and switches it on.
 pub fn Cafe.pc(self, name: Str, tier: Str = "standard") -> Pc {
@@ -106,13 +106,21 @@ pub fn Cafe.pc(self, name: Str, tier: Str = "standard") -> Pc {
 
 // Checks in, but doesn't act on the reply.
 pub fn Pc.send(self) -> Reply {
-  @client.post("/check-in", `{"unlocked_until":` + @unlocked_until + "}")
+  @client.post(
+    "/check-in",
+    `{"boot_id":"` + "boot-{@boots}" + `","unlocked_until":` + @unlocked_until + "}",
+  )
 }
 
 pub fn Pc.check_in(edit self) -> Reply {
   reply = @send()
   @unlocked_until = reply.json_at("unlocked_until")
   reply
+}
+
+pub fn Pc.reboot(edit self) {
+  @boots += 1
+  @unlocked_until = "null"
 }
 
 pub fn Pc.is_told_to_lock(self) -> Bool { @unlocked_until == "null" }

@@ -44,8 +44,11 @@ pub type ComputerName = Text
 // check-in, and is none until it has been told to unlock for this customer.
 pub data Sitting { customer: Text, is_paused: Bool = false, unlocked_until: Minute? = none }
 
-// A computer's last check-in.
-pub data Contact { minute: Minute }
+// A computer makes up a new one whenever it starts.
+pub type BootId = Text where 1 <= it.size <= 100
+
+// A computer's last check-in, unless it has lost power since.
+pub data Contact { minute: Minute, boot_id: BootId }
 
 pub data Computer { seat: Seat, sitting: Sitting? = none, contact: Contact? = none }
 
@@ -63,19 +66,22 @@ pub data Hold { customer: Text, package: Text, seat: Seat, seconds: Seconds }
 // A line of a customer's statement. `seconds` is what it added to the package, or took from it.
 pub data Entry { at: Moment, package: Text, seconds: Seconds, event: Event }
 
-pub type Event = bought(Sale) | charged(Run)
+pub type Event = bought(Sale) | ran(Run)
 
 pub data Sale { offer: Name, price: Pesos, attendant: Text }
 
 // Minutes in a row at one computer.
-pub data Run { computer: Text, minutes: Window }
+pub data Run { computer: Text, minutes: Window, outcome: Outcome }
+
+// Minutes are `returned` if a power cut left them unconfirmed.
+pub type Outcome = charged | returned
 
 fn Entry.seconds_added(self) -> Int {
   if @event is :bought(_) { @seconds } else { 0 }
 }
 
 fn Entry.seconds_charged(self) -> Int {
-  if @event is :charged(_) { @seconds } else { 0 }
+  if @event is :ran(run) and run.outcome is :charged { @seconds } else { 0 }
 }
 
 pub type State {
