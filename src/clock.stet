@@ -1,5 +1,5 @@
 // Time is charged in whole clock minutes, and days and specials follow Philippine time.
-import time { TimeOfDay }
+import time { Date, TimeOfDay }
 
 // A clock minute, counted from the start of 1970.
 pub type Minute = Int
@@ -16,6 +16,8 @@ pub fn minute_of(moment: Moment) -> Minute {
 }
 
 pub fn start_of(minute: Minute) -> Moment { Moment.from_seconds(minute * 60) }
+
+pub fn local_midnight(date: Date) -> Moment { date.start_of_day() - 1m * minutes_ahead_of_utc }
 
 // The minutes from `opens` up to, but not including, `closes`.
 pub data Window { opens: Minute, closes: Minute } where opens < closes

@@ -6,7 +6,7 @@ import server/verbs { Verbs }
 import ./meter
 import ./staff { Attendant }
 import ./state { Customer, Name }
-import ./views { CustomerSummary, CustomerView }
+import ./views { CustomerSummary, CustomerView, PageSize }
 
 pub fn add_routes(edit router: http.Router<Text>) {
   router.write("POST /customers", register)
@@ -23,8 +23,6 @@ fn register(caller: Attendant, request: Request, new: NewCustomer) -> Response {
     Created(CustomerSummary { id, name: new.name }).respond()
   })
 }
-
-type PageSize = Int where 1 <= it <= 200
 
 // `name` is the start of the names to find.
 data Search is http.Query { name: Text = "", cursor: Text = "", limit: PageSize = 50 }

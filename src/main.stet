@@ -11,6 +11,7 @@ import server/saved_state
 import ./check_ins
 import ./computers
 import ./customers
+import ./extensions
 import ./groups
 import ./offers
 import ./sales
@@ -25,6 +26,7 @@ fn add_routes(edit router: http.Router<Text>) {
   customers.add_routes(edit router)
   sales.add_routes(edit router)
   groups.add_routes(edit router)
+  extensions.add_routes(edit router)
   seating.add_routes(edit router)
   check_ins.add_routes(edit router)
   router.health("/healthz", () => true)

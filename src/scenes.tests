@@ -149,3 +149,8 @@ pub fn Cafe.seated(self, name: Str, computer: Str, terms: Str) -> Text {
   expect @seat(id, computer).status() == 200
   id
 }
+
+pub fn give_minutes(attendant: TestClient, customer: Str, minutes: Int) -> Reply {
+  body = json.object().put("minutes", minutes).put("reason", "The mouse broke").finish()
+  attendant.post("/customers/{customer}/extensions", body)
+}

@@ -66,9 +66,15 @@ pub data Hold { customer: Text, package: Text, seat: Seat, seconds: Seconds }
 // A line of a customer's statement. `seconds` is what it added to the package, or took from it.
 pub data Entry { at: Moment, package: Text, seconds: Seconds, event: Event }
 
-pub type Event = bought(Sale) | ran(Run)
+pub type Event = bought(Sale) | extended(Extension) | ran(Run)
 
 pub data Sale { offer: Name, price: Pesos, attendant: Text }
+
+pub type Reason = Text
+  where it.char_count() <= 500 and not unicode.trim(it).is_empty(), "must be 1 to 500 characters"
+
+// Time that an attendant gave for free.
+pub data Extension { reason: Reason, attendant: Text }
 
 // Minutes in a row at one computer.
 pub data Run { computer: Text, minutes: Window, outcome: Outcome }
@@ -77,11 +83,20 @@ pub data Run { computer: Text, minutes: Window, outcome: Outcome }
 pub type Outcome = charged | returned
 
 fn Entry.seconds_added(self) -> Int {
-  if @event is :bought(_) { @seconds } else { 0 }
+  if @event is :bought(_) | :extended(_) { @seconds } else { 0 }
 }
 
 fn Entry.seconds_charged(self) -> Int {
   if @event is :ran(run) and run.outcome is :charged { @seconds } else { 0 }
+}
+
+// The owner's report reads the statements themselves, through this index.
+pub data EntryIndexes { extended_at: store.Index<Moment> }
+
+EntryIndexes is store.Indexes<(Text, Int), Entry> {
+  fn add_keys(edit self, _key: (Text, Int), entry: Entry) {
+    if entry.event is :extended(_) { @extended_at.add(entry.at) }
+  }
 }
 
 pub type State {
@@ -91,7 +106,8 @@ pub type State {
   // by name
   pub computers: store.Table<Text, Computer, store.InMemory, ComputerIndexes> = store.Table(),
   pub holds: store.Table<(Text, Minute), Hold> = store.Table(),  // by computer
-  pub entries: store.Table<(Text, Int), Entry> = store.Table(),  // by customer, numbered from 0
+  // by customer, numbered from 0
+  pub entries: store.Table<(Text, Int), Entry, store.InMemory, EntryIndexes> = store.Table(),
   pub minute: Minute = 0,  // The latest minute that has been drawn for.
 }
 

@@ -1,10 +1,13 @@
 // What replies show of the stored rows.
 import error
 import json { Json }
+import server/members { Members }
 import ./clock { Minute }
 import ./packages { Tier }
 import ./screens
 import ./state { Computer, State }
+
+pub type PageSize = Int where 1 <= it <= 200
 
 type KindName = special | group | free | ordinary
 
@@ -103,4 +106,11 @@ pub fn computer_with_lock(state: State, name: Str, lock: Minute?) -> ComputerVie
 
 pub fn summary(state: State, id: Str) -> CustomerSummary {
   CustomerSummary { id, name: state.customer(id).name }
+}
+
+pub data AttendantSummary is Json { id: Text, name: Text }
+
+pub fn attendant(staff: Members, id: Str) -> AttendantSummary {
+  member = staff.get(id) else panic("an account is never removed")
+  AttendantSummary { id, name: member.name }
 }
