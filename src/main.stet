@@ -17,6 +17,7 @@ import ./offers
 import ./sales
 import ./seating
 import ./staff
+import ./statements
 import ./state { database }
 
 fn add_routes(edit router: http.Router<Text>) {
@@ -24,6 +25,7 @@ fn add_routes(edit router: http.Router<Text>) {
   offers.add_routes(edit router)
   computers.add_routes(edit router)
   customers.add_routes(edit router)
+  statements.add_routes(edit router)
   sales.add_routes(edit router)
   groups.add_routes(edit router)
   extensions.add_routes(edit router)

@@ -9,7 +9,7 @@ import ./state { Computer, State }
 
 pub type PageSize = Int where 1 <= it <= 200
 
-type KindName = special | group | free | ordinary
+pub type KindName = special | group | free | ordinary
 
 data Balance { bought: Int, used: Int, unconfirmed: Int, left: Int }
 
