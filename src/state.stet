@@ -4,6 +4,7 @@ import unicode
 import server/saved_state { Tx }
 import server/store
 import ./clock { ClockTime, Minute, Window }
+import ./invariants
 import ./packages { Package, Seat, Seconds, Tier }
 
 pub type Name = Text
@@ -63,6 +64,14 @@ ComputerIndexes is store.Indexes<Text, Computer> {
 // A minute that has been drawn from a package, and that its computer hasn't confirmed yet.
 pub data Hold { customer: Text, package: Text, seat: Seat, seconds: Seconds }
 
+pub data HoldIndexes { customer_minute: store.Index<(Text, Minute)> }
+
+HoldIndexes is store.Indexes<(Text, Minute), Hold> {
+  fn add_keys(edit self, key: (Text, Minute), hold: Hold) {
+    @customer_minute.add_unique((hold.customer, key.1))
+  }
+}
+
 // A line of a customer's statement. `seconds` is what it added to the package, or took from it.
 pub data Entry { at: Moment, package: Text, seconds: Seconds, event: Event }
 
@@ -82,14 +91,6 @@ pub data Run { computer: Text, minutes: Window, outcome: Outcome }
 // Minutes are `returned` if a power cut left them unconfirmed.
 pub type Outcome = charged | returned
 
-fn Entry.seconds_added(self) -> Int {
-  if @event is :bought(_) | :extended(_) { @seconds } else { 0 }
-}
-
-fn Entry.seconds_charged(self) -> Int {
-  if @event is :ran(run) and run.outcome is :charged { @seconds } else { 0 }
-}
-
 // The owner's report reads the statements themselves, through this index.
 pub data EntryIndexes { extended_at: store.Index<Moment> }
 
@@ -105,7 +106,8 @@ pub type State {
   pub packages: store.Table<Text, Package> = store.Table(),
   // by name
   pub computers: store.Table<Text, Computer, store.InMemory, ComputerIndexes> = store.Table(),
-  pub holds: store.Table<(Text, Minute), Hold> = store.Table(),  // by computer
+  // by computer
+  pub holds: store.Table<(Text, Minute), Hold, store.InMemory, HoldIndexes> = store.Table(),
   // by customer, numbered from 0
   pub entries: store.Table<(Text, Int), Entry, store.InMemory, EntryIndexes> = store.Table(),
   pub minute: Minute = 0,  // The latest minute that has been drawn for.
@@ -146,42 +148,31 @@ pub State is saved_state.Stored {
 
   fn rules(before: State, after: State, edit tx: Tx) {
     // A new table won't compile until it's listed here.
-    State { offers: _, customers, packages: _, computers: _, holds, entries, minute: _ } = after
+    State { offers: _, customers: _, packages: _, computers: _, holds: _, entries: _, minute: _ } =
+      after
 
-    none_removed = customers.all_changes(before.customers, (_, _, now) => now is not none)
-    tx.guard_rule("a customer is never removed", none_removed)
-
-    bought_adds_up = entries.totals_match(
-      before.entries,
-      key: entry => entry.package,
-      amount: entry => entry.seconds_added(),
-      totals: after.packages,
-      totals_before: before.packages,
-      total: package => package.bought,
+    tx.guard_rule("customers and packages are kept", invariants.nothing_is_removed(before, after))
+    tx.guard_rule(
+      "a charge lies between two check-ins",
+      invariants.charges_are_confirmed(before, after, tx.now),
     )
-
-    tx.guard_rule("a package has just the time that statements show was added", bought_adds_up)
-
-    used_adds_up = entries.totals_match(
-      before.entries,
-      key: entry => entry.package,
-      amount: entry => entry.seconds_charged(),
-      totals: after.packages,
-      totals_before: before.packages,
-      total: package => package.used,
+    tx.guard_rule("a minute is drawn for once", invariants.minutes_are_new(before, after))
+    tx.guard_rule(
+      "no balance runs down under a special",
+      invariants.specials_pay_first(before, after),
     )
-
-    tx.guard_rule("a package has used just the time that statements show was charged", used_adds_up)
-
-    held_adds_up = holds.totals_match(
-      before.holds,
-      key: hold => hold.package,
-      amount: hold => hold.seconds,
-      totals: after.packages,
-      totals_before: before.packages,
-      total: package => package.held,
+    tx.guard_rule("a new special takes over at once", invariants.specials_take_over(before, after))
+    tx.guard_rule("a group keeps its size", invariants.groups_keep_their_size(before, after))
+    tx.guard_rule(
+      "a group pays minute for minute",
+      invariants.groups_pay_by_the_minute(before, after),
     )
-
-    tx.guard_rule("a package holds back just the minutes that await a check-in", held_adds_up)
+    tx.guard_rule("time that's added is on a statement", invariants.bought_adds_up(before, after))
+    tx.guard_rule("time that's used is on a statement", invariants.used_adds_up(before, after))
+    tx.guard_rule("time that's held awaits a check-in", invariants.held_adds_up(before, after))
+    tx.guard_rule(
+      "sales and extensions are on record",
+      invariants.credits_are_recorded(before, after, tx.user_id, tx.now),
+    )
   }
 }

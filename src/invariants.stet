@@ -1,0 +1,129 @@
+// What every change has to keep true, whichever route made it. These are written from NOTES.md, and
+// call nothing of the meter's, so that a slip there isn't repeated here.
+import ./clock { Minute }
+import ./state { Entry, Hold, Run, State }
+
+pub fn nothing_is_removed(before: State, after: State) -> Bool {
+  after.customers.all_changes(before.customers, (_, _, now) => now is not none)
+    and after.packages.all_changes(before.packages, (_, was, now) => {
+      now is some(package) and (was is none or was?.kind == package.kind)
+    })
+}
+
+fn charged_run(entry: Entry?) -> Run? {
+  :ran(run) = try entry?.event else return none
+  if run.outcome is :charged { run } else { none }
+}
+
+// Each newly charged minute lies between the computer's last check-in and one that it's making now,
+// with no restart and no silence of three minutes between them.
+pub fn charges_are_confirmed(before: State, after: State, now: Moment) -> Bool {
+  after.entries.all_changes(before.entries, (_, was, entry) => {
+    run = charged_run(entry) else return true
+    first_new = charged_run(was)?.minutes.closes else run.minutes.opens
+    last = before.computers.get(run.computer)?.contact else return false
+    this = after.computers.get(run.computer)?.contact else return false
+    this.boot_id == last.boot_id
+      and last.minute <= first_new
+      and run.minutes.closes <= this.minute < last.minute + 3
+      and this.minute <= now.seconds().floor_div(60)
+  })
+}
+
+pub fn minutes_are_new(before: State, after: State) -> Bool {
+  after.holds.all_changes(before.holds, ((_, minute), was, hold) => {
+    hold is none or was is not none or before.minute < minute <= after.minute
+  })
+}
+
+// Whether this minute takes from a balance although one of the customer's specials covers it.
+fn is_needless(state: State, minute: Minute, hold: Hold) -> Bool {
+  customer = state.customers.get(hold.customer) else return false
+  hold.seconds > 0 and customer.wallet.any(id => {
+    state.packages.get(id)?.kind is some(:special(tier, window))
+      and (tier is :gaming or hold.seat.tier is :standard)
+      and window.opens <= minute < window.closes
+  })
+}
+
+pub fn specials_pay_first(before: State, after: State) -> Bool {
+  after.holds.all_changes(before.holds, ((_, minute), _, now) => {
+    not (now is some(hold) and is_needless(after, minute, hold))
+  })
+}
+
+// The same rule, for a change that leaves the minute alone and adds to the wallet.
+pub fn specials_take_over(before: State, after: State) -> Bool {
+  after.customers.all_changes(before.customers, (id, _, _) => {
+    (_, hold) = after.holds.find(it => it.customer_minute, (id, after.minute)) else return true
+    not is_needless(after, after.minute, hold)
+  })
+}
+
+pub fn groups_keep_their_size(before: State, after: State) -> Bool {
+  after.packages.all_changes(before.packages, (_, was, now) => {
+    not (was is some(group) and group.kind is :group(_) and now?.bought != group.bought)
+  })
+}
+
+pub fn groups_pay_by_the_minute(before: State, after: State) -> Bool {
+  after.entries.all_changes(before.entries, (_, _, now) => {
+    entry = now else return true
+    :ran(run) = entry.event else return true
+    after.packages.get(entry.package)?.kind is not some(:group(_))
+      or entry.seconds == (run.minutes.closes - run.minutes.opens) * 60
+  })
+}
+
+pub fn bought_adds_up(before: State, after: State) -> Bool {
+  after.entries.totals_match(
+    before.entries,
+    key: entry => entry.package,
+    amount: entry => if entry.event is :ran(_) { 0 } else { entry.seconds },
+    totals: after.packages,
+    totals_before: before.packages,
+    total: package => package.bought,
+  )
+}
+
+pub fn used_adds_up(before: State, after: State) -> Bool {
+  after.entries.totals_match(
+    before.entries,
+    key: entry => entry.package,
+    amount: entry => if entry.event is :ran(run) and run.outcome is :charged {
+      entry.seconds
+    } else {
+      0
+    },
+    totals: after.packages,
+    totals_before: before.packages,
+    total: package => package.used,
+  )
+}
+
+pub fn held_adds_up(before: State, after: State) -> Bool {
+  after.holds.totals_match(
+    before.holds,
+    key: hold => hold.package,
+    amount: hold => hold.seconds,
+    totals: after.packages,
+    totals_before: before.packages,
+    total: package => package.held,
+  )
+}
+
+// A sale or an extension names whoever made it, has the true time, and is never changed or removed.
+pub fn credits_are_recorded(before: State, after: State, user: Str, now: Moment) -> Bool {
+  after.entries.all_changes(before.entries, (_, was, changed) => {
+    entry = changed else return false
+    if was is some(earlier) {
+      return earlier == entry or (earlier.event is :ran(_) and entry.event is :ran(_))
+    }
+
+    match entry.event {
+      :bought(sale) => sale.attendant == user and entry.at == now
+      :extended(extension) => extension.attendant == user and entry.at == now
+      :ran(_) => true
+    }
+  })
+}

@@ -1,0 +1,122 @@
+// These tests break each rule on purpose. The routes never do, so nothing else would notice if one
+// were weakened or removed.
+import server/saved_state
+import ./clock { Window }
+import ./meter
+import ./packages { Kind, Package, Seat }
+import ./state { BootId, Computer, Contact, Customer, Extension, Sitting }
+
+const seat = Seat { tier: :standard, rate: 60 }
+
+fn add_package(edit state: State, id: Str, kind: Kind, seconds: Size) {
+  var package = Package(kind)
+  package.add(seconds)
+  state.packages.put(id, package)
+  _ = state.customers.update("ana", ana => ana.wallet.push(id))
+}
+
+fn hear_from_pc(edit state: State, minute: Minute, boot_id: BootId = "boot") {
+  _ = state.computers.update("pc", pc => { pc.contact = Contact { minute, boot_id } })
+}
+
+fn extension_by(attendant: Str) -> Entry {
+  Entry {
+    at: clock.start_of(102),
+    package: "free",
+    seconds: 60,
+    event: :extended(Extension { reason: "why", attendant }),
+  }
+}
+
+// Ana's computer checked in at minute 100, and her group has minutes 101 and 102 held.
+fn ana_playing() -> State {
+  var state = State { minute: 100 }
+  state.customers.insert("ana", Customer { name: "Ana" })
+  add_package(edit state, "group", :group(:standard), 600)
+  add_package(edit state, "free", :free, 0)
+  state.computers.insert("pc", Computer {
+    seat,
+    sitting: Sitting { customer: "ana", unlocked_until: 103 },
+  })
+
+  hear_from_pc(edit state, 100)
+  meter.catch_up(edit state, 102)
+  state
+}
+
+// Returns the name of the first rule that Jun's change at this minute breaks, or "".
+fn broken_by(change: fn(edit State), minute: Minute = 102, before: State = ana_playing()) -> Text {
+  var after = copy before, tx = saved_state.fake_tx("jun", clock.start_of(minute))
+  change(edit after)
+  saved_state.run_rules(before, after, edit tx)
+  tx.broken_rule.map(rule => "{rule.text()}") else ""
+}
+
+fn charge(minute: Minute, at: Minute, boot_id: BootId = "boot") -> Text {
+  broken_by(minute: at, change: state => {
+    meter.settle(edit state, "pc", minute, :charged)
+    hear_from_pc(edit state, at, boot_id)
+  })
+}
+
+test "a charge needs a check-in after the minute, with no restart or silence before it" {
+  rule = "a charge lies between two check-ins"
+  expect charge(101, 102) == ""
+  expect charge(102, 102) == rule
+  expect charge(101, 103) == rule
+  expect charge(101, 102, "another boot") == rule
+  expect broken_by(state => meter.settle(edit state, "pc", 101, :charged)) == rule
+}
+
+fn hold_minute(edit state: State, minute: Minute) {
+  state.minute = 103
+  state.edit_package("group", group => group.hold(60))
+  state.holds.put(("pc", minute), Hold { customer: "ana", package: "group", seat, seconds: 60 })
+}
+
+test "a minute is drawn for once, and not from a balance while a special covers it" {
+  expect broken_by(state => hold_minute(edit state, 103)) == ""
+  expect broken_by(state => hold_minute(edit state, each(100, 104))) == "a minute is drawn for once"
+
+  var covered = ana_playing()
+  add_package(edit covered, "night", :special(:gaming, Window { opens: 103, closes: 200 }), 0)
+  expect broken_by(state => hold_minute(edit state, 103), before: covered)
+    == "no balance runs down under a special"
+
+  now_on = Kind.special(:standard, Window { opens: 102, closes: 200 })
+  expect broken_by(state => add_package(edit state, "night", now_on, 0))
+    == "a new special takes over at once"
+}
+
+test "no time is made or lost" {
+  expect broken_by(state => state.packages.remove("free")) == "customers and packages are kept"
+  expect broken_by(state => state.edit_package("group", it => it.add(60)))
+    == "a group keeps its size"
+  expect broken_by(state => state.edit_package("free", it => it.add(60)))
+    == "time that's added is on a statement"
+  expect broken_by(state => state.edit_package("group", it => it.confirm(60)))
+    == "time that's used is on a statement"
+  expect broken_by(state => state.holds.remove(("pc", 101))) == "time that's held awaits a check-in"
+
+  var dear = ana_playing()
+  _ = dear.holds.update(("pc", 101), hold => { hold.seconds = 90 })
+  expect broken_by(state => meter.settle(edit state, "pc", 101, :returned), before: dear)
+    == "a group pays minute for minute"
+}
+
+fn extend_as(edit state: State, attendant: Str) {
+  state.edit_package("free", free => free.add(60))
+  state.add_entry("ana", extension_by(attendant))
+}
+
+test "an extension can't be put down to someone else, backdated or rewritten" {
+  rule = "sales and extensions are on record"
+  expect broken_by(state => extend_as(edit state, "jun")) == ""
+  expect broken_by(state => extend_as(edit state, "mia")) == rule
+  expect broken_by(state => extend_as(edit state, "jun"), minute: 103) == rule
+
+  var extended = ana_playing()
+  extend_as(edit extended, "mia")
+  expect broken_by(state => state.entries.put(("ana", 0), extension_by("jun")), before: extended)
+    == rule
+}
