@@ -26,7 +26,7 @@ fn assign_seat(caller: Attendant, request: Request, id: Str, wanted: Assignment)
 
 fn end_sitting(caller: Attendant, request: Request, id: Str) -> Response {
   meter.write(request, caller, (state, _) => {
-    _ = unseat(edit state, computer_of(state, id))
+    unseat(edit state, id)
     http.empty(204)
   })
 }
@@ -64,7 +64,8 @@ pub fn seat(edit state: State, customer: Str, name: Str) {
   if current == name { return }
   check_is_vacant(error.found(state.computers.get(name)))
 
-  is_paused = current is some(old_name) and unseat(edit state, old_name).is_paused
+  is_paused = current is some(old_name) and sitting_at(state, old_name).is_paused
+  if current is not none { unseat(edit state, customer) }
   set_sitting(edit state, name, Sitting { customer, is_paused })
 }
 
@@ -78,10 +79,8 @@ pub fn set_paused(edit state: State, customer: Str, is_paused: Bool) -> Text {
   name
 }
 
-fn unseat(edit state: State, name: Str) -> Sitting {
-  sitting = sitting_at(state, name)
-  set_sitting(edit state, name, none)
-  sitting
+pub fn unseat(edit state: State, customer: Str) {
+  set_sitting(edit state, computer_of(state, customer), none)
 }
 
 fn sitting_at(state: State, name: Str) -> Sitting {
