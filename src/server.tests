@@ -1,0 +1,127 @@
+// Tests of the whole server: who may call what, calls at the same time, and crashes.
+import json
+import tasks
+import server/access_test { Customer }
+import server/request_search
+import server/scenarios { Reply, TestClient, move_clock, power_loss, start }
+import ./scenes {
+  Cafe, field, give_minutes, group, hired, logged_in, ordinary, play, special, with_cafe,
+  with_server,
+}
+
+with scenarios
+
+test "when friends check in at once for a group's last minutes, each minute goes to one of them" {
+  with_cafe(cafe => {
+    var pcs = ["pc-1", "pc-2", "pc-3"].map(name => cafe.pc(name))
+    friends = ["Ana", "Ben", "Cai"].map(name => cafe.customer(name))
+    barkada = cafe.sell(friends[0], group(4))
+    for at, friend in friends {
+      _ = cafe.join(barkada, friend)
+      _ = cafe.seat(friend, "pc-{at + 1}")
+    }
+
+    for edit pc in pcs { _ = pc.check_in() }
+    move_clock(2m)
+    replies = simulate(only: [], () => tasks.map_index(4, at => if at < 3 {
+      pcs[at].send()
+    } else {
+      cafe.leave(barkada, friends[2])
+    }))
+
+    expect replies[..3].map(reply => reply.text_at("status"))
+      == ["playing", "out_of_time", "out_of_time"]
+
+    for at, edit pc in pcs { pc.unlocked_until = replies[at].json_at("unlocked_until") }
+    play(edit pcs, 1)
+    expect cafe.jun.get("/groups/{barkada}").json_at("seconds")
+      == `{"bought":240,"used":240,"unconfirmed":0,"left":0}`
+  })
+}
+
+test "whatever fails, a top-up or an extension that's sent again counts once" {
+  with_cafe(cafe => {
+    (ana, hour) = (cafe.customer("Ana"), cafe.offer(ordinary(60)))
+    _ = simulate(() => tasks.map_index(2, at => top_up_or_extend(cafe, ana, hour, at)))
+    for at in 0..2 { expect top_up_or_extend(cafe, ana, hour, at).status() == 201 }
+
+    power_loss()
+    start([])
+    shown = cafe.show(ana)
+    expect [0, 1].map(at => shown.int_at("packages.{at}.minutes_left")).sorted() == [5, 60]
+    report = cafe.owner.get("/reports/extensions?from=2027-03-01&through=2027-03-01")
+    expect report.int_at("totals.0.minutes") == 5
+  })
+}
+
+fn top_up_or_extend(cafe: Cafe, customer: Str, offer: Str, at: Int) -> Reply {
+  jun = cafe.jun.with_header("idempotency-key", "key-{at}")
+  if at == 1 { return give_minutes(jun, customer, 5) }
+  jun.post("/customers/{customer}/purchases", field("offer", offer))
+}
+
+test "whatever fails during a check-in, its minute is charged once or returned" {
+  with_cafe(cafe => {
+    var pcs = [cafe.pc("pc-1")]
+    ana = cafe.seated("Ana", "pc-1", ordinary(10))
+    play(edit pcs, 2)
+    move_clock(1m)
+    replies = simulate(() => tasks.map_index(2, _ => pcs[0].send()))
+
+    power_loss()
+    move_clock(1h)
+    start([])
+    balance = cafe.balance(ana)
+    was_confirmed = replies.any(reply => reply.end is :status(200))
+    expect balance == [60, 0, 540] or (not was_confirmed and balance == [0, 0, 600])
+  })
+}
+
+const owner_routes = [
+  "/staff/*",
+  "/reports/*",
+  "POST /offers",
+  "DELETE /offers/*",
+  "PUT POST DELETE /computers/*",
+]
+
+// The staff share everything, so this is one shift's worth of the cafe, with a use of each route.
+fn set_up_shift(name: Str) -> Customer {
+  owner = logged_in("owner")
+  cafe = Cafe { owner, jun: hired(owner, name) }
+  change =
+    json.object().put("old_password", "{name}2 password").put("new_password", "{name} secret")
+  _ = hired(owner, "{name}2").put("/password", change.finish())
+
+  (pc_name, rig_name) = ("pc-{name}", "rig-{name}")
+  var pc = cafe.pc(pc_name)
+  cafe.set_up(rig_name, "gaming")
+
+  (ana, ben) = (cafe.seated("{name} ana", pc_name, ordinary(2)), cafe.customer("{name} ben"))
+  barkada = cafe.sell(ana, group(2))
+  _ = cafe.sell(ben, special("17:02", "17:05"))
+  _ = cafe.join(barkada, ben)
+  _ = cafe.seat(ben, rig_name)
+  _ = cafe.pause(ben)
+  _ = cafe.resume(ben)
+  _ = give_minutes(cafe.jun, ana, 1)
+  _ = pc.check_in()
+  _ = pc.check_in()
+  _ = owner.get("/reports/extensions?from=2027-03-01&through=2027-03-01")
+
+  Customer {
+    people: [cafe.jun, pc.client],
+    staff: [owner],
+    staff_only: owner_routes.map(route => Text(route)),
+    refused: [(pc.client, "/* except /check-in /login /healthz"), (cafe.jun, "/check-in")],
+  }
+}
+
+test "each route refuses those whom it isn't for" {
+  set_time_limit(5m)
+  access_test.run(with_server, set_up_shift, [:shared("/*")])
+}
+
+test "no sequence of requests breaks a rule" (seed: request_search.Seed) {
+  request_search.run(with_server, seed, set_up_shift)
+}
