@@ -52,6 +52,11 @@ pub fn check_in(
   boot_id: BootId,
   obeyed: Minute?,
 ) -> (Minute?, Minute?) {
+  // The first check-in after a restart charges nothing.
+  claim if (old state).computers.row(name)?.contact is some(last) and last.boot_id != boot_id {
+    meter.charges_nothing(old state, state)
+  }
+
   // A power cut may be too short to show as a silence.
   if state.computers.get(name)?.contact is some(last) and last.boot_id != boot_id {
     meter.lose_contact(edit state, name)
@@ -59,14 +64,7 @@ pub fn check_in(
 
   var computer = error.found(state.computers.get(name))
   now = state.minute
-  for minute in meter.held_minutes(state, name) {
-    match verdict(minute, obeyed, now) {
-      :used => meter.settle(edit state, name, minute, :charged)
-      :locked => meter.give_back(edit state, name, minute)
-      :under_way => {}
-    }
-  }
-
+  settle_minutes(edit state, name, obeyed)
   computer.contact = Contact { minute: now, boot_id }
   state.computers.put(name, computer)
 
@@ -75,6 +73,23 @@ pub fn check_in(
   if edit computer.sitting is some(sitting) { sitting.unlocked_until = until }
   state.computers.put(name, computer)
   (until, lock)
+}
+
+fn settle_minutes(edit state: State, name: Str, obeyed: Minute?) {
+  claim if every minute: Minute { (old state).holds.row((name, minute)) is none } {
+    identical(state, old state)
+  }
+
+  minutes = meter.held_minutes(state, name)
+  for minute in minutes {
+    invariant if minutes.is_empty() { identical(state, old state) }
+
+    match verdict(minute, obeyed, state.minute) {
+      :used => meter.settle(edit state, name, minute, :charged)
+      :locked => meter.give_back(edit state, name, minute)
+      :under_way => {}
+    }
+  }
 }
 
 type Verdict = used | under_way | locked

@@ -38,6 +38,9 @@ pub fn read<T: Copy + Owned>(request: Request, look: pure fn(State) -> T fails e
 }
 
 pub fn catch_up(edit state: State, now: Minute) {
+  // The passing of time never charges anyone, however long the computers are silent.
+  claim charges_nothing(old state, state)
+
   // If the clock was set back, there's no telling how long ago the check-ins were.
   if now < state.minute {
     for name in state.computers.all().keys() { lose_contact(edit state, name) }
@@ -52,6 +55,8 @@ pub fn catch_up(edit state: State, now: Minute) {
 }
 
 fn start_minute(edit state: State, minute: Minute) {
+  claim charges_nothing(old state, state)
+
   // This comes first, so that friends who still have power can draw on what comes back.
   for (name, computer) in state.computers.all().to_list() {
     if computer.contact is some(last) and minute >= last.minute + patience {
@@ -69,7 +74,18 @@ fn start_minute(edit state: State, minute: Minute) {
 // The computer has lost power, so all that it hasn't confirmed is returned. Its customer may have
 // gone home by the time it's back, so they're paused until the attendant says otherwise.
 pub fn lose_contact(edit state: State, name: Str) {
-  for minute in held_minutes(state, name) { settle(edit state, name, minute, :returned) }
+  claim charges_nothing(old state, state)
+  claim every minute: Minute { state.holds.row((name, minute)) is none }
+
+  minutes = held_minutes(state, name)
+  for done, minute in minutes {
+    invariant every other: Minute {
+      if state.holds.row((name, other)) is not none { minutes[done..].has(other) }
+    }
+
+    settle(edit state, name, minute, :returned)
+  }
+
   _ = state.computers.update(name, computer => {
     computer.contact = none
     computer.sitting =
@@ -79,6 +95,13 @@ pub fn lose_contact(edit state: State, name: Str) {
 
 // If nothing can pay, the minute isn't held, and the next check-in locks the screen.
 fn hold(edit state: State, name: Str, minute: Minute, customer: Str, seat: Seat) {
+  claim charges_nothing(old state, state)
+
+  // While a special in the customer's wallet covers the seat, no balance runs down.
+  claim if has_special(old state, customer, seat, minute) {
+    every id: Text { state.packages.row(id) == (old state).packages.row(id) }
+  }
+
   wallet = state.customer(customer).wallet
   contents = wallets.contents(state, wallet)
   choice = packages.payer(contents, seat, minute) else return
@@ -89,6 +112,8 @@ fn hold(edit state: State, name: Str, minute: Minute, customer: Str, seat: Seat)
 
 // Gives back a minute that the customer didn't have whole. Does nothing if it isn't held.
 pub fn give_back(edit state: State, name: Str, minute: Minute) {
+  claim charges_nothing(old state, state)
+
   held = state.holds.get((name, minute)) else return
   state.holds.remove((name, minute))
   state.edit_package(held.package, package => package.give_back(held.seconds))
@@ -96,6 +121,10 @@ pub fn give_back(edit state: State, name: Str, minute: Minute) {
 
 // Charges or returns a held minute, and puts it on the customer's statement.
 pub fn settle(edit state: State, name: Str, minute: Minute, outcome: Outcome) {
+  claim if outcome is :returned { charges_nothing(old state, state) }
+  claim state.holds.row((name, minute)) is none
+    and state.holds.differs_only_at((old state).holds, (name, minute))
+
   held = state.holds.get((name, minute)) else panic("only a minute that's held is settled")
   state.holds.remove((name, minute))
   state.edit_package(held.package, package => match outcome {
@@ -130,6 +159,10 @@ pub fn settle(edit state: State, name: Str, minute: Minute, outcome: Outcome) {
 
 // The minutes that are held at a computer, oldest first.
 pub fn held_minutes(state: State, name: Str) -> List<Minute> {
+  claim every minute: Minute {
+    result.has(minute) == (state.holds.row((name, minute)) is not none)
+  }
+
   state.holds.all().under(name).keys().map(((_, minute)) => minute)
 }
 
@@ -141,5 +174,18 @@ pub fn apply_special(edit state: State, customer: Str, special: Str) {
   if state.package(special).can_pay(held.seat, now) {
     give_back(edit state, name, now)
     hold(edit state, name, now, customer, held.seat)
+  }
+}
+
+// No package's used time has changed.
+pub spec fn charges_nothing(before: State, after: State) -> Bool {
+  every id: Text {
+    after.packages.row(id)?.used == before.packages.row(id)?.used
+  }
+}
+
+spec fn has_special(state: State, customer: Str, seat: Seat, minute: Minute) -> Bool {
+  state.customers.row(customer) is some(found) and any id in found.wallet {
+    state.packages.row(id) is some(package) and packages.is_valid_special(package, seat, minute)
   }
 }

@@ -125,7 +125,7 @@ pub fn payer(wallet: [Package], seat: Seat, minute: Minute) -> Size? {
   best
 }
 
-spec fn is_valid_special(package: Package, seat: Seat, minute: Minute) -> Bool {
+pub spec fn is_valid_special(package: Package, seat: Seat, minute: Minute) -> Bool {
   package.kind is :special(tier, window)
     and (tier is :gaming or seat.tier is :standard)
     and window.opens <= minute < window.closes
