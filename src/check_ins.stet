@@ -80,10 +80,7 @@ fn settle_minutes(edit state: State, name: Str, obeyed: Minute?) {
     identical(state, old state)
   }
 
-  minutes = meter.held_minutes(state, name)
-  for minute in minutes {
-    invariant if minutes.is_empty() { identical(state, old state) }
-
+  for minute in meter.held_minutes(state, name) {
     match verdict(minute, obeyed, state.minute) {
       :used => meter.settle(edit state, name, minute, :charged)
       :locked => meter.give_back(edit state, name, minute)
