@@ -21,3 +21,22 @@ SPEC.md is a short brief. Each question has the answer that the service gives to
 4. Nobody is charged for a minute that they couldn't use, or twice for the same minute.
 5. The screen locks when the service said it would, unless something has changed since.
 6. Every free extension is in the owner's report, under the attendant who gave it.
+
+## Other rules
+- A computer that checks in during one minute is given up on as the third minute after it starts.
+- After a power cut or a restart, the customer stays paused until the attendant resumes them, since
+  they may have gone home. A paused customer who is moved stays paused.
+- If the service's clock is set back, or jumps forward by minutes, it's treated as a power cut.
+- Time runs only once the computer has been told to unlock. Someone who runs out of time keeps their
+  seat, and the screen unlocks again as soon as something can pay.
+- Time for gaming seats is good on standard ones, and free time is good on any. Of a customer's
+  groups, those for standard seats pay first, and then the one that they joined first.
+- If a group has fewer minutes than friends playing, they go by the order of the computers' names.
+  A friend who leaves partway through a minute keeps that minute.
+- A special is for the window that's open at the sale, or else the next one. It pays for the minute
+  in which it's bought, and isn't sold to someone who has a special for all those hours and seats.
+- Seconds of ordinary hours that don't make a whole minute stay on the balance for the next top-up.
+- No offer is priced at 0, so free time can only be given as an extension.
+- A computer can't be repriced or removed while someone is at it. An owner can't be dismissed.
+- Quotas: 250 computers, 500 offers, 20 unspent packages for a customer, 100,000 minutes in one sale
+  or extension, and 1,000,000 in one balance. A computer's rate is 60 to 600 seconds a minute.
