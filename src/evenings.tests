@@ -44,7 +44,7 @@ const seats = [
 ]
 
 // Times are in seconds.
-data Pc { has_power: Bool = true, boots: Int = 0, unlocked_until: Int? = none, user: Text = "" }
+data Pc { has_power: Bool = true, boots: Int = 0, unlocked_until: Int? = none }
 data Special { customer: Text, tier: Tier, opens: Int, closes: Int }
 
 data Room {
@@ -74,11 +74,9 @@ fn Room.change<T: Owned>(edit self, make: fn(edit State, edit Tx) -> T fails err
 fn Room.wait(edit self, seconds: Int) {
   for _ in 0..seconds / 10 {
     for at, pc in @pcs {
-      is_still_theirs = @state.computers.get("pc{at}")?.sitting is some(sitting)
-        and sitting.customer == pc.user
-        and not sitting.is_paused
-      if pc.unlocked_until is some(end) and @now < end and is_still_theirs {
-        @usable.get_or_insert((pc.user, "pc{at}", @now / 60), 0) += 10
+      sitting = @state.computers.get("pc{at}")?.sitting else continue
+      if pc.unlocked_until is some(end) and @now < end and not sitting.is_paused {
+        @usable.get_or_insert((sitting.customer, "pc{at}", @now / 60), 0) += 10
       }
     }
 
@@ -93,10 +91,7 @@ fn Room.check_in(edit self, at: Which, gets_reply: Bool = true) {
   (until, _) = @change((state, _) => check_ins.check_in(edit state, "pc{at}", "{pc.boots}", obeyed))
     else panic("a check-in is never refused")
   @last_check_in[at] = @now
-  if gets_reply {
-    @pcs[at].unlocked_until = until.map(minute => minute * 60)
-    @pcs[at].user = @state.computers.get("pc{at}")?.sitting?.customer else ""
-  }
+  if gets_reply { @pcs[at].unlocked_until = until.map(minute => minute * 60) }
 }
 
 fn Room.play(edit self, half_minutes: Int) {
@@ -277,5 +272,15 @@ test "nobody is wronged, whatever happens in an evening" (steps: List<(Step, Boo
 
   room.expect_true_forecast()
   room.expect_exact_groups()
+  room.expect_no_harm()
+}
+
+test "someone who takes over a screen that's still unlocked can use it, even if a reply is lost" {
+  var room = busy_room()
+  for step in [Step.seat(0, 3), :seat(1, 0), :lose_reply(0), :silence(2), :play(4)] {
+    room.take_step(step)
+  }
+
+  expect room.charges().any(charge => charge.0 == "c1" and charge.2 == opening / 60 + 1)
   room.expect_no_harm()
 }
