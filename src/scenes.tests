@@ -1,6 +1,5 @@
 // Helpers for the tests that run the real server on a simulated network, disk and clock. A scene
 // begins on 2027-03-01, just after 17:00 in the Philippines.
-import arrays
 import json
 import server/scenarios { Reply, TestClient, anonymous, as_user, move_clock }
 import ./main
@@ -137,9 +136,9 @@ pub fn play(edit pcs: [Pc], minutes: Int) {
 pub fn time_at(minutes: Int) -> Text { "{Moment.from_seconds(1_803_891_600) + 1m * minutes}" }
 
 // The seconds that one of a customer's packages has used, has unconfirmed and has left.
-pub fn Cafe.balance(self, customer: Str, at: Int = 0) -> [Int; 3] {
+pub fn Cafe.balance(self, customer: Str, at: Int = 0) -> List<Int> {
   shown = @show(customer)
-  arrays.map(["used", "unconfirmed", "left"], part => shown.int_at("packages.{at}.seconds.{part}"))
+  ["used", "unconfirmed", "left"].map(part => shown.int_at("packages.{at}.seconds.{part}"))
 }
 
 // A new customer who has bought this, and is sent to that computer.

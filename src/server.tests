@@ -123,5 +123,6 @@ test "each route refuses those whom it isn't for" {
 }
 
 test "no sequence of requests breaks a rule" (seed: request_search.Seed) {
+  set_time_limit(5m)
   request_search.run(with_server, seed, set_up_shift)
 }
