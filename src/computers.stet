@@ -10,7 +10,7 @@ import ./screens
 import ./seating
 import ./meter
 import ./staff { Attendant, Owner }
-import ./state { Computer, ComputerName }
+import ./state { Computer, ComputerName, State }
 import ./views { ComputerView }
 
 const max_computers = 250
@@ -42,16 +42,21 @@ table usual_rate(tier: Tier) -> Rate {
 fn set_up(owner: Owner, request: Request, name: ComputerName, setup: Setup) -> Response {
   seat = Seat { tier: setup.tier, rate: setup.rate else usual_rate(setup.tier) }
   meter.write(request, owner, (state, _) => {
-    if not state.computers.has(name) and state.computers.size() >= max_computers {
-      fail error.conflict("The cafe has too many computers.", code: "too_many_computers")
-    }
-
-    var computer = state.computers.get(name) else Computer { seat }
-    if computer.seat != seat { seating.check_is_vacant(computer) }
-    computer.seat = seat
-    state.computers.put(name, computer)
+    install(edit state, name, seat)
     http.json_of(200, views.computer(state, name))
   })
+}
+
+// Adds a computer, or reprices it.
+pub fn install(edit state: State, name: Str, seat: Seat) {
+  if not state.computers.has(name) and state.computers.size() >= max_computers {
+    fail error.conflict("The cafe has too many computers.", code: "too_many_computers")
+  }
+
+  var computer = state.computers.get(name) else Computer { seat }
+  if computer.seat != seat { seating.check_is_vacant(computer) }
+  computer.seat = seat
+  state.computers.put(name, computer)
 }
 
 // The reply is the only place where the key is shown. The computer's last key stops working.
@@ -71,10 +76,14 @@ fn issue_key(
 
 fn remove(owner: Owner, request: Request, name: Str) -> Response {
   meter.write(request, owner, (state, tx) => {
-    seating.check_is_vacant(error.found(state.computers.get(name)))
-    meter.lose_contact(edit state, name)
-    state.computers.remove(name)
+    uninstall(edit state, name)
     api_keys.revoke_team_keys(edit tx, name)
     http.empty(204)
   })
+}
+
+pub fn uninstall(edit state: State, name: Str) {
+  seating.check_is_vacant(error.found(state.computers.get(name)))
+  meter.lose_contact(edit state, name)
+  state.computers.remove(name)
 }

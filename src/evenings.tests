@@ -1,13 +1,14 @@
 // Plays out generated evenings. The test keeps its own record of the room: which screens were
-// really unlocked, for whom, and when the power failed. Statements are then held against that.
+// really unlocked, for whom, and when the power failed. Each charge is held against that.
 import error
 import time { TimeOfDay }
 import server/saved_state { Tx }
 import ./check_ins
+import ./computers
 import ./extensions
 import ./groups
 import ./meter
-import ./packages { Seat, Tier }
+import ./packages { Rate, Seat, Tier }
 import ./sales
 import ./screens
 import ./seating
@@ -33,10 +34,14 @@ type Step =
   | seat(Who, Which)
   | pause(Who)
   | resume(Who)
+  | go_home(Who)
+  | reprice(Which, Tier, Rate)  // This also puts back a computer that was removed.
+  | remove(Which)
+  | clear_out(Which, Bool)  // Its customer leaves, and it's at once removed or repriced.
 
 const opening = 1_803_891_600  // 17:00 in the Philippines
 
-const seats = [
+const first_seats = [
   Seat { tier: :standard, rate: 60 },
   Seat { tier: :standard, rate: 60 },
   Seat { tier: :gaming, rate: 90 },
@@ -46,15 +51,19 @@ const seats = [
 // Times are in seconds.
 data Pc { has_power: Bool = true, boots: Int = 0, unlocked_until: Int? = none }
 data Special { customer: Text, tier: Tier, opens: Int, closes: Int }
+data Charge { customer: Text, computer: Text, minute: Int, package: Text }
 
 data Room {
   state: State = State {},
   ids_made: Int = 0,
   now: Int = opening,
   pcs: [Pc; 4] = [Pc {}, Pc {}, Pc {}, Pc {}],
-  usable: Map<(Text, Text, Int), Int> = Map(),  // seconds, by customer, computer and minute
+  seats: [Seat; 4] = first_seats,
+  prices: Map<(Text, Int), Seat> = Map(),  // by computer and minute
+  // The seconds that could be used and haven't been charged, by customer, computer and minute.
+  usable: Map<(Text, Text, Int), Int> = Map(),
+  charges: List<Charge> = [],
   last_check_in: [Int; 4] = [0; 4],
-  blackouts: List<(Text, Int, Int)> = [],  // a computer, its last check-in, and when it lost power
   specials: List<Special> = [],
   groups: List<(Text, Int)> = [],  // with the minutes bought
 }
@@ -67,13 +76,66 @@ fn Room.change<T: Owned>(edit self, make: fn(edit State, edit Tx) -> T fails err
   made = make(edit after, edit tx) catch _ { return none }
   saved_state.run_rules(@state, after, edit tx)
   expect tx.broken_rule is none and after.holds.is_index_valid()
+  @expect_fair_charges(after)
   @state = after
   made
+}
+
+// Looks at what a change has put on the statements.
+fn Room.expect_fair_charges(edit self, after: State) {
+  for ((customer, line), entry) in after.entries.all().to_list() {
+    :ran(run) = entry.event else continue
+    if run.outcome is not :charged { continue }
+    was = @state.entries.get((customer, line))
+    first = if was?.event is some(:ran(shorter)) {
+      shorter.minutes.closes
+    } else {
+      run.minutes.opens
+    }
+
+    var price = 0
+    for minute in first..run.minutes.closes {
+      price += @expect_fair(Charge {
+        customer,
+        computer: run.computer,
+        minute,
+        package: entry.package,
+      })
+    }
+
+    expect entry.seconds - (was?.seconds else 0) == price
+  }
+}
+
+// Returns the seconds that the minute should cost.
+fn Room.expect_fair(edit self, take charge: Charge) -> Int {
+  edit usable = @usable.get_or_insert((charge.customer, charge.computer, charge.minute), 0)
+  expect usable == 60
+  usable -= 60
+
+  seat = @prices[(charge.computer, charge.minute)]
+  is_covered = @specials.any(
+    it => it.customer == charge.customer
+      and (it.tier is :gaming or seat.tier is :standard)
+      and it.opens < charge.minute * 60 + 60
+      and charge.minute * 60 < it.closes
+  )
+
+  kind = @state.package(charge.package).kind
+  expect is_covered == (kind is :special(_, _))
+  expect not (kind is :group(:standard) and seat.tier is :gaming)
+  @charges.push(charge)
+  match kind {
+    :special(_, _) => 0
+    :group(_) | :free => 60
+    :ordinary => seat.rate
+  }
 }
 
 fn Room.wait(edit self, seconds: Int) {
   for _ in 0..seconds / 10 {
     for at, pc in @pcs {
+      if @now % 60 == 0 { @prices[("pc{at}", @now / 60)] = @seats[at] }
       sitting = @state.computers.get("pc{at}")?.sitting else continue
       if pc.unlocked_until is some(end) and @now < end and not sitting.is_paused {
         @usable.get_or_insert((sitting.customer, "pc{at}", @now / 60), 0) += 10
@@ -86,7 +148,7 @@ fn Room.wait(edit self, seconds: Int) {
 
 fn Room.check_in(edit self, at: Which, gets_reply: Bool = true) {
   pc = @pcs[at]
-  if not pc.has_power { return }
+  if not pc.has_power or not @state.computers.has("pc{at}") { return }
   obeyed = pc.unlocked_until.map(end => end / 60)
   (until, _) = @change((state, _) => check_ins.check_in(edit state, "pc{at}", "{pc.boots}", obeyed))
     else panic("a check-in is never refused")
@@ -101,8 +163,10 @@ fn Room.play(edit self, half_minutes: Int) {
   }
 }
 
+// Nothing past its last check-in may be charged any more.
 fn Room.cut_power(edit self, at: Which) {
-  @blackouts.push(("pc{at}", @last_check_in[at], @now))
+  last = @last_check_in[at]
+  @usable.retain(((_, computer, minute), _) => computer != "pc{at}" or minute * 60 + 60 <= last)
   @pcs[at] = Pc { has_power: false, boots: @pcs[at].boots + 1 }
 }
 
@@ -160,13 +224,28 @@ fn Room.take_step(edit self, step: Step) {
     :seat(who, at) => _ = @change((state, _) => seating.seat(edit state, "c{who}", "pc{at}"))
     :pause(who) => _ = @change((state, _) => seating.set_paused(edit state, "c{who}", true))
     :resume(who) => _ = @change((state, _) => seating.set_paused(edit state, "c{who}", false))
+    :go_home(who) => _ = @change((state, _) => seating.unseat(edit state, "c{who}"))
+    :reprice(at, tier, rate) => {
+      seat = Seat { tier, rate }
+      if @change((state, _) => computers.install(edit state, "pc{at}", seat)) is not none {
+        @seats[at] = seat
+      }
+    }
+    :remove(at) => _ = @change((state, _) => computers.uninstall(edit state, "pc{at}"))
+    :clear_out(at, removes) => {
+      for who in 0..3 {
+        if @state.seat_of("c{who}") == "pc{at}" { @take_step(:go_home(who)) }
+      }
+
+      @take_step(if removes { :remove(at) } else { :reprice(at, :gaming, 150) })
+    }
   }
 }
 
 // Three friends are playing on a group package, each with some hours of their own.
 fn busy_room() -> Room {
   var room = Room {}
-  for at, seat in seats { room.state.computers.insert("pc{at}", Computer { seat }) }
+  for at, seat in first_seats { room.state.computers.insert("pc{at}", Computer { seat }) }
   for who in 0..3 {
     room.state.customers.insert("c{who}", Customer { name: "Friend" })
   }
@@ -180,41 +259,6 @@ fn busy_room() -> Room {
   room
 }
 
-// The minutes on statements, as a customer, a computer, the minute and its package.
-fn Room.charges(self) -> List<(Text, Text, Int, Text)> {
-  var charges = List<(Text, Text, Int, Text)>()
-  for ((customer, _), entry) in @state.entries.all().to_list() {
-    if entry.event is :ran(run) and run.outcome is :charged {
-      for minute in run.minutes.opens..run.minutes.closes {
-        charges.push((customer, run.computer, minute, entry.package))
-      }
-    }
-  }
-
-  charges
-}
-
-fn Room.expect_no_harm(self) {
-  var charged = Set<(Text, Int)>()
-  for (customer, computer, minute, package) in @charges() {
-    (start, end) = (minute * 60, minute * 60 + 60)
-    expect charged.add((customer, minute))
-    expect @usable.get((customer, computer, minute)) == 60
-    expect not @blackouts.any(
-      ((name, last, cut)) => name == computer and last < end and start < cut
-    )
-
-    is_gaming = computer >= "pc2"
-    is_covered = @specials.any(
-      it => it.customer == customer
-        and (it.tier is :gaming or not is_gaming)
-        and it.opens < end
-        and start < it.closes
-    )
-    expect is_covered == (@state.package(package).kind is :special(_, _))
-  }
-}
-
 // With the power back and everyone resumed, each screen locks just when it's predicted to, and
 // every minute until then is charged.
 fn Room.expect_true_forecast(edit self) {
@@ -223,9 +267,9 @@ fn Room.expect_true_forecast(edit self) {
   for who in 0..3 { @take_step(:resume(who)) }
   for at in 0..4 { @check_in(at) }
 
-  start = @now / 60 + 1
+  (start, charged_before) = (@now / 60 + 1, @charges.size)
   locks = screens.lock_times(@state, ["pc0", "pc1", "pc2", "pc3"])
-  for _ in 0..=(locks.values().max() else start) - start {
+  for _ in 0..=(locks.values().max() else start) - start + 1 {
     @play(2)
     for name, lock in locks {
       pc = @pcs[name[2..].to_int() else panic("that's a number")]
@@ -233,32 +277,28 @@ fn Room.expect_true_forecast(edit self) {
     }
   }
 
-  charges = @charges()
-  for name, lock in locks {
-    minutes = charges.filter_map(
-      ((_, computer, minute, _)) => if computer == name and start <= minute <= lock {
-        minute
-      } else {
-        none
-      }
+  // A screen that has no prediction should be locked already.
+  for at in 0..4 {
+    lock = locks.get("pc{at}") else start
+    charges = @charges[charged_before..].filter(
+      it => it.computer == "pc{at}" and start <= it.minute <= lock
     )
-    expect minutes == List.filled_by(lock - start, at => start + at)
+    expect charges.map(it => it.minute) == List.filled_by(lock - start, nth => start + nth)
   }
 }
 
 // Whatever happened to a group, a friend who stays can use up the rest, and no more.
 fn Room.expect_exact_groups(edit self) {
   @state.customers.insert("c9", Customer { name: "Latecomer" })
-  for who in 0..3 {
-    _ = @change((state, _) => seating.unseat(edit state, "c{who}"))
-  }
+  for who in 0..3 { @take_step(:go_home(who)) }
+  @take_step(:reprice(0, :standard, 60))
 
   expect @change((state, _) => seating.seat(edit state, "c9", "pc0")) is not none
   for (id, bought) in copy @groups {
     _ = @change((state, _) => groups.join(edit state, id, "c9"))
     @play(1)
     while @pcs[0].unlocked_until is not none { @play(2) }
-    expect @charges().count(charge => charge.3 == id) == bought
+    expect @charges.count(charge => charge.package == id) == bought
   }
 }
 
@@ -272,7 +312,6 @@ test "nobody is wronged, whatever happens in an evening" (steps: List<(Step, Boo
 
   room.expect_true_forecast()
   room.expect_exact_groups()
-  room.expect_no_harm()
 }
 
 test "someone who takes over a screen that's still unlocked can use it, even if a reply is lost" {
@@ -281,6 +320,12 @@ test "someone who takes over a screen that's still unlocked can use it, even if 
     room.take_step(step)
   }
 
-  expect room.charges().any(charge => charge.0 == "c1" and charge.2 == opening / 60 + 1)
-  room.expect_no_harm()
+  expect room.charges.any(charge => charge.customer == "c1" and charge.minute == opening / 60 + 1)
+}
+
+test "a minute that awaits a check-in keeps its price, or is returned if its computer is removed" {
+  var room = busy_room()
+  removes = each(false, true)
+  for step in [Step.silence(5), :clear_out(2, removes), :play(1)] { room.take_step(step) }
+  expect room.charges.count(charge => charge.customer == "c2") == if removes { 0 } else { 1 }
 }
