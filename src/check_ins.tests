@@ -217,3 +217,18 @@ test "a clock that jumps and is put right costs nobody any time" {
     expect cafe.resume(ana).text_at("locks_at") == time_at(33)
   })
 }
+
+test "a special outlasts a sale that's made while the clock is days ahead" {
+  with_cafe(cafe => {
+    var pcs = [cafe.pc("pc-1")]
+    ana = cafe.seated("Ana", "pc-1", ordinary(30))
+    night = cafe.sell(ana, special("17:00", "23:00"))
+    move_clock(48h)
+    _ = cafe.sell(ana, group(10, "gaming"))
+    move_clock(-48h)
+
+    _ = cafe.resume(ana)
+    play(edit pcs, 3)
+    expect cafe.show(ana).text_at("computer.paid_by") == night
+  })
+}

@@ -59,8 +59,10 @@ pub fn Package.give_back(edit self, seconds: Seconds) {
 
 // Whether it can never pay for anything again. Held time may still come back.
 pub fn Package.is_spent(self, now: Minute) -> Bool {
-  if @kind is :special(_, window) { window.closes <= now } else { @used == @bought }
+  if @kind is :special(_, window) { window.closes <= now } else { @is_used_up() }
 }
+
+pub fn Package.is_used_up(self) -> Bool { @kind is not :special(_, _) and @used == @bought }
 
 // What one minute at this seat takes from the balance.
 pub fn Package.cost(self, seat: Seat) -> Seconds {

@@ -13,12 +13,16 @@ pub fn contents(state: State, wallet: [Text]) -> List<Package> {
   wallet.map(id => state.package(id))
 }
 
-// Lets the customer draw on a package, and clears out the ones that are spent.
+// Lets the customer draw on a package, and clears out the ones that are used up.
 pub fn admit(edit state: State, customer_id: Str, package_id: Str) {
   var customer = error.found(state.customers.get(customer_id))
-  customer.wallet.retain(id => not state.package(id).is_spent(state.minute))
+  customer.wallet.retain(id => not state.package(id).is_used_up())
+
+  // A special that has ended stays until its place is needed, in case the clock is ahead.
   if customer.wallet.size >= max_packages {
-    fail error.conflict("The customer has too many packages.", code: "too_many_packages")
+    oldest = customer.wallet.find_where(id => state.package(id).is_spent(state.minute))
+      else fail error.conflict("The customer has too many packages.", code: "too_many_packages")
+    _ = customer.wallet.remove(oldest)
   }
 
   customer.wallet.push(package_id)
