@@ -25,6 +25,7 @@ type Step =
   | cut_power(Which)
   | blackout(Few)
   | switch_on(Which)
+  | set_clock_back(Few)  // by that many times 20 seconds, on the computers too
   | top_up(Who, Few)
   | buy_special(Who, Tier, Few, Few)
   | buy_group(Who, Tier, Few)
@@ -76,6 +77,9 @@ fn Room.change<T: Owned>(edit self, make: fn(edit State, edit Tx) -> T fails err
   made = make(edit after, edit tx) catch _ { return none }
   saved_state.run_rules(@state, after, edit tx)
   expect tx.broken_rule is none and after.holds.is_index_valid()
+
+  // Once the service can see that its clock went back, nothing from before may be charged.
+  if @now / 60 < @state.minute { @usable.clear() }
   @expect_fair_charges(after)
   @state = after
   made
@@ -110,7 +114,7 @@ fn Room.expect_fair_charges(edit self, after: State) {
 // Returns the seconds that the minute should cost.
 fn Room.expect_fair(edit self, take charge: Charge) -> Int {
   edit usable = @usable.get_or_insert((charge.customer, charge.computer, charge.minute), 0)
-  expect usable == 60
+  expect usable >= 60  // A minute may come round again, if the clock is set back.
   usable -= 60
 
   seat = @prices[(charge.computer, charge.minute)]
@@ -134,8 +138,9 @@ fn Room.expect_fair(edit self, take charge: Charge) -> Int {
 
 fn Room.wait(edit self, seconds: Int) {
   for _ in 0..seconds / 10 {
+    is_new_minute = @now % 60 == 0 and @now / 60 >= @state.minute
     for at, pc in @pcs {
-      if @now % 60 == 0 { @prices[("pc{at}", @now / 60)] = @seats[at] }
+      if is_new_minute { @prices[("pc{at}", @now / 60)] = @seats[at] }
       sitting = @state.computers.get("pc{at}")?.sitting else continue
       if pc.unlocked_until is some(end) and @now < end and not sitting.is_paused {
         @usable.get_or_insert((sitting.customer, "pc{at}", @now / 60), 0) += 10
@@ -195,6 +200,7 @@ fn Room.take_step(edit self, step: Step) {
       @wait(n * 20)
       for edit pc in @pcs { pc.has_power = true }
     }
+    :set_clock_back(n) => @now -= n * 20
     :switch_on(at) => @pcs[at].has_power = true
     :top_up(who, minutes) => _ = @sell(who, :ordinary(OrdinaryTerms { minutes }))
     :buy_special(who, tier, delay, length) => {
@@ -328,4 +334,16 @@ test "a minute that awaits a check-in keeps its price, or is returned if its com
   removes = each(false, true)
   for step in [Step.silence(5), :clear_out(2, removes), :play(1)] { room.take_step(step) }
   expect room.charges.count(charge => charge.customer == "c2") == if removes { 0 } else { 1 }
+}
+
+test "a clock minute that comes round again is charged again only if it's played again" {
+  var room = busy_room()
+  for step in [Step.play(6), :set_clock_back(9), :play(2)] { room.take_step(step) }
+  expect room.charges.count(charge => charge.customer == "c0") == 2
+
+  room.take_step(:resume(0))
+  room.check_in(0)
+  room.play(3)
+  minutes = room.charges.filter(it => it.customer == "c0").map(it => it.minute - opening / 60)
+  expect minutes == [1, 2, 2]
 }
