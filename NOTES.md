@@ -3,6 +3,9 @@
 ## Open questions for the owner
 SPEC.md is a short brief. Each question has the answer that the service gives today.
 
+- **Should part-minutes be limited, or reported?** They're neither. So an attendant who pauses and
+  resumes someone in every minute can give away any amount of time, and the owner's report won't show
+  it. Charging for those minutes would break rule 4, so the choice is the owner's.
 - **How much pricier is a gaming machine?** The owner sets a rate for each computer. Unless they do,
   a gaming minute takes 90 seconds of ordinary hours. A special or a group package is sold for
   standard seats or for gaming seats, and one for standard seats pays nothing on a gaming machine.
@@ -26,7 +29,8 @@ SPEC.md is a short brief. Each question has the answer that the service gives to
 - A computer that checks in during one minute is given up on as the third minute after it starts.
 - After a power cut or a restart, the customer stays paused until the attendant resumes them, since
   they may have gone home. A paused customer who is moved stays paused.
-- If the service's clock is set back, or jumps forward by minutes, it's treated as a power cut.
+- If the service's clock is set back to an earlier minute, or jumps ahead far enough to look like a
+  silence, it's treated as a power cut. A smaller jump ahead is charged as if the time had passed.
 - Time runs only once the computer has been told to unlock. Someone who runs out of time keeps their
   seat, and the screen unlocks again as soon as something can pay.
 - Time for gaming seats is good on standard ones, and free time is good on any. Of a customer's

@@ -97,4 +97,10 @@ check-in, or null if it has had no reply yet. `locks_at` is the predicted end, f
   evenings hold the statements against a separate record of the room.
 - The report's totals, a special's hours, who may call each route, and crashes and retries.
 
-The service believes what a computer says about its own screen.
+**Not prevented**
+- Only whole minutes are charged, and nothing limits how many part-minutes a customer gets. An
+  attendant who pauses and resumes someone in every minute keeps the screen unlocked for as long as
+  they like. Nothing is charged, and nothing shows on the statement or in the owner's report.
+- If the service's clock jumps ahead by too little to look like a silence, up to two minutes that it
+  skipped are charged.
+- The service believes what a computer says about its own screen.

@@ -232,3 +232,34 @@ test "a special outlasts a sale that's made while the clock is days ahead" {
     expect cafe.show(ana).text_at("computer.paid_by") == night
   })
 }
+
+// NOTES.md asks the owner about the next two, so they record what the service does today.
+test "a pause and a resume in every minute keep a screen unlocked for free, and leave no record" {
+  with_cafe(cafe => {
+    var pcs = [cafe.pc("pc-1")]
+    ana = cafe.seated("Ana", "pc-1", ordinary(10))
+    for _ in 0..30 {
+      play(edit pcs, 1)
+      expect not pcs[0].is_told_to_lock()
+      _ = cafe.pause(ana)
+      _ = cafe.resume(ana)
+    }
+
+    expect cafe.balance(ana) == [0, 0, 600]
+    expect cafe.jun.get("/customers/{ana}/statement").int_at("lines.size") == 1
+    report = cafe.owner.get("/reports/extensions?from=2027-03-01&through=2027-03-01")
+    expect report.int_at("extensions.size") == 0
+  })
+}
+
+test "a clock that jumps ahead by too little to look like a silence costs at most two minutes" {
+  with_cafe(cafe => {
+    var pcs = [cafe.pc("pc-1")]
+    ana = cafe.seated("Ana", "pc-1", ordinary(10))
+    play(edit pcs, 2)
+    (jump, charged) = each((1m, 60), (2m + 59s, 120), (3m, 0))
+    move_clock(jump)
+    _ = pcs[0].check_in()
+    expect cafe.balance(ana)[0] == charged
+  })
+}

@@ -1,5 +1,6 @@
 // Plays out generated evenings. The test keeps its own record of the room: which screens were
-// really unlocked, for whom, and when the power failed. Each charge is held against that.
+// really unlocked, for whom, and when the power failed. Each charge is held against that,
+// and so is each minute that goes uncharged.
 import error
 import time { TimeOfDay }
 import server/saved_state { Tx }
@@ -51,6 +52,10 @@ const first_seats = [
 
 // Times are in seconds.
 data Pc { has_power: Bool = true, boots: Int = 0, unlocked_until: Int? = none }
+
+// What the cafe can count on being paid for at a computer: the whole minutes before `told_until`,
+// which the last reply sent there gave to the customer who's still at it.
+data Tab { told_until: Int? = none, owed: List<Int> = [] }
 data Special { customer: Text, tier: Tier, opens: Int, closes: Int }
 data Charge { customer: Text, computer: Text, minute: Int, package: Text }
 
@@ -64,6 +69,7 @@ data Room {
   // The seconds that could be used and haven't been charged, by customer, computer and minute.
   usable: Map<(Text, Text, Int), Int> = Map(),
   charges: List<Charge> = [],
+  tabs: [Tab; 4] = [Tab {}, Tab {}, Tab {}, Tab {}],
   last_check_in: [Int; 4] = [0; 4],
   specials: List<Special> = [],
   groups: List<(Text, Int)> = [],  // with the minutes bought
@@ -118,15 +124,8 @@ fn Room.expect_fair(edit self, take charge: Charge) -> Int {
   usable -= 60
 
   seat = @prices[(charge.computer, charge.minute)]
-  is_covered = @specials.any(
-    it => it.customer == charge.customer
-      and (it.tier is :gaming or seat.tier is :standard)
-      and it.opens < charge.minute * 60 + 60
-      and charge.minute * 60 < it.closes
-  )
-
   kind = @state.package(charge.package).kind
-  expect is_covered == (kind is :special(_, _))
+  expect @has_special(charge.customer, seat, charge.minute) == (kind is :special(_, _))
   expect not (kind is :group(:standard) and seat.tier is :gaming)
   @charges.push(charge)
   match kind {
@@ -136,11 +135,56 @@ fn Room.expect_fair(edit self, take charge: Charge) -> Int {
   }
 }
 
+// A minute is owed if it starts at an unlocked screen, and its customer has time to spare.
+fn Room.start_minute(edit self) {
+  var drawn = copy @state
+  meter.catch_up(edit drawn, @now / 60)
+  for at in 0..4 {
+    @prices[("pc{at}", @now / 60)] = @seats[at]
+    sitting = @state.computers.get("pc{at}")?.sitting else continue
+    if @now < (@tabs[at].told_until else 0)
+        and @now < (@pcs[at].unlocked_until else 0)
+        and @has_time(drawn, sitting.customer, @seats[at]) {
+      @tabs[at].owed.push(@now / 60)
+    }
+  }
+}
+
+fn Room.has_special(self, customer: Str, seat: Seat, minute: Int) -> Bool {
+  @specials.any(
+    it => it.customer == customer
+      and (it.tier is :gaming or seat.tier is :standard)
+      and it.opens < minute * 60 + 60
+      and minute * 60 < it.closes
+  )
+}
+
+fn Room.has_time(self, state: State, customer: Str, seat: Seat) -> Bool {
+  @has_special(customer, seat, @now / 60) or state.customer(customer).wallet.any(id => {
+    package = state.package(id)
+    match package.kind {
+      :special(_, _) => false
+      :group(tier) => (tier is :gaming or seat.tier is :standard) and package.left() >= 60
+      :free => package.left() >= 60
+      :ordinary => package.left() >= seat.rate
+    }
+  })
+}
+
+// Seats, moves or pauses someone. The screens that it affects are free until they next check in.
+fn Room.attend(edit self, make: fn(edit State) fails error.Error) {
+  before = copy @state.computers
+  _ = @change((state, _) => make(edit state))
+  for at, edit tab in @tabs {
+    if before.get("pc{at}")?.sitting == @state.computers.get("pc{at}")?.sitting { continue }
+    tab.told_until = none
+    tab.owed.retain(minute => minute < @now / 60)
+  }
+}
+
 fn Room.wait(edit self, seconds: Int) {
   for _ in 0..seconds / 10 {
-    is_new_minute = @now % 60 == 0 and @now / 60 >= @state.minute
     for at, pc in @pcs {
-      if is_new_minute { @prices[("pc{at}", @now / 60)] = @seats[at] }
       sitting = @state.computers.get("pc{at}")?.sitting else continue
       if pc.unlocked_until is some(end) and @now < end and not sitting.is_paused {
         @usable.get_or_insert((sitting.customer, "pc{at}", @now / 60), 0) += 10
@@ -148,15 +192,30 @@ fn Room.wait(edit self, seconds: Int) {
     }
 
     @now += 10
+    if @now % 60 == 0 and @now / 60 > @state.minute { @start_minute() }
   }
 }
 
 fn Room.check_in(edit self, at: Which, gets_reply: Bool = true) {
   pc = @pcs[at]
   if not pc.has_power or not @state.computers.has("pc{at}") { return }
+  if @now / 60 >= @last_check_in[at] / 60 + 3 { @tabs[at] = Tab {} }  // It's been given up on.
+
+  charged_before = @charges.size
   obeyed = pc.unlocked_until.map(end => end / 60)
   (until, _) = @change((state, _) => check_ins.check_in(edit state, "pc{at}", "{pc.boots}", obeyed))
     else panic("a check-in is never refused")
+  for minute in @tabs[at].owed.filter(minute => minute < @now / 60) {
+    expect @charges[charged_before..].any(it => it.computer == "pc{at}" and it.minute == minute)
+  }
+
+  // No screen is unlocked for over three minutes at a time, or for someone who's paused or gone.
+  if until is some(end) {
+    expect end <= @now / 60 + 3 and @state.computers.get("pc{at}")?.sitting?.is_paused == false
+  }
+
+  @tabs[at].owed.retain(minute => minute >= @now / 60)
+  @tabs[at].told_until = until.map(minute => minute * 60)
   @last_check_in[at] = @now
   if gets_reply { @pcs[at].unlocked_until = until.map(minute => minute * 60) }
 }
@@ -172,6 +231,7 @@ fn Room.play(edit self, half_minutes: Int) {
 fn Room.cut_power(edit self, at: Which) {
   last = @last_check_in[at]
   @usable.retain(((_, computer, minute), _) => computer != "pc{at}" or minute * 60 + 60 <= last)
+  @tabs[at] = Tab {}
   @pcs[at] = Pc { has_power: false, boots: @pcs[at].boots + 1 }
 }
 
@@ -200,7 +260,10 @@ fn Room.take_step(edit self, step: Step) {
       @wait(n * 20)
       for edit pc in @pcs { pc.has_power = true }
     }
-    :set_clock_back(n) => @now -= n * 20
+    :set_clock_back(n) => {
+      @now -= n * 20
+      for edit tab in @tabs { tab = Tab {} }
+    }
     :switch_on(at) => @pcs[at].has_power = true
     :top_up(who, minutes) => _ = @sell(who, :ordinary(OrdinaryTerms { minutes }))
     :buy_special(who, tier, delay, length) => {
@@ -227,17 +290,19 @@ fn Room.take_step(edit self, step: Step) {
       id = @group(is_newest)
       _ = @change((state, _) => groups.leave(edit state, id, "c{who}"))
     }
-    :seat(who, at) => _ = @change((state, _) => seating.seat(edit state, "c{who}", "pc{at}"))
-    :pause(who) => _ = @change((state, _) => seating.set_paused(edit state, "c{who}", true))
-    :resume(who) => _ = @change((state, _) => seating.set_paused(edit state, "c{who}", false))
-    :go_home(who) => _ = @change((state, _) => seating.unseat(edit state, "c{who}"))
+    :seat(who, at) => @attend(state => seating.seat(edit state, "c{who}", "pc{at}"))
+    :pause(who) => @attend(state => _ = seating.set_paused(edit state, "c{who}", true))
+    :resume(who) => @attend(state => _ = seating.set_paused(edit state, "c{who}", false))
+    :go_home(who) => @attend(state => seating.unseat(edit state, "c{who}"))
     :reprice(at, tier, rate) => {
       seat = Seat { tier, rate }
       if @change((state, _) => computers.install(edit state, "pc{at}", seat)) is not none {
         @seats[at] = seat
       }
     }
-    :remove(at) => _ = @change((state, _) => computers.uninstall(edit state, "pc{at}"))
+    :remove(at) => if @change((state, _) => computers.uninstall(edit state, "pc{at}")) is not none {
+      @tabs[at] = Tab {}
+    }
     :clear_out(at, removes) => {
       for who in 0..3 {
         if @state.seat_of("c{who}") == "pc{at}" { @take_step(:go_home(who)) }
@@ -308,7 +373,9 @@ fn Room.expect_exact_groups(edit self) {
   }
 }
 
-test "nobody is wronged, whatever happens in an evening" (steps: List<(Step, Bool)>) {
+test "neither a customer nor the cafe is wronged, whatever happens in an evening" (
+  steps: List<(Step, Bool)>,
+) {
   set_time_limit(120s)
   var room = busy_room()
   for (step, then_plays) in steps {
