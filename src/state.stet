@@ -151,7 +151,9 @@ pub State is saved_state.Stored {
     State { offers: _, customers: _, packages: _, computers: _, holds: _, entries: _, minute: _ } =
       after
 
-    tx.guard_rule("customers and packages are kept", invariants.nothing_is_removed(before, after))
+    kept_rows =
+      tx.keeps_rule("customers and packages are kept", invariants.nothing_is_removed(before, after))
+    proved require kept_rows
     tx.guard_rule(
       "a charge lies between two check-ins",
       invariants.charges_are_confirmed(before, after, tx.now),
@@ -162,7 +164,9 @@ pub State is saved_state.Stored {
       invariants.specials_pay_first(before, after),
     )
     tx.guard_rule("a new special takes over at once", invariants.specials_take_over(before, after))
-    tx.guard_rule("a group keeps its size", invariants.groups_keep_their_size(before, after))
+    kept_sizes =
+      tx.keeps_rule("a group keeps its size", invariants.groups_keep_their_size(before, after))
+    proved require kept_sizes
     tx.guard_rule(
       "a group pays minute for minute",
       invariants.groups_pay_by_the_minute(before, after),
@@ -170,9 +174,10 @@ pub State is saved_state.Stored {
     tx.guard_rule("time that's added is on a statement", invariants.bought_adds_up(before, after))
     tx.guard_rule("time that's used is on a statement", invariants.used_adds_up(before, after))
     tx.guard_rule("time that's held awaits a check-in", invariants.held_adds_up(before, after))
-    tx.guard_rule(
+    kept_credits = tx.keeps_rule(
       "sales and extensions are on record",
       invariants.credits_are_recorded(before, after, tx.user_id, tx.now),
     )
+    proved require kept_credits
   }
 }
