@@ -8,3 +8,5 @@ limits src/main.stet
   may edit ($DATA or data) including $MORE_DATA
   // The meter brings the data up to the present minute before a route sees it.
   only src/meter, src/staff may use saved_state.Database.write, saved_state.Database.read
+  // That would let a route off the rules' proofs.
+  nobody may use saved_state.Tx.skip_proof

@@ -10,7 +10,7 @@ import server/verbs { Verbs }
 import ./clock { Minute }
 import ./meter
 import ./screens
-import ./specs { charges_nothing, sells_nothing }
+import ./specs { charges_nothing, keeps_the_books, sells_nothing }
 import ./state { BootId, Contact, State }
 import ./views { ComputerView }
 
@@ -53,7 +53,7 @@ pub fn check_in(
   boot_id: BootId,
   obeyed: Minute?,
 ) -> (Minute?, Minute?) {
-  claim sells_nothing(old state, state)
+  claim sells_nothing(old state, state), keeps_the_books(old state, state)
 
   // The first check-in after a restart charges nothing.
   claim if (old state).computers.row(name)?.contact is some(last) and last.boot_id != boot_id {
@@ -79,7 +79,7 @@ pub fn check_in(
 }
 
 fn settle_minutes(edit state: State, name: Str, obeyed: Minute?) {
-  claim sells_nothing(old state, state)
+  claim sells_nothing(old state, state), keeps_the_books(old state, state)
   claim if every minute: Minute { (old state).holds.row((name, minute)) is none } {
     identical(state, old state)
   }

@@ -5,7 +5,7 @@ import server/http { Request, Response }
 import server/saved_state
 import ./clock { Minute, Window }
 import ./packages { Seat }
-import ./specs { charges_nothing, sells_nothing }
+import ./specs { charges_nothing, keeps_the_books, sells_nothing }
 import ./state { Entry, Hold, Outcome, Run, Sitting, State, database }
 import ./wallets
 
@@ -41,7 +41,7 @@ pub fn read<T: Copy + Owned>(request: Request, look: pure fn(State) -> T fails e
 pub fn catch_up(edit state: State, now: Minute) {
   // The passing of time never charges anyone, however long the computers are silent.
   claim charges_nothing(old state, state)
-  claim sells_nothing(old state, state)
+  claim sells_nothing(old state, state), keeps_the_books(old state, state)
 
   // If the clock was set back, there's no telling how long ago the check-ins were.
   if now < state.minute {
@@ -58,7 +58,7 @@ pub fn catch_up(edit state: State, now: Minute) {
 
 fn start_minute(edit state: State, minute: Minute) {
   claim charges_nothing(old state, state)
-  claim sells_nothing(old state, state)
+  claim sells_nothing(old state, state), keeps_the_books(old state, state)
 
   // This comes first, so that friends who still have power can draw on what comes back.
   for (name, computer) in state.computers.all().to_list() {
@@ -78,7 +78,7 @@ fn start_minute(edit state: State, minute: Minute) {
 // gone home by the time it's back, so they're paused until the attendant says otherwise.
 pub fn lose_contact(edit state: State, name: Str) {
   claim charges_nothing(old state, state)
-  claim sells_nothing(old state, state)
+  claim sells_nothing(old state, state), keeps_the_books(old state, state)
   claim every minute: Minute { state.holds.row((name, minute)) is none }
 
   minutes = held_minutes(state, name)
@@ -100,7 +100,7 @@ pub fn lose_contact(edit state: State, name: Str) {
 // If nothing can pay, the minute isn't held, and the next check-in locks the screen.
 fn hold(edit state: State, name: Str, minute: Minute, customer: Str, seat: Seat) {
   claim charges_nothing(old state, state)
-  claim sells_nothing(old state, state)
+  claim sells_nothing(old state, state), keeps_the_books(old state, state)
 
   // While a special in the customer's wallet covers the seat, no balance runs down.
   claim if has_special(old state, customer, seat, minute) {
@@ -118,7 +118,7 @@ fn hold(edit state: State, name: Str, minute: Minute, customer: Str, seat: Seat)
 // Gives back a minute that the customer didn't have whole. Does nothing if it isn't held.
 pub fn give_back(edit state: State, name: Str, minute: Minute) {
   claim charges_nothing(old state, state)
-  claim sells_nothing(old state, state)
+  claim sells_nothing(old state, state), keeps_the_books(old state, state)
 
   held = state.holds.get((name, minute)) else return
   state.holds.remove((name, minute))
@@ -127,7 +127,7 @@ pub fn give_back(edit state: State, name: Str, minute: Minute) {
 
 // Charges or returns a held minute, and puts it on the customer's statement.
 pub fn settle(edit state: State, name: Str, minute: Minute, outcome: Outcome) {
-  claim sells_nothing(old state, state)
+  claim sells_nothing(old state, state), keeps_the_books(old state, state)
   claim if outcome is :returned { charges_nothing(old state, state) }
   claim state.holds.row((name, minute)) is none
     and state.holds.differs_only_at((old state).holds, (name, minute))

@@ -6,6 +6,7 @@ import server/store
 import ./clock { ClockTime, Minute, Window }
 import ./invariants
 import ./packages { Package, Seat, Seconds, Tier }
+import ./specs
 
 pub type Name = Text
   where it.char_count() <= 100 and not unicode.trim(it).is_empty(), "must be 1 to 100 characters"
@@ -179,5 +180,11 @@ pub State is saved_state.Stored {
       invariants.credits_are_recorded(before, after, tx.user_id, tx.now),
     )
     proved require kept_credits
+
+    // These never run. The `if` leaves out the tests that break a rule on purpose.
+    if not tx.skips_proof {
+      // This says what the three rules about time that's added, used and held do.
+      proved require specs.keeps_the_books(before, after)
+    }
   }
 }
