@@ -10,7 +10,9 @@ import server/verbs { Verbs }
 import ./clock { Minute }
 import ./meter
 import ./screens
-import ./specs { charges_nothing, keeps_the_books, sells_nothing }
+import ./specs {
+  bills_only, charges_nothing, draws_nothing, is_in_contact, keeps_the_books, sells_nothing,
+}
 import ./state { BootId, Contact, State }
 import ./views { ComputerView }
 
@@ -54,6 +56,18 @@ pub fn check_in(
   obeyed: Minute?,
 ) -> (Minute?, Minute?) {
   claim sells_nothing(old state, state), keeps_the_books(old state, state)
+  claim state.minute == (old state).minute and draws_nothing(old state, state)
+  claim if succeeds and is_in_contact(old state) {
+    is_in_contact(state)
+      and state.computers.row(name)?.contact == Contact { minute: state.minute, boot_id }
+      and if (old state).computers.row(name)?.contact is some(last)
+          and last.boot_id == boot_id
+          and last.minute < state.minute {
+            bills_only(old state, state, name, last.minute, state.minute)
+          } else {
+            charges_nothing(old state, state)
+          }
+  }
 
   // The first check-in after a restart charges nothing.
   claim if (old state).computers.row(name)?.contact is some(last) and last.boot_id != boot_id {
@@ -80,11 +94,35 @@ pub fn check_in(
 
 fn settle_minutes(edit state: State, name: Str, obeyed: Minute?) {
   claim sells_nothing(old state, state), keeps_the_books(old state, state)
-  claim if every minute: Minute { (old state).holds.row((name, minute)) is none } {
-    identical(state, old state)
+  claim if every minute: Minute {
+    minute >= state.minute or (old state).holds.row((name, minute)) is none
+  } {
+    charges_nothing(old state, state)
   }
 
-  for minute in meter.held_minutes(state, name) {
+  claim identical(state.computers, (old state).computers) and state.minute == (old state).minute
+  claim draws_nothing(old state, state)
+  claim every minute: Minute {
+    if state.holds.row((name, minute)) is not none { minute >= state.minute }
+  }
+
+  claim if is_in_contact(old state) and state.computers.row(name)?.contact is some(last) {
+    bills_only(old state, state, name, last.minute, state.minute)
+  }
+
+  minutes = meter.held_minutes(state, name)
+  for done, minute in minutes {
+    invariant every other: Minute {
+      if state.holds.row((name, other)) is not none {
+        other >= state.minute or minutes[done..].has(other)
+      }
+    }
+
+    invariant if is_in_contact(old state) and state.computers.row(name)?.contact is some(last) {
+      bills_only(old state, state, name, last.minute, state.minute)
+    }
+
+    prove (old state).holds.row((name, minute)) is not none
     match verdict(minute, obeyed, state.minute) {
       :used => meter.settle(edit state, name, minute, :charged)
       :locked => meter.give_back(edit state, name, minute)

@@ -20,6 +20,9 @@ import ./staff
 import ./statements
 import ./state { database }
 
+// Only a check-in charges (src/state.stet), and only the computers' own route makes one.
+claim never uses check_ins.check_in except [check_ins.receive]
+
 fn add_routes(edit router: http.Router<Text>) {
   staff.add_routes(edit router)
   offers.add_routes(edit router)

@@ -5,7 +5,10 @@ import server/http { Request, Response }
 import server/saved_state
 import ./clock { Minute, Window }
 import ./packages { Seat }
-import ./specs { charges_nothing, keeps_the_books, sells_nothing }
+import ./specs {
+  bills_only, charges_nothing, contacts_are_recent, draws_only, hears_nothing,
+  holds_await_check_ins, is_in_contact, keeps_the_books, sells_nothing,
+}
 import ./state { Entry, Hold, Outcome, Run, Sitting, State, database }
 import ./wallets
 
@@ -42,14 +45,28 @@ pub fn catch_up(edit state: State, now: Minute) {
   // The passing of time never charges anyone, however long the computers are silent.
   claim charges_nothing(old state, state)
   claim sells_nothing(old state, state), keeps_the_books(old state, state)
+  claim state.minute == now and hears_nothing(old state, state)
+  claim draws_only(old state, state, (old state).minute + 1, now)
+  claim if is_in_contact(old state) { is_in_contact(state) }
 
   // If the clock was set back, there's no telling how long ago the check-ins were.
   if now < state.minute {
-    for name in state.computers.all().keys() { lose_contact(edit state, name) }
+    names = state.computers.all().keys()
+    for done, name in names {
+      invariant every other: Text {
+        if state.computers.row(other)?.contact is not none { names[done..].has(other) }
+      }
+
+      lose_contact(edit state, name)
+    }
   }
 
   // Every computer has been given up on after `patience` minutes, so later ones change nothing.
   for minute in state.minute + 1..=min(now, state.minute + patience) {
+    invariant if is_in_contact(old state) {
+      contacts_are_recent(state, minute - 1) and holds_await_check_ins(state, minute - 1)
+    }
+
     start_minute(edit state, minute)
   }
 
@@ -59,9 +76,25 @@ pub fn catch_up(edit state: State, now: Minute) {
 fn start_minute(edit state: State, minute: Minute) {
   claim charges_nothing(old state, state)
   claim sells_nothing(old state, state), keeps_the_books(old state, state)
+  claim state.minute == (old state).minute and hears_nothing(old state, state)
+  claim draws_only(old state, state, minute, minute)
+  claim if contacts_are_recent(old state, minute - 1)
+      and holds_await_check_ins(old state, minute - 1) {
+    contacts_are_recent(state, minute) and holds_await_check_ins(state, minute)
+  }
 
   // This comes first, so that friends who still have power can draw on what comes back.
-  for (name, computer) in state.computers.all().to_list() {
+  computers = state.computers.all().to_list()
+  for done, (name, computer) in computers {
+    invariant every other: Text {
+      state.computers.row(other)?.contact is none
+        or state.computers.row(other) == (old state).computers.row(other)
+    }
+
+    invariant every at in 0..done {
+      if state.computers.row(computers[at].0)?.contact is some(last) { minute < last.minute + 3 }
+    }
+
     if computer.contact is some(last) and minute >= last.minute + patience {
       lose_contact(edit state, name)
     }
@@ -79,12 +112,23 @@ fn start_minute(edit state: State, minute: Minute) {
 pub fn lose_contact(edit state: State, name: Str) {
   claim charges_nothing(old state, state)
   claim sells_nothing(old state, state), keeps_the_books(old state, state)
-  claim every minute: Minute { state.holds.row((name, minute)) is none }
+  claim state.minute == (old state).minute
+  claim every key: (Text, Minute) {
+    state.holds.row(key) == if key.0 == name { none } else { (old state).holds.row(key) }
+  }
+
+  claim state.computers.differs_only_at((old state).computers, name)
+  claim state.computers.row(name)?.contact is none
+    and state.computers.row(name)?.sitting?.unlocked_until is none
 
   minutes = held_minutes(state, name)
   for done, minute in minutes {
     invariant every other: Minute {
       if state.holds.row((name, other)) is not none { minutes[done..].has(other) }
+    }
+
+    invariant every key: (Text, Minute) {
+      key.0 == name or state.holds.row(key) == (old state).holds.row(key)
     }
 
     settle(edit state, name, minute, :returned)
@@ -101,6 +145,8 @@ pub fn lose_contact(edit state: State, name: Str) {
 fn hold(edit state: State, name: Str, minute: Minute, customer: Str, seat: Seat) {
   claim charges_nothing(old state, state)
   claim sells_nothing(old state, state), keeps_the_books(old state, state)
+  claim identical(state, State { ..old state, packages: state.packages, holds: state.holds })
+  claim state.holds.differs_only_at((old state).holds, (name, minute))
 
   // While a special in the customer's wallet covers the seat, no balance runs down.
   claim if has_special(old state, customer, seat, minute) {
@@ -129,6 +175,8 @@ pub fn give_back(edit state: State, name: Str, minute: Minute) {
 pub fn settle(edit state: State, name: Str, minute: Minute, outcome: Outcome) {
   claim sells_nothing(old state, state), keeps_the_books(old state, state)
   claim if outcome is :returned { charges_nothing(old state, state) }
+  claim bills_only(old state, state, name, minute, minute + 1)
+  claim identical(state.computers, (old state).computers) and state.minute == (old state).minute
   claim state.holds.row((name, minute)) is none
     and state.holds.differs_only_at((old state).holds, (name, minute))
 

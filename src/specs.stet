@@ -1,12 +1,13 @@
 // The terms in which claims say what a function leaves true. None of this runs. The proofs of the
 // rules in src/state.stet are put together from these, a function at a time.
-import ./state { Entry, Hold, State }
+import ./clock { Minute }
+import ./state { Entry, Hold, Run, State }
 
-// No package's used time has changed.
+pub spec fn used(state: State, id: Str) -> Int { state.packages.row(id)?.used else 0 }
+
+// No package's used time has changed, and nor has any charge on a statement.
 pub spec fn charges_nothing(before: State, after: State) -> Bool {
-  every id: Text {
-    after.packages.row(id)?.used == before.packages.row(id)?.used
-  }
+  bills_nothing(before, after) and every id: Text { used(after, id) == used(before, id) }
 }
 
 // Nothing was bought or given, and no wallet has changed.
@@ -31,7 +32,7 @@ pub spec fn keeps_the_books(before: State, after: State) -> Bool {
     after.entries.sum_change(before.entries, entry => added_to(id, entry))
         == (after.packages.row(id)?.bought else 0) - (before.packages.row(id)?.bought else 0)
       and after.entries.sum_change(before.entries, entry => charged_to(id, entry))
-        == (after.packages.row(id)?.used else 0) - (before.packages.row(id)?.used else 0)
+        == used(after, id) - used(before, id)
       and after.holds.sum_change(before.holds, hold => held_from(id, hold))
         == (after.packages.row(id)?.held else 0) - (before.packages.row(id)?.held else 0)
   }
@@ -51,4 +52,84 @@ spec fn charged_to(id: Text, entry: Entry) -> Int {
 
 spec fn held_from(id: Text, hold: Hold) -> Int {
   if hold.package == id { hold.seconds } else { 0 }
+}
+
+// ## Check-ins
+
+// A computer that's in contact checked in less than three minutes ago, and no other is unlocked.
+pub spec fn contacts_are_recent(state: State, now: Int) -> Bool {
+  every name: Text {
+    if state.computers.row(name) is some(computer) {
+      match computer.contact {
+        some(last) => last.minute <= now < last.minute + 3
+        none => computer.sitting?.unlocked_until is none
+      }
+    }
+  }
+}
+
+// Each held minute has started, and doesn't come before its computer's last check-in.
+pub spec fn holds_await_check_ins(state: State, now: Int) -> Bool {
+  every name: Text {
+    every minute: Minute {
+      if state.holds.row((name, minute)) is not none {
+        state.computers.row(name)?.contact is some(last) and last.minute <= minute <= now
+      }
+    }
+  }
+}
+
+pub spec fn is_in_contact(state: State) -> Bool {
+  contacts_are_recent(state, state.minute) and holds_await_check_ins(state, state.minute)
+}
+
+pub proof fn a_new_cafe_is_sound() { claim is_in_contact(State {}) }
+
+// No computer has checked in, though some may have been given up on.
+pub spec fn hears_nothing(before: State, after: State) -> Bool {
+  every name: Text {
+    after.computers.row(name)?.contact is none
+      or after.computers.row(name)?.contact == before.computers.row(name)?.contact
+  }
+}
+
+// Any minute that's newly held is in this range.
+pub spec fn draws_only(before: State, after: State, first: Int, last: Int) -> Bool {
+  every key: (Text, Minute) {
+    if after.holds.row(key) is not none and before.holds.row(key) is none { first <= key.1 <= last }
+  }
+}
+
+pub spec fn draws_nothing(before: State, after: State) -> Bool {
+  every key: (Text, Minute) {
+    after.holds.row(key) is none or after.holds.row(key) == before.holds.row(key)
+  }
+}
+
+// No line for charged minutes has been added, changed or removed.
+spec fn bills_nothing(before: State, after: State) -> Bool {
+  every key: (Text, Int) {
+    after.entries.row(key) == before.entries.row(key)
+      or (charged_run(after.entries.row(key)) is none
+        and charged_run(before.entries.row(key)) is none)
+  }
+}
+
+// Any minute that's newly on a statement as charged is at this computer, and in this range.
+pub spec fn bills_only(before: State, after: State, name: Str, opens: Int, closes: Int) -> Bool {
+  every key: (Text, Int) {
+    was = charged_run(before.entries.row(key))
+    after.entries.row(key) == before.entries.row(key) or match charged_run(after.entries.row(key)) {
+      some(run) => run.computer == name and run.minutes.closes <= closes and match was {
+        some(shorter) =>
+          opens <= shorter.minutes.closes and run.minutes.opens == shorter.minutes.opens
+        none => opens <= run.minutes.opens
+      }
+      none => was is none
+    }
+  }
+}
+
+spec fn charged_run(entry: Entry?) -> Run? {
+  if entry?.event is some(:ran(run)) and run.outcome is :charged { run } else { none }
 }

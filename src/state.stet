@@ -155,11 +155,11 @@ pub State is saved_state.Stored {
     kept_rows =
       tx.keeps_rule("customers and packages are kept", invariants.nothing_is_removed(before, after))
     proved require kept_rows
-    tx.guard_rule(
-      "a charge lies between two check-ins",
-      invariants.charges_are_confirmed(before, after, tx.now),
-    )
-    tx.guard_rule("a minute is drawn for once", invariants.minutes_are_new(before, after))
+    is_confirmed = invariants.charges_are_confirmed(before, after, tx.now)
+    tx.guard_rule("a charge lies between two check-ins", is_confirmed)
+    kept_minutes =
+      tx.keeps_rule("a minute is drawn for once", invariants.minutes_are_new(before, after))
+    proved require kept_minutes
     tx.guard_rule(
       "no balance runs down under a special",
       invariants.specials_pay_first(before, after),
@@ -185,6 +185,13 @@ pub State is saved_state.Stored {
     if not tx.skips_proof {
       // This says what the three rules about time that's added, used and held do.
       proved require specs.keeps_the_books(before, after)
+      proved require if specs.is_in_contact(before) { specs.is_in_contact(after) }
+      proved require if specs.is_in_contact(before) { is_confirmed }
+
+      // Nothing is charged unless a computer has just checked in.
+      proved require if specs.is_in_contact(before) and specs.hears_nothing(before, after) {
+        specs.charges_nothing(before, after)
+      }
     }
   }
 }
