@@ -11,7 +11,7 @@ import ./clock { Minute }
 import ./meter
 import ./screens
 import ./specs {
-  bills_only, charges_nothing, draws_nothing, is_in_contact, keeps_the_books, sells_nothing,
+  bills_only, charges_nothing, draws_nothing, is_in_contact, keeps_the_books, sells_nothing, used,
 }
 import ./state { BootId, Contact, State }
 import ./views { ComputerView }
@@ -55,6 +55,50 @@ pub fn check_in(
   boot_id: BootId,
   obeyed: Minute?,
 ) -> (Minute?, Minute?) {
+  claim fails == ((old state).computers.row(name) is none)
+
+  // The first check-in after a restart charges nothing.
+  claim if (old state).computers.row(name)?.contact is some(last) and last.boot_id != boot_id {
+    charges_nothing(old state, state)
+  }
+
+  // Any other charges each package for just the minutes that it confirms.
+  claim if is_in_contact(old state)
+      and (old state).computers.row(name)?.contact?.boot_id == boot_id {
+    every id: Text {
+      used(state, id) == used(old state, id) + due(old state, name, obeyed, id)
+    }
+  }
+
+  // What isn't charged goes back, except for the minute that's under way at an unlocked screen.
+  claim if succeeds and is_in_contact(old state) {
+    every minute: Minute {
+      state.holds.row((name, minute))
+        == if minute == state.minute
+            and obeyed is some(lock)
+            and minute < lock
+            and (old state).computers.row(name)?.contact?.boot_id == boot_id {
+              (old state).holds.row((name, minute))
+            } else {
+              none
+            }
+    }
+  }
+
+  // A screen is unlocked for at most three minutes, never past its predicted lock, and only for a
+  // customer who isn't paused. The meter draws for just as long as the computer is told.
+  claim if succeeds and result.0 is some(until) {
+    result.1 is some(lock)
+      and until == min(lock, state.minute + 3)
+      and state.computers.row(name)?.sitting is some(sitting)
+      and not sitting.is_paused
+      and sitting.unlocked_until == until
+  }
+
+  claim if succeeds and result.0 is none {
+    result.1 is none and state.computers.row(name)?.sitting?.unlocked_until is none
+  }
+
   claim sells_nothing(old state, state), keeps_the_books(old state, state)
   claim state.minute == (old state).minute and draws_nothing(old state, state)
   claim if succeeds and is_in_contact(old state) {
@@ -67,11 +111,6 @@ pub fn check_in(
           } else {
             charges_nothing(old state, state)
           }
-  }
-
-  // The first check-in after a restart charges nothing.
-  claim if (old state).computers.row(name)?.contact is some(last) and last.boot_id != boot_id {
-    charges_nothing(old state, state)
   }
 
   // A power cut may be too short to show as a silence.
@@ -92,7 +131,26 @@ pub fn check_in(
   (until, lock)
 }
 
+// The seconds of this package that a check-in confirms: those of each held minute that's over, and
+// to whose end the screen was unlocked. A computer in contact has no older ones than these two.
+spec fn due(state: State, name: Str, obeyed: Minute?, id: Str) -> Int {
+  due_for(state, name, obeyed, id, state.minute - 2)
+    + due_for(state, name, obeyed, id, state.minute - 1)
+}
+
+spec fn due_for(state: State, name: Str, obeyed: Minute?, id: Str, when: Int) -> Int {
+  minute = Int.of(when) else return 0
+  hold = state.holds.row((name, minute)) else return 0
+  if hold.package == id and obeyed is some(lock) and minute + 1 <= lock { hold.seconds } else { 0 }
+}
+
 fn settle_minutes(edit state: State, name: Str, obeyed: Minute?) {
+  claim if is_in_contact(old state) {
+    every id: Text {
+      used(state, id) == used(old state, id) + due(old state, name, obeyed, id)
+    }
+  }
+
   claim sells_nothing(old state, state), keeps_the_books(old state, state)
   claim if every minute: Minute {
     minute >= state.minute or (old state).holds.row((name, minute)) is none
@@ -103,7 +161,12 @@ fn settle_minutes(edit state: State, name: Str, obeyed: Minute?) {
   claim identical(state.computers, (old state).computers) and state.minute == (old state).minute
   claim draws_nothing(old state, state)
   claim every minute: Minute {
-    if state.holds.row((name, minute)) is not none { minute >= state.minute }
+    state.holds.row((name, minute))
+      == if minute >= state.minute and obeyed is some(lock) and minute < lock {
+        (old state).holds.row((name, minute))
+      } else {
+        none
+      }
   }
 
   claim if is_in_contact(old state) and state.computers.row(name)?.contact is some(last) {
@@ -113,8 +176,17 @@ fn settle_minutes(edit state: State, name: Str, obeyed: Minute?) {
   minutes = meter.held_minutes(state, name)
   for done, minute in minutes {
     invariant every other: Minute {
-      if state.holds.row((name, other)) is not none {
-        other >= state.minute or minutes[done..].has(other)
+      if other >= state.minute and obeyed is some(lock) and other < lock {
+        state.holds.row((name, other)) == (old state).holds.row((name, other))
+      } else {
+        state.holds.row((name, other)) is none or minutes[done..].has(other)
+      }
+    }
+
+    invariant if is_in_contact(old state) {
+      every id: Text {
+        used(state, id) + due(state, name, obeyed, id)
+          == used(old state, id) + due(old state, name, obeyed, id)
       }
     }
 

@@ -7,7 +7,7 @@ import ./clock { Minute, Window }
 import ./packages { Seat }
 import ./specs {
   bills_only, charges_nothing, contacts_are_recent, draws_only, hears_nothing,
-  holds_await_check_ins, is_in_contact, keeps_the_books, sells_nothing,
+  holds_await_check_ins, is_in_contact, keeps_the_books, sells_nothing, used,
 }
 import ./state { Entry, Hold, Outcome, Run, Sitting, State, database }
 import ./wallets
@@ -175,6 +175,12 @@ pub fn give_back(edit state: State, name: Str, minute: Minute) {
 pub fn settle(edit state: State, name: Str, minute: Minute, outcome: Outcome) {
   claim sells_nothing(old state, state), keeps_the_books(old state, state)
   claim if outcome is :returned { charges_nothing(old state, state) }
+  claim if outcome is :charged and (old state).holds.row((name, minute)) is some(held) {
+    every id: Text {
+      used(state, id) == used(old state, id) + if id == held.package { held.seconds } else { 0 }
+    }
+  }
+
   claim bills_only(old state, state, name, minute, minute + 1)
   claim identical(state.computers, (old state).computers) and state.minute == (old state).minute
   claim state.holds.row((name, minute)) is none

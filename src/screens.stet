@@ -7,6 +7,8 @@ import ./state { Computer, State }
 // Returns when each of these screens should lock, by the computer's name. It leaves out those that
 // should be locked now, and may include their friends'.
 pub fn lock_times(state: State, names: [Text]) -> Map<Text, Minute> {
+  claim every name, _ in result { is_playing(state, name) }
+
   var seen = Set<Text>(), locks = Map<Text, Minute>()
   next = state.minute + 1
   for name in names {
@@ -29,7 +31,13 @@ pub fn lock_time(state: State, name: Str) -> Minute? { lock_times(state, [name])
 // Someone whose time is running, or will be from their computer's next check-in.
 data Player { name: Text, seat: packages.Seat, wallet: List<Text> }
 
+spec fn is_playing(state: State, name: Str) -> Bool {
+  state.computers.row(name)?.sitting?.is_paused == false
+}
+
 fn player_at(state: State, name: Str) -> Player? {
+  claim if result is some(player) { is_playing(state, player.name) }
+
   Computer { seat, sitting, contact } = try state.computers.get(name)
   taken = try sitting
   if taken.is_paused or contact is none { return none }
@@ -39,12 +47,20 @@ fn player_at(state: State, name: Str) -> Player? {
 // The player at this computer, their friends, their friends' friends and so on, since each can
 // bring another's lock forward. They're in the order in which the meter draws for them.
 fn circle_of(state: State, name: Str) -> List<Player> {
+  claim every player in result { is_playing(state, player.name) }
+
   var circle: List<Player> = [player_at(state, name) else return []]
   var computers = Set.of([Text(name)]), package_ids = Set<Text>(), done = 0
   while done < circle.size {
+    invariant every player in circle { is_playing(state, player.name) }
+
     for id in copy circle[done].wallet {
+      invariant every player in circle { is_playing(state, player.name) }
+
       if not package_ids.add(id) { continue }
       for friend in state.customers.all_with_key(it => it.package, id).keys() {
+        invariant every player in circle { is_playing(state, player.name) }
+
         other = state.seat_of(friend) else continue
         if computers.add(other) and player_at(state, other) is some(player) { circle.push(player) }
       }
