@@ -7,7 +7,8 @@ import ./clock { Minute, Window }
 import ./packages { Seat }
 import ./specs {
   bills_only, charges_nothing, contacts_are_recent, draws_only, hears_nothing,
-  holds_await_check_ins, is_in_contact, keeps_the_books, sells_nothing, used,
+  holds_await_check_ins, is_in_contact, keeps_the_books, sells_nothing, used, has_special,
+  holds_are_fair, is_fair,
 }
 import ./state { Entry, Hold, Outcome, Run, Sitting, State, database }
 import ./wallets
@@ -46,6 +47,7 @@ pub fn catch_up(edit state: State, now: Minute) {
   claim charges_nothing(old state, state)
   claim sells_nothing(old state, state), keeps_the_books(old state, state)
   claim state.minute == now and hears_nothing(old state, state)
+  claim if holds_are_fair(old state) { holds_are_fair(state) }
   claim draws_only(old state, state, (old state).minute + 1, now)
   claim if is_in_contact(old state) { is_in_contact(state) }
 
@@ -77,6 +79,7 @@ fn start_minute(edit state: State, minute: Minute) {
   claim charges_nothing(old state, state)
   claim sells_nothing(old state, state), keeps_the_books(old state, state)
   claim state.minute == (old state).minute and hears_nothing(old state, state)
+  claim if holds_are_fair(old state) { holds_are_fair(state) }
   claim draws_only(old state, state, minute, minute)
   claim if contacts_are_recent(old state, minute - 1)
       and holds_await_check_ins(old state, minute - 1) {
@@ -118,6 +121,7 @@ pub fn lose_contact(edit state: State, name: Str) {
   }
 
   claim state.computers.differs_only_at((old state).computers, name)
+  claim if holds_are_fair(old state) { holds_are_fair(state) }
   claim state.computers.row(name)?.contact is none
     and state.computers.row(name)?.sitting?.unlocked_until is none
 
@@ -147,6 +151,12 @@ fn hold(edit state: State, name: Str, minute: Minute, customer: Str, seat: Seat)
   claim sells_nothing(old state, state), keeps_the_books(old state, state)
   claim identical(state, State { ..old state, packages: state.packages, holds: state.holds })
   claim state.holds.differs_only_at((old state).holds, (name, minute))
+  claim state.holds.row((name, minute)) == (old state).holds.row((name, minute))
+    or (state.holds.row((name, minute)) is some(held)
+      and held.customer == customer
+      and held.seat == seat
+      and is_fair(state, minute, held))
+  claim if holds_are_fair(old state) { holds_are_fair(state) }
 
   // While a special in the customer's wallet covers the seat, no balance runs down.
   claim if has_special(old state, customer, seat, minute) {
@@ -229,17 +239,26 @@ pub fn held_minutes(state: State, name: Str) -> List<Minute> {
 
 // A special that has just been sold takes over the minute that's under way, if it covers it.
 pub fn apply_special(edit state: State, customer: Str, special: Str) {
+  claim sells_nothing(old state, state)
+
+  // If the special is all that made a held minute unfair, then none is any longer.
+  claim if is_in_contact(old state) and every key: (Text, Minute) {
+    if (old state).holds.row(key) is some(held) {
+      is_fair(old state, key.1, held)
+        or (held.customer == customer
+          and key.1 == state.minute
+          and state.packages.row(special) is some(package)
+          and packages.is_valid_special(package, held.seat, key.1))
+    }
+  } {
+    holds_are_fair(state)
+  }
+
   name = state.seat_of(customer) else return
   now = state.minute
   held = state.holds.get((name, now)) else return
   if state.package(special).can_pay(held.seat, now) {
     give_back(edit state, name, now)
     hold(edit state, name, now, customer, held.seat)
-  }
-}
-
-spec fn has_special(state: State, customer: Str, seat: Seat, minute: Minute) -> Bool {
-  state.customers.row(customer) is some(found) and any id in found.wallet {
-    state.packages.row(id) is some(package) and packages.is_valid_special(package, seat, minute)
   }
 }

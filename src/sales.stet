@@ -6,6 +6,7 @@ import server/saved_state { Tx }
 import server/verbs { Verbs }
 import ./clock
 import ./meter
+import ./specs { holds_are_fair, is_sound }
 import ./staff { Attendant }
 import ./state { Entry, Sale, SpecialTerms, State }
 import ./views
@@ -47,6 +48,9 @@ pub fn sell(edit state: State, edit tx: Tx, customer: Str, offer_id: Str) -> Tex
 }
 
 fn open_special(edit state: State, edit tx: Tx, customer: Str, terms: SpecialTerms) -> Text {
+  // The special takes over at once, even from a minute that's under way.
+  claim if succeeds and is_sound(old state) { holds_are_fair(state) }
+
   window = clock.next_window(terms.opens, terms.closes, state.minute)
   wallet = wallets.contents(state, error.found(state.customers.get(customer)).wallet)
   adds_nothing = wallet.any(package => {

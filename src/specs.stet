@@ -1,6 +1,7 @@
 // The terms in which claims say what a function leaves true. None of this runs. The proofs of the
 // rules in src/state.stet are put together from these, a function at a time.
 import ./clock { Minute }
+import ./packages { Kind, Seat }
 import ./state { Entry, Hold, Run, State }
 
 pub spec fn used(state: State, id: Str) -> Int { state.packages.row(id)?.used else 0 }
@@ -68,12 +69,17 @@ pub spec fn contacts_are_recent(state: State, now: Int) -> Bool {
   }
 }
 
-// Each held minute has started, and doesn't come before its computer's last check-in.
+// Each held minute has started, and doesn't come before its computer's last check-in. If it's still
+// under way, it's for the customer who is there, at that computer's price.
 pub spec fn holds_await_check_ins(state: State, now: Int) -> Bool {
   every name: Text {
     every minute: Minute {
-      if state.holds.row((name, minute)) is not none {
-        state.computers.row(name)?.contact is some(last) and last.minute <= minute <= now
+      if state.holds.row((name, minute)) is some(hold) {
+        state.computers.row(name) is some(computer)
+          and computer.contact is some(last)
+          and last.minute <= minute <= now
+          and (minute < now
+            or (computer.sitting?.customer == hold.customer and computer.seat == hold.seat))
       }
     }
   }
@@ -82,8 +88,6 @@ pub spec fn holds_await_check_ins(state: State, now: Int) -> Bool {
 pub spec fn is_in_contact(state: State) -> Bool {
   contacts_are_recent(state, state.minute) and holds_await_check_ins(state, state.minute)
 }
-
-pub proof fn a_new_cafe_is_sound() { claim is_in_contact(State {}) }
 
 // No computer has checked in, though some may have been given up on.
 pub spec fn hears_nothing(before: State, after: State) -> Bool {
@@ -133,3 +137,44 @@ pub spec fn bills_only(before: State, after: State, name: Str, opens: Int, close
 spec fn charged_run(entry: Entry?) -> Run? {
   if entry?.event is some(:ran(run)) and run.outcome is :charged { run } else { none }
 }
+
+// ## Prices
+
+// The minute is held at its package's price, and by a special if the customer has one for it.
+pub spec fn is_fair(state: State, minute: Minute, hold: Hold) -> Bool {
+  state.packages.row(hold.package)?.kind is some(kind) and match kind {
+    :special(_, _) => hold.seconds == 0
+    :group(_) | :free =>
+      hold.seconds == 60 and not has_special(state, hold.customer, hold.seat, minute)
+    :ordinary =>
+      hold.seconds == hold.seat.rate and not has_special(state, hold.customer, hold.seat, minute)
+  }
+}
+
+pub spec fn has_special(state: State, customer: Str, seat: Seat, minute: Minute) -> Bool {
+  state.customers.row(customer) is some(found) and any id in found.wallet {
+    state.packages.row(id) is some(package) and packages.is_valid_special(package, seat, minute)
+  }
+}
+
+pub spec fn holds_are_fair(state: State) -> Bool {
+  every key: (Text, Minute) {
+    if state.holds.row(key) is some(hold) { is_fair(state, key.1, hold) }
+  }
+}
+
+pub spec fn wallets_have_packages(state: State) -> Bool {
+  every name: Text {
+    if state.customers.row(name) is some(customer) {
+      every id in customer.wallet { state.packages.row(id) is not none }
+    }
+  }
+}
+
+// ## What's true of the data between any two changes
+
+pub spec fn is_sound(state: State) -> Bool {
+  is_in_contact(state) and wallets_have_packages(state) and holds_are_fair(state)
+}
+
+pub proof fn a_new_cafe_is_sound() { claim is_sound(State {}) }

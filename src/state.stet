@@ -136,6 +136,10 @@ pub fn State.customer(self, id: Str) -> Customer {
 
 // Returns the name of the computer that the customer sits at.
 pub fn State.seat_of(self, customer: Str) -> Text? {
+  claim every name: Text {
+    (result == name) == (@computers.row(name)?.sitting?.customer == customer)
+  }
+
   (name, _) = try @computers.find(it => it.customer, customer)
   name
 }
@@ -186,6 +190,8 @@ pub State is saved_state.Stored {
       // This says what the three rules about time that's added, used and held do.
       proved require specs.keeps_the_books(before, after)
       proved require if specs.is_in_contact(before) { specs.is_in_contact(after) }
+      proved require if specs.is_sound(before) { specs.wallets_have_packages(after) }
+      proved require if specs.is_sound(before) { specs.holds_are_fair(after) }
       proved require if specs.is_in_contact(before) { is_confirmed }
 
       // Nothing is charged unless a computer has just checked in.

@@ -1,7 +1,9 @@
 // Puts packages into customers' wallets.
 import error
 import server/saved_state { Tx }
+import ./clock { Minute }
 import ./packages { Kind, Package }
+import ./specs { has_special, wallets_have_packages }
 import ./state { Entry, State }
 
 // These are quotas, which keep a forecast quick and its answer within the calendar.
@@ -15,13 +17,29 @@ pub fn contents(state: State, wallet: [Text]) -> List<Package> {
 
 // Lets the customer draw on a package, and clears out the ones that are used up.
 pub fn admit(edit state: State, customer_id: Str, package_id: Str) {
+  claim identical(state, State { ..old state, customers: state.customers })
+  claim state.customers.differs_only_at((old state).customers, customer_id)
+  claim if fails { identical(state, old state) }
+
+  // The wallet gains this package alone, and loses none that could still pay.
+  claim if succeeds {
+    (old state).customers.row(customer_id) is some(was)
+      and state.customers.row(customer_id) is some(now)
+      and now.wallet.has(package_id)
+      and every id in now.wallet { id == package_id or was.wallet.has(id) }
+      and every id in was.wallet { now.wallet.has(id) or is_finished(state, id) }
+  }
+
   var customer = error.found(state.customers.get(customer_id))
+  spec before = customer.wallet
   customer.wallet.retain(id => not state.package(id).is_used_up())
+  prove every id in before { customer.wallet.has(id) or is_finished(state, id) }
 
   // A special that has ended stays until its place is needed, in case the clock is ahead.
   if customer.wallet.size >= max_packages {
     oldest = customer.wallet.find_where(id => state.package(id).is_spent(state.minute))
       else fail error.conflict("The customer has too many packages.", code: "too_many_packages")
+    prove is_finished(state, customer.wallet[oldest])
     _ = customer.wallet.remove(oldest)
   }
 
@@ -29,8 +47,44 @@ pub fn admit(edit state: State, customer_id: Str, package_id: Str) {
   state.customers.put(customer_id, customer)
 }
 
+spec fn is_finished(state: State, id: Str) -> Bool {
+  state.packages.row(id) is some(package) and match package.kind {
+    :special(_, window) => window.closes <= state.minute
+    else => package.used == package.bought
+  }
+}
+
 // Returns the id of a new, empty package in the customer's wallet.
 pub fn open_package(edit state: State, edit tx: Tx, customer_id: Str, kind: Kind) -> Text {
+  claim identical(state, State {
+    ..old state,
+    customers: state.customers,
+    packages: state.packages,
+  })
+
+  claim identical(tx.now, (old tx).now), tx.user_id == (old tx).user_id
+  claim if succeeds {
+    (old state).packages.row(result) is none
+      and state.packages.row(result) == Package(kind)
+      and state.packages.differs_only_at((old state).packages, result)
+      and state.customers.row(customer_id) is some(customer)
+      and customer.wallet.has(result)
+  }
+
+  claim if succeeds and wallets_have_packages(old state) { wallets_have_packages(state) }
+
+  // Nobody gains a special but by this package.
+  claim if succeeds and wallets_have_packages(old state) {
+    every key: (Text, Minute) {
+      if state.holds.row(key) is some(hold)
+          and has_special(state, hold.customer, hold.seat, key.1) {
+        has_special(old state, hold.customer, hold.seat, key.1)
+          or (hold.customer == customer_id
+            and packages.is_valid_special(Package(kind), hold.seat, key.1))
+      }
+    }
+  }
+
   id = tx.new_id()
   state.packages.insert(id, Package(kind))
   admit(edit state, customer_id, id)
