@@ -51,7 +51,25 @@ fn check_is_group(state: State, id: Str) {
   if error.found(state.packages.get(id)).kind is not :group(_) { fail error.not_found() }
 }
 
+spec fn is_in(state: State, id: Str, customer: Str) -> Bool {
+  state.customers.row(customer) is some(friend) and friend.wallet.has(id)
+}
+
 pub fn join(edit state: State, id: Str, customer: Str) {
+  // No balance, held minute or statement changes, and nor does anyone else's wallet.
+  claim identical(state, State { ..old state, customers: state.customers })
+  claim state.customers.differs_only_at((old state).customers, customer)
+  claim if succeeds { is_in(state, id, customer) }
+
+  // Anyone with room in their wallet may join while the group has any time that isn't used.
+  claim if state.packages.row(id) is some(group)
+      and group.kind is :group(_)
+      and group.used < group.bought
+      and (old state).customers.row(customer) is some(friend)
+      and friend.wallet.size < 20 {
+    succeeds
+  }
+
   check_is_group(state, id)
   if error.found(state.customers.get(customer)).wallet.has(id) { return }
   if state.package(id).is_spent(state.minute) {
@@ -62,6 +80,18 @@ pub fn join(edit state: State, id: Str, customer: Str) {
 }
 
 pub fn leave(edit state: State, id: Str, customer: Str) {
+  // The same goes for leaving, which takes nothing else from the friend's wallet.
+  claim identical(state, State { ..old state, customers: state.customers })
+  claim state.customers.differs_only_at((old state).customers, customer)
+  claim succeeds
+    == (state.packages.row(id)?.kind is some(:group(_))
+      and (old state).customers.row(customer) is not none)
+  claim if succeeds {
+    every other: Text {
+      is_in(state, other, customer) == (other != id and is_in(old state, other, customer))
+    }
+  }
+
   check_is_group(state, id)
   var friend = error.found(state.customers.get(customer))
   friend.wallet.retain(package => package != id)

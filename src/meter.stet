@@ -8,7 +8,7 @@ import ./packages { Seat }
 import ./specs {
   bills_only, charges_nothing, contacts_are_recent, draws_only, hears_nothing,
   holds_await_check_ins, is_in_contact, keeps_the_books, sells_nothing, used, has_special,
-  holds_are_fair, is_fair,
+  holds_are_fair, is_fair, groups_are_whole, is_drawn_for, has_no_time, left, is_priced,
 }
 import ./state { Entry, Hold, Outcome, Run, Sitting, State, database }
 import ./wallets
@@ -47,7 +47,11 @@ pub fn catch_up(edit state: State, now: Minute) {
   claim charges_nothing(old state, state)
   claim sells_nothing(old state, state), keeps_the_books(old state, state)
   claim state.minute == now and hears_nothing(old state, state)
-  claim if holds_are_fair(old state) { holds_are_fair(state) }
+  claim if is_in_contact(old state) and now > (old state).minute {
+    every name: Text { is_drawn_for(state, name, now) }
+  }
+
+  claim if is_priced(old state) { is_priced(state) }
   claim draws_only(old state, state, (old state).minute + 1, now)
   claim if is_in_contact(old state) { is_in_contact(state) }
 
@@ -79,8 +83,13 @@ fn start_minute(edit state: State, minute: Minute) {
   claim charges_nothing(old state, state)
   claim sells_nothing(old state, state), keeps_the_books(old state, state)
   claim state.minute == (old state).minute and hears_nothing(old state, state)
-  claim if holds_are_fair(old state) { holds_are_fair(state) }
+  claim if is_priced(old state) { is_priced(state) }
   claim draws_only(old state, state, minute, minute)
+
+  // The minute is held at every unlocked screen, unless its customer has no time left for that
+  // seat.
+  claim every name: Text { is_drawn_for(state, name, minute) }
+
   claim if contacts_are_recent(old state, minute - 1)
       and holds_await_check_ins(old state, minute - 1) {
     contacts_are_recent(state, minute) and holds_await_check_ins(state, minute)
@@ -103,7 +112,10 @@ fn start_minute(edit state: State, minute: Minute) {
     }
   }
 
-  for (name, computer) in state.computers.all().to_list() {
+  in_contact = state.computers.all().to_list()
+  for done, (name, computer) in in_contact {
+    invariant every at in 0..done { is_drawn_for(state, in_contact[at].0, minute) }
+
     if computer.sitting is some(sitting) and sitting.unlocked_until is some(end) and minute < end {
       hold(edit state, name, minute, sitting.customer, computer.seat)
     }
@@ -121,7 +133,7 @@ pub fn lose_contact(edit state: State, name: Str) {
   }
 
   claim state.computers.differs_only_at((old state).computers, name)
-  claim if holds_are_fair(old state) { holds_are_fair(state) }
+  claim if is_priced(old state) { is_priced(state) }
   claim state.computers.row(name)?.contact is none
     and state.computers.row(name)?.sitting?.unlocked_until is none
 
@@ -156,7 +168,9 @@ fn hold(edit state: State, name: Str, minute: Minute, customer: Str, seat: Seat)
       and held.customer == customer
       and held.seat == seat
       and is_fair(state, minute, held))
-  claim if holds_are_fair(old state) { holds_are_fair(state) }
+  claim if is_priced(old state) { is_priced(state) }
+  claim if state.holds.row((name, minute)) is none { has_no_time(state, customer, seat, minute) }
+  claim every id: Text { left(state, id) <= left(old state, id) }
 
   // While a special in the customer's wallet covers the seat, no balance runs down.
   claim if has_special(old state, customer, seat, minute) {
@@ -191,6 +205,7 @@ pub fn settle(edit state: State, name: Str, minute: Minute, outcome: Outcome) {
     }
   }
 
+  claim if is_priced(old state) { is_priced(state) }
   claim bills_only(old state, state, name, minute, minute + 1)
   claim identical(state.computers, (old state).computers) and state.minute == (old state).minute
   claim state.holds.row((name, minute)) is none
@@ -240,6 +255,16 @@ pub fn held_minutes(state: State, name: Str) -> List<Minute> {
 // A special that has just been sold takes over the minute that's under way, if it covers it.
 pub fn apply_special(edit state: State, customer: Str, special: Str) {
   claim sells_nothing(old state, state)
+
+  claim keeps_the_books(old state, state), identical(state.entries, (old state).entries)
+  claim if groups_are_whole(old state) and every key: (Text, Minute) {
+    if (old state).holds.row(key) is some(held)
+        and (old state).packages.row(held.package)?.kind is some(:group(_)) {
+      held.seconds == 60
+    }
+  } {
+    groups_are_whole(state)
+  }
 
   // If the special is all that made a held minute unfair, then none is any longer.
   claim if is_in_contact(old state) and every key: (Text, Minute) {

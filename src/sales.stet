@@ -6,7 +6,9 @@ import server/saved_state { Tx }
 import server/verbs { Verbs }
 import ./clock
 import ./meter
-import ./specs { holds_are_fair, is_sound }
+import ./specs {
+  groups_are_whole, groups_pay_by_the_minute, holds_are_fair, is_sound, keeps_the_books,
+}
 import ./staff { Attendant }
 import ./state { Entry, Sale, SpecialTerms, State }
 import ./views
@@ -27,6 +29,19 @@ fn record_purchase(caller: Attendant, request: Request, id: Str, purchase: Purch
 
 // Returns the id of the package that has the time.
 pub fn sell(edit state: State, edit tx: Tx, customer: Str, offer_id: Str) -> Text {
+  // A group package starts out with just the minutes that are on the price list.
+  claim if succeeds and (old state).offers.row(offer_id)?.gives is some(:group(terms)) {
+    (old state).packages.row(result) is none
+      and state.packages.row(result) is some(group)
+      and group.kind == :group(terms.tier)
+      and group.bought == terms.minutes * 60
+      and group.left() == group.bought
+  }
+
+  claim if succeeds { keeps_the_books(old state, state) }
+  claim if succeeds and is_sound(old state) { groups_are_whole(state) }
+  claim if succeeds and is_sound(old state) { groups_pay_by_the_minute(state) }
+
   offer = error.found(state.offers.get(offer_id))
   (package, minutes) = match offer.gives {
     :ordinary(terms) =>
@@ -50,6 +65,13 @@ pub fn sell(edit state: State, edit tx: Tx, customer: Str, offer_id: Str) -> Tex
 fn open_special(edit state: State, edit tx: Tx, customer: Str, terms: SpecialTerms) -> Text {
   // The special takes over at once, even from a minute that's under way.
   claim if succeeds and is_sound(old state) { holds_are_fair(state) }
+  claim if succeeds and is_sound(old state) {
+    groups_are_whole(state) and groups_pay_by_the_minute(state)
+  }
+
+  claim if succeeds {
+    keeps_the_books(old state, state) and state.packages.row(result)?.kind is some(:special(_, _))
+  }
 
   window = clock.next_window(terms.opens, terms.closes, state.minute)
   wallet = wallets.contents(state, error.found(state.customers.get(customer)).wallet)

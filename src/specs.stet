@@ -171,10 +171,66 @@ pub spec fn wallets_have_packages(state: State) -> Bool {
   }
 }
 
+pub spec fn left(state: State, id: Str) -> Int {
+  package = state.packages.row(id) else return 0
+  package.bought - package.held - package.used
+}
+
+// Nothing in the wallet can pay for this minute at this seat.
+pub spec fn has_no_time(state: State, customer: Str, seat: Seat, minute: Minute) -> Bool {
+  state.customers.row(customer) is some(found) and every id in found.wallet {
+    state.packages.row(id) is some(package) and match package.kind {
+      :special(_, _) => not packages.is_valid_special(package, seat, minute)
+      :group(tier) => (tier is :standard and seat.tier is :gaming) or left(state, id) < 60
+      :free => left(state, id) < 60
+      :ordinary => left(state, id) < seat.rate
+    }
+  }
+}
+
+// If the screen has been told to stay unlocked in this minute, it's held or nothing can pay for it.
+pub spec fn is_drawn_for(state: State, name: Str, minute: Minute) -> Bool {
+  if state.computers.row(name) is some(computer)
+      and computer.sitting is some(sitting)
+      and sitting.unlocked_until is some(end)
+      and minute < end {
+    state.holds.row((name, minute)) is not none
+      or has_no_time(state, sitting.customer, computer.seat, minute)
+  } else {
+    true
+  }
+}
+
+// ## Groups
+
+// A group is bought, held and used in whole minutes, so no part of one is ever stranded.
+pub spec fn groups_are_whole(state: State) -> Bool {
+  every id: Text {
+    if state.packages.row(id) is some(package) and package.kind is :group(_) {
+      package.bought % 60 == 0 and package.held % 60 == 0 and package.used % 60 == 0
+    }
+  }
+}
+
+// Each line of a statement takes a minute from a group for each minute that it lists.
+pub spec fn groups_pay_by_the_minute(state: State) -> Bool {
+  every key: (Text, Int) {
+    if state.entries.row(key) is some(entry) and entry.event is :ran(run) {
+      state.packages.row(entry.package) is some(package)
+        and (package.kind is not :group(_)
+          or entry.seconds == (run.minutes.closes - run.minutes.opens) * 60)
+    }
+  }
+}
+
+pub spec fn is_priced(state: State) -> Bool {
+  holds_are_fair(state) and groups_are_whole(state) and groups_pay_by_the_minute(state)
+}
+
 // ## What's true of the data between any two changes
 
 pub spec fn is_sound(state: State) -> Bool {
-  is_in_contact(state) and wallets_have_packages(state) and holds_are_fair(state)
+  is_in_contact(state) and wallets_have_packages(state) and is_priced(state)
 }
 
 pub proof fn a_new_cafe_is_sound() { claim is_sound(State {}) }

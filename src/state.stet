@@ -192,6 +192,8 @@ pub State is saved_state.Stored {
       proved require if specs.is_in_contact(before) { specs.is_in_contact(after) }
       proved require if specs.is_sound(before) { specs.wallets_have_packages(after) }
       proved require if specs.is_sound(before) { specs.holds_are_fair(after) }
+      proved require if specs.is_sound(before) { specs.groups_are_whole(after) }
+      proved require if specs.is_sound(before) { specs.groups_pay_by_the_minute(after) }
       proved require if specs.is_in_contact(before) { is_confirmed }
 
       // Nothing is charged unless a computer has just checked in.

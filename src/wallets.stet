@@ -20,6 +20,9 @@ pub fn admit(edit state: State, customer_id: Str, package_id: Str) {
   claim identical(state, State { ..old state, customers: state.customers })
   claim state.customers.differs_only_at((old state).customers, customer_id)
   claim if fails { identical(state, old state) }
+  claim if (old state).customers.row(customer_id) is some(was) and was.wallet.size < max_packages {
+    succeeds
+  }
 
   // The wallet gains this package alone, and loses none that could still pay.
   claim if succeeds {
