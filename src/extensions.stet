@@ -35,6 +35,16 @@ pub fn extend(
   minutes: Minutes,
   reason: Reason,
 ) -> Text {
+  // The time goes on the statement, under whoever is making the change.
+  claim if succeeds {
+    key = (customer, (old state).entries.count_in(:under(customer)))
+    state.entries.row(key) is some(entry)
+      and entry.event == :extended(Extension { reason, attendant: (old tx).user_id })
+      and entry.at == (old tx).now
+      and entry.seconds == minutes * 60
+      and entry.package == result
+  }
+
   package = wallets.running_balance(edit state, edit tx, customer, :free)
   event = Event.extended(Extension { reason, attendant: tx.user_id })
   wallets.credit(edit state, customer, Entry { at: tx.now, package, seconds: minutes * 60, event })
@@ -43,6 +53,9 @@ pub fn extend(
 
 // `from` and `through` are Philippine dates, and both are included.
 data Period is http.Query { from: Date, through: Date, cursor: Text = "", limit: PageSize = 50 }
+
+fn Period.start(self) -> Moment { clock.local_midnight(@from) }
+fn Period.end(self) -> Moment { clock.local_midnight(@through) + 24h }
 
 data Total { attendant: AttendantSummary, extensions: Int = 0, minutes: Int = 0 }
 
@@ -68,15 +81,23 @@ fn show_report(_: Owner, request: Request, period: Period) -> Report {
 }
 
 fn report(state: State, accounts: Members, period: Period) -> Report {
-  (start, end) = (clock.local_midnight(period.from), clock.local_midnight(period.through) + 24h)
-  var totals = Map<Text, Total>()
-  for row in state.entries.all_by(it => it.extended_at).from(start).before(end) {
-    line = line_for(state, accounts, row.key().0, row.value())
-    edit total = totals.get_or_insert(line.attendant.id, Total { attendant: line.attendant })
-    total.extensions += 1
-    total.minutes += line.minutes
+  // Everyone who gave an extension in the period has a total.
+  claim if succeeds {
+    every key: Key {
+      if is_between(state, key, period.start(), period.end()) {
+        any total in result.totals { is_by(state, key, total.attendant.id) }
+      }
+    }
   }
 
+  claim if succeeds {
+    every total in result.totals {
+      adds_up(total, state, given_between(state, period.start(), period.end()))
+    }
+  }
+
+  (start, end) = (period.start(), period.end())
+  totals = totals_of(state, accounts, given_between(state, start, end))
   rows = state.entries.all_by(it => it.extended_at).from(start).before(end)
   page = rows.page(
     period.cursor,
@@ -84,10 +105,78 @@ fn report(state: State, accounts: Members, period: Period) -> Report {
     ((customer, _), entry) => line_for(state, accounts, customer, entry),
   )
   Report {
-    totals: totals.values().sorted_by(total => -total.minutes),
+    totals: totals.sorted_by(total => -total.minutes),
     extensions: page.items,
     next: page.next,
   }
+}
+
+// A customer, and the number of a line on their statement.
+type Key = (Text, Int)
+
+fn given_between(state: State, start: Moment, end: Moment) -> List<Key> {
+  claim every key: Key { result.has(key) == is_between(state, key, start, end) }
+
+  state.entries.all_by(it => it.extended_at).from(start).before(end).keys()
+}
+
+fn totals_of(state: State, accounts: Members, keys: [Key]) -> List<Total> {
+  claim every total in result { adds_up(total, state, keys) }
+  claim every key in keys {
+    any total in result { is_by(state, key, total.attendant.id) }
+  }
+
+  var totals = Map<Text, Total>()
+  for done, key in keys {
+    invariant every id, total in totals {
+      total.attendant.id == id and adds_up(total, state, keys[..done])
+    }
+
+    invariant every id: Text {
+      totals.has(id) or every earlier in keys[..done] { not is_by(state, earlier, id) }
+    }
+
+    invariant every earlier in keys[..done] {
+      state.entries.row(earlier)?.event is some(:extended(_))
+    }
+
+    entry = state.entries.get(key) else panic("the index has only extensions")
+    line = line_for(state, accounts, key.0, entry)
+    edit total = totals.get_or_insert(line.attendant.id, Total { attendant: line.attendant })
+    total.extensions += 1
+    total.minutes += line.minutes
+  }
+
+  all = totals.values()
+  prove every key in keys {
+    any total in all { is_by(state, key, total.attendant.id) }
+  } by {
+    if state.entries.row(key)?.event is some(:extended(extension)) {
+      prove totals.has(extension.attendant)
+      prove all.has(totals[extension.attendant])
+    }
+  }
+
+  all
+}
+
+spec fn is_between(state: State, key: Key, start: Moment, end: Moment) -> Bool {
+  state.entries.row(key) is some(entry) and entry.event is :extended(_) and start <= entry.at < end
+}
+
+spec fn is_by(state: State, key: Key, attendant: Str) -> Bool {
+  state.entries.row(key)?.event is some(:extended(extension)) and extension.attendant == attendant
+}
+
+// The total counts just its attendant's extensions among these, and their minutes.
+spec fn adds_up(total: Total, state: State, keys: [Key]) -> Bool {
+  id = total.attendant.id
+  total.extensions == keys.count(key => is_by(state, key, id))
+    and total.minutes == keys.sum(key => if is_by(state, key, id) {
+      (state.entries.row(key)?.seconds else 0) / 60
+    } else {
+      0
+    })
 }
 
 fn line_for(state: State, accounts: Members, customer: Str, entry: Entry) -> Line {

@@ -49,3 +49,76 @@ test "the owner's report adds up each attendant's extensions by Philippine date"
     expect cafe.owner.get("/reports/extensions?from=2027-03-02&through=2027-03-01").status() == 400
   })
 }
+
+type Hours = Int where 0 <= it <= 9
+type Day = Int where 1 <= it <= 3
+type Few = Int where 1 <= it <= 3
+
+// It's given on the hour or a second before, to come close to midnight from both sides.
+data Gift { hours_later: Hours, is_early: Bool, is_by_mia: Bool, is_to_ben: Bool }
+type Gifts = List<Gift> where it.size <= 10
+
+test "the report's pages and totals agree with a plain list" (
+  gifts: Gifts,
+  days: [Day; 2],
+  limit: Few,
+) {
+  with_cafe(cafe => {
+    (mia, ana, ben) = (hired(cafe.owner, "mia"), cafe.customer("Ana"), cafe.customer("Ben"))
+    (from, through) = (min(days[0], days[1]), max(days[0], days[1]))
+
+    // Each gift has its own number of minutes. `second` counts from local midnight on March 1.
+    var wanted = List<(Int, Text, Text)>(), second = 17 * 3600
+    for at, gift in gifts {
+      then =
+        max(second, (second / 3600 + gift.hours_later) * 3600 - if gift.is_early { 1 } else { 0 })
+      if then > second { move_clock(1s * (then - second)) }
+
+      second = then
+      reply = give_minutes(
+        if gift.is_by_mia { mia } else { cafe.jun },
+        if gift.is_to_ben { ben } else { ana },
+        at + 1,
+      )
+      expect reply.status() == 201
+      if from <= second / 86_400 + 1 <= through {
+        wanted.push(
+          (
+            at + 1,
+            if gift.is_by_mia { "mia" } else { "jun" },
+            if gift.is_to_ben { "Ben" } else { "Ana" },
+          )
+        )
+      }
+    }
+
+    var listed = List<(Int, Text, Text)>(), cursor = ""
+    loop {
+      page = cafe.owner.get(
+        "/reports/extensions?from=2027-03-0{from}&through=2027-03-0{through}&limit={limit}&cursor={cursor}"
+      )
+      for at in 0..page.int_at("extensions.size") {
+        line = "extensions.{at}"
+        listed.push(
+          (
+            page.int_at("{line}.minutes"),
+            page.text_at("{line}.attendant.name"),
+            page.text_at("{line}.customer.name"),
+          )
+        )
+      }
+
+      expect page.int_at("totals.size") == Set.of(wanted.map(gift => gift.1)).size
+      for at in 0..page.int_at("totals.size") {
+        own = wanted.filter(gift => gift.1 == page.text_at("totals.{at}.attendant.name"))
+        expect page.int_at("totals.{at}.extensions") == own.size
+        expect page.int_at("totals.{at}.minutes") == own.sum(gift => gift.0)
+      }
+
+      if not page.body.contains(`"next"`) { break }
+      cursor = page.text_at("next")
+    }
+
+    expect listed.sorted() == wanted
+  })
+}

@@ -227,6 +227,21 @@ pub spec fn is_priced(state: State) -> Bool {
   holds_are_fair(state) and groups_are_whole(state) and groups_pay_by_the_minute(state)
 }
 
+// ## Free time
+
+// No new line sells free time, so it only comes from extensions, which are in whole minutes.
+pub spec fn gives_only_by_extensions(before: State, after: State) -> Bool {
+  every key: (Text, Int) {
+    if before.entries.row(key) is none and after.entries.row(key) is some(entry) {
+      match entry.event {
+        :bought(_) => after.packages.row(entry.package)?.kind is not some(:free)
+        :extended(_) => entry.seconds % 60 == 0
+        :ran(_) => true
+      }
+    }
+  }
+}
+
 // ## What's true of the data between any two changes
 
 pub spec fn is_sound(state: State) -> Bool {

@@ -189,6 +189,7 @@ pub State is saved_state.Stored {
     if not tx.skips_proof {
       // This says what the three rules about time that's added, used and held do.
       proved require specs.keeps_the_books(before, after)
+      proved require specs.gives_only_by_extensions(before, after)
       proved require if specs.is_in_contact(before) { specs.is_in_contact(after) }
       proved require if specs.is_sound(before) { specs.wallets_have_packages(after) }
       proved require if specs.is_sound(before) { specs.holds_are_fair(after) }

@@ -111,6 +111,8 @@ pub fn summary(state: State, id: Str) -> CustomerSummary {
 pub data AttendantSummary is Json { id: Text, name: Text }
 
 pub fn attendant(staff: Members, id: Str) -> AttendantSummary {
+  claim result.id == id
+
   member = staff.get(id) else panic("an account is never removed")
   AttendantSummary { id, name: member.name }
 }
