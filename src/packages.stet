@@ -117,6 +117,16 @@ pub fn payer(wallet: [Package], seat: Seat, minute: Minute) -> Size? {
     }
   }
 
+  // The others go in README.md's order too.
+  claim if result is some(at) {
+    every other, package in wallet {
+      if package.can_pay(seat, minute) {
+        place_in_line(wallet[at]) < place_in_line(package)
+          or (place_in_line(wallet[at]) == place_in_line(package) and at <= other)
+      }
+    }
+  }
+
   var best: Size? = none
   for at, package in wallet {
     if not package.can_pay(seat, minute) { continue }
@@ -131,4 +141,13 @@ pub spec fn is_valid_special(package: Package, seat: Seat, minute: Minute) -> Bo
   package.kind is :special(tier, window)
     and (tier is :gaming or seat.tier is :standard)
     and window.opens <= minute < window.closes
+}
+
+pub spec fn place_in_line(package: Package) -> Int {
+  match package.kind {
+    :special(_, _) => 1
+    :group(tier) => if tier is :standard { 2 } else { 3 }
+    :free => 4
+    :ordinary => 5
+  }
 }

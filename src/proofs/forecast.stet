@@ -1,0 +1,195 @@
+// Why skipping ahead gives what the model does.
+part of forecast
+
+// The forecast's packages are the first ones, less what the model has spent.
+spec fn is_in_step(pool: [Package], first: [Package], spent: [Int]) -> Bool {
+  pool.size == first.size and spent.size == first.size and every id in 0..pool.size {
+    pool[id].kind == first[id].kind and model.left(pool[id]) == model.left(first[id]) - spent[id]
+  }
+}
+
+// None of the sitter's specials opens or closes after `minute` and before `edge`.
+spec fn is_calm(pool: [Package], sitter: Sitter, minute: Int, edge: Int) -> Bool {
+  every id in sitter.wallet {
+    id < pool.size
+      and if pool[id].kind is :special(_, window) {
+        (window.opens <= minute or edge <= window.opens)
+          and (window.closes <= minute or edge <= window.closes)
+      } else {
+        true
+      }
+  }
+}
+
+// Until its edge, the draw's package is the one to pay for as long as it has enough.
+spec fn is_due(pool: [Package], sitters: [Sitter], spent: [Int], minute: Int, draw: Draw) -> Bool {
+  opaque
+  draw.sitter < sitters.size
+    and 0 <= draw.slot < sitters[draw.sitter].wallet.size
+    and sitters[draw.sitter].wallet[draw.slot] == draw.package
+    and draw.package < pool.size
+    and spent.size == pool.size
+    and draw.cost == model.price(pool[draw.package], sitters[draw.sitter].seat)
+    and model.covers(pool[draw.package], sitters[draw.sitter].seat, minute)
+    and model.is_next(pool, spent, sitters[draw.sitter], minute, draw.slot)
+    and is_calm(pool, sitters[draw.sitter], minute, draw.edge)
+}
+
+spec fn has_grown(before: [Int], after: [Int]) -> Bool {
+  after.size == before.size and every id in 0..before.size { before[id] <= after[id] }
+}
+
+// The seconds that these draws take from a package in a minute.
+spec fn rate(draws: [Draw], id: Int) -> Int {
+  claim result >= 0
+
+  draws.sum(draw => if draw.package == id { draw.cost } else { 0 })
+}
+
+spec fn are_playing(draws: [Draw], playing: [Int]) -> Bool {
+  draws.size == playing.size and every at in 0..draws.size { draws[at].sitter == playing[at] }
+}
+
+proof fn stays_due(
+  pool: [Package],
+  sitters: [Sitter],
+  spent: [Int],
+  minute: Int,
+  draw: Draw,
+  later_spent: [Int],
+  later: Int,
+) {
+  require is_due(pool, sitters, spent, minute, draw),
+    has_grown(spent, later_spent),
+    minute <= later < draw.edge
+  claim is_due(pool, sitters, later_spent, later, draw)
+
+  prove every slot in 0..sitters[draw.sitter].wallet.size {
+    if model.can_pay(pool, later_spent, sitters[draw.sitter], later, slot) {
+      model.can_pay(pool, spent, sitters[draw.sitter], minute, slot)
+    }
+  }
+}
+
+proof fn takes_turn(pool: [Package], sitters: [Sitter], room: Room, minute: Int, draw: Draw) {
+  require is_due(pool, sitters, room.spent, minute, draw), room.locks.size == sitters.size
+  require draw.package < pool.size, room.spent.size == pool.size
+  require room.spent[draw.package] + draw.cost <= model.left(pool[draw.package])
+  claim model.turn(pool, sitters, room, minute, draw.sitter) == Room {
+    spent: room.spent.with_item_at(draw.package, room.spent[draw.package] + draw.cost),
+    playing: room.playing + [draw.sitter],
+    locks: room.locks,
+  }
+
+  prove model.pays_first(pool, room.spent, sitters[draw.sitter], minute, draw.slot)
+  prove every slot in 0..sitters[draw.sitter].wallet.size {
+    model.pays_first(pool, room.spent, sitters[draw.sitter], minute, slot) == (slot == draw.slot)
+  }
+
+  prove range_list(0, sitters[draw.sitter].wallet.size)[draw.slot] == draw.slot
+}
+
+proof fn is_locked_out(pool: [Package], sitters: [Sitter], room: Room, minute: Int, who: Int) {
+  require 0 <= who < sitters.size, room.locks.size == sitters.size
+  require every slot in 0..sitters[who].wallet.size {
+    not model.can_pay(pool, room.spent, sitters[who], minute, slot)
+  }
+
+  claim model.turn(pool, sitters, room, minute, who)
+    == Room { ..room, locks: room.locks.with_item_at(who, minute) }
+}
+
+// In a minute that every draw has enough for, the model makes just those draws.
+proof fn repeats_once(
+  pool: [Package],
+  sitters: [Sitter],
+  room: Room,
+  minute: Int,
+  draws: [Draw],
+  count: Int,
+) {
+  require 0 <= count <= draws.size, are_playing(draws, room.playing)
+  require room.spent.size == pool.size, room.locks.size == sitters.size
+  require every draw in draws {
+    draw.package < pool.size
+      and minute < draw.edge
+      and is_due(pool, sitters, room.spent, minute, draw)
+  }
+
+  require every id in 0..pool.size { room.spent[id] + rate(draws, id) <= model.left(pool[id]) }
+  claim model.after_turns(pool, sitters, room, minute, count).playing == room.playing[..count]
+  claim model.after_turns(pool, sitters, room, minute, count).locks == room.locks
+  claim every id in 0..pool.size {
+    model.after_turns(pool, sitters, room, minute, count).spent[id]
+      == room.spent[id] + rate(draws[..count], id)
+  }
+
+  decreases count
+
+  if count > 0 {
+    repeats_once(pool, sitters, room, minute, draws, count - 1)
+    before = model.after_turns(pool, sitters, room, minute, count - 1)
+    draw = draws[count - 1]
+    prove every id in 0..pool.size {
+      rate(draws[..count], id)
+        == rate(draws[..count - 1], id) + if id == draw.package { draw.cost } else { 0 }
+    }
+
+    prove rate(draws, draw.package)
+      == rate(draws[..count], draw.package) + rate(draws[count..], draw.package)
+    stays_due(pool, sitters, room.spent, minute, draw, before.spent, minute)
+    takes_turn(pool, sitters, before, minute, draw)
+    prove model.after_turns(pool, sitters, room, minute, count)
+      == model.turn(pool, sitters, before, minute, draw.sitter)
+  }
+}
+
+// So it does in each of the `times` minutes that follow this one.
+proof fn repeats_all(
+  pool: [Package],
+  sitters: [Sitter],
+  start: Int,
+  minute: Int,
+  room: Room,
+  draws: [Draw],
+  times: Int,
+) {
+  require start <= minute, 0 <= times, room == model.room_at(pool, sitters, start, minute + 1)
+  require are_playing(draws, room.playing), room.spent.size == pool.size
+  require every draw in draws {
+    draw.package < pool.size
+      and minute + times < draw.edge
+      and is_due(pool, sitters, room.spent, minute, draw)
+  }
+
+  require every id in 0..pool.size {
+    room.spent[id] + times * rate(draws, id) <= model.left(pool[id])
+  }
+
+  claim model.room_at(pool, sitters, start, minute + 1 + times).playing == room.playing
+  claim model.room_at(pool, sitters, start, minute + 1 + times).locks == room.locks
+  claim every id in 0..pool.size {
+    model.room_at(pool, sitters, start, minute + 1 + times).spent[id]
+      == room.spent[id] + times * rate(draws, id)
+  }
+
+  decreases times
+
+  if times > 0 {
+    prove every id in 0..pool.size {
+      times * rate(draws, id) == (times - 1) * rate(draws, id) + rate(draws, id)
+        and (times - 1) * rate(draws, id) >= 0
+    }
+
+    repeats_all(pool, sitters, start, minute, room, draws, times - 1)
+    before = model.room_at(pool, sitters, start, minute + times)
+    prove has_grown(room.spent, before.spent)
+    prove every draw in draws { is_due(pool, sitters, before.spent, minute + times, draw) } by {
+      stays_due(pool, sitters, room.spent, minute, draw, before.spent, minute + times)
+    }
+
+    repeats_once(pool, sitters, before, minute + times, draws, draws.size)
+    prove model.room_at(pool, sitters, start, minute + 1 + times)
+      == model.after_turns(pool, sitters, before, minute + times, draws.size)
+  }
+}
