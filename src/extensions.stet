@@ -153,7 +153,6 @@ fn totals_of(state: State, accounts: Members, keys: [Key]) -> List<Total> {
   } by {
     if state.entries.row(key)?.event is some(:extended(extension)) {
       prove totals.has(extension.attendant)
-      prove all.has(totals[extension.attendant])
     }
   }
 

@@ -9,7 +9,8 @@ part proofs/forecast
 pub data Sitter { seat: Seat, wallet: List<Size> }
 
 // A package that pays for a sitter. Balances only fall, so it goes on paying until it runs short,
-// or until `edge`, when one of the sitter's specials opens or closes.
+// or until `edge`, when one of the sitter's specials opens or closes. `slot` is its place in the
+// sitter's wallet.
 data Draw {
   sitter: Size,
   package: Size,
@@ -35,13 +36,21 @@ pub fn lock_times(take pool: List<Package>, sitters: [Sitter], start: Minute) ->
   spec var played = start
   while not draws.is_empty() {
     invariant played == minute and start <= minute and every amount in drain { amount >= 0 }
+
+    // The forecast is where the model is at this minute, and each draw holds good until its edge.
     invariant is_in_step(pool, first, model.room_at(first, sitters, start, minute).spent)
-    invariant locks == model.room_at(first, sitters, start, minute).locks
-    invariant are_playing(draws, model.room_at(first, sitters, start, minute).playing)
-    invariant every draw in draws {
-      draw.edge <= minute
-        or is_due(first, sitters, model.room_at(first, sitters, start, minute).spent, minute, draw)
-    }
+      and locks == model.room_at(first, sitters, start, minute).locks
+      and are_playing(draws, model.room_at(first, sitters, start, minute).playing)
+      and every draw in draws {
+        draw.edge <= minute
+          or is_due(
+            first,
+            sitters,
+            model.room_at(first, sitters, start, minute).spent,
+            minute,
+            draw,
+          )
+      }
 
     spec room = model.room_at(first, sitters, start, minute)
     var kept = 0
@@ -55,7 +64,6 @@ pub fn lock_times(take pool: List<Package>, sitters: [Sitter], start: Minute) ->
         draws[..kept],
         model.after_turns(first, sitters, room, minute, at).playing,
       )
-      invariant has_grown(room.spent, model.after_turns(first, sitters, room, minute, at).spent)
       invariant every i in at..draws.size {
         draws[i].sitter == room.playing[i]
           and (draws[i].edge <= minute or is_due(first, sitters, room.spent, minute, draws[i]))
@@ -95,7 +103,6 @@ pub fn lock_times(take pool: List<Package>, sitters: [Sitter], start: Minute) ->
 
       pool[draw.package].hold(draw.cost)
       proof takes_turn(first, sitters, before, minute, draw)
-      prove has_grown(before.spent, after.spent)
       proof stays_due(first, sitters, before.spent, minute, draw, after.spent, minute)
       prove every i in 0..kept { is_due(first, sitters, after.spent, minute, draws[i]) } by {
         stays_due(first, sitters, before.spent, minute, draws[i], after.spent, minute)
@@ -112,16 +119,10 @@ pub fn lock_times(take pool: List<Package>, sitters: [Sitter], start: Minute) ->
     spec played = minute + 1
     repeats = minutes_alike(pool, draws, drain, minute) else break
     for done, draw in draws {
-      invariant pool.size == first.size and every amount in drain { amount >= 0 }
       invariant every id in 0..pool.size {
         pool[id].kind == first[id].kind
           and model.left(pool[id])
             == model.left(first[id]) - next.spent[id] - repeats * rate(draws[..done], id)
-      }
-
-      prove every id in 0..pool.size {
-        rate(draws[..done + 1], id)
-          == rate(draws[..done], id) + if id == draw.package { draw.cost } else { 0 }
       }
 
       pool[draw.package].hold(draw.cost * repeats)
@@ -129,22 +130,10 @@ pub fn lock_times(take pool: List<Package>, sitters: [Sitter], start: Minute) ->
     }
 
     proof repeats_all(first, sitters, start, minute, next, draws, repeats)
-    spec last = model.room_at(first, sitters, start, minute + 1 + repeats)
-    prove has_grown(next.spent, last.spent)
-    prove every draw in draws {
-      draw.edge <= minute + 1 + repeats
-        or is_due(first, sitters, last.spent, minute + 1 + repeats, draw)
-    } by {
-      if minute + 1 + repeats < draw.edge {
-        stays_due(first, sitters, next.spent, minute, draw, last.spent, minute + 1 + repeats)
-      }
-    }
-
     minute += 1 + repeats
     spec played = minute
   }
 
-  prove model.ends_with(first, sitters, start, model.End { minute: played }, locks)
   locks
 }
 

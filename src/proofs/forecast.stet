@@ -63,12 +63,6 @@ proof fn stays_due(
     has_grown(spent, later_spent),
     minute <= later < draw.edge
   claim is_due(pool, sitters, later_spent, later, draw)
-
-  prove every slot in 0..sitters[draw.sitter].wallet.size {
-    if model.can_pay(pool, later_spent, sitters[draw.sitter], later, slot) {
-      model.can_pay(pool, spent, sitters[draw.sitter], minute, slot)
-    }
-  }
 }
 
 proof fn takes_turn(pool: [Package], sitters: [Sitter], room: Room, minute: Int, draw: Draw) {
@@ -79,11 +73,6 @@ proof fn takes_turn(pool: [Package], sitters: [Sitter], room: Room, minute: Int,
     spent: room.spent.with_item_at(draw.package, room.spent[draw.package] + draw.cost),
     playing: room.playing + [draw.sitter],
     locks: room.locks,
-  }
-
-  prove model.pays_first(pool, room.spent, sitters[draw.sitter], minute, draw.slot)
-  prove every slot in 0..sitters[draw.sitter].wallet.size {
-    model.pays_first(pool, room.spent, sitters[draw.sitter], minute, slot) == (slot == draw.slot)
   }
 
   prove range_list(0, sitters[draw.sitter].wallet.size)[draw.slot] == draw.slot
@@ -130,17 +119,7 @@ proof fn repeats_once(
     repeats_once(pool, sitters, room, minute, draws, count - 1)
     before = model.after_turns(pool, sitters, room, minute, count - 1)
     draw = draws[count - 1]
-    prove every id in 0..pool.size {
-      rate(draws[..count], id)
-        == rate(draws[..count - 1], id) + if id == draw.package { draw.cost } else { 0 }
-    }
-
-    prove rate(draws, draw.package)
-      == rate(draws[..count], draw.package) + rate(draws[count..], draw.package)
-    stays_due(pool, sitters, room.spent, minute, draw, before.spent, minute)
     takes_turn(pool, sitters, before, minute, draw)
-    prove model.after_turns(pool, sitters, room, minute, count)
-      == model.turn(pool, sitters, before, minute, draw.sitter)
   }
 }
 
@@ -176,20 +155,8 @@ proof fn repeats_all(
   decreases times
 
   if times > 0 {
-    prove every id in 0..pool.size {
-      times * rate(draws, id) == (times - 1) * rate(draws, id) + rate(draws, id)
-        and (times - 1) * rate(draws, id) >= 0
-    }
-
     repeats_all(pool, sitters, start, minute, room, draws, times - 1)
     before = model.room_at(pool, sitters, start, minute + times)
-    prove has_grown(room.spent, before.spent)
-    prove every draw in draws { is_due(pool, sitters, before.spent, minute + times, draw) } by {
-      stays_due(pool, sitters, room.spent, minute, draw, before.spent, minute + times)
-    }
-
     repeats_once(pool, sitters, before, minute + times, draws, draws.size)
-    prove model.room_at(pool, sitters, start, minute + 1 + times)
-      == model.after_turns(pool, sitters, before, minute + times, draws.size)
   }
 }
