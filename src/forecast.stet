@@ -38,47 +38,13 @@ pub fn lock_times(take pool: List<Package>, sitters: [Sitter], start: Minute) ->
     invariant played == minute and start <= minute and every amount in drain { amount >= 0 }
 
     // The forecast is where the model is at this minute, and each draw holds good until its edge.
-    invariant is_in_step(pool, first, model.room_at(first, sitters, start, minute).spent)
-      and locks == model.room_at(first, sitters, start, minute).locks
-      and are_playing(draws, model.room_at(first, sitters, start, minute).playing)
-      and every draw in draws {
-        draw.edge <= minute
-          or is_due(
-            first,
-            sitters,
-            model.room_at(first, sitters, start, minute).spent,
-            minute,
-            draw,
-          )
-      }
+    invariant is_at_minute(first, sitters, start, minute, pool, locks, draws)
 
     spec room = model.room_at(first, sitters, start, minute)
     var kept = 0
     for at in 0..draws.size {
-      invariant kept <= at
-        and draws.size == room.playing.size
-        and every amount in drain { amount >= 0 }
-      invariant is_in_step(pool, first, model.after_turns(first, sitters, room, minute, at).spent)
-      invariant locks == model.after_turns(first, sitters, room, minute, at).locks
-      invariant are_playing(
-        draws[..kept],
-        model.after_turns(first, sitters, room, minute, at).playing,
-      )
-      invariant every i in at..draws.size {
-        draws[i].sitter == room.playing[i]
-          and (draws[i].edge <= minute or is_due(first, sitters, room.spent, minute, draws[i]))
-      }
-
-      invariant every i in 0..kept {
-        minute < draws[i].edge
-          and is_due(
-            first,
-            sitters,
-            model.after_turns(first, sitters, room, minute, at).spent,
-            minute,
-            draws[i],
-          )
-      }
+      invariant kept <= at and every amount in drain { amount >= 0 }
+      invariant is_at_turn(first, sitters, room, minute, at, pool, locks, draws, kept)
 
       spec before = model.after_turns(first, sitters, room, minute, at)
       spec after = model.after_turns(first, sitters, room, minute, at + 1)

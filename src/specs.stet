@@ -4,6 +4,8 @@ import ./clock { Minute }
 import ./packages { Kind, Seat }
 import ./state { Entry, Hold, Run, State }
 
+// ## Balances and statements
+
 pub spec fn used(state: State, id: Str) -> Int { state.packages.row(id)?.used else 0 }
 
 // No package's used time has changed, and nor has any charge on a statement.

@@ -159,16 +159,19 @@ pub State is saved_state.Stored {
     kept_rows =
       tx.keeps_rule("customers and packages are kept", invariants.nothing_is_removed(before, after))
     proved require kept_rows
+
     is_confirmed = invariants.charges_are_confirmed(before, after, tx.now)
     tx.guard_rule("a charge lies between two check-ins", is_confirmed)
     kept_minutes =
       tx.keeps_rule("a minute is drawn for once", invariants.minutes_are_new(before, after))
     proved require kept_minutes
+
     tx.guard_rule(
       "no balance runs down under a special",
       invariants.specials_pay_first(before, after),
     )
     tx.guard_rule("a new special takes over at once", invariants.specials_take_over(before, after))
+
     kept_sizes =
       tx.keeps_rule("a group keeps its size", invariants.groups_keep_their_size(before, after))
     proved require kept_sizes
@@ -176,26 +179,30 @@ pub State is saved_state.Stored {
       "a group pays minute for minute",
       invariants.groups_pay_by_the_minute(before, after),
     )
+
     tx.guard_rule("time that's added is on a statement", invariants.bought_adds_up(before, after))
     tx.guard_rule("time that's used is on a statement", invariants.used_adds_up(before, after))
     tx.guard_rule("time that's held awaits a check-in", invariants.held_adds_up(before, after))
+
     kept_credits = tx.keeps_rule(
       "sales and extensions are on record",
       invariants.credits_are_recorded(before, after, tx.user_id, tx.now),
     )
     proved require kept_credits
 
-    // These never run. The `if` leaves out the tests that break a rule on purpose.
+    // These never run. They prove what the guards above check, starting from data that's sound. The
+    // `if` leaves out the tests that break a rule on purpose.
     if not tx.skips_proof {
-      // This says what the three rules about time that's added, used and held do.
       proved require specs.keeps_the_books(before, after)
       proved require specs.gives_only_by_extensions(before, after)
+      proved require if specs.is_in_contact(before) { is_confirmed }
+
+      // The data stays sound. That's claimed a part at a time, so that a failure names its part.
       proved require if specs.is_in_contact(before) { specs.is_in_contact(after) }
       proved require if specs.is_sound(before) { specs.wallets_have_packages(after) }
       proved require if specs.is_sound(before) { specs.holds_are_fair(after) }
       proved require if specs.is_sound(before) { specs.groups_are_whole(after) }
       proved require if specs.is_sound(before) { specs.groups_pay_by_the_minute(after) }
-      proved require if specs.is_in_contact(before) { is_confirmed }
 
       // Nothing is charged unless a computer has just checked in.
       proved require if specs.is_in_contact(before) and specs.hears_nothing(before, after) {

@@ -50,6 +50,51 @@ spec fn are_playing(draws: [Draw], playing: [Int]) -> Bool {
   draws.size == playing.size and every at in 0..draws.size { draws[at].sitter == playing[at] }
 }
 
+spec fn is_at_minute(
+  first: [Package],
+  sitters: [Sitter],
+  start: Int,
+  minute: Int,
+  pool: [Package],
+  locks: [Int],
+  draws: [Draw],
+) -> Bool {
+  room = model.room_at(first, sitters, start, minute)
+  is_in_step(pool, first, room.spent)
+    and locks == room.locks
+    and are_playing(draws, room.playing)
+    and every draw in draws {
+      draw.edge <= minute or is_due(first, sitters, room.spent, minute, draw)
+    }
+}
+
+// Partway through a minute, `at` sitters have had their turns, and `kept` of those play on.
+spec fn is_at_turn(
+  first: [Package],
+  sitters: [Sitter],
+  room: Room,
+  minute: Int,
+  at: Int,
+  pool: [Package],
+  locks: [Int],
+  draws: [Draw],
+  kept: Int,
+) -> Bool {
+  now = model.after_turns(first, sitters, room, minute, at)
+  0 <= kept <= at <= draws.size
+    and draws.size == room.playing.size
+    and is_in_step(pool, first, now.spent)
+    and locks == now.locks
+    and are_playing(draws[..kept], now.playing)
+    and every i in 0..kept {
+      minute < draws[i].edge and is_due(first, sitters, now.spent, minute, draws[i])
+    }
+    and every i in at..draws.size {
+      draws[i].sitter == room.playing[i]
+        and (draws[i].edge <= minute or is_due(first, sitters, room.spent, minute, draws[i]))
+    }
+}
+
 proof fn stays_due(
   pool: [Package],
   sitters: [Sitter],
