@@ -136,6 +136,7 @@ pub fn lose_contact(edit state: State, name: Str) {
   claim if is_priced(old state) { is_priced(state) }
   claim state.computers.row(name)?.contact is none
     and state.computers.row(name)?.sitting?.unlocked_until is none
+  claim state.computers.row(name)?.sitting?.is_paused != false
 
   minutes = held_minutes(state, name)
   for done, minute in minutes {
@@ -169,6 +170,14 @@ fn hold(edit state: State, name: Str, minute: Minute, customer: Str, seat: Seat)
       and held.seat == seat
       and is_fair(state, minute, held))
   claim if is_priced(old state) { is_priced(state) }
+  claim if (old state).holds.row((name, minute)) is none
+      and state.holds.row((name, minute)) is some(held) {
+    state.customers.row(customer) is some(found)
+      and found.wallet.has(held.package)
+      and (old state).packages.row(held.package) is some(package)
+      and package.can_pay(seat, minute)
+  }
+
   claim if state.holds.row((name, minute)) is none { has_no_time(state, customer, seat, minute) }
   claim every id: Text { left(state, id) <= left(old state, id) }
 

@@ -39,6 +39,7 @@ pub fn sell(edit state: State, edit tx: Tx, customer: Str, offer_id: Str) -> Tex
   }
 
   claim if succeeds { keeps_the_books(old state, state) }
+  claim if succeeds and is_sound(old state) { holds_are_fair(state) }
   claim if succeeds and is_sound(old state) { groups_are_whole(state) }
   claim if succeeds and is_sound(old state) { groups_pay_by_the_minute(state) }
 

@@ -60,11 +60,13 @@ spec fn held_from(id: Text, hold: Hold) -> Int {
 // ## Check-ins
 
 // A computer that's in contact checked in less than three minutes ago, and no other is unlocked.
+// Nor is one whose customer is paused.
 pub spec fn contacts_are_recent(state: State, now: Int) -> Bool {
   every name: Text {
     if state.computers.row(name) is some(computer) {
       match computer.contact {
         some(last) => last.minute <= now < last.minute + 3
+          and (computer.sitting?.unlocked_until is none or computer.sitting?.is_paused == false)
         none => computer.sitting?.unlocked_until is none
       }
     }
@@ -72,7 +74,7 @@ pub spec fn contacts_are_recent(state: State, now: Int) -> Bool {
 }
 
 // Each held minute has started, and doesn't come before its computer's last check-in. If it's still
-// under way, it's for the customer who is there, at that computer's price.
+// under way, it's for the customer who is there and isn't paused, at that computer's price.
 pub spec fn holds_await_check_ins(state: State, now: Int) -> Bool {
   every name: Text {
     every minute: Minute {
@@ -81,7 +83,9 @@ pub spec fn holds_await_check_ins(state: State, now: Int) -> Bool {
           and computer.contact is some(last)
           and last.minute <= minute <= now
           and (minute < now
-            or (computer.sitting?.customer == hold.customer and computer.seat == hold.seat))
+            or (computer.sitting?.customer == hold.customer
+              and computer.sitting?.is_paused == false
+              and computer.seat == hold.seat))
       }
     }
   }

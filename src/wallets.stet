@@ -3,7 +3,7 @@ import error
 import server/saved_state { Tx }
 import ./clock { Minute }
 import ./packages { Kind, Package }
-import ./specs { has_special, wallets_have_packages }
+import ./specs { has_special, holds_are_fair, is_sound, wallets_have_packages }
 import ./state { Entry, State }
 
 // These are quotas, which keep a forecast quick and its answer within the calendar.
@@ -75,6 +75,8 @@ pub fn open_package(edit state: State, edit tx: Tx, customer_id: Str, kind: Kind
   }
 
   claim if succeeds and wallets_have_packages(old state) { wallets_have_packages(state) }
+
+  claim if succeeds and is_sound(old state) and kind is not :special(_, _) { holds_are_fair(state) }
 
   // Nobody gains a special but by this package.
   claim if succeeds and wallets_have_packages(old state) {
