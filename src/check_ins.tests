@@ -263,3 +263,35 @@ test "a clock that jumps ahead by too little to look like a silence costs at mos
     expect cafe.balance(ana)[0] == charged
   })
 }
+
+test "the forecast and the meter give a group's last minutes to the same computers" {
+  with_cafe(cafe => {
+    names = ["pc-2", "pc-10", "pc1", "pc"]
+    var pcs = names.map(name => cafe.pc(name))
+    friends = names.map(name => cafe.customer("At {name}"))
+    barkada = cafe.sell(friends[0], group(6))
+    for at, friend in friends {
+      _ = cafe.join(barkada, friend)
+      _ = cafe.seat(friend, names[at])
+    }
+
+    for at, edit pc in pcs {
+      expect pc.check_in().text_at("locks_at") == time_at([2, 3, 2, 3][at])
+    }
+
+    play(edit pcs, 2)
+    expect pcs.map(pc => pc.is_told_to_lock()) == [true, false, true, false]
+    play(edit pcs, 1)
+    expect cafe.jun.get("/groups/{barkada}").int_at("seconds.used") == 360
+  })
+}
+
+test "the lock is a minute later than the counter said if the computer unlocks a minute late" {
+  with_cafe(cafe => {
+    var pcs = [cafe.pc("pc-1")]
+    ana = cafe.seated("Ana", "pc-1", ordinary(5))
+    expect cafe.show(ana).text_at("computer.locks_at") == time_at(6)
+    play(edit pcs, 1)
+    expect cafe.show(ana).text_at("computer.locks_at") == time_at(7)
+  })
+}

@@ -27,3 +27,12 @@ test "only the owner issues a computer's key, and it can't do the staff's work" 
       == 401
   })
 }
+
+test "a cafe with 250 computers can reprice one, but can't add another" {
+  with_cafe(cafe => {
+    for at in 0..250 { cafe.set_up("pc-{at}") }
+    cafe.set_up("pc-0", "gaming")
+    expect cafe.owner.put("/computers/extra", `{"tier":"standard"}`).text_at("error")
+      == "too_many_computers"
+  })
+}

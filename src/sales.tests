@@ -52,3 +52,19 @@ test "a sale past a quota is refused, and a special that has ended doesn't count
     expect cafe.try_sell(ana, group(5)).status() == 201
   })
 }
+
+test "a full wallet gives up just the oldest special that has ended" {
+  with_cafe(cafe => {
+    ana = cafe.customer("Ana")
+    for hour in [17, 18] { _ = cafe.sell(ana, special("{hour}:00", "{hour + 1}:00")) }
+    for _ in 0..18 { _ = cafe.sell(ana, group(5)) }
+    move_clock(2h)
+    _ = cafe.sell(ana, group(5))
+
+    move_clock(-2h)
+    _ = cafe.customer("Ben")  // A change makes the service see its clock.
+    shown = cafe.show(ana)
+    expect shown.int_at("packages.size") == 20
+    expect shown.text_at("packages.0.opens") == scenes.time_at(60)
+  })
+}
