@@ -23,6 +23,7 @@ type Step =
   | play(Few)     // for that many half minutes, with check-ins
   | silence(Few)  // for that many times 20 seconds
   | lose_reply(Which)
+  | play_deaf(Which, Few)  // That computer's replies are all lost meanwhile.
   | cut_power(Which)
   | blackout(Few)
   | switch_on(Which)
@@ -87,6 +88,9 @@ fn Room.change<T: Owned>(edit self, make: fn(edit State, edit Tx) -> T fails err
   // Once the service can see that its clock went back, nothing from before may be charged.
   if @now / 60 < @state.minute { @usable.clear() }
   @expect_fair_charges(after)
+
+  // Time is never left unconfirmed for good, even at a computer that has been removed.
+  expect after.holds.all().keys().all(((_, minute)) => minute > @now / 60 - 3)
   @state = after
   made
 }
@@ -254,6 +258,10 @@ fn Room.take_step(edit self, step: Step) {
     :play(n) => @play(n)
     :silence(n) => @wait(n * 20)
     :lose_reply(at) => @check_in(at, gets_reply: false)
+    :play_deaf(deaf, n) => for _ in 0..n {
+      @wait(30)
+      for at in 0..4 { @check_in(at, gets_reply: at != deaf) }
+    }
     :cut_power(at) => @cut_power(at)
     :blackout(n) => {
       for at in 0..4 { @cut_power(at) }
