@@ -409,6 +409,7 @@ test "a minute that awaits a check-in keeps its price, or is returned if its com
   removes = each(false, true)
   for step in [Step.silence(5), :clear_out(2, removes), :play(1)] { room.take_step(step) }
   expect room.charges.count(charge => charge.customer == "c2") == if removes { 0 } else { 1 }
+  expect room.state.holds.all().under("pc2").count() == 0
 }
 
 test "a clock minute that comes round again is charged again only if it's played again" {
