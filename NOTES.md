@@ -33,12 +33,16 @@ SPEC.md is a short brief. Each question has the answer that the service gives to
   silence, it's treated as a power cut. A smaller jump ahead is charged as if the time had passed.
 - Time runs only once the computer has been told to unlock. Someone who runs out of time keeps their
   seat, and the screen unlocks again as soon as something can pay.
+- A predicted lock supposes that a computer which is yet to be told to unlock checks in before the
+  next minute starts. If it doesn't, that minute is free and the prediction moves.
 - Time for gaming seats is good on standard ones, and free time is good on any. Of a customer's
   groups, those for standard seats pay first, and then the one that they joined first.
 - If a group has fewer minutes than friends playing, they go by the order of the computers' names.
   A friend who leaves partway through a minute keeps that minute.
 - A special is for the window that's open at the sale, or else the next one. It pays for the minute
   in which it's bought, and isn't sold to someone who has a special for all those hours and seats.
+- A special that seemed to have ended is good again if the clock is put back into its hours, unless
+  its place among the customer's 20 packages has been needed since.
 - Seconds of ordinary hours that don't make a whole minute stay on the balance for the next top-up.
 - No offer is priced at 0, so free time can only be given as an extension.
 - A computer can't be repriced or removed while someone is at it. An owner can't be dismissed.

@@ -76,26 +76,52 @@ check-in, or null if it has had no reply yet. `locks_at` is the predicted end, f
 `now` is the service's clock, to measure both against.
 
 ## How sure the rules are
+The numbers are those of the rules in NOTES.md. The proofs cover calls that return, and take the
+store's word for its tables. Those about every route (src/state.stet) show that a new cafe's data is
+sound and that each change keeps it so, as src/specs.stet defines that. Data saved earlier isn't
+checked for it.
+
 **Proved**
-- However long the computers are silent, the passing of time charges nobody. Nor does a computer's
-  first check-in after a restart, if the service hadn't yet given up on it.
-- The decision at a check-in is to charge a minute just if it's over, and the computer says that the
-  screen was unlocked to its end. Acting on that decision is only tested.
-- Drawing for a minute changes no balance if a special in the customer's wallet covers the seat.
-  Ordinary hours are chosen only when nothing else can pay, and something is chosen whenever it can.
-- No package ever has more time used and unconfirmed than was bought.
+- **Power cuts (1, 4).** On every route, nothing is charged unless a computer has just checked in,
+  and then only for minutes since its last check-in, with no restart or silence between. When a
+  computer restarts or is given up on, all that it hadn't confirmed goes back.
+- **Check-ins (1, 4).** An ordinary check-in charges each package for exactly the held minutes that
+  are over, and to whose end the computer says that the screen was unlocked. The rest go back, but
+  for the minute under way. That one is only ever held for whoever is there and isn't paused.
+  Reading the computer's name and words from the request is only tested.
+- **Specials (2).** After every change, no minute is held from a balance if a special in the
+  customer's wallet covers it, even one that was just sold. A wallet loses a special only once it
+  has ended. A special's opening time is only tested.
+- **Groups (3).** A group starts with the minutes on the price list, and no route changes its size.
+  It pays minute for minute, and never has more used and held than was bought. Joining and leaving
+  change nothing but that friend's wallet, and anyone with under 20 packages may join until it's
+  used up. No part of a minute is stranded, and as a minute starts it's held at every screen that
+  was told to stay unlocked, if even one last minute can pay. That the screen is told so is only
+  tested.
+- **Prices.** A minute is drawn from the customer's own wallet, at its package's price for that seat.
+  The choice of package follows the order at the top of this page. On every route, each balance moves
+  by just as much as its lines on statements and its held minutes. Whose statement gets a charge is
+  only tested.
+- **Predictions (5).** From the sitters and packages that it's given, a forecast finds the same
+  locks as playing them out minute by minute (src/forecast_model.stet). A check-in unlocks a screen
+  until that lock or for three minutes, whichever is sooner, and never for someone who's paused.
+  Finding the friends to forecast for, and so that the screen really locks then, is only tested.
+- **Extensions (6).** On every route, free-time packages grow only by extensions. A sale or an
+  extension names who made it and when, and is never changed. The report's totals count just the
+  extensions between its two moments, each under its attendant. That none is counted twice, turning
+  dates into those moments, and the pages that list them are only tested.
 
-**Checked on every change,** which is refused if it would break one (src/invariants.stet)
-- A charged minute lies between two check-ins of its computer, with no restart or silence between.
-- No customer has a minute drawn twice, or drawn from a balance while their special covers it.
-- A group keeps its size and pays minute for minute, and every balance adds up to the statements.
-- A sale or an extension names who made it and when, and is never changed.
+**Checked on every change,** which is refused if it would break one
+- The eleven rules in src/invariants.stet, which guard much of the above a second time.
+- A customer has one seat, and no minute held at two.
 
-**Only tested**
-- That screens lock when predicted, that a group can be used to its very last minute, and that
-  nobody pays for a minute at a locked screen or past the last check-in before a cut. Generated
-  evenings hold the statements against a separate record of the room.
-- The report's totals, a special's hours, who may call each route, and crashes and retries.
+**Only tested,** besides what's named above
+- Generated evenings hold every charge against a separate record of the room, through power cuts,
+  lost replies, moves, repriced and removed computers, and a clock that's set back. Nobody pays for
+  a minute at a locked screen, or twice for one. Every whole minute that's played and confirmed is
+  paid for, if the screen had been unlocked for that customer and they had time to spare. Screens
+  lock when predicted, and a group can be used to its very last minute.
+- What replies show, who may call each route, quotas, and crashes and retries.
 
 **Not prevented**
 - Only whole minutes are charged, and nothing limits how many part-minutes a customer gets. An
