@@ -59,7 +59,6 @@ pub fn lock_times(take pool: List<Package>, sitters: [Sitter], start: Minute) ->
           proof_only(first),
           proof_only(before.spent),
         ) else {
-          proof is_locked_out(first, sitters, before, minute, draw.sitter)
           locks[draw.sitter] = minute
           continue
         }

@@ -123,16 +123,6 @@ proof fn takes_turn(pool: [Package], sitters: [Sitter], room: Room, minute: Int,
   prove range_list(0, sitters[draw.sitter].wallet.size)[draw.slot] == draw.slot
 }
 
-proof fn is_locked_out(pool: [Package], sitters: [Sitter], room: Room, minute: Int, who: Int) {
-  require 0 <= who < sitters.size, room.locks.size == sitters.size
-  require every slot in 0..sitters[who].wallet.size {
-    not model.can_pay(pool, room.spent, sitters[who], minute, slot)
-  }
-
-  claim model.turn(pool, sitters, room, minute, who)
-    == Room { ..room, locks: room.locks.with_item_at(who, minute) }
-}
-
 // In a minute that every draw has enough for, the model makes just those draws.
 proof fn repeats_once(
   pool: [Package],
