@@ -100,8 +100,8 @@ checked for it.
   tested.
 - **Prices.** A minute is drawn from the customer's own wallet, at its package's price for that seat.
   The choice of package follows the order at the top of this page. On every route, each balance moves
-  by just as much as its lines on statements and its held minutes. Whose statement gets a charge is
-  only tested.
+  by just as much as its lines on statements and its held minutes. That the meter keeps to that order
+  among balances, and whose statement gets a charge, are only tested.
 - **Predictions (5).** From the sitters and packages that it's given, a forecast finds the same
   locks as playing them out minute by minute (src/forecast_model.stet). A check-in unlocks a screen
   until that lock or for three minutes, whichever is sooner, and never for someone who's paused.

@@ -207,6 +207,20 @@ pub spec fn is_drawn_for(state: State, name: Str, minute: Minute) -> Bool {
   }
 }
 
+// No wallet has lost a special that hasn't ended.
+pub spec fn keeps_specials(before: State, after: State) -> Bool {
+  every name: Text {
+    if before.customers.row(name) is some(was) {
+      after.customers.row(name) is some(now) and every id in was.wallet {
+        if before.packages.row(id)?.kind is some(:special(_, window))
+            and after.minute < window.closes {
+          now.wallet.has(id)
+        }
+      }
+    }
+  }
+}
+
 // ## Groups
 
 // A group is bought, held and used in whole minutes, so no part of one is ever stranded.
