@@ -149,6 +149,24 @@ test "after a blackout of any length, nobody is charged past their last check-in
   })
 }
 
+test "a check-in that's held up doesn't confirm the minute that ended while it waited" {
+  with_cafe(cafe => {
+    var pcs = [cafe.pc("pc-1")]
+    ana = cafe.seated("Ana", "pc-1", ordinary(10))
+    play(edit pcs, 2)
+    move_clock(1m + 55s)
+    last_words = pcs[0].message()
+    move_clock(10s)
+    expect pcs[0].deliver(last_words).text_at("status") == "playing"
+
+    // The power may have failed as soon as it was sent. If not, the next one confirms that minute.
+    (has_power, balance) = each((false, [60, 0, 540]), (true, [120, 60, 420]))
+    if not has_power { pcs[0].reboot() }
+    _ = pcs[0].check_in()
+    expect cafe.balance(ana) == balance
+  })
+}
+
 test "unconfirmed time runs down, and comes back by itself when the computer stays silent" {
   with_cafe(cafe => {
     var pc = cafe.pc("pc-1")

@@ -103,13 +103,15 @@ pub fn Cafe.pc(self, name: Str, tier: Str = "standard") -> Pc {
   pc
 }
 
-// Checks in, but doesn't act on the reply.
-pub fn Pc.send(self) -> Reply {
-  @client.post(
-    "/check-in",
-    `{"boot_id":"` + "boot-{@boots}" + `","unlocked_until":` + @unlocked_until + "}",
-  )
+// The body of a check-in that leaves the computer now.
+pub fn Pc.message(self) -> Text {
+  `{"boot_id":"` + "boot-{@boots}" + `","unlocked_until":` + @unlocked_until + "}"
 }
+
+pub fn Pc.deliver(self, message: Str) -> Reply { @client.post("/check-in", message) }
+
+// Checks in, but doesn't act on the reply.
+pub fn Pc.send(self) -> Reply { @deliver(@message()) }
 
 pub fn Pc.check_in(edit self) -> Reply {
   reply = @send()
