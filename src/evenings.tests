@@ -24,6 +24,8 @@ type Step =
   | silence(Few)  // for that many times 20 seconds
   | lose_reply(Which)
   | play_deaf(Which, Few)  // That computer's replies are all lost meanwhile.
+  // a check-in, for that many times 10 seconds. The power may then fail.
+  | hold_up(Which, Few, Bool)
   | cut_power(Which)
   | blackout(Few)
   | switch_on(Which)
@@ -55,8 +57,9 @@ const first_seats = [
 data Pc { has_power: Bool = true, boots: Int = 0, unlocked_until: Int? = none }
 
 // What the cafe can count on being paid for at a computer: the whole minutes before `told_until`,
-// which the last reply sent there gave to the customer who's still at it.
-data Tab { told_until: Int? = none, owed: List<Int> = [] }
+// which the last reply sent there gave to the customer who's still at it. They're written off if
+// there's a silence after `heard_at`, its last check-in that wasn't held up.
+data Tab { told_until: Int? = none, owed: List<Int> = [], heard_at: Int = 0 }
 data Special { customer: Text, tier: Tier, opens: Int, closes: Int }
 data Charge { customer: Text, computer: Text, minute: Int, package: Text }
 
@@ -200,28 +203,48 @@ fn Room.wait(edit self, seconds: Int) {
   }
 }
 
-fn Room.check_in(edit self, at: Which, gets_reply: Bool = true) {
-  pc = @pcs[at]
-  if not pc.has_power or not @state.computers.has("pc{at}") { return }
-  if @now / 60 >= @last_check_in[at] / 60 + 3 { @tabs[at] = Tab {} }  // It's been given up on.
+// The service handles a check-in that `pc` sent, and says until which minute to stay unlocked.
+fn Room.deliver(edit self, at: Which, pc: Pc) -> Int? {
+  if @now / 60 >= @tabs[at].heard_at / 60 + 3 { @tabs[at] = Tab {} }
 
   charged_before = @charges.size
   obeyed = pc.unlocked_until.map(end => end / 60)
   (until, _) = @change((state, _) => check_ins.check_in(edit state, "pc{at}", "{pc.boots}", obeyed))
     else panic("a check-in is never refused")
-  for minute in @tabs[at].owed.filter(minute => minute < @now / 60) {
-    expect @charges[charged_before..].any(it => it.computer == "pc{at}" and it.minute == minute)
-  }
+  paid = @charges[charged_before..].filter(it => it.computer == "pc{at}").map(it => it.minute)
+  @tabs[at].owed.retain(minute => not paid.has(minute))
+  until
+}
+
+fn Room.check_in(edit self, at: Which, gets_reply: Bool = true) {
+  pc = @pcs[at]
+  if not pc.has_power or not @state.computers.has("pc{at}") { return }
+  until = @deliver(at, pc)
+  expect @tabs[at].owed.all(minute => minute >= @now / 60)
 
   // No screen is unlocked for over three minutes at a time, or for someone who's paused or gone.
   if until is some(end) {
     expect end <= @now / 60 + 3 and @state.computers.get("pc{at}")?.sitting?.is_paused == false
   }
 
-  @tabs[at].owed.retain(minute => minute >= @now / 60)
+  @tabs[at].heard_at = @now
   @tabs[at].told_until = until.map(minute => minute * 60)
   @last_check_in[at] = @now
   if gets_reply { @pcs[at].unlocked_until = until.map(minute => minute * 60) }
+}
+
+fn Room.hold_up(edit self, at: Which, seconds: Int, loses_power: Bool) {
+  pc = @pcs[at]
+  if not pc.has_power or not @state.computers.has("pc{at}") { return }
+  @last_check_in[at] = @now
+  if loses_power { @cut_power(at) }
+  @wait(seconds)
+  until = @deliver(at, pc).map(minute => minute * 60)
+  if not loses_power { @pcs[at].unlocked_until = until }
+
+  // The cafe counts on nothing new from it, and on nothing at all if it took a whole minute.
+  @tabs[at].told_until = min(@tabs[at].told_until else 0, until else 0)
+  if seconds >= 60 { @tabs[at] = Tab {} }
 }
 
 fn Room.play(edit self, half_minutes: Int) {
@@ -262,6 +285,7 @@ fn Room.take_step(edit self, step: Step) {
       @wait(30)
       for at in 0..4 { @check_in(at, gets_reply: at != deaf) }
     }
+    :hold_up(at, n, loses_power) => @hold_up(at, n * 10, loses_power)
     :cut_power(at) => @cut_power(at)
     :blackout(n) => {
       for at in 0..4 { @cut_power(at) }
