@@ -27,6 +27,8 @@ SPEC.md is a short brief. Each question has the answer that the service gives to
 
 ## Other rules
 - A computer that checks in during one minute is given up on as the third minute after it starts.
+- A check-in counts as lost if an unconfirmed minute ended while it was on its way. Its reply repeats
+  the `unlocked_until` that it sent, even after a pause, and the next check-in confirms the minute.
 - After a power cut or a restart, the customer stays paused until the attendant resumes them, since
   they may have gone home. A paused customer who is moved stays paused.
 - If the service's clock is set back to an earlier minute, or jumps ahead far enough to look like a

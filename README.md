@@ -75,6 +75,9 @@ seconds, even when nobody is there. It keeps the screen unlocked until the lates
 check-in, or null if it has had no reply yet. `locks_at` is the predicted end, for a countdown, and
 `now` is the service's clock, to measure both against.
 
+Once it has had a reply, it also sends `sent_at`: that reply's `now`, plus the time that it has counted
+since. Without that, a check-in is taken to have been sent when the service starts on it.
+
 ## How sure the rules are
 The numbers are those of the rules in NOTES.md. The proofs cover calls that return, and take the
 store's word for its tables. Those about every route (src/state.stet) show that a new cafe's data is

@@ -26,26 +26,61 @@ pub fn add_routes(edit router: http.Router<Text>) {
 
 // `unlocked_until` repeats the last reply that the computer received, which isn't the last one sent
 // if that was lost. It's required, though it may be null, or a computer that left it out by mistake
-// would never be charged for.
-data CheckIn is Json { boot_id: BootId, unlocked_until: Moment?? }
+// would never be charged for. `sent_at` is that reply's `now`, plus the time that has passed since.
+data CheckIn is Json { boot_id: BootId, unlocked_until: Moment??, sent_at: Moment? }
 
 data Instruction { now: Moment, unlocked_until: Moment?, computer: Flat<ComputerView> }
 Instruction is Json { writes_null = true }
 
 fn receive(caller: SignedIn<Text>, request: Request, sent: CheckIn) -> Response {
   obeyed = error.check_field("unlocked_until", sent.unlocked_until, "is needed")
+  sent_at = sent.sent_at else Clock.now()
 
   // A repeat is a new check-in, and an old reply would be of no use to it.
   meter.write(request, rules.caller(caller).ignore_idempotency_key(), (state, tx) => {
     name = api_keys.team_of(tx.members, caller) else fail error.new(401, code: "bad_key")
     (until, lock) =
-      check_in(edit state, name, sent.boot_id, obeyed.map(moment => clock.minute_of(moment)))
+      answer(edit state, name, sent.boot_id, obeyed.map(moment => clock.minute_of(moment)), sent_at)
     http.json_of(200, Instruction {
       now: tx.now,
       unlocked_until: until.map(minute => clock.start_of(minute)),
       computer: Flat(views.computer_with_lock(state, name, lock)),
     })
   })
+}
+
+// A check-in shows that its computer had power when it was sent, and may have been held up since.
+// The result is as for `check_in`.
+pub fn answer(
+  edit state: State,
+  name: Str,
+  boot_id: BootId,
+  obeyed: Minute?,
+  sent_at: Moment,
+) -> (Minute?, Minute?) {
+  // Nobody pays for a minute that hadn't ended when the check-in was sent.
+  claim if is_in_contact(old state) {
+    every id: Text {
+      used(state, id) <= used(old state, id) + due(old state, name, clock.minute_of(sent_at), id)
+    }
+  }
+
+  // One that's handled in the minute when it was sent charges just what it confirms.
+  claim if is_in_contact(old state)
+      and (old state).computers.row(name)?.contact?.boot_id == boot_id
+      and clock.minute_of(sent_at) == (old state).minute {
+    every id: Text {
+      used(state, id) == used(old state, id) + due(old state, name, obeyed, id)
+    }
+  }
+
+  // If a held minute ended meanwhile, this one counts as lost, and leaves the screen as it is.
+  sent = clock.minute_of(sent_at)
+  if meter.held_minutes(state, name).any(minute => sent <= minute < state.minute) {
+    return (obeyed, screens.lock_time(state, name))
+  }
+
+  check_in(edit state, name, boot_id, obeyed)
 }
 
 // Returns how long the screen may stay unlocked without another check-in, and when it will lock if

@@ -159,11 +159,23 @@ test "a check-in that's held up doesn't confirm the minute that ended while it w
     move_clock(10s)
     expect pcs[0].deliver(last_words).text_at("status") == "playing"
 
-    // The power may have failed as soon as it was sent. If not, the next one confirms that minute.
-    (has_power, balance) = each((false, [60, 0, 540]), (true, [120, 60, 420]))
+    // The power may have failed as soon as it was sent. If not, the next one confirms the minutes.
+    (has_power, balance) = each((false, [0, 0, 600]), (true, [120, 60, 420]))
     if not has_power { pcs[0].reboot() }
     _ = pcs[0].check_in()
     expect cafe.balance(ana) == balance
+  })
+}
+
+test "a computer that doesn't say when it sent a check-in is charged for as usual" {
+  with_cafe(cafe => {
+    var pcs = [cafe.pc("pc-1")]
+    ana = cafe.seated("Ana", "pc-1", ordinary(10))
+    play(edit pcs, 2)
+    move_clock(1m)
+    ending = each("}", `,"sent_at":null}`)
+    _ = pcs[0].deliver(`{"boot_id":"boot-1","unlocked_until":` + pcs[0].unlocked_until + ending)
+    expect cafe.balance(ana) == [60, 60, 480]
   })
 }
 

@@ -203,14 +203,18 @@ fn Room.wait(edit self, seconds: Int) {
   }
 }
 
-// The service handles a check-in that `pc` sent, and says until which minute to stay unlocked.
-fn Room.deliver(edit self, at: Which, pc: Pc) -> Int? {
+// The service handles a check-in that `pc` sent `delay` seconds ago, and says until which minute
+// to stay unlocked.
+fn Room.deliver(edit self, at: Which, pc: Pc, delay: Int = 0) -> Int? {
   if @now / 60 >= @tabs[at].heard_at / 60 + 3 { @tabs[at] = Tab {} }
 
   charged_before = @charges.size
   obeyed = pc.unlocked_until.map(end => end / 60)
-  (until, _) = @change((state, _) => check_ins.check_in(edit state, "pc{at}", "{pc.boots}", obeyed))
-    else panic("a check-in is never refused")
+  sent_at = Moment.from_seconds(@now - delay)
+  (until, _) = @change((state, _) => {
+    check_ins.answer(edit state, "pc{at}", "{pc.boots}", obeyed, sent_at)
+  }) else panic("a check-in is never refused")
+
   paid = @charges[charged_before..].filter(it => it.computer == "pc{at}").map(it => it.minute)
   @tabs[at].owed.retain(minute => not paid.has(minute))
   until
@@ -239,7 +243,7 @@ fn Room.hold_up(edit self, at: Which, seconds: Int, loses_power: Bool) {
   @last_check_in[at] = @now
   if loses_power { @cut_power(at) }
   @wait(seconds)
-  until = @deliver(at, pc).map(minute => minute * 60)
+  until = @deliver(at, pc, seconds).map(minute => minute * 60)
   if not loses_power { @pcs[at].unlocked_until = until }
 
   // The cafe counts on nothing new from it, and on nothing at all if it took a whole minute.

@@ -105,7 +105,12 @@ pub fn Cafe.pc(self, name: Str, tier: Str = "standard") -> Pc {
 
 // The body of a check-in that leaves the computer now.
 pub fn Pc.message(self) -> Text {
-  `{"boot_id":"` + "boot-{@boots}" + `","unlocked_until":` + @unlocked_until + "}"
+  until = json.try_decode<json.RawJson>(@unlocked_until) else panic("it came from a reply")
+  json.object()
+    .put("boot_id", "boot-{@boots}")
+    .put("unlocked_until", until)
+    .put("sent_at", Clock.now())
+    .finish()
 }
 
 pub fn Pc.deliver(self, message: Str) -> Reply { @client.post("/check-in", message) }
