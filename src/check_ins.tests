@@ -248,6 +248,22 @@ test "a clock that jumps and is put right costs nobody any time" {
   })
 }
 
+test "minutes that the service's clock skips aren't charged, however few" {
+  with_cafe(cafe => {
+    var pcs = [cafe.pc("pc-1")]
+    ana = cafe.seated("Ana", "pc-1", ordinary(10))
+    play(edit pcs, 2)
+    unaware = pcs[0].message()
+    move_clock(each(1m, 2m + 59s, 3m))
+    _ = pcs[0].deliver(unaware)
+    _ = pcs[0].check_in()
+    expect cafe.balance(ana) == [0, 0, 600]
+
+    _ = cafe.resume(ana)
+    expect pcs[0].check_in().text_at("status") == "playing"
+  })
+}
+
 test "a special outlasts a sale that's made while the clock is days ahead" {
   with_cafe(cafe => {
     var pcs = [cafe.pc("pc-1")]
