@@ -29,7 +29,8 @@ type Step =
   | cut_power(Which)
   | blackout(Few)
   | switch_on(Which)
-  | set_clock_back(Few)  // by that many times 20 seconds, on the computers too
+  | set_clock_back(Few)   // by that many times 20 seconds, on the computers too
+  | set_clock_ahead(Few)  // by a minute or more. A computer learns of it from its next reply.
   | top_up(Who, Few)
   | buy_special(Who, Tier, Few, Few)
   | buy_group(Who, Tier, Few)
@@ -53,8 +54,13 @@ const first_seats = [
   Seat { tier: :gaming, rate: 120 },
 ]
 
-// Times are in seconds.
-data Pc { has_power: Bool = true, boots: Int = 0, unlocked_until: Int? = none }
+// Times are in seconds. `behind` is how far the service's clock has jumped since the last reply.
+data Pc { has_power: Bool = true, boots: Int = 0, unlocked_until: Int? = none, behind: Int = 0 }
+
+fn Pc.obey(edit self, until: Int?) {
+  @unlocked_until = until.map(minute => minute * 60)
+  @behind = 0
+}
 
 // What the cafe can count on being paid for at a computer: the whole minutes before `told_until`,
 // which the last reply sent there gave to the customer who's still at it. They're written off if
@@ -210,7 +216,7 @@ fn Room.deliver(edit self, at: Which, pc: Pc, delay: Int = 0) -> Int? {
 
   charged_before = @charges.size
   obeyed = pc.unlocked_until.map(end => end / 60)
-  sent_at = Moment.from_seconds(@now - delay)
+  sent_at = Moment.from_seconds(@now - delay - pc.behind)
   (until, _) = @change((state, _) => {
     check_ins.answer(edit state, "pc{at}", "{pc.boots}", obeyed, sent_at)
   }) else panic("a check-in is never refused")
@@ -234,7 +240,7 @@ fn Room.check_in(edit self, at: Which, gets_reply: Bool = true) {
   @tabs[at].heard_at = @now
   @tabs[at].told_until = until.map(minute => minute * 60)
   @last_check_in[at] = @now
-  if gets_reply { @pcs[at].unlocked_until = until.map(minute => minute * 60) }
+  if gets_reply { @pcs[at].obey(until) }
 }
 
 fn Room.hold_up(edit self, at: Which, seconds: Int, loses_power: Bool) {
@@ -243,11 +249,11 @@ fn Room.hold_up(edit self, at: Which, seconds: Int, loses_power: Bool) {
   @last_check_in[at] = @now
   if loses_power { @cut_power(at) }
   @wait(seconds)
-  until = @deliver(at, pc, seconds).map(minute => minute * 60)
-  if not loses_power { @pcs[at].unlocked_until = until }
+  until = @deliver(at, pc, seconds)
+  if not loses_power { @pcs[at].obey(until) }
 
   // The cafe counts on nothing new from it, and on nothing at all if it took a whole minute.
-  @tabs[at].told_until = min(@tabs[at].told_until else 0, until else 0)
+  @tabs[at].told_until = min(@tabs[at].told_until else 0, (until else 0) * 60)
   if seconds >= 60 { @tabs[at] = Tab {} }
 }
 
@@ -298,6 +304,11 @@ fn Room.take_step(edit self, step: Step) {
     }
     :set_clock_back(n) => {
       @now -= n * 20
+      for edit tab in @tabs { tab = Tab {} }
+    }
+    :set_clock_ahead(n) => {
+      @now += 40 + n * 20
+      for edit pc in @pcs { pc.behind += 40 + n * 20 }
       for edit tab in @tabs { tab = Tab {} }
     }
     :switch_on(at) => @pcs[at].has_power = true
