@@ -31,8 +31,8 @@ SPEC.md is a short brief. Each question has the answer that the service gives to
   the `unlocked_until` that it sent, even after a pause, and the next check-in confirms the minute.
 - After a power cut or a restart, the customer stays paused until the attendant resumes them, since
   they may have gone home. A paused customer who is moved stays paused.
-- If the service's clock is set back to an earlier minute, or jumps ahead far enough to look like a
-  silence, it's treated as a power cut. A smaller jump ahead is charged as if the time had passed.
+- If the service's clock is set back by over a minute, or jumps ahead far enough to look like a
+  silence, it's treated as a power cut. So is a check-in whose `sent_at` is a minute or more behind.
 - Time runs only once the computer has been told to unlock. Someone who runs out of time keeps their
   seat, and the screen unlocks again as soon as something can pay.
 - A predicted lock supposes that a computer which is yet to be told to unlock checks in before the

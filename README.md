@@ -130,6 +130,7 @@ checked for it.
 - Only whole minutes are charged, and nothing limits how many part-minutes a customer gets. An
   attendant who pauses and resumes someone in every minute keeps the screen unlocked for as long as
   they like. Nothing is charged, and nothing shows on the statement or in the owner's report.
-- If the service's clock jumps ahead by too little to look like a silence, up to two minutes that it
-  skipped are charged.
+- If the service's clock jumps ahead by under a minute, the seconds that it skipped are charged.
+- At a computer that doesn't send `sent_at`, up to two skipped minutes are charged. So is a minute
+  that ends while a check-in is on its way, even if the power fails meanwhile.
 - The service believes what a computer says about its own screen.

@@ -34,13 +34,13 @@ Instruction is Json { writes_null = true }
 
 fn receive(caller: SignedIn<Text>, request: Request, sent: CheckIn) -> Response {
   obeyed = error.check_field("unlocked_until", sent.unlocked_until, "is needed")
+    .map(moment => clock.minute_of(moment))
   sent_at = sent.sent_at else Clock.now()
 
   // A repeat is a new check-in, and an old reply would be of no use to it.
   meter.write(request, rules.caller(caller).ignore_idempotency_key(), (state, tx) => {
     name = api_keys.team_of(tx.members, caller) else fail error.new(401, code: "bad_key")
-    (until, lock) =
-      answer(edit state, name, sent.boot_id, obeyed.map(moment => clock.minute_of(moment)), sent_at)
+    (until, lock) = answer(edit state, name, sent.boot_id, obeyed, sent_at, tx.now)
     http.json_of(200, Instruction {
       now: tx.now,
       unlocked_until: until.map(minute => clock.start_of(minute)),
@@ -57,6 +57,7 @@ pub fn answer(
   boot_id: BootId,
   obeyed: Minute?,
   sent_at: Moment,
+  now: Moment,
 ) -> (Minute?, Minute?) {
   // Nobody pays for a minute that hadn't ended when the check-in was sent.
   claim if is_in_contact(old state) {
@@ -68,10 +69,16 @@ pub fn answer(
   // One that's handled in the minute when it was sent charges just what it confirms.
   claim if is_in_contact(old state)
       and (old state).computers.row(name)?.contact?.boot_id == boot_id
-      and clock.minute_of(sent_at) == (old state).minute {
+      and clock.minute_of(sent_at) == (old state).minute
+      and clock.minute_of(now) == (old state).minute {
     every id: Text {
       used(state, id) == used(old state, id) + due(old state, name, obeyed, id)
     }
+  }
+
+  // A whole minute that the computer hasn't counted may be one that the service's clock skipped.
+  if now - sent_at >= 1m and state.computers.get(name)?.contact is not none {
+    meter.lose_contact(edit state, name)
   }
 
   // If a held minute ended meanwhile, this one counts as lost, and leaves the screen as it is.

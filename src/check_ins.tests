@@ -264,6 +264,19 @@ test "minutes that the service's clock skips aren't charged, however few" {
   })
 }
 
+test "a computer whose own time is wrong can't get free minutes, or be charged early" {
+  with_cafe(cafe => {
+    var pcs = [cafe.pc("pc-1")]
+    ana = cafe.seated("Ana", "pc-1", ordinary(10))
+    play(edit pcs, 2)
+    move_clock(1m)
+    (year, status, balance) =
+      each(("0000", "paused", [0, 0, 600]), ("9999", "playing", [60, 60, 480]))
+    message = pcs[0].message().replace(`"sent_at":"2027`, `"sent_at":"` + year)
+    expect pcs[0].deliver(message).text_at("status") == status and cafe.balance(ana) == balance
+  })
+}
+
 test "a special outlasts a sale that's made while the clock is days ahead" {
   with_cafe(cafe => {
     var pcs = [cafe.pc("pc-1")]
@@ -298,11 +311,12 @@ test "a pause and a resume in every minute keep a screen unlocked for free, and 
   })
 }
 
-test "a clock that jumps ahead by too little to look like a silence costs at most two minutes" {
+test "without sent_at, a clock that jumps ahead a little costs at most two minutes" {
   with_cafe(cafe => {
     var pcs = [cafe.pc("pc-1")]
     ana = cafe.seated("Ana", "pc-1", ordinary(10))
     play(edit pcs, 2)
+    pcs[0].tells_time = false
     (jump, charged) = each((1m, 60), (2m + 59s, 120), (3m, 0))
     move_clock(jump)
     _ = pcs[0].check_in()

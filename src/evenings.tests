@@ -212,13 +212,14 @@ fn Room.wait(edit self, seconds: Int) {
 // The service handles a check-in that `pc` sent `delay` seconds ago, and says until which minute
 // to stay unlocked.
 fn Room.deliver(edit self, at: Which, pc: Pc, delay: Int = 0) -> Int? {
-  if @now / 60 >= @tabs[at].heard_at / 60 + 3 { @tabs[at] = Tab {} }
+  // A silence counts as a power cut, and so does a check-in that's a minute behind.
+  if @now / 60 >= @tabs[at].heard_at / 60 + 3 or delay + pc.behind >= 60 { @tabs[at] = Tab {} }
 
   charged_before = @charges.size
   obeyed = pc.unlocked_until.map(end => end / 60)
   sent_at = Moment.from_seconds(@now - delay - pc.behind)
-  (until, _) = @change((state, _) => {
-    check_ins.answer(edit state, "pc{at}", "{pc.boots}", obeyed, sent_at)
+  (until, _) = @change((state, tx) => {
+    check_ins.answer(edit state, "pc{at}", "{pc.boots}", obeyed, sent_at, tx.now)
   }) else panic("a check-in is never refused")
 
   paid = @charges[charged_before..].filter(it => it.computer == "pc{at}").map(it => it.minute)
@@ -252,9 +253,8 @@ fn Room.hold_up(edit self, at: Which, seconds: Int, loses_power: Bool) {
   until = @deliver(at, pc, seconds)
   if not loses_power { @pcs[at].obey(until) }
 
-  // The cafe counts on nothing new from it, and on nothing at all if it took a whole minute.
+  // The cafe counts on nothing new from it.
   @tabs[at].told_until = min(@tabs[at].told_until else 0, (until else 0) * 60)
-  if seconds >= 60 { @tabs[at] = Tab {} }
 }
 
 fn Room.play(edit self, half_minutes: Int) {
@@ -461,4 +461,13 @@ test "a clock minute that comes round again is charged again only if it's played
   room.play(3)
   minutes = room.charges.filter(it => it.customer == "c0").map(it => it.minute - opening / 60)
   expect minutes == [1, 2, 2]
+}
+
+test "a computer that was out of contact when the clock jumped pauses nobody when it's back" {
+  var room = busy_room()
+  for step in [Step.clear_out(0, true), :set_clock_ahead(1), :buy_group(0, :standard, 1)] {
+    room.take_step(step)
+  }
+
+  room.expect_exact_groups()
 }

@@ -92,7 +92,12 @@ pub fn Cafe.pause(self, customer: Str) -> Reply { @jun.post("/customers/{custome
 pub fn Cafe.resume(self, customer: Str) -> Reply { @jun.post("/customers/{customer}/resume", "") }
 
 // The program on one of the cafe's computers.
-pub data Pc { client: TestClient, boots: Int = 1, unlocked_until: Text = "null" }
+pub data Pc {
+  client: TestClient,
+  boots: Int = 1,
+  unlocked_until: Text = "null",
+  tells_time: Bool = true,
+}
 
 // Sets up a computer, and switches it on.
 pub fn Cafe.pc(self, name: Str, tier: Str = "standard") -> Pc {
@@ -106,11 +111,8 @@ pub fn Cafe.pc(self, name: Str, tier: Str = "standard") -> Pc {
 // The body of a check-in that leaves the computer now.
 pub fn Pc.message(self) -> Text {
   until = json.try_decode<json.RawJson>(@unlocked_until) else panic("it came from a reply")
-  json.object()
-    .put("boot_id", "boot-{@boots}")
-    .put("unlocked_until", until)
-    .put("sent_at", Clock.now())
-    .finish()
+  fields = json.object().put("boot_id", "boot-{@boots}").put("unlocked_until", until)
+  if @tells_time { fields.put("sent_at", Clock.now()).finish() } else { fields.finish() }
 }
 
 pub fn Pc.deliver(self, message: Str) -> Reply { @client.post("/check-in", message) }
