@@ -292,6 +292,20 @@ test "a special outlasts a sale that's made while the clock is days ahead" {
   })
 }
 
+test "a special that's sold while the clock is fast still pays once the clock is put right" {
+  with_cafe(cafe => {
+    var pcs = [cafe.pc("pc-1")]
+    ana = cafe.seated("Ana", "pc-1", ordinary(30))
+    move_clock(20m)
+    _ = cafe.sell(ana, special("16:00", "23:00"))
+    move_clock(-20m)
+
+    _ = cafe.resume(ana)
+    play(edit pcs, 25)
+    expect not pcs[0].is_told_to_lock() and cafe.balance(ana) == [0, 0, 1800]
+  })
+}
+
 // NOTES.md asks the owner about the next two, so they record what the service does today.
 test "a pause and a resume in every minute keep a screen unlocked for free, and leave no record" {
   with_cafe(cafe => {
