@@ -40,6 +40,19 @@ pub fn next_window(opens: ClockTime, closes: ClockTime, now: Minute) -> Window {
   Window { opens: max(end - length, now), closes: end }
 }
 
+// The window runs from one of these local times to the other, and is the first such to end after
+// `now`.
+pub spec fn is_next_window(window: Window, opens: ClockTime, closes: ClockTime, now: Int) -> Bool {
+  is_at(window.opens, opens)
+    and is_at(window.closes, closes)
+    and window.closes <= window.opens + 24 * 60
+    and now < window.closes <= now + 24 * 60
+}
+
+spec fn is_at(minute: Int, local: ClockTime) -> Bool {
+  (minute + 8 * 60).floor_mod(24 * 60) == local.hour * 60 + local.minute
+}
+
 // From 1 to a whole day.
 fn minutes_until(wanted: ClockTime, minute_of_day: Int) -> Int {
   (wanted.minute_of_day() - minute_of_day - 1).floor_mod(minutes_per_day) + 1

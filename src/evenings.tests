@@ -318,7 +318,7 @@ fn Room.take_step(edit self, step: Step) {
       opens = closes - delay * 60
       terms = SpecialTerms { tier, opens: local_time(opens), closes: local_time(closes) }
       if @sell(who, :special(terms)) is not none {
-        @specials.push(Special { customer: "c{who}", tier, opens: max(opens, @now), closes })
+        @specials.push(Special { customer: "c{who}", tier, opens, closes })
       }
     }
     :buy_group(who, tier, n) => if @sell(who, :group(GroupTerms { tier, minutes: n * 3 }))

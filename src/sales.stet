@@ -38,6 +38,13 @@ pub fn sell(edit state: State, edit tx: Tx, customer: Str, offer_id: Str) -> Tex
       and group.left() == group.bought
   }
 
+  // A special is for the seats on the price list, and for all of its hours.
+  claim if succeeds and (old state).offers.row(offer_id)?.gives is some(:special(terms)) {
+    state.packages.row(result)?.kind is some(:special(tier, window))
+      and tier == terms.tier
+      and clock.is_next_window(window, terms.opens, terms.closes, state.minute)
+  }
+
   claim if succeeds { keeps_the_books(old state, state) }
   claim if succeeds and is_sound(old state) { holds_are_fair(state) }
   claim if succeeds and is_sound(old state) { groups_are_whole(state) }
