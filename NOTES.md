@@ -41,8 +41,9 @@ SPEC.md is a short brief. Each question has the answer that the service gives to
   groups, those for standard seats pay first, and then the one that they joined first.
 - If a group has fewer minutes than friends playing, they go by the order of the computers' names.
   A friend who leaves partway through a minute keeps that minute.
-- A special is for the window that's open at the sale, or else the next one. It pays for the minute
-  in which it's bought, and isn't sold to someone who has a special for all those hours and seats.
+- A special is for all of the window that's open at the sale, or else the next one, so it also pays
+  for minutes in it that are still unconfirmed. It isn't sold to someone who has a special for those
+  seats and for all the hours that remain.
 - A special that seemed to have ended is good again if the clock is put back into its hours, unless
   its place among the customer's 20 packages has been needed since.
 - Seconds of ordinary hours that don't make a whole minute stay on the balance for the next top-up.

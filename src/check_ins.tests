@@ -76,6 +76,19 @@ test "a special that's bought partway through a minute pays for that minute" {
   })
 }
 
+test "a new special pays for unconfirmed minutes in its hours, even at a seat that was just left" {
+  with_cafe(cafe => {
+    var pcs = [cafe.pc("pc-1")]
+    ana = cafe.seated("Ana", "pc-1", ordinary(10))
+    play(edit pcs, 2)
+    move_clock(2m)
+    _ = cafe.unseat(ana)
+    _ = cafe.sell(ana, special("17:03", "20:00"))
+    _ = pcs[0].check_in()
+    expect cafe.balance(ana) == [60, 0, 540]
+  })
+}
+
 test "a group gives out exactly its minutes while friends come and go" {
   with_cafe(cafe => {
     var pcs = ["pc-1", "pc-2", "pc-3"].map(name => cafe.pc(name))

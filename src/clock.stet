@@ -29,15 +29,14 @@ pub type ClockTime = TimeOfDay where it.second == 0 and it.ms == 0, "must be a w
 
 fn ClockTime.minute_of_day(self) -> Int { @hour * 60 + @minute }
 
-// Returns what's left of a daily window if it's open now, and otherwise the next one. It lasts a
-// whole day if it opens and closes at the same time.
+// Returns a daily window if it's open now, and otherwise the next one. It lasts a whole day if it
+// opens and closes at the same time.
 pub fn next_window(opens: ClockTime, closes: ClockTime, now: Minute) -> Window {
-  claim now <= result.opens and result.closes <= now + minutes_per_day
-  claim (result.closes + minutes_ahead_of_utc).floor_mod(minutes_per_day) == closes.minute_of_day()
+  claim is_next_window(result, opens, closes, now)
 
   end = now + minutes_until(closes, (now + minutes_ahead_of_utc).floor_mod(minutes_per_day))
   length = minutes_until(closes, opens.minute_of_day())
-  Window { opens: max(end - length, now), closes: end }
+  Window { opens: end - length, closes: end }
 }
 
 // The window runs from one of these local times to the other, and is the first such to end after

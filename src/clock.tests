@@ -12,10 +12,10 @@ fn window_from(opens: Int, closes: Int, now: Str) -> Window {
 
 fn window(opens: Str, closes: Str) -> Window { Window { opens: at(opens), closes: at(closes) } }
 
-test "an overnight window is tonight's, or what's left of it" {
+test "an overnight window is the one that's open, or else tonight's" {
   expect window_from(22, 6, "2027-03-01T17:00") == window("2027-03-01T22:00", "2027-03-02T06:00")
   expect window_from(22, 6, "2027-03-01T22:00") == window("2027-03-01T22:00", "2027-03-02T06:00")
-  expect window_from(22, 6, "2027-03-02T05:59") == window("2027-03-02T05:59", "2027-03-02T06:00")
+  expect window_from(22, 6, "2027-03-02T05:59") == window("2027-03-01T22:00", "2027-03-02T06:00")
   expect window_from(22, 6, "2027-03-02T06:00") == window("2027-03-02T22:00", "2027-03-03T06:00")
 }
 

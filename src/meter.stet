@@ -261,38 +261,59 @@ pub fn held_minutes(state: State, name: Str) -> List<Minute> {
   state.holds.all().under(name).keys().map(((_, minute)) => minute)
 }
 
-// A special that has just been sold takes over the minute that's under way, if it covers it.
+// A special that has just been sold takes over the customer's held minutes that it covers.
 pub fn apply_special(edit state: State, customer: Str, special: Str) {
   claim sells_nothing(old state, state)
 
   claim keeps_the_books(old state, state), identical(state.entries, (old state).entries)
-  claim if groups_are_whole(old state) and every key: (Text, Minute) {
-    if (old state).holds.row(key) is some(held)
-        and (old state).packages.row(held.package)?.kind is some(:group(_)) {
-      held.seconds == 60
-    }
-  } {
+  claim if groups_are_whole(old state) and groups_hold_whole_minutes(old state) {
     groups_are_whole(state)
   }
 
   // If the special is all that made a held minute unfair, then none is any longer.
-  claim if is_in_contact(old state) and every key: (Text, Minute) {
-    if (old state).holds.row(key) is some(held) {
-      is_fair(old state, key.1, held)
-        or (held.customer == customer
-          and key.1 == state.minute
-          and state.packages.row(special) is some(package)
-          and packages.is_valid_special(package, held.seat, key.1))
-    }
-  } {
-    holds_are_fair(state)
+  spec was_fair = every key: (Text, Minute) {
+    is_fair_at(old state, key) or is_owed(old state, key, customer, special)
   }
 
-  name = state.seat_of(customer) else return
-  now = state.minute
-  held = state.holds.get((name, now)) else return
-  if state.package(special).can_pay(held.seat, now) {
-    give_back(edit state, name, now)
-    hold(edit state, name, now, customer, held.seat)
+  claim if was_fair { holds_are_fair(state) }
+
+  keys = state.holds.all().keys()
+  for done, (name, minute) in keys {
+    invariant if groups_are_whole(old state) and groups_hold_whole_minutes(old state) {
+      groups_are_whole(state) and groups_hold_whole_minutes(state)
+    }
+
+    invariant if was_fair {
+      every key: (Text, Minute) {
+        is_fair_at(state, key) or (is_owed(state, key, customer, special) and keys[done..].has(key))
+      }
+    }
+
+    held = state.holds.get((name, minute)) else panic("each key comes up once")
+    if held.customer == customer and state.package(special).can_pay(held.seat, minute) {
+      give_back(edit state, name, minute)
+      hold(edit state, name, minute, customer, held.seat)
+    }
+  }
+}
+
+spec fn is_fair_at(state: State, key: (Text, Minute)) -> Bool {
+  if state.holds.row(key) is some(held) { is_fair(state, key.1, held) } else { true }
+}
+
+// The minute is held for this customer, and the special covers it.
+spec fn is_owed(state: State, key: (Text, Minute), customer: Str, special: Str) -> Bool {
+  state.holds.row(key) is some(held)
+    and held.customer == customer
+    and state.packages.row(special) is some(package)
+    and packages.is_valid_special(package, held.seat, key.1)
+}
+
+spec fn groups_hold_whole_minutes(state: State) -> Bool {
+  every key: (Text, Minute) {
+    if state.holds.row(key) is some(held)
+        and state.packages.row(held.package)?.kind is some(:group(_)) {
+      held.seconds == 60
+    }
   }
 }

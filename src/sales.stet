@@ -71,7 +71,7 @@ pub fn sell(edit state: State, edit tx: Tx, customer: Str, offer_id: Str) -> Tex
 }
 
 fn open_special(edit state: State, edit tx: Tx, customer: Str, terms: SpecialTerms) -> Text {
-  // The special takes over at once, even from a minute that's under way.
+  // The special takes over at once, even from minutes that are held already.
   claim if succeeds and is_sound(old state) { holds_are_fair(state) }
   claim if succeeds and is_sound(old state) {
     groups_are_whole(state) and groups_pay_by_the_minute(state)
@@ -86,7 +86,7 @@ fn open_special(edit state: State, edit tx: Tx, customer: Str, terms: SpecialTer
   adds_nothing = wallet.any(package => {
     package.kind is :special(tier, owned)
       and tier.covers(terms.tier)
-      and owned.opens <= window.opens
+      and owned.opens <= max(window.opens, state.minute)
       and window.closes <= owned.closes
   })
 

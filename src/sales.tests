@@ -30,6 +30,14 @@ test "a special is for tonight in Philippine time, and isn't sold twice for the 
   })
 }
 
+test "a special isn't sold if its only extra hours have passed" {
+  with_cafe(cafe => {
+    ana = cafe.customer("Ana")
+    _ = cafe.sell(ana, special("16:00", "20:00"))
+    expect cafe.try_sell(ana, special("08:00", "20:00")).text_at("error") == "already_covered"
+  })
+}
+
 test "a sale needs a customer and an offer" {
   with_cafe(cafe => {
     ana = cafe.customer("Ana")
