@@ -8,6 +8,7 @@ import ./clock
 import ./meter
 import ./specs {
   groups_are_whole, groups_pay_by_the_minute, holds_are_fair, is_sound, keeps_the_books,
+  charges_nothing, keeps_own_time, moves_nobody, wallets_have_packages,
 }
 import ./staff { Attendant }
 import ./state { Entry, Sale, SpecialTerms, State }
@@ -38,6 +39,17 @@ pub fn sell(edit state: State, edit tx: Tx, customer: Str, offer_id: Str) -> Tex
       and group.left() == group.bought
   }
 
+  // A top-up adds just its minutes, to ordinary hours.
+  claim if succeeds and (old state).offers.row(offer_id)?.gives is some(:ordinary(terms)) {
+    state.packages.row(result) is some(hours)
+      and hours.kind is :ordinary
+      and hours.bought == ((old state).packages.row(result)?.bought else 0) + terms.minutes * 60
+  }
+
+  claim if succeeds {
+    state.customers.row(customer) is some(buyer) and buyer.wallet.has(result)
+  }
+
   // A special is for the seats on the price list, and for all of its hours.
   claim if succeeds and (old state).offers.row(offer_id)?.gives is some(:special(terms)) {
     state.packages.row(result)?.kind is some(:special(tier, window))
@@ -46,6 +58,12 @@ pub fn sell(edit state: State, edit tx: Tx, customer: Str, offer_id: Str) -> Tex
   }
 
   claim if succeeds { keeps_the_books(old state, state) }
+  claim if succeeds {
+    charges_nothing(old state, state) and moves_nobody(old state, state)
+  }
+
+  claim if succeeds { keeps_own_time(old state, state) }
+  claim if succeeds and is_sound(old state) { wallets_have_packages(state) }
   claim if succeeds and is_sound(old state) { holds_are_fair(state) }
   claim if succeeds and is_sound(old state) { groups_are_whole(state) }
   claim if succeeds and is_sound(old state) { groups_pay_by_the_minute(state) }
@@ -77,6 +95,7 @@ fn open_special(edit state: State, edit tx: Tx, customer: Str, terms: SpecialTer
     groups_are_whole(state) and groups_pay_by_the_minute(state)
   }
 
+  claim if succeeds { moves_nobody(old state, state) }
   claim if succeeds {
     keeps_the_books(old state, state) and state.packages.row(result)?.kind is some(:special(_, _))
   }

@@ -71,6 +71,12 @@ pub fn seat(edit state: State, customer: Str, name: Str) {
 
 // Returns the name of the customer's computer.
 pub fn set_paused(edit state: State, customer: Str, is_paused: Bool) -> Text {
+  claim if succeeds {
+    state.computers.row(result)?.sitting is some(sitting)
+      and sitting.customer == customer
+      and sitting.is_paused == is_paused
+  }
+
   name = computer_of(state, customer)
   if sitting_at(state, name).is_paused != is_paused {
     set_sitting(edit state, name, Sitting { customer, is_paused })
@@ -80,6 +86,10 @@ pub fn set_paused(edit state: State, customer: Str, is_paused: Bool) -> Text {
 }
 
 pub fn unseat(edit state: State, customer: Str) {
+  claim if succeeds {
+    every name: Text { state.computers.row(name)?.sitting?.customer != customer }
+  }
+
   set_sitting(edit state, computer_of(state, customer), none)
 }
 

@@ -116,6 +116,19 @@ pub spec fn draws_nothing(before: State, after: State) -> Bool {
   }
 }
 
+// Everyone is where they were, and each held minute was held already, if by another package.
+pub spec fn moves_nobody(before: State, after: State) -> Bool {
+  identical(after.computers, before.computers)
+    and after.minute == before.minute
+    and every key: (Text, Minute) {
+      if after.holds.row(key) is some(hold) {
+        before.holds.row(key) is some(was)
+          and was.customer == hold.customer
+          and was.seat == hold.seat
+      }
+    }
+}
+
 // No line for charged minutes has been added, changed or removed.
 spec fn bills_nothing(before: State, after: State) -> Bool {
   every key: (Text, Int) {
@@ -207,14 +220,18 @@ pub spec fn is_drawn_for(state: State, name: Str, minute: Minute) -> Bool {
   }
 }
 
-// No wallet has lost a special that hasn't ended.
-pub spec fn keeps_specials(before: State, after: State) -> Bool {
+// No wallet has lost a special that hasn't ended, or ordinary hours or free time that aren't used
+// up.
+pub spec fn keeps_own_time(before: State, after: State) -> Bool {
   every name: Text {
     if before.customers.row(name) is some(was) {
       after.customers.row(name) is some(now) and every id in was.wallet {
-        if before.packages.row(id)?.kind is some(:special(_, window))
-            and after.minute < window.closes {
-          now.wallet.has(id)
+        if before.packages.row(id) is not none and after.packages.row(id) is some(package) {
+          now.wallet.has(id) or match package.kind {
+            :special(_, window) => window.closes <= after.minute
+            :group(_) => true
+            :free | :ordinary => package.used == package.bought
+          }
         }
       }
     }

@@ -195,7 +195,7 @@ pub State is saved_state.Stored {
     if not tx.skips_proof {
       proved require specs.keeps_the_books(before, after)
       proved require specs.gives_only_by_extensions(before, after)
-      proved require specs.keeps_specials(before, after)
+      proved require specs.keeps_own_time(before, after)
       proved require if specs.is_in_contact(before) { is_confirmed }
 
       // The data stays sound. That's claimed a part at a time, so that a failure names its part.
