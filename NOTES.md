@@ -5,7 +5,18 @@ SPEC.md is a short brief. Each question has the answer that the service gives to
 
 - **Should part-minutes be limited, or reported?** They're neither. So an attendant who pauses and
   resumes someone in every minute can give away any amount of time, and the owner's report won't show
-  it. Charging for those minutes would break rule 4, so the choice is the owner's.
+  it. Taking a friend out of a group as each minute starts does the same, so rule 3 holds only for
+  charged minutes. Charging for part-minutes would break rule 4. The report could count them instead.
+- **Should `sent_at` be required in a check-in?** It's optional, so that older computers keep
+  working. Rules 1 and 4 can be out by a minute or two at one that doesn't send it.
+- **How long should a seat wait for a computer that's off?** For ever. If someone is seated or resumed
+  in a blackout and goes home, their time runs down when the power is back, even the next day. They
+  could be paused after some minutes instead.
+- **Should a special be sold when it's about to end?** It is, at full price, even in its last minute,
+  which won't unlock a screen. A late sale could be refused, or be for the next night.
+- **Who pays for a slow reply?** The customer. A minute that starts while the reply that unlocks their
+  screen is on its way is charged. To prevent that, computers would have to report when they unlocked.
+- **Who may add a friend to a group?** Any attendant, and no statement or report says who did.
 - **How much pricier is a gaming machine?** The owner sets a rate for each computer. Unless they do,
   a gaming minute takes 90 seconds of ordinary hours. A special or a group package is sold for
   standard seats or for gaming seats, and one for standard seats pays nothing on a gaming machine.

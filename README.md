@@ -87,28 +87,34 @@ checked for it.
 **Proved**
 - **Power cuts (1, 4).** On every route, nothing is charged unless a computer has just checked in,
   and then only for minutes since its last check-in, with no restart or silence between. When a
-  computer restarts or is given up on, all that it hadn't confirmed goes back.
-- **Check-ins (1, 4).** An ordinary check-in charges each package for exactly the held minutes that
-  are over, and to whose end the computer says that the screen was unlocked. The rest go back, but
-  for the minute under way. That one is only ever held for whoever is there and isn't paused.
-  Reading the computer's name and words from the request is only tested.
+  computer restarts or is given up on, all that it hadn't confirmed goes back. That none is given up
+  on too soon is only tested.
+- **Check-ins (1, 4).** None charges for a minute that hadn't ended by its `sent_at`. One that's
+  handled in the minute when it was sent charges each package for exactly the held minutes that are
+  over, and to whose end the computer says that the screen was unlocked. Unless a check-in counts as
+  lost, the rest go back, but for the minute under way. That one is only ever held for whoever is
+  there and isn't paused, and a pause or an unseating that's accepted takes effect. Reading the
+  computer's name and words from the request is only tested.
 - **Specials (2).** After every change, no minute is held from a balance if a special in the
   customer's wallet covers it, even one that was just sold. A wallet loses a special only once it
-  has ended. A special's opening time is only tested.
+  has ended. A special is sold for the seats and all of the hours on the price list.
 - **Groups (3).** A group starts with the minutes on the price list, and no route changes its size.
   It pays minute for minute, and never has more used and held than was bought. Joining and leaving
   change nothing but that friend's wallet, and anyone with under 20 packages may join until it's
   used up. No part of a minute is stranded, and as a minute starts it's held at every screen that
   was told to stay unlocked, if even one last minute can pay. That the screen is told so is only
   tested.
+- **Top-ups.** A top-up adds just the minutes on the price list to ordinary hours in the buyer's
+  wallet. No route takes ordinary hours or free time out of a wallet until they're used up.
 - **Prices.** A minute is drawn from the customer's own wallet, at its package's price for that seat.
   The choice of package follows the order at the top of this page. On every route, each balance moves
   by just as much as its lines on statements and its held minutes. That the meter keeps to that order
   among balances, and whose statement gets a charge, are only tested.
 - **Predictions (5).** From the sitters and packages that it's given, a forecast finds the same
-  locks as playing them out minute by minute (src/forecast_model.stet). A check-in unlocks a screen
-  until that lock or for three minutes, whichever is sooner, and never for someone who's paused.
-  Finding the friends to forecast for, and so that the screen really locks then, is only tested.
+  locks as playing them out minute by minute (src/forecast_model.stet). A check-in that doesn't count
+  as lost unlocks a screen until its predicted lock or for three minutes, whichever is sooner, and
+  never for someone who's paused. Finding the friends to forecast for and picking out each screen's
+  lock are only tested, and so is that the screen really locks then.
 - **Extensions (6).** On every route, free-time packages grow only by extensions. A sale or an
   extension names who made it and when, and is never changed. The report's totals count just the
   extensions between its two moments, each under its attendant. That none is counted twice, turning
@@ -120,16 +126,20 @@ checked for it.
 
 **Only tested,** besides what's named above
 - Generated evenings hold every charge against a separate record of the room, through power cuts,
-  lost replies, moves, repriced and removed computers, and a clock that's set back. Nobody pays for
-  a minute at a locked screen, or twice for one. Every whole minute that's played and confirmed is
-  paid for, if the screen had been unlocked for that customer and they had time to spare. Screens
-  lock when predicted, and a group can be used to its very last minute.
+  lost replies, check-ins that are held up, moves, repriced and removed computers, and a clock that's
+  set back or ahead. Nobody pays for a minute at a locked screen, or twice for one. Every whole minute
+  that's played and confirmed is paid for, if the screen had been unlocked for that customer and they
+  had time to spare. Screens lock when predicted, and a group can be used to its very last minute.
 - What replies show, who may call each route, quotas, and crashes and retries.
 
 **Not prevented**
 - Only whole minutes are charged, and nothing limits how many part-minutes a customer gets. An
   attendant who pauses and resumes someone in every minute keeps the screen unlocked for as long as
-  they like. Nothing is charged, and nothing shows on the statement or in the owner's report.
+  they like. Nothing is charged, and nothing shows on the statement or in the owner's report. The
+  same goes for a friend who's taken out of a group and put back as each minute starts.
+- A screen stays unlocked until it hears otherwise. So if friends drain a group while one's check-ins
+  are lost, that friend gets up to two whole minutes more than the group had.
+- A minute that starts while the reply that unlocks a screen is on its way is charged.
 - If the service's clock jumps ahead by under a minute, the seconds that it skipped are charged.
 - At a computer that doesn't send `sent_at`, up to two skipped minutes are charged. So is a minute
   that ends while a check-in is on its way, even if the power fails meanwhile.

@@ -1,4 +1,4 @@
-import server/scenarios { move_clock, power_loss, start }
+import server/scenarios { move_clock, power_loss, set_disk_fault, start }
 import ./scenes { group, ordinary, play, special, time_at, with_cafe }
 
 with scenarios
@@ -319,7 +319,7 @@ test "a special that's sold while the clock is fast still pays once the clock is
   })
 }
 
-// NOTES.md asks the owner about the next two, so they record what the service does today.
+// NOTES.md asks the owner about the next seven, so they record what the service does today.
 test "a pause and a resume in every minute keep a screen unlocked for free, and leave no record" {
   with_cafe(cafe => {
     var pcs = [cafe.pc("pc-1")]
@@ -335,6 +335,75 @@ test "a pause and a resume in every minute keep a screen unlocked for free, and 
     expect cafe.jun.get("/customers/{ana}/statement").int_at("lines.size") == 1
     report = cafe.owner.get("/reports/extensions?from=2027-03-01&through=2027-03-01")
     expect report.int_at("extensions.size") == 0
+  })
+}
+
+test "a friend who leaves and rejoins around the start of every minute never drains the group" {
+  with_cafe(cafe => {
+    var pc = cafe.pc("pc-1")
+    ana = cafe.customer("Ana")
+    barkada = cafe.sell(ana, group(3))
+    _ = cafe.seat(ana, "pc-1")
+    for _ in 0..30 {
+      expect pc.check_in().text_at("status") == "playing"
+      _ = cafe.leave(barkada, ana)
+      move_clock(1m)
+      _ = cafe.join(barkada, ana)
+    }
+
+    expect cafe.balance(ana) == [0, 0, 180]
+  })
+}
+
+test "a screen that doesn't hear that friends have drained its group stays unlocked for free" {
+  with_cafe(cafe => {
+    var pcs = ["pc-1", "pc-2", "pc-3"].map(name => cafe.pc(name))
+    friends = ["Ana", "Ben", "Cai"].map(name => cafe.customer(name))
+    barkada = cafe.sell(friends[2], group(2))
+    for at, friend in reverse friends {
+      _ = cafe.join(barkada, friend)
+      _ = cafe.seat(friend, "pc-{at + 1}")
+      _ = pcs[at].check_in()
+    }
+
+    play(edit pcs[..2], 2)
+    expect pcs[2].unlocked_until.contains(time_at(3))
+    _ = pcs[2].check_in()
+    expect cafe.jun.get("/groups/{barkada}").int_at("seconds.used") == 120
+    expect cafe.jun.get("/customers/{friends[2]}/statement").text_at("lines.0.what") == "bought"
+  })
+}
+
+test "a seat at a computer that's off starts running when it's switched on, even the next day" {
+  with_cafe(cafe => {
+    var pcs = [cafe.pc("pc-1")]
+    move_clock(10m)
+    ana = cafe.seated("Ana", "pc-1", ordinary(30))
+    move_clock(15h)
+    pcs[0].reboot()
+    play(edit pcs, 20)
+    expect cafe.balance(ana) == [1080, 60, 660]
+  })
+}
+
+test "a special is sold in its last minute, though that won't unlock a screen" {
+  with_cafe(cafe => {
+    var pc = cafe.pc("pc-1")
+    _ = cafe.seated("Ana", "pc-1", special(each("08:00", "17:01"), "17:01"))
+    expect pc.check_in().text_at("status") == "out_of_time"
+  })
+}
+
+test "a minute that starts while the reply that unlocks the screen is on its way is charged" {
+  with_cafe(cafe => {
+    var pcs = [cafe.pc("pc-1")]
+    ana = cafe.seated("Ana", "pc-1", ordinary(10))
+    move_clock(55s)
+    set_disk_fault(:slow(15s))
+    _ = pcs[0].check_in()
+    set_disk_fault(:ok)
+    play(edit pcs, 1)
+    expect cafe.balance(ana) == [60, 60, 480]
   })
 }
 
