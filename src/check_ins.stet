@@ -35,7 +35,7 @@ Instruction is Json { writes_null = true }
 fn receive(caller: SignedIn<Text>, request: Request, sent: CheckIn) -> Response {
   obeyed = error.check_field("unlocked_until", sent.unlocked_until, "is needed")
     .map(moment => clock.minute_of(moment))
-  sent_at = sent.sent_at else Clock.now()
+  sent_at = sent.sent_at else Clock.now()  // `tx.now` is later, by the wait for other changes.
 
   // A repeat is a new check-in, and an old reply would be of no use to it.
   meter.write(request, rules.caller(caller).ignore_idempotency_key(), (state, tx) => {
