@@ -338,23 +338,6 @@ test "a pause and a resume in every minute keep a screen unlocked for free, and 
   })
 }
 
-test "a friend who leaves and rejoins around the start of every minute never drains the group" {
-  with_cafe(cafe => {
-    var pc = cafe.pc("pc-1")
-    ana = cafe.customer("Ana")
-    barkada = cafe.sell(ana, group(3))
-    _ = cafe.seat(ana, "pc-1")
-    for _ in 0..30 {
-      expect pc.check_in().text_at("status") == "playing"
-      _ = cafe.leave(barkada, ana)
-      move_clock(1m)
-      _ = cafe.join(barkada, ana)
-    }
-
-    expect cafe.balance(ana) == [0, 0, 180]
-  })
-}
-
 test "a screen that doesn't hear that friends have drained its group stays unlocked for free" {
   with_cafe(cafe => {
     var pcs = ["pc-1", "pc-2", "pc-3"].map(name => cafe.pc(name))

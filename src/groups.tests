@@ -1,5 +1,5 @@
 import server/scenarios
-import ./scenes { group, ordinary, special, with_cafe }
+import ./scenes { group, ordinary, play_to, special, with_cafe }
 
 with scenarios
 
@@ -25,5 +25,46 @@ test "nobody can join someone's ordinary hours or special" {
     expect cafe.join(package, ben).status() == 404
     expect cafe.leave(package, ana).status() == 404
     expect cafe.jun.get("/groups/{package}").status() == 404
+  })
+}
+
+test "a friend who's out of the group as each minute starts gets just the minutes bought" {
+  with_cafe(cafe => {
+    var pcs = [cafe.pc("pc-1")]
+    ana = cafe.customer("Ana")
+    barkada = cafe.sell(ana, group(3))
+    _ = cafe.seat(ana, "pc-1")
+    for minute in 1..=4 {
+      play_to(edit pcs, minute - 1, 55)
+      expect pcs[0].is_unlocked()
+      _ = cafe.leave(barkada, ana)
+      play_to(edit pcs, minute, 2)
+      expect cafe.join(barkada, ana).status() == 200
+      expect pcs[0].is_unlocked() == (minute < 4)
+    }
+
+    play_to(edit pcs, 4, 5)
+    expect pcs[0].is_told_to_lock() and cafe.charged_minutes(ana) == [1, 2, 3]
+    expect cafe.jun.get("/groups/{barkada}").json_at("seconds")
+      == `{"bought":180,"used":180,"unconfirmed":0,"left":0}`
+  })
+}
+
+test "the part-minute in which a screen is unlocked stays free for someone who joins a group" {
+  with_cafe(cafe => {
+    var pcs = ["pc-1", "pc-2"].map(name => cafe.pc(name))
+    (ana, ben) = (cafe.customer("Ana"), cafe.seated("Ben", "pc-2", ordinary(10)))
+    (barkada, other) = (cafe.sell(ana, group(10)), cafe.sell(cafe.customer("Cy"), group(10)))
+    _ = cafe.seat(ana, "pc-1")
+    play_to(edit pcs, 0, 30)
+    expect cafe.join(other, ben).int_at("seconds.left") == 600
+
+    play_to(edit pcs, 0, 55)
+    _ = cafe.leave(barkada, ana)
+    play_to(edit pcs, 1, 10)
+    expect pcs[0].is_told_to_lock() and cafe.join(barkada, ana).int_at("seconds.left") == 600
+
+    play_to(edit pcs, 3, 5)
+    expect cafe.charged_minutes(ana) == [2] and cafe.charged_minutes(ben) == [1, 2]
   })
 }

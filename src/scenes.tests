@@ -141,8 +141,10 @@ pub fn play(edit pcs: [Pc], minutes: Int) {
   }
 }
 
+const opening = Moment.from_seconds(1_803_891_600)
+
 // The time that many minutes after 17:00, as replies write it.
-pub fn time_at(minutes: Int) -> Text { "{Moment.from_seconds(1_803_891_600) + 1m * minutes}" }
+pub fn time_at(minutes: Int) -> Text { "{opening + 1m * minutes}" }
 
 // The seconds that one of a customer's packages has used, has unconfirmed and has left.
 pub fn Cafe.balance(self, customer: Str, at: Int = 0) -> List<Int> {
@@ -161,4 +163,42 @@ pub fn Cafe.seated(self, name: Str, computer: Str, terms: Str) -> Text {
 pub fn give_minutes(attendant: TestClient, customer: Str, minutes: Int) -> Reply {
   body = json.object().put("minutes", minutes).put("reason", "The mouse broke").finish()
   attendant.post("/customers/{customer}/extensions", body)
+}
+
+// Moves the clock on to that many minutes and seconds after 17:00.
+pub fn skip_to(minutes: Int, seconds: Int = 0) {
+  move_clock(opening + 1m * minutes + 1s * seconds - Clock.now())
+}
+
+// The same, with a check-in from each computer at :05, :25 and :45 of every minute on the way.
+pub fn play_to(edit pcs: [Pc], minutes: Int, seconds: Int = 0) {
+  for second in (Clock.now() - opening).seconds() + 1..=minutes * 60 + seconds {
+    if second % 20 != 5 { continue }
+    skip_to(0, second)
+    for edit pc in pcs { _ = pc.check_in() }
+  }
+
+  if seconds % 20 != 5 { skip_to(minutes, seconds) }
+}
+
+pub fn Pc.is_unlocked(self) -> Bool {
+  json.try_decode<Moment>(@unlocked_until) is some(end) and Clock.now() < end
+}
+
+// The minutes after 17:00 that a customer's statement charges, in order.
+pub fn Cafe.charged_minutes(self, customer: Str) -> List<Int> {
+  statement = @jun.get("/customers/{customer}/statement")
+  var minutes = List<Int>()
+  for at in 0..statement.int_at("lines.size") {
+    if statement.text_at("lines.{at}.what") != "charged" { continue }
+    for minute in minute_at(statement, "lines.{at}.at")..minute_at(statement, "lines.{at}.until") {
+      minutes.push(minute)
+    }
+  }
+
+  minutes.sorted()
+}
+
+fn minute_at(reply: Reply, path: Str) -> Int {
+  (json.decode<Moment>(reply.json_at(path)) - opening).seconds() / 60
 }
