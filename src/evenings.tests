@@ -360,14 +360,19 @@ fn Room.take_step(edit self, step: Step) {
   }
 }
 
-// Three friends are playing on a group package, each with some hours of their own.
-fn busy_room() -> Room {
+fn empty_room() -> Room {
   var room = Room {}
   for at, seat in first_seats { room.state.computers.insert("pc{at}", Computer { seat }) }
   for who in 0..3 {
     room.state.customers.insert("c{who}", Customer { name: "Friend" })
   }
 
+  room
+}
+
+// Three friends are playing on a group package, each with some hours of their own.
+fn busy_room() -> Room {
+  var room = empty_room()
   room.take_step(:buy_group(0, :standard, 5))
   for who in 0..3 {
     for step in [Step.join(who, true), :top_up(who, 12), :seat(who, who)] { room.take_step(step) }
@@ -432,6 +437,40 @@ test "neither a customer nor the cafe is wronged, whatever happens in an evening
 
   room.expect_true_forecast()
   room.expect_exact_groups()
+}
+
+type Shuffle = stay | join(Bool) | leave_all | buy(Tier)
+
+// The friends have no time of their own. Each may come or go every 10 seconds, and their computers
+// check in every 20.
+test "however friends come and go, a group pays for every whole minute at an unlocked screen" (
+  rounds: List<[Shuffle; 3]>,
+) {
+  set_time_limit(120s)
+  var room = empty_room()
+  room.take_step(:buy_group(0, :gaming, 3))
+  for who in 0..3 {
+    for step in [Step.join(who, true), :seat(who, who)] { room.take_step(step) }
+  }
+
+  for round in 0..rounds.size + 8 {
+    room.wait(10)
+    for who in 0..3 {
+      if round % 2 == 0 { room.check_in(who) }
+      shuffle: Shuffle = if round < rounds.size { rounds[round][who] } else { :stay }
+      match shuffle {
+        :stay => {}
+        :join(is_newest) => room.take_step(:join(who, is_newest))
+        :leave_all => for (id, _) in copy room.groups {
+          _ = room.change((state, _) => groups.leave(edit state, id, "c{who}"))
+        }
+        :buy(tier) => room.take_step(:buy_group(who, tier, 1))
+      }
+    }
+  }
+
+  room.play(1)
+  for (_, _, minute), uncharged in room.usable { expect uncharged < 60 or minute == room.now / 60 }
 }
 
 test "someone who takes over a screen that's still unlocked can use it, even if a reply is lost" {
