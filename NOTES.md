@@ -5,8 +5,7 @@ SPEC.md is a short brief. Each question has the answer that the service gives to
 
 - **Should part-minutes be limited, or reported?** They're neither. So an attendant who pauses and
   resumes someone in every minute can give away any amount of time, and the owner's report won't show
-  it. Taking a friend out of a group as each minute starts does the same, so rule 3 holds only for
-  charged minutes. Charging for part-minutes would break rule 4. The report could count them instead.
+  it. Charging for part-minutes would break rule 4. The report could count them instead.
 - **Should `sent_at` be required in a check-in?** It's optional, so that older computers keep
   working. Rules 1 and 4 can be out by a minute or two at one that doesn't send it.
 - **How long should a seat wait for a computer that's off?** For ever. If someone is seated or resumed
@@ -35,6 +34,8 @@ SPEC.md is a short brief. Each question has the answer that the service gives to
 4. Nobody is charged for a minute that they couldn't use, or twice for the same minute.
 5. The screen locks when the service said it would, unless something has changed since.
 6. Every free extension is in the owner's report, under the attendant who gave it.
+7. No joining and leaving gets a whole unlocked minute out of a group without the group paying, while
+   check-ins and replies arrive.
 
 ## Other rules
 - A computer that checks in during one minute is given up on as the third minute after it starts.
@@ -52,6 +53,10 @@ SPEC.md is a short brief. Each question has the answer that the service gives to
   groups, those for standard seats pay first, and then the one that they joined first.
 - If a group has fewer minutes than friends playing, they go by the order of the computers' names.
   A friend who leaves partway through a minute keeps that minute.
+- If a minute starts at a customer's unlocked screen with nothing to pay for it, and they join or buy
+  a group that can pay before their computer is told to lock, the minute is drawn for then, in the
+  usual order. It stays free after a pause, a move, or a check-in that comes after its end. A top-up
+  or an extension doesn't pay for it.
 - A special is for all of the window that's open at the sale, or else the next one, so it also pays
   for minutes in it that are still unconfirmed. It isn't sold to someone who has a special for those
   seats and for all the hours that remain.

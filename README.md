@@ -99,11 +99,14 @@ checked for it.
   customer's wallet covers it, even one that was just sold. A wallet loses a special only once it
   has ended. A special is sold for the seats and all of the hours on the price list.
 - **Groups (3).** A group starts with the minutes on the price list, and no route changes its size.
-  It pays minute for minute, and never has more used and held than was bought. Joining and leaving
-  change nothing but that friend's wallet, and anyone with under 20 packages may join until it's
-  used up. No part of a minute is stranded, and as a minute starts it's held at every screen that
-  was told to stay unlocked, if even one last minute can pay. That the screen is told so is only
-  tested.
+  It pays minute for minute, and never has more used and held than was bought. Anyone with under 20
+  packages may join until it's used up. No part of a minute is stranded, and as a minute starts it's
+  held at every screen that was told to stay unlocked, if even one last minute can pay. That the
+  screen is told so is only tested.
+- **Joining and leaving (7).** Joining or buying a group leaves no minute unpaid that the group could
+  pay for, if it's unconfirmed and the friend's screen is on record as unlocked since its start. It
+  draws for no other minute, and leaving changes only that friend's wallet. That check-ins keep that
+  record right, and that no whole minute gets through some other way, are only tested.
 - **Top-ups.** A top-up adds just the minutes on the price list to ordinary hours in the buyer's
   wallet. No route takes ordinary hours or free time out of a wallet until they're used up.
 - **Prices.** A minute is drawn from the customer's own wallet, at its package's price for that seat.
@@ -135,8 +138,7 @@ checked for it.
 **Not prevented**
 - Only whole minutes are charged, and nothing limits how many part-minutes a customer gets. An
   attendant who pauses and resumes someone in every minute keeps the screen unlocked for as long as
-  they like. Nothing is charged, and nothing shows on the statement or in the owner's report. The
-  same goes for a friend who's taken out of a group and put back as each minute starts.
+  they like. Nothing is charged, and nothing shows on the statement or in the owner's report.
 - A screen stays unlocked until it hears otherwise. So if friends drain a group while one's check-ins
   are lost, that friend gets up to two whole minutes more than the group had.
 - A minute that starts while the reply that unlocks a screen is on its way is charged.

@@ -164,13 +164,18 @@ pub fn check_in(
 
   var computer = error.found(state.computers.get(name))
   now = state.minute
+  was_unlocked = computer.is_unlocked_for(now) and verdict(now, obeyed, now) is :under_way
   settle_minutes(edit state, name, obeyed)
   computer.contact = Contact { minute: now, boot_id }
   state.computers.put(name, computer)
 
   lock = screens.lock_time(state, name)
   until = lock.map(minute => min(minute, now + meter.patience))
-  if edit computer.sitting is some(sitting) { sitting.unlocked_until = until }
+  if edit computer.sitting is some(sitting) {
+    sitting.unlocked_until = until
+    sitting.was_unlocked = was_unlocked
+  }
+
   state.computers.put(name, computer)
   (until, lock)
 }

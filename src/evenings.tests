@@ -37,6 +37,7 @@ type Step =
   | extend(Who, Few)
   | join(Who, Bool)
   | leave(Who, Bool)
+  | step_out(Who, Few)  // of every group for that many times 10 seconds, and then into the newest
   | seat(Who, Which)
   | pause(Who)
   | resume(Who)
@@ -286,6 +287,12 @@ fn Room.group(self, is_newest: Bool) -> Text {
   @groups[if is_newest { @groups.size - 1 } else { 0 }].0
 }
 
+fn Room.leave_all(edit self, who: Who) {
+  for (id, _) in copy @groups {
+    _ = @change((state, _) => groups.leave(edit state, id, "c{who}"))
+  }
+}
+
 fn Room.take_step(edit self, step: Step) {
   match step {
     :play(n) => @play(n)
@@ -337,6 +344,11 @@ fn Room.take_step(edit self, step: Step) {
       id = @group(is_newest)
       _ = @change((state, _) => groups.leave(edit state, id, "c{who}"))
     }
+    :step_out(who, n) => {
+      @leave_all(who)
+      @wait(n * 10)
+      @take_step(:join(who, true))
+    }
     :seat(who, at) => @attend(state => seating.seat(edit state, "c{who}", "pc{at}"))
     :pause(who) => @attend(state => _ = seating.set_paused(edit state, "c{who}", true))
     :resume(who) => @attend(state => _ = seating.set_paused(edit state, "c{who}", false))
@@ -370,12 +382,13 @@ fn empty_room() -> Room {
   room
 }
 
-// Three friends are playing on a group package, each with some hours of their own.
-fn busy_room() -> Room {
+// Three friends are playing on a group package, and perhaps each has some hours of their own.
+fn busy_room(has_own_hours: Bool = true) -> Room {
   var room = empty_room()
   room.take_step(:buy_group(0, :standard, 5))
   for who in 0..3 {
-    for step in [Step.join(who, true), :top_up(who, 12), :seat(who, who)] { room.take_step(step) }
+    for step in [Step.join(who, true), :seat(who, who)] { room.take_step(step) }
+    if has_own_hours { room.take_step(:top_up(who, 12)) }
   }
 
   room.play(1)
@@ -427,9 +440,10 @@ fn Room.expect_exact_groups(edit self) {
 
 test "neither a customer nor the cafe is wronged, whatever happens in an evening" (
   steps: List<(Step, Bool)>,
+  has_own_hours: Bool,
 ) {
   set_time_limit(120s)
-  var room = busy_room()
+  var room = busy_room(has_own_hours)
   for (step, then_plays) in steps {
     room.take_step(step)
     if then_plays { room.play(2) }
@@ -440,11 +454,12 @@ test "neither a customer nor the cafe is wronged, whatever happens in an evening
 }
 
 type Shuffle = stay | join(Bool) | leave_all | buy(Tier)
+type Rounds = List<[Shuffle; 3]> where it.size <= 30
 
 // The friends have no time of their own. Each may come or go every 10 seconds, and their computers
 // check in every 20.
 test "however friends come and go, a group pays for every whole minute at an unlocked screen" (
-  rounds: List<[Shuffle; 3]>,
+  rounds: Rounds,
 ) {
   set_time_limit(120s)
   var room = empty_room()
@@ -461,9 +476,7 @@ test "however friends come and go, a group pays for every whole minute at an unl
       match shuffle {
         :stay => {}
         :join(is_newest) => room.take_step(:join(who, is_newest))
-        :leave_all => for (id, _) in copy room.groups {
-          _ = room.change((state, _) => groups.leave(edit state, id, "c{who}"))
-        }
+        :leave_all => room.leave_all(who)
         :buy(tier) => room.take_step(:buy_group(who, tier, 1))
       }
     }

@@ -6,6 +6,9 @@ import json { Json }
 import server/http { Request, Response }
 import server/verbs { Verbs }
 import ./meter
+import ./specs {
+  charges_nothing, draws_only_unpaid, keeps_the_books, owes_nothing, pays_what_it_can,
+}
 import ./staff { Attendant }
 import ./state { State }
 import ./views { CustomerSummary, PackageView }
@@ -56,10 +59,18 @@ spec fn is_in(state: State, id: Str, customer: Str) -> Bool {
 }
 
 pub fn join(edit state: State, id: Str, customer: Str) {
-  // No balance, held minute or statement changes, and nor does anyone else's wallet.
-  claim identical(state, State { ..old state, customers: state.customers })
+  // Unless the friend has an unpaid minute, nothing changes but their wallet.
+  claim if owes_nothing(old state, customer) {
+    identical(state, State { ..old state, customers: state.customers })
+  }
+
   claim state.customers.differs_only_at((old state).customers, customer)
   claim if succeeds { is_in(state, id, customer) }
+
+  // Those minutes are held as far as the group can pay, and no other is, or is charged.
+  claim if succeeds and not is_in(old state, id, customer) { pays_what_it_can(state, id, customer) }
+  claim draws_only_unpaid(old state, state, customer)
+  claim charges_nothing(old state, state), keeps_the_books(old state, state)
 
   // Anyone with room in their wallet may join while the group has any time that isn't used.
   claim if state.packages.row(id) is some(group)
@@ -77,10 +88,11 @@ pub fn join(edit state: State, id: Str, customer: Str) {
   }
 
   wallets.admit(edit state, customer, id)
+  meter.apply_group(edit state, customer, id)
 }
 
 pub fn leave(edit state: State, id: Str, customer: Str) {
-  // The same goes for leaving, which takes nothing else from the friend's wallet.
+  // No balance, held minute or statement changes, and the friend's wallet loses nothing else.
   claim identical(state, State { ..old state, customers: state.customers })
   claim state.customers.differs_only_at((old state).customers, customer)
   claim succeeds

@@ -1,5 +1,5 @@
 import server/scenarios
-import ./scenes { group, ordinary, play_to, special, with_cafe }
+import ./scenes { group, ordinary, play_to, skip_to, special, with_cafe }
 
 with scenarios
 
@@ -66,5 +66,54 @@ test "the part-minute in which a screen is unlocked stays free for someone who j
 
     play_to(edit pcs, 3, 5)
     expect cafe.charged_minutes(ana) == [2] and cafe.charged_minutes(ben) == [1, 2]
+  })
+}
+
+test "a minute that's drawn for late is confirmed or returned like any other" {
+  with_cafe(cafe => {
+    var pcs = [cafe.pc("pc-1")]
+    ana = cafe.customer("Ana")
+    barkada = cafe.sell(ana, group(10))
+    _ = cafe.seat(ana, "pc-1")
+    play_to(edit pcs, 0, 55)
+    _ = cafe.leave(barkada, ana)
+
+    // Two minutes start before the computer is next heard from.
+    skip_to(2, 2)
+    expect cafe.join(barkada, ana).int_at("seconds.unconfirmed") == 120
+    (has_power, balance) = each((true, [60, 60, 480]), (false, [0, 0, 600]))
+    if not has_power { pcs[0].reboot() }
+    play_to(edit pcs, 2, 5)
+    expect cafe.balance(ana) == balance
+  })
+}
+
+test "buying a group is joining it, but a top-up doesn't pay for a minute that has started" {
+  with_cafe(cafe => {
+    var pcs = [cafe.pc("pc-1")]
+    ana = cafe.customer("Ana")
+    barkada = cafe.sell(ana, group(10))
+    _ = cafe.seat(ana, "pc-1")
+    play_to(edit pcs, 0, 55)
+    _ = cafe.leave(barkada, ana)
+    skip_to(1, 2)
+    expect cafe.try_sell(ana, ordinary(10)).int_at("seconds.unconfirmed") == 0
+
+    // The top-up has kept the screen unlocked through two check-ins.
+    play_to(edit pcs, 1, 30)
+    expect cafe.try_sell(ana, group(5)).int_at("seconds.unconfirmed") == 60
+    expect cafe.join(barkada, ana).int_at("seconds.unconfirmed") == 0
+  })
+}
+
+test "a group doesn't pay for a minute at a screen that had locked, whatever it was last told" {
+  with_cafe(cafe => {
+    var pcs = [cafe.pc("pc-1")]
+    ana = cafe.seated("Ana", "pc-1", ordinary(10))
+    barkada = cafe.sell(cafe.customer("Ben"), group(10))
+    _ = pcs[0].send()
+    skip_to(1)
+    play_to(edit pcs, 1, 30)
+    expect pcs[0].is_unlocked() and cafe.join(barkada, ana).int_at("seconds.left") == 600
   })
 }

@@ -30,9 +30,19 @@ pub fn charges_are_confirmed(before: State, after: State, now: Moment) -> Bool {
   })
 }
 
+// A minute is held as it starts, or else while its customer's screen has stayed unlocked since then
+// and no check-in has come after its end.
 pub fn minutes_are_new(before: State, after: State) -> Bool {
-  after.holds.all_changes(before.holds, ((_, minute), was, hold) => {
-    hold is none or was is not none or before.minute < minute <= after.minute
+  after.holds.all_changes(before.holds, ((name, minute), was, now) => {
+    hold = now else return true
+    if was is not none or before.minute < minute <= after.minute { return true }
+    sitting = before.computers.get(name)?.sitting else return false
+    last = before.computers.get(name)?.contact else return false
+    sitting.customer == hold.customer
+      and (minute > last.minute or (minute == last.minute and sitting.was_unlocked))
+      and minute <= after.minute
+      and sitting.unlocked_until is some(end)
+      and minute < end
   })
 }
 

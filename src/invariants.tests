@@ -88,6 +88,21 @@ test "a minute is drawn for once, and not from a balance while a special covers 
     == "a new special takes over at once"
 }
 
+test "a minute that has started is drawn for only if its screen has stayed unlocked since" {
+  var unpaid = ana_playing()
+  meter.give_back(edit unpaid, "pc", 102)
+  expect broken_by(state => hold_minute(edit state, 102), before: unpaid) == ""
+
+  _ = unpaid.computers.update("pc", pc => match each(0..3) {
+    0 => pc.sitting = Sitting { customer: "ana" }
+    1 => pc.sitting = Sitting { customer: "ben", unlocked_until: 103 }
+    else => pc.contact = Contact { minute: 102, boot_id: "boot" }
+  })
+
+  expect broken_by(state => hold_minute(edit state, 102), before: unpaid)
+    == "a minute is drawn for once"
+}
+
 test "no time is made or lost" {
   expect broken_by(state => state.packages.remove("free")) == "customers and packages are kept"
   expect broken_by(state => state.edit_package("group", it => it.add(60)))

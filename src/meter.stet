@@ -154,7 +154,7 @@ pub fn lose_contact(edit state: State, name: Str) {
   _ = state.computers.update(name, computer => {
     computer.contact = none
     computer.sitting =
-      computer.sitting.map(sitting => Sitting { customer: sitting.customer, is_paused: true })
+      computer.sitting.map(sitting => Sitting { ..sitting, is_paused: true, unlocked_until: none })
   })
 }
 
@@ -259,6 +259,38 @@ pub fn held_minutes(state: State, name: Str) -> List<Minute> {
   }
 
   state.holds.all().under(name).keys().map(((_, minute)) => minute)
+}
+
+// A group that the customer has just joined will keep their screen unlocked. So it pays for the
+// unconfirmed minutes that started there with nothing to pay for them.
+pub fn apply_group(edit state: State, customer: Str, group: Str) {
+  proved require state.customers.row(customer) is some(friend) and friend.wallet.has(group)
+  claim specs.pays_what_it_can(state, group, customer)
+  claim specs.draws_only_unpaid(old state, state, customer)
+  claim if specs.owes_nothing(old state, customer) { identical(state, old state) }
+  claim identical(state, State { ..old state, packages: state.packages, holds: state.holds })
+  claim charges_nothing(old state, state)
+  claim sells_nothing(old state, state), keeps_the_books(old state, state)
+  claim if is_priced(old state) { is_priced(state) }
+
+  name = state.seat_of(customer) else return
+  computer = state.computers.get(name) else panic("the index of seats names only computers")
+  last = computer.contact else return
+  for minute in last.minute..state.minute + 1 {
+    invariant every earlier: Minute {
+      if earlier < minute
+          and specs.is_unpaid(state, customer, name, earlier)
+          and state.packages.row(group)?.kind is some(:group(tier)) {
+        (tier is :standard and computer.seat.tier is :gaming) or left(state, group) < 60
+      }
+    }
+
+    if computer.is_unlocked_for(minute)
+        and not state.holds.has((name, minute))
+        and state.package(group).can_pay(computer.seat, minute) {
+      hold(edit state, name, minute, customer, computer.seat)
+    }
+  }
 }
 
 // A special that has just been sold takes over the customer's held minutes that it covers.

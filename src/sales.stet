@@ -30,13 +30,15 @@ fn record_purchase(caller: Attendant, request: Request, id: Str, purchase: Purch
 
 // Returns the id of the package that has the time.
 pub fn sell(edit state: State, edit tx: Tx, customer: Str, offer_id: Str) -> Text {
-  // A group package starts out with just the minutes that are on the price list.
+  // A group package starts out with just the minutes that are on the price list. Its buyer joins
+  // it, so it pays for their unpaid minutes.
   claim if succeeds and (old state).offers.row(offer_id)?.gives is some(:group(terms)) {
     (old state).packages.row(result) is none
       and state.packages.row(result) is some(group)
       and group.kind == :group(terms.tier)
       and group.bought == terms.minutes * 60
-      and group.left() == group.bought
+      and (group.left() == group.bought or not specs.owes_nothing(old state, customer))
+      and specs.pays_what_it_can(state, result, customer)
   }
 
   // A top-up adds just its minutes, to ordinary hours.
@@ -59,7 +61,12 @@ pub fn sell(edit state: State, edit tx: Tx, customer: Str, offer_id: Str) -> Tex
 
   claim if succeeds { keeps_the_books(old state, state) }
   claim if succeeds {
-    charges_nothing(old state, state) and moves_nobody(old state, state)
+    charges_nothing(old state, state)
+      and if (old state).offers.row(offer_id)?.gives is some(:group(_)) {
+        specs.draws_only_unpaid(old state, state, customer)
+      } else {
+        moves_nobody(old state, state)
+      }
   }
 
   claim if succeeds { keeps_own_time(old state, state) }
@@ -85,6 +92,7 @@ pub fn sell(edit state: State, edit tx: Tx, customer: Str, offer_id: Str) -> Tex
     event: :bought(sale),
   })
 
+  if offer.gives is :group(_) { meter.apply_group(edit state, customer, package) }
   package
 }
 

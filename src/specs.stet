@@ -260,6 +260,46 @@ pub spec fn groups_pay_by_the_minute(state: State) -> Bool {
   }
 }
 
+// Nothing is held for this minute, though it started with the customer's screen unlocked. Their
+// computer hasn't been told to lock since, and hasn't checked in after the minute's end.
+pub spec fn is_unpaid(state: State, customer: Str, name: Str, minute: Minute) -> Bool {
+  state.computers.row(name) is some(computer)
+    and computer.contact is some(last)
+    and computer.sitting is some(sitting)
+    and sitting.customer == customer
+    and last.minute + (if sitting.was_unlocked { 0 } else { 1 }) <= minute <= state.minute
+    and sitting.unlocked_until is some(end)
+    and minute < end
+    and state.holds.row((name, minute)) is none
+}
+
+pub spec fn owes_nothing(state: State, customer: Str) -> Bool {
+  every key: (Text, Minute) { not is_unpaid(state, customer, key.0, key.1) }
+}
+
+// Everyone is where they were, and no held minute has changed but this customer's unpaid ones.
+pub spec fn draws_only_unpaid(before: State, after: State, customer: Str) -> Bool {
+  identical(after.computers, before.computers)
+    and after.minute == before.minute
+    and every key: (Text, Minute) {
+      after.holds.row(key) == before.holds.row(key)
+        or (is_unpaid(before, customer, key.0, key.1)
+          and after.holds.row(key)?.customer == customer
+          and after.holds.row(key)?.seat == before.computers.row(key.0)?.seat)
+    }
+}
+
+// The customer has no unpaid minute that this group could pay for.
+pub spec fn pays_what_it_can(state: State, group: Str, customer: Str) -> Bool {
+  every key: (Text, Minute) {
+    if is_unpaid(state, customer, key.0, key.1)
+        and state.packages.row(group)?.kind is some(:group(tier)) {
+      (tier is :standard and state.computers.row(key.0)?.seat.tier is some(:gaming))
+        or left(state, group) < 60
+    }
+  }
+}
+
 pub spec fn is_priced(state: State) -> Bool {
   holds_are_fair(state) and groups_are_whole(state) and groups_pay_by_the_minute(state)
 }

@@ -43,8 +43,14 @@ pub type ComputerName = Text
     "must be 1 to 32 lower-case letters, digits or dashes"
 
 // A customer's place at a computer. `unlocked_until` is what the computer was told at its last
-// check-in, and is none until it has been told to unlock for this customer.
-pub data Sitting { customer: Text, is_paused: Bool = false, unlocked_until: Minute? = none }
+// check-in, and is none until it has been told to unlock for this customer. `was_unlocked` says
+// that the screen had been unlocked for them since the start of that check-in's minute.
+pub data Sitting {
+  customer: Text,
+  is_paused: Bool = false,
+  unlocked_until: Minute? = none,
+  was_unlocked: Bool = false,
+}
 
 // A computer makes up a new one whenever it starts.
 pub type BootId = Text where 1 <= it.size <= 100
@@ -53,6 +59,15 @@ pub type BootId = Text where 1 <= it.size <= 100
 pub data Contact { minute: Minute, boot_id: BootId }
 
 pub data Computer { seat: Seat, sitting: Sitting? = none, contact: Contact? = none }
+
+// Whether the screen is unlocked for its customer for all of a minute that's yet to be confirmed.
+pub fn Computer.is_unlocked_for(self, minute: Minute) -> Bool {
+  @contact is some(last)
+    and @sitting is some(sitting)
+    and (last.minute < minute or (last.minute == minute and sitting.was_unlocked))
+    and sitting.unlocked_until is some(end)
+    and minute < end
+}
 
 pub data ComputerIndexes { customer: store.Index<Text> }
 
