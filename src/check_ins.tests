@@ -357,18 +357,6 @@ test "a screen that doesn't hear that friends have drained its group stays unloc
   })
 }
 
-test "a seat at a computer that's off starts running when it's switched on, even the next day" {
-  with_cafe(cafe => {
-    var pcs = [cafe.pc("pc-1")]
-    move_clock(10m)
-    ana = cafe.seated("Ana", "pc-1", ordinary(30))
-    move_clock(15h)
-    pcs[0].reboot()
-    play(edit pcs, 20)
-    expect cafe.balance(ana) == [1080, 60, 660]
-  })
-}
-
 test "a special is sold in its last minute, though that won't unlock a screen" {
   with_cafe(cafe => {
     var pc = cafe.pc("pc-1")

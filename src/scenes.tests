@@ -99,11 +99,16 @@ pub data Pc {
   tells_time: Bool = true,
 }
 
-// Sets up a computer, and switches it on.
-pub fn Cafe.pc(self, name: Str, tier: Str = "standard") -> Pc {
+// Sets up a computer, and leaves it off.
+pub fn Cafe.new_pc(self, name: Str, tier: Str = "standard") -> Pc {
   @set_up(name, tier)
   key = @owner.post("/computers/{name}/key", "").text_at("key")
-  var pc = Pc { client: as_user(name).with_header("authorization", "Bearer {key}") }
+  Pc { client: as_user(name).with_header("authorization", "Bearer {key}") }
+}
+
+// Sets up a computer, and switches it on.
+pub fn Cafe.pc(self, name: Str, tier: Str = "standard") -> Pc {
+  var pc = @new_pc(name, tier)
   _ = pc.check_in()
   pc
 }

@@ -1,6 +1,6 @@
 import tasks
-import server/scenarios
-import ./scenes { with_cafe }
+import server/scenarios { move_clock, power_loss, start }
+import ./scenes { ordinary, play, play_to, skip_to, with_cafe }
 
 with scenarios
 
@@ -40,5 +40,56 @@ test "when two customers are sent to one computer at once, only one gets it" {
     statuses =
       simulate(only: [], () => tasks.map_index(2, at => cafe.seat(both[at], "pc-1").status()))
     expect statuses.has(200) and statuses.has(409)
+  })
+}
+
+test "someone who has waited ten minutes for a computer is paused, and keeps their time" {
+  with_cafe(cafe => {
+    var pcs = [cafe.new_pc("pc-1")]
+    skip_to(0, 30)
+    ana = cafe.seated("Ana", "pc-1", ordinary(60))
+    skip_to(5)
+    _ = cafe.seat(ana, "pc-1")
+    _ = cafe.resume(ana)
+    skip_to(9, 59)
+    expect cafe.show(ana).text_at("computer.status") == "waiting_for_computer"
+
+    restarts = each(false, true)
+    if restarts { power_loss() }
+    skip_to(10)
+    if restarts { start([]) }
+    expect cafe.show(ana).text_at("computer.status") == "paused"
+
+    play_to(edit pcs, 13)
+    expect pcs[0].is_told_to_lock() and cafe.balance(ana) == [0, 0, 3600]
+    _ = cafe.resume(ana)
+    expect pcs[0].check_in().text_at("status") == "playing"
+  })
+}
+
+test "a computer that checks in within the ten minutes ends the wait" {
+  with_cafe(cafe => {
+    var pcs = [cafe.new_pc("pc-1")]
+    skip_to(0, 30)
+    ana = cafe.seated("Ana", "pc-1", ordinary(60))
+    skip_to(9, 50)
+    _ = pcs[0].check_in()
+    expect pcs[0].is_unlocked()
+    play_to(edit pcs, 12, 5)
+    expect cafe.charged_minutes(ana) == [10, 11]
+  })
+}
+
+test "someone who's resumed in a blackout and goes home isn't charged the next day" {
+  with_cafe(cafe => {
+    var pcs = [cafe.pc("pc-1")]
+    ana = cafe.seated("Ana", "pc-1", ordinary(171))
+    _ = pcs[0].check_in()
+    move_clock(20m)
+    expect cafe.resume(ana).text_at("status") == "waiting_for_computer"
+    move_clock(15h)
+    pcs[0].reboot()
+    play(edit pcs, 5)
+    expect pcs[0].is_told_to_lock() and cafe.balance(ana) == [0, 0, 171 * 60]
   })
 }
