@@ -29,7 +29,9 @@ type Step =
   | cut_power(Which)
   | blackout(Few)
   | switch_on(Which)
-  | set_clock_back(Few)   // by that many times 20 seconds, on the computers too
+  | seat_in_the_dark(Who, Which)  // They're seated and resumed there, after a long power cut.
+  | idle(Few)  // for that many minutes, with check-ins
+  | set_clock_back(Few)  // by that many times 20 seconds, on the computers too
   | set_clock_ahead(Few)  // by a minute or more. A computer learns of it from its next reply.
   | top_up(Who, Few)
   | buy_special(Who, Tier, Few, Few)
@@ -82,6 +84,8 @@ data Room {
   charges: List<Charge> = [],
   tabs: [Tab; 4] = [Tab {}, Tab {}, Tab {}, Tab {}],
   last_check_in: [Int; 4] = [0; 4],
+  // The minute since which a computer's customer has been waiting for it to check in.
+  waits: [Int?; 4] = [none, none, none, none],
   specials: List<Special> = [],
   groups: List<(Text, Int)> = [],  // with the minutes bought
 }
@@ -91,18 +95,34 @@ fn Room.change<T: Owned>(edit self, make: fn(edit State, edit Tx) -> T fails err
   var after = copy @state, tx = saved_state.fake_tx("jun", Moment.from_seconds(@now))
   for _ in 0..@ids_made { _ = tx.new_id() }
   meter.catch_up(edit after, @now / 60)
+  @expect_short_waits(after)
   made = make(edit after, edit tx) catch _ { return none }
   saved_state.run_rules(@state, after, edit tx)
   expect tx.broken_rule is none and after.holds.is_index_valid()
 
   // Once the service can see that its clock went back, nothing from before may be charged.
   if @now / 60 < @state.minute { @usable.clear() }
+  for edit wait in @waits {
+    if wait is some(since) and (@now / 60 >= since + 10 or @now / 60 < @state.minute) {
+      wait = none
+    }
+  }
+
   @expect_fair_charges(after)
 
   // Time is never left unconfirmed for good, even at a computer that has been removed.
   expect after.holds.all().keys().all(((_, minute)) => minute > @now / 60 - 3)
   @state = after
   made
+}
+
+// Whoever waits for a computer is paused after ten minutes, or sooner only if the clock went back.
+fn Room.expect_short_waits(self, state: State) {
+  for at, wait in @waits {
+    since = wait else continue
+    expect state.computers.get("pc{at}")?.sitting?.is_paused
+      == (@now / 60 >= since + 10 or @now / 60 < @state.minute)
+  }
 }
 
 // Looks at what a change has put on the statements.
@@ -187,12 +207,18 @@ fn Room.has_time(self, state: State, customer: Str, seat: Seat) -> Bool {
 
 // Seats, moves or pauses someone. The screens that it affects are free until they next check in.
 fn Room.attend(edit self, make: fn(edit State) fails error.Error) {
-  before = copy @state.computers
+  var caught_up = copy @state
+  meter.catch_up(edit caught_up, @now / 60)
+  before = caught_up.computers
   _ = @change((state, _) => make(edit state))
   for at, edit tab in @tabs {
-    if before.get("pc{at}")?.sitting == @state.computers.get("pc{at}")?.sitting { continue }
+    (was, now) = (before.get("pc{at}")?.sitting, @state.computers.get("pc{at}")?.sitting)
+    if was?.customer == now?.customer and was?.is_paused == now?.is_paused { continue }
     tab.told_until = none
     tab.owed.retain(minute => minute < @now / 60)
+
+    is_waiting = now?.is_paused == false and before.get("pc{at}")?.contact is none
+    @waits[at] = if is_waiting { @now / 60 } else { none }
   }
 }
 
@@ -223,6 +249,7 @@ fn Room.deliver(edit self, at: Which, pc: Pc, delay: Int = 0) -> Int? {
     check_ins.answer(edit state, "pc{at}", "{pc.boots}", obeyed, sent_at, tx.now)
   }) else panic("a check-in is never refused")
 
+  @waits[at] = none
   paid = @charges[charged_before..].filter(it => it.computer == "pc{at}").map(it => it.minute)
   @tabs[at].owed.retain(minute => not paid.has(minute))
   until
@@ -319,6 +346,13 @@ fn Room.take_step(edit self, step: Step) {
       for edit tab in @tabs { tab = Tab {} }
     }
     :switch_on(at) => @pcs[at].has_power = true
+    :seat_in_the_dark(who, at) => {
+      for next in [Step.cut_power(at), :idle(3), :seat(who, at), :resume(who)] { @take_step(next) }
+    }
+    :idle(n) => for _ in 0..n {
+      @wait(60)
+      for at in 0..4 { @check_in(at) }
+    }
     :top_up(who, minutes) => _ = @sell(who, :ordinary(OrdinaryTerms { minutes }))
     :buy_special(who, tier, delay, length) => {
       closes = (@now / 60 + length) * 60
