@@ -8,9 +8,6 @@ SPEC.md is a short brief. Each question has the answer that the service gives to
   it. Charging for part-minutes would break rule 4. The report could count them instead.
 - **Should `sent_at` be required in a check-in?** It's optional, so that older computers keep
   working. Rules 1 and 4 can be out by a minute or two at one that doesn't send it.
-- **How long should a seat wait for a computer that's off?** For ever. If someone is seated or resumed
-  in a blackout and goes home, their time runs down when the power is back, even the next day. They
-  could be paused after some minutes instead.
 - **Should a special be sold when it's about to end?** It is, at full price, even in its last minute,
   which won't unlock a screen. A late sale could be refused, or be for the next night.
 - **Who pays for a slow reply?** The customer. A minute that starts while the reply that unlocks their
@@ -36,6 +33,8 @@ SPEC.md is a short brief. Each question has the answer that the service gives to
 6. Every free extension is in the owner's report, under the attendant who gave it.
 7. No joining and leaving gets a whole unlocked minute out of a group without the group paying, while
    check-ins and replies arrive.
+8. Nobody's time starts running at a computer that they've waited ten minutes for, until an attendant
+   resumes them.
 
 ## Other rules
 - A computer that checks in during one minute is given up on as the third minute after it starts.
@@ -43,6 +42,9 @@ SPEC.md is a short brief. Each question has the answer that the service gives to
   the `unlocked_until` that it sent, even after a pause, and the next check-in confirms the minute.
 - After a power cut or a restart, the customer stays paused until the attendant resumes them, since
   they may have gone home. A paused customer who is moved stays paused.
+- Someone who's seated, moved or resumed at a computer that's out of contact is paused as the tenth
+  minute after that one starts, unless it has checked in by then. Repeating the same seat or resume
+  doesn't restart the wait. Anyone who was waiting in data from before this rule is paused.
 - If the service's clock is set back by over a minute, or jumps ahead far enough to look like a
   silence, it's treated as a power cut. So is a check-in whose `sent_at` is a minute or more behind.
 - Time runs only once the computer has been told to unlock. Someone who runs out of time keeps their

@@ -107,6 +107,9 @@ checked for it.
   pay for, if it's unconfirmed and the friend's screen is on record as unlocked since its start. It
   draws for no other minute, and leaving changes only that friend's wallet. That check-ins keep that
   record right, and that no whole minute gets through some other way, are only tested.
+- **Waits (8).** Before a route sees the data, everyone whose wait for a computer began ten minutes
+  ago is paused, and no route leaves one waiting longer. When a wait begins, and that nothing but a
+  resume ends the pause, are only tested.
 - **Top-ups.** A top-up adds just the minutes on the price list to ordinary hours in the buyer's
   wallet. No route takes ordinary hours or free time out of a wallet until they're used up.
 - **Prices.** A minute is drawn from the customer's own wallet, at its package's price for that seat.

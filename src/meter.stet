@@ -17,6 +17,9 @@ import ./wallets
 // A computer that hasn't checked in again by then is taken to have lost power.
 pub const patience = 3
 
+// Someone who's sent to a computer that's out of contact waits this many minutes for it.
+const longest_wait = 10
+
 // Nothing ticks in the background. Instead each request first draws for the minutes that have
 // started since the last change, which comes to the same. So every route goes through these two.
 pub fn write(
@@ -54,6 +57,7 @@ pub fn catch_up(edit state: State, now: Minute) {
   claim if is_priced(old state) { is_priced(state) }
   claim draws_only(old state, state, (old state).minute + 1, now)
   claim if is_in_contact(old state) { is_in_contact(state) }
+  claim specs.waits_are_short(state)
 
   // If the clock was set back, there's no telling how long ago the check-ins were.
   if now < state.minute {
@@ -77,6 +81,37 @@ pub fn catch_up(edit state: State, now: Minute) {
   }
 
   state.minute = now
+  end_waits(edit state)
+}
+
+// Whoever has waited that long may have gone home, so they're paused.
+fn end_waits(edit state: State) {
+  claim identical(state, State { ..old state, computers: state.computers })
+  claim every name: Text {
+    state.computers.row(name)
+      == if specs.has_waited_too_long(old state, name) {
+        specs.paused((old state).computers.row(name))
+      } else {
+        (old state).computers.row(name)
+      }
+  }
+
+  waiting = state.computers.all_by(it => it.waiting_since)
+  names = waiting.through(state.minute - longest_wait).keys()
+  for done, name in names {
+    invariant every other: Text {
+      state.computers.row(other)
+        == if names[..done].has(other) {
+          specs.paused((old state).computers.row(other))
+        } else {
+          (old state).computers.row(other)
+        }
+    }
+
+    _ = state.computers.update(name, computer => {
+      if edit computer.sitting is some(sitting) { sitting.is_paused = true }
+    })
+  }
 }
 
 fn start_minute(edit state: State, minute: Minute) {

@@ -1,6 +1,6 @@
 import ./packages { Kind }
 import ./seating
-import ./state { Computer, Customer }
+import ./state { Computer, Contact, Customer }
 
 const gaming = Seat { tier: :gaming, rate: 90 }
 
@@ -18,7 +18,7 @@ fn ana_playing() -> State {
   give(edit state, "hours", :ordinary, 60)
   state.computers.insert("rig", Computer {
     seat: gaming,
-    sitting: Sitting { customer: "ana", unlocked_until: 103 },
+    sitting: Sitting { customer: "ana", unlocked_until: 103, since: 100 },
   })
 
   state
@@ -53,4 +53,17 @@ test "a new special takes over the minute that's under way, unless it's for othe
   give(edit state, "night", :special(tier, Window { opens: 101, closes: 500 }), 0)
   apply_special(edit state, "ana", "night")
   expect state.holds.get(("rig", 101))?.package == if tier is :gaming { "night" } else { "hours" }
+}
+
+test "someone who was waiting before waits were timed is paused, even within the same minute" {
+  var state = State { minute: 30_000_000 }
+  state.computers.insert("off", Computer { seat: gaming, sitting: Sitting { customer: "ana" } })
+  state.computers.insert("on", Computer {
+    seat: gaming,
+    sitting: Sitting { customer: "ben" },
+    contact: Contact { minute: state.minute, boot_id: "boot" },
+  })
+
+  catch_up(edit state, state.minute)
+  expect ["off", "on"].map(name => state.computers.get(name)?.sitting?.is_paused) == [true, false]
 }

@@ -170,9 +170,9 @@ pub fn give_minutes(attendant: TestClient, customer: Str, minutes: Int) -> Reply
   attendant.post("/customers/{customer}/extensions", body)
 }
 
-// Moves the clock on to that many minutes and seconds after 17:00.
+// Moves the clock on to just past that many minutes and seconds after 17:00.
 pub fn skip_to(minutes: Int, seconds: Int = 0) {
-  move_clock(opening + 1m * minutes + 1s * seconds - Clock.now())
+  move_clock(opening + 1m * minutes + 1s * seconds + 10ms - Clock.now())
 }
 
 // The same, with a check-in from each computer at :05, :25 and :45 of every minute on the way.

@@ -66,7 +66,7 @@ pub fn seat(edit state: State, customer: Str, name: Str) {
 
   is_paused = current is some(old_name) and sitting_at(state, old_name).is_paused
   if current is not none { unseat(edit state, customer) }
-  set_sitting(edit state, name, Sitting { customer, is_paused })
+  set_sitting(edit state, name, Sitting { customer, is_paused, since: state.minute })
 }
 
 // Returns the name of the customer's computer.
@@ -79,7 +79,7 @@ pub fn set_paused(edit state: State, customer: Str, is_paused: Bool) -> Text {
 
   name = computer_of(state, customer)
   if sitting_at(state, name).is_paused != is_paused {
-    set_sitting(edit state, name, Sitting { customer, is_paused })
+    set_sitting(edit state, name, Sitting { customer, is_paused, since: state.minute })
   }
 
   name

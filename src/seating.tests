@@ -93,3 +93,22 @@ test "someone who's resumed in a blackout and goes home isn't charged the next d
     expect pcs[0].is_told_to_lock() and cafe.balance(ana) == [0, 0, 171 * 60]
   })
 }
+
+test "a move to another computer that's off starts a new wait, and so does a resume after a pause" {
+  with_cafe(cafe => {
+    for name in ["pc-1", "pc-2"] { cafe.set_up(name) }
+    ana = cafe.seated("Ana", "pc-1", ordinary(60))
+    skip_to(9)
+    if each(false, true) {
+      _ = cafe.seat(ana, "pc-2")
+    } else {
+      _ = cafe.pause(ana)
+      _ = cafe.resume(ana)
+    }
+
+    skip_to(18, 59)
+    expect cafe.show(ana).text_at("computer.status") == "waiting_for_computer"
+    skip_to(19)
+    expect cafe.show(ana).text_at("computer.status") == "paused"
+  })
+}

@@ -2,7 +2,7 @@
 // rules in src/state.stet are put together from these, a function at a time.
 import ./clock { Minute }
 import ./packages { Kind, Seat }
-import ./state { Entry, Hold, Run, State }
+import ./state { Computer, Entry, Hold, Run, Sitting, State }
 
 // ## Balances and statements
 
@@ -93,6 +93,24 @@ pub spec fn holds_await_check_ins(state: State, now: Int) -> Bool {
 
 pub spec fn is_in_contact(state: State) -> Bool {
   contacts_are_recent(state, state.minute) and holds_await_check_ins(state, state.minute)
+}
+
+// The computer is out of contact, and its customer was sent there ten minutes ago and isn't paused.
+pub spec fn has_waited_too_long(state: State, name: Str) -> Bool {
+  state.computers.row(name) is some(computer)
+    and computer.contact is none
+    and computer.sitting is some(sitting)
+    and not sitting.is_paused
+    and sitting.since + 10 <= state.minute
+}
+
+pub spec fn waits_are_short(state: State) -> Bool {
+  every name: Text { not has_waited_too_long(state, name) }
+}
+
+pub spec fn paused(computer: Computer?) -> Computer? {
+  found = try computer
+  Computer { ..found, sitting: found.sitting.map(it => Sitting { ..it, is_paused: true }) }
 }
 
 // No computer has checked in, though some may have been given up on.
@@ -325,4 +343,4 @@ pub spec fn is_sound(state: State) -> Bool {
   is_in_contact(state) and wallets_have_packages(state) and is_priced(state)
 }
 
-pub proof fn a_new_cafe_is_sound() { claim is_sound(State {}) }
+pub proof fn a_new_cafe_is_sound() { claim is_sound(State {}) and waits_are_short(State {}) }

@@ -50,6 +50,8 @@ pub data Sitting {
   is_paused: Bool = false,
   unlocked_until: Minute? = none,
   was_unlocked: Bool = false,
+  // When they were last seated, moved, paused or resumed. Older data has 0, so its waits are over.
+  since: Minute = 0,
 }
 
 // A computer makes up a new one whenever it starts.
@@ -69,11 +71,13 @@ pub fn Computer.is_unlocked_for(self, minute: Minute) -> Bool {
     and minute < end
 }
 
-pub data ComputerIndexes { customer: store.Index<Text> }
+pub data ComputerIndexes { customer: store.Index<Text>, waiting_since: store.Index<Minute> }
 
 ComputerIndexes is store.Indexes<Text, Computer> {
   fn add_keys(edit self, _name: Text, computer: Computer) {
-    if computer.sitting is some(sitting) { @customer.add_unique(sitting.customer) }
+    sitting = computer.sitting else return
+    @customer.add_unique(sitting.customer)
+    if computer.contact is none and not sitting.is_paused { @waiting_since.add(sitting.since) }
   }
 }
 
@@ -215,6 +219,7 @@ pub State is saved_state.Stored {
 
       // The data stays sound. That's claimed a part at a time, so that a failure names its part.
       proved require if specs.is_in_contact(before) { specs.is_in_contact(after) }
+      proved require if specs.waits_are_short(before) { specs.waits_are_short(after) }
       proved require if specs.is_sound(before) { specs.wallets_have_packages(after) }
       proved require if specs.is_sound(before) { specs.holds_are_fair(after) }
       proved require if specs.is_sound(before) { specs.groups_are_whole(after) }
