@@ -320,24 +320,6 @@ test "a special that's sold while the clock is fast still pays once the clock is
 }
 
 // NOTES.md asks the owner about the next seven, so they record what the service does today.
-test "a pause and a resume in every minute keep a screen unlocked for free, and leave no record" {
-  with_cafe(cafe => {
-    var pcs = [cafe.pc("pc-1")]
-    ana = cafe.seated("Ana", "pc-1", ordinary(10))
-    for _ in 0..30 {
-      play(edit pcs, 1)
-      expect not pcs[0].is_told_to_lock()
-      _ = cafe.pause(ana)
-      _ = cafe.resume(ana)
-    }
-
-    expect cafe.balance(ana) == [0, 0, 600]
-    expect cafe.jun.get("/customers/{ana}/statement").int_at("lines.size") == 1
-    report = cafe.owner.get("/reports/extensions?from=2027-03-01&through=2027-03-01")
-    expect report.int_at("extensions.size") == 0
-  })
-}
-
 test "a screen that doesn't hear that friends have drained its group stays unlocked for free" {
   with_cafe(cafe => {
     var pcs = ["pc-1", "pc-2", "pc-3"].map(name => cafe.pc(name))

@@ -1,5 +1,5 @@
 import server/scenarios { move_clock }
-import ./scenes { give_minutes, hired, ordinary, play, time_at, with_cafe }
+import ./scenes { give_minutes, hired, ordinary, play, play_to, time_at, with_cafe }
 
 with scenarios
 
@@ -120,5 +120,40 @@ test "the report's pages and totals agree with a plain list" (
     }
 
     expect listed.sorted() == wanted
+  })
+}
+
+fn interruptions_in(report: scenarios.Reply) -> List<(Text, Int)> {
+  List.filled_by(report.int_at("interruptions.size"), at => {
+    (report.text_at("interruptions.{at}.attendant.name"), report.int_at("interruptions.{at}.count"))
+  })
+}
+
+test "pauses and resumes keep a screen unlocked for free, and the report says who made them" {
+  with_cafe(cafe => {
+    var pcs = [cafe.pc("pc-1")]
+    ana = cafe.seated("Ana", "pc-1", ordinary(60))
+    for minute in 0..30 {
+      for second in [55, 57] {
+        play_to(edit pcs, minute, second)
+        expect pcs[0].is_unlocked()
+        _ = cafe.pause(ana)
+        _ = cafe.resume(ana)
+      }
+    }
+
+    play_to(edit pcs, 30, 10)
+    expect cafe.owner.post("/customers/{ana}/pause", "").status() == 200
+    play_to(edit pcs, 30, 30)
+    expect cafe.owner.delete("/customers/{ana}/seat").status() == 204
+
+    expect cafe.balance(ana) == [0, 0, 3600]
+    expect cafe.jun.get("/customers/{ana}/statement").int_at("lines.size") == 1
+    report = cafe.owner.get("/reports/extensions?from=2027-03-01&through=2027-03-01")
+    expect report.int_at("totals.size") == 0 and report.int_at("extensions.size") == 0
+    expect interruptions_in(report) == [("jun", 30), ("owner", 1)]
+
+    next_day = cafe.owner.get("/reports/extensions?from=2027-03-02&through=2027-03-02")
+    expect next_day.json_at("interruptions") == "[]"
   })
 }
