@@ -1,5 +1,5 @@
 import server/scenarios { move_clock }
-import ./scenes { give_minutes, hired, ordinary, play, play_to, time_at, with_cafe }
+import ./scenes { field, give_minutes, hired, ordinary, play, play_to, skip_to, time_at, with_cafe }
 
 with scenarios
 
@@ -155,5 +155,72 @@ test "pauses and resumes keep a screen unlocked for free, and the report says wh
 
     next_day = cafe.owner.get("/reports/extensions?from=2027-03-02&through=2027-03-02")
     expect next_day.json_at("interruptions") == "[]"
+  })
+}
+
+type Which = Int where 0 <= it <= 2
+type Action = pause | resume | seat(Which) | unseat | wait(Few) | restart(Which)
+
+// `checks_in` says which computers are heard from afterwards.
+data Turn { attendant: Which, is_ben: Bool, action: Action, checks_in: [Bool; 3] }
+type Turns = List<Turn> where it.size <= 30
+
+// The unlocked time that a computer's last reply gave, until something cuts it short.
+data Grant { customer: Text, until: Moment }
+
+test "whatever the staff do, each reply that they cut short is in the report once" (turns: Turns) {
+  set_time_limit(120s)
+  with_cafe(cafe => {
+    names = ["jun", "mia", "owner"]
+    staff = [cafe.jun, hired(cafe.owner, "mia"), cafe.owner]
+    var pcs = List.filled_by(3, at => cafe.pc("pc-{at}"))
+    both = [cafe.seated("Ana", "pc-0", ordinary(60)), cafe.seated("Ben", "pc-1", ordinary(1))]
+    var grants: List<Grant?> = List.filled(3, none), counts = Map<Text, Int>()
+
+    // It's three minutes to midnight, so some of this may belong to the next day.
+    var second = (6 * 60 + 57) * 60
+    skip_to(0, second)
+    for customer in both { _ = cafe.resume(customer) }
+
+    start = Turn { attendant: 0, is_ben: false, action: :resume, checks_in: [true; 3] }
+    for turn in [start] + turns {
+      (attendant, customer) = (staff[turn.attendant], both[if turn.is_ben { 1 } else { 0 }])
+      path = "/customers/{customer}"
+      var stopped: List<Int> = []  // the computers that the customer can no longer be playing at
+      match turn.action {
+        :pause => if attendant.post("{path}/pause", "").status() == 200 { stopped = [0, 1, 2] }
+        :resume => _ = attendant.post("{path}/resume", "")
+        :seat(at) => if attendant.put("{path}/seat", field("computer", "pc-{at}")).status() == 200 {
+          stopped = [(at + 1) % 3, (at + 2) % 3]
+        }
+        :unseat => if attendant.delete("{path}/seat").status() == 204 { stopped = [0, 1, 2] }
+        :wait(n) => {
+          second += n * 50
+          skip_to(0, second)
+        }
+        :restart(at) => pcs[at].reboot()
+      }
+
+      for at in stopped {
+        if grants[at] is some(grant) and grant.customer == customer {
+          if Clock.now() < grant.until and second < 7 * 3600 {
+            counts.increment(names[turn.attendant])
+          }
+
+          grants[at] = none
+        }
+      }
+
+      for at, edit pc in pcs {
+        if not turn.checks_in[at] { continue }
+        reply = pc.check_in()
+        grants[at] = json.try_decode<Moment>(pc.unlocked_until)
+          .map(until => Grant { customer: reply.text_at("customer.id"), until })
+      }
+    }
+
+    wanted = counts.map((name, count) => (name, count)).sorted_by(((name, count)) => (-count, name))
+    report = cafe.owner.get("/reports/extensions?from=2027-03-01&through=2027-03-01")
+    expect interruptions_in(report) == wanted
   })
 }
