@@ -3,9 +3,6 @@
 ## Open questions for the owner
 SPEC.md is a short brief. Each question has the answer that the service gives today.
 
-- **Should part-minutes be limited, or reported?** They're neither. So an attendant who pauses and
-  resumes someone in every minute can give away any amount of time, and the owner's report won't show
-  it. Charging for part-minutes would break rule 4. The report could count them instead.
 - **Should `sent_at` be required in a check-in?** It's optional, so that older computers keep
   working. Rules 1 and 4 can be out by a minute or two at one that doesn't send it.
 - **Should a special be sold when it's about to end?** It is, at full price, even in its last minute,
@@ -35,6 +32,7 @@ SPEC.md is a short brief. Each question has the answer that the service gives to
    check-ins and replies arrive.
 8. Nobody's time starts running at a computer that they've waited ten minutes for, until an attendant
    resumes them.
+9. Every interruption is in the owner's report once, under whoever made it.
 
 ## Other rules
 - A computer that checks in during one minute is given up on as the third minute after it starts.
@@ -65,6 +63,12 @@ SPEC.md is a short brief. Each question has the answer that the service gives to
 - A special that seemed to have ended is good again if the clock is put back into its hours, unless
   its place among the customer's 20 packages has been needed since.
 - Seconds of ordinary hours that don't make a whole minute stay on the balance for the next top-up.
+- An interruption is a pause, a move or an unseating that cuts short unlocked time which the
+  computer's last reply gave that customer. Each reply counts at most once, and the reply to a
+  check-in that counts as lost gives no time of its own. A power cut never counts, but a pause does
+  if the service hasn't noticed the cut yet.
+- The report's `interruptions` go most first, and then by name, whatever its case. They cover the
+  whole period on every page, and leave out those who have none.
 - No offer is priced at 0, so free time can only be given as an extension.
 - A computer can't be repriced or removed while someone is at it. An owner can't be dismissed.
 - Quotas: 250 computers, 500 offers, 20 unspent packages for a customer, 100,000 minutes in one sale

@@ -2,7 +2,7 @@
 
 An HTTP service that runs down the prepaid computer time of an internet cafe's customers. It decides
 which package pays for each minute, predicts when each screen should lock, returns unconfirmed time
-after a blackout, and reports attendants' free extensions to the owner.
+after a blackout, and reports attendants' free extensions and interruptions to the owner.
 
 As a clock minute starts, it's drawn for each unlocked screen from the first of these that can pay:
 a special, a group package, free time, ordinary hours. It's **unconfirmed** until the computer
@@ -60,7 +60,7 @@ goes on at `?cursor=NEXT`.
 | `POST /offers`, `DELETE /offers/:id` | `name`, `price` in pesos, `gives` |
 | `PUT`, `DELETE /computers/:name` | `tier`, which is `standard` or `gaming`, and optionally `rate`, the seconds of ordinary hours that a minute takes. A name has lower-case letters, digits and dashes |
 | `POST /computers/:name/key` | Replaces the computer's key, and shows it once |
-| `GET /reports/extensions` | `?from=2027-03-01&through=2027-03-31` |
+| `GET /reports/extensions` | `?from=2027-03-01&through=2027-03-31`. It has `totals`, a page of `extensions`, and `interruptions`, each with its `attendant` and `count` |
 
 An offer `gives` one of these:
 
@@ -125,9 +125,13 @@ checked for it.
   extension names who made it and when, and is never changed. The report's totals count just the
   extensions between its two moments, each under its attendant. That none is counted twice, turning
   dates into those moments, and the pages that list them are only tested.
+- **Interruptions (9).** A pause, a move or an unseating records one just if the customer had unlocked
+  time left, and leaves them none until the next check-in. On every route, an interruption names who
+  made it and when, and is never changed or removed. Counting them for the report is only tested, and
+  so is that nothing else records one.
 
 **Checked on every change,** which is refused if it would break one
-- The eleven rules in src/invariants.stet, which guard much of the above a second time.
+- The twelve rules in src/invariants.stet, which guard much of the above a second time.
 - A customer has one seat, and no minute held at two.
 
 **Only tested,** besides what's named above
@@ -139,9 +143,9 @@ checked for it.
 - What replies show, who may call each route, quotas, and crashes and retries.
 
 **Not prevented**
-- Only whole minutes are charged, and nothing limits how many part-minutes a customer gets. An
-  attendant who pauses and resumes someone in every minute keeps the screen unlocked for as long as
-  they like. Nothing is charged, and nothing shows on the statement or in the owner's report.
+- Only whole minutes are charged, and nothing limits how many part-minutes a customer gets. The report
+  counts those that come from pauses, moves and unseatings. It doesn't count those of a friend who's
+  out of a group for long enough that their screen locks in every minute.
 - A screen stays unlocked until it hears otherwise. So if friends drain a group while one's check-ins
   are lost, that friend gets up to two whole minutes more than the group had.
 - A minute that starts while the reply that unlocks a screen is on its way is charged.

@@ -206,11 +206,11 @@ fn Room.has_time(self, state: State, customer: Str, seat: Seat) -> Bool {
 }
 
 // Seats, moves or pauses someone. The screens that it affects are free until they next check in.
-fn Room.attend(edit self, make: fn(edit State) fails error.Error) {
+fn Room.attend(edit self, make: fn(edit State, Tx) fails error.Error) {
   var caught_up = copy @state
   meter.catch_up(edit caught_up, @now / 60)
   before = caught_up.computers
-  _ = @change((state, _) => make(edit state))
+  _ = @change((state, tx) => make(edit state, tx))
   for at, edit tab in @tabs {
     (was, now) = (before.get("pc{at}")?.sitting, @state.computers.get("pc{at}")?.sitting)
     if was?.customer == now?.customer and was?.is_paused == now?.is_paused { continue }
@@ -383,10 +383,10 @@ fn Room.take_step(edit self, step: Step) {
       @wait(n * 10)
       @take_step(:join(who, true))
     }
-    :seat(who, at) => @attend(state => seating.seat(edit state, "c{who}", "pc{at}"))
-    :pause(who) => @attend(state => _ = seating.set_paused(edit state, "c{who}", true))
-    :resume(who) => @attend(state => _ = seating.set_paused(edit state, "c{who}", false))
-    :go_home(who) => @attend(state => seating.unseat(edit state, "c{who}"))
+    :seat(who, at) => @attend((state, tx) => seating.seat(edit state, tx, "c{who}", "pc{at}"))
+    :pause(who) => @attend((state, tx) => _ = seating.set_paused(edit state, tx, "c{who}", true))
+    :resume(who) => @attend((state, tx) => _ = seating.set_paused(edit state, tx, "c{who}", false))
+    :go_home(who) => @attend((state, tx) => seating.unseat(edit state, tx, "c{who}"))
     :reprice(at, tier, rate) => {
       seat = Seat { tier, rate }
       if @change((state, _) => computers.install(edit state, "pc{at}", seat)) is not none {
@@ -463,7 +463,7 @@ fn Room.expect_exact_groups(edit self) {
   for who in 0..3 { @take_step(:go_home(who)) }
   @take_step(:reprice(0, :standard, 60))
 
-  expect @change((state, _) => seating.seat(edit state, "c9", "pc0")) is not none
+  expect @change((state, tx) => seating.seat(edit state, tx, "c9", "pc0")) is not none
   for (id, bought) in copy @groups {
     _ = @change((state, _) => groups.join(edit state, id, "c9"))
     @play(1)

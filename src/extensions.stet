@@ -1,7 +1,8 @@
-// Attendants give free extensions, and the owner gets a report of them.
+// Attendants give free extensions, and the owner gets a report of them and of their interruptions.
 import error
 import json { Json }
 import time { Date }
+import unicode
 import server/http { Created, Reply, Request, Response }
 import server/members { Members }
 import server/saved_state { Tx }
@@ -67,14 +68,21 @@ data Line {
   reason: Text,
 }
 
-// `totals` is for the whole period, whichever page of `extensions` this is.
-data Report is Json { totals: List<Total>, extensions: List<Line>, next: Text? }
+data Tally { attendant: AttendantSummary, count: Int }
+
+// `totals` and `interruptions` are for the whole period, whichever page of `extensions` this is.
+data Report is Json {
+  totals: List<Total>,
+  interruptions: List<Tally>,
+  extensions: List<Line>,
+  next: Text?,
+}
 
 fn show_report(_: Owner, request: Request, period: Period) -> Report {
   error.check(period.from <= period.through, "The period ends before it begins.")
 
   // The report doesn't depend on the meter. Accounts are read last, so that they include whoever
-  // gave one of these extensions.
+  // gave one of these extensions or made one of these interruptions.
   saved = database.state()
   accounts = database.members()
   request.compute(() => report(saved, accounts, period))
@@ -106,9 +114,26 @@ fn report(state: State, accounts: Members, period: Period) -> Report {
   )
   Report {
     totals: totals.sorted_by(total => -total.minutes),
+    interruptions: interruptions_between(state, accounts, start, end),
     extensions: page.items,
     next: page.next,
   }
+}
+
+fn interruptions_between(
+  state: State,
+  accounts: Members,
+  start: Moment,
+  end: Moment,
+) -> List<Tally> {
+  var counts = Map<Text, Int>()
+  for row in state.interruptions.all_by(it => it.at).from(start).before(end) {
+    counts.increment(row.value().attendant)
+  }
+
+  counts
+    .map((id, count) => Tally { attendant: views.attendant(accounts, id), count })
+    .sorted_by(tally => (-tally.count, unicode.name_key(tally.attendant.name)))
 }
 
 // A customer, and the number of a line on their statement.

@@ -224,3 +224,23 @@ test "whatever the staff do, each reply that they cut short is in the report onc
     expect interruptions_in(report) == wanted
   })
 }
+
+test "every page has the whole period's interruptions, with ties in the order of names" {
+  with_cafe(cafe => {
+    var pc = cafe.pc("pc-1")
+    ana = cafe.seated("Ana", "pc-1", ordinary(60))
+    for attendant in [hired(cafe.owner, "Zed"), cafe.jun, hired(cafe.owner, "abe"), cafe.jun] {
+      _ = pc.check_in()
+      _ = attendant.post("/customers/{ana}/pause", "")
+      _ = cafe.resume(ana)
+      _ = give_minutes(attendant, ana, 1)
+    }
+
+    path = "/reports/extensions?from=2027-03-01&through=2027-03-01&limit=2"
+    first = cafe.owner.get(path)
+    for page in [first, cafe.owner.get("{path}&cursor={first.text_at("next")}")] {
+      expect interruptions_in(page) == [("jun", 2), ("abe", 1), ("Zed", 1)]
+      expect page.json_at("interruptions.0.attendant") == page.json_at("totals.0.attendant")
+    }
+  })
+}

@@ -137,3 +137,10 @@ pub fn credits_are_recorded(before: State, after: State, user: Str, now: Moment)
     }
   })
 }
+
+// The same goes for an interruption.
+pub fn interruptions_are_recorded(before: State, after: State, user: Str, now: Moment) -> Bool {
+  after.interruptions.all_changes(before.interruptions, (_, was, changed) => {
+    was is none and changed is some(added) and added.attendant == user and added.at == now
+  })
+}

@@ -4,7 +4,7 @@ import server/saved_state
 import ./clock { Window }
 import ./meter
 import ./packages { Kind, Package, Seat }
-import ./state { BootId, Computer, Contact, Customer, Extension, Sitting }
+import ./state { BootId, Computer, Contact, Customer, Extension, Interruption, Sitting }
 
 const seat = Seat { tier: :standard, rate: 60 }
 
@@ -134,4 +134,20 @@ test "an extension can't be put down to someone else, backdated or rewritten" {
   extend_as(edit extended, "mia")
   expect broken_by(state => state.entries.put(("ana", 0), extension_by("jun")), before: extended)
     == rule
+}
+
+fn interrupt_as(edit state: State, attendant: Str) {
+  state.interruptions.put(0, Interruption { at: clock.start_of(102), attendant })
+}
+
+test "an interruption can't be put down to someone else, backdated, rewritten or removed" {
+  rule = "interruptions are on record"
+  expect broken_by(state => interrupt_as(edit state, "jun")) == ""
+  expect broken_by(state => interrupt_as(edit state, "mia")) == rule
+  expect broken_by(state => interrupt_as(edit state, "jun"), minute: 103) == rule
+
+  var interrupted = ana_playing()
+  interrupt_as(edit interrupted, "mia")
+  expect broken_by(state => interrupt_as(edit state, "jun"), before: interrupted) == rule
+  expect broken_by(state => state.interruptions.remove(0), before: interrupted) == rule
 }

@@ -42,7 +42,7 @@ test "minutes in a row are one line of the statement" {
 test "a pause gives back the minute that's under way, and leaves the last one to be confirmed" {
   var state = ana_playing()
   catch_up(edit state, 102)
-  _ = seating.set_paused(edit state, "ana", true)
+  _ = seating.set_paused(edit state, saved_state.fake_tx("jun", clock.start_of(102)), "ana", true)
   expect held_minutes(state, "rig") == [101] and state.package("hours").held == 90
 }
 

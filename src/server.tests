@@ -39,6 +39,25 @@ test "when friends check in at once for a group's last minutes, each minute goes
   })
 }
 
+test "when the staff stop a customer at the same time, that's one interruption" {
+  with_cafe(cafe => {
+    var pc = cafe.pc("pc-1")
+    cafe.set_up("pc-2")
+    ana = cafe.seated("Ana", "pc-1", ordinary(10))
+    _ = pc.check_in()
+    _ = simulate(only: [], () => tasks.map_index(3, at => match at {
+      0 => cafe.pause(ana)
+      1 => cafe.seat(ana, "pc-2")
+      else => cafe.owner.post("/customers/{ana}/pause", "")
+    }))
+
+    power_loss()
+    start([])
+    report = cafe.owner.get("/reports/extensions?from=2027-03-01&through=2027-03-01")
+    expect report.int_at("interruptions.size") == 1 and report.int_at("interruptions.0.count") == 1
+  })
+}
+
 test "whatever fails, a top-up or an extension that's sent again counts once" {
   with_cafe(cafe => {
     (ana, hour) = (cafe.customer("Ana"), cafe.offer(ordinary(60)))

@@ -120,6 +120,15 @@ EntryIndexes is store.Indexes<(Text, Int), Entry> {
   }
 }
 
+// A pause, a move or an unseating that cut short the unlocked time in a computer's last reply.
+pub data Interruption { at: Moment, attendant: Text }
+
+pub data InterruptionIndexes { at: store.Index<Moment> }
+
+InterruptionIndexes is store.Indexes<Int, Interruption> {
+  fn add_keys(edit self, _number: Int, interruption: Interruption) { @at.add(interruption.at) }
+}
+
 pub type State {
   pub offers: store.Table<Text, Offer> = store.Table(),
   pub customers: store.Table<Text, Customer, store.InMemory, CustomerIndexes> = store.Table(),
@@ -130,6 +139,9 @@ pub type State {
   pub holds: store.Table<(Text, Minute), Hold, store.InMemory, HoldIndexes> = store.Table(),
   // by customer, numbered from 0
   pub entries: store.Table<(Text, Int), Entry, store.InMemory, EntryIndexes> = store.Table(),
+  // numbered from 0
+  pub interruptions: store.Table<Int, Interruption, store.InMemory, InterruptionIndexes> =
+    store.Table(),
   pub minute: Minute = 0,  // The latest minute that has been drawn for.
 }
 
@@ -172,8 +184,16 @@ pub State is saved_state.Stored {
 
   fn rules(before: State, after: State, edit tx: Tx) {
     // A new table won't compile until it's listed here.
-    State { offers: _, customers: _, packages: _, computers: _, holds: _, entries: _, minute: _ } =
-      after
+    State {
+      offers: _,
+      customers: _,
+      packages: _,
+      computers: _,
+      holds: _,
+      entries: _,
+      interruptions: _,
+      minute: _,
+    } = after
 
     kept_rows =
       tx.keeps_rule("customers and packages are kept", invariants.nothing_is_removed(before, after))
@@ -208,6 +228,12 @@ pub State is saved_state.Stored {
       invariants.credits_are_recorded(before, after, tx.user_id, tx.now),
     )
     proved require kept_credits
+
+    kept_interruptions = tx.keeps_rule(
+      "interruptions are on record",
+      invariants.interruptions_are_recorded(before, after, tx.user_id, tx.now),
+    )
+    proved require kept_interruptions
 
     // These never run. They prove what the guards above check, starting from data that's sound. The
     // `if` leaves out the tests that break a rule on purpose.
