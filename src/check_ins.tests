@@ -1,5 +1,5 @@
 import server/scenarios { move_clock, power_loss, set_disk_fault, start }
-import ./scenes { group, ordinary, play, special, time_at, with_cafe }
+import ./scenes { group, ordinary, play, play_to, skip_to, special, time_at, with_cafe }
 
 with scenarios
 
@@ -180,15 +180,24 @@ test "a check-in that's held up doesn't confirm the minute that ended while it w
   })
 }
 
-test "a computer that doesn't say when it sent a check-in is charged for as usual" {
+test "a check-in that has been told to unlock is refused unless it says when it was sent" {
   with_cafe(cafe => {
-    var pcs = [cafe.pc("pc-1")]
+    var pcs = [cafe.new_pc("pc-1")]
     ana = cafe.seated("Ana", "pc-1", ordinary(10))
-    play(edit pcs, 2)
-    move_clock(1m)
     ending = each("}", `,"sent_at":null}`)
-    _ = pcs[0].deliver(`{"boot_id":"boot-1","unlocked_until":` + pcs[0].unlocked_until + ending)
-    expect cafe.balance(ana) == [60, 60, 480]
+    expect pcs[0].deliver(`{"boot_id":"boot-1","unlocked_until":null` + ending).status() == 200
+
+    minute = each(1, 2)
+    play_to(edit pcs, minute - 1, 45)
+    statement = cafe.jun.get("/customers/{ana}/statement").body
+    skip_to(minute, 5)
+    reply = pcs[0].deliver(`{"boot_id":"boot-1","unlocked_until":` + pcs[0].unlocked_until + ending)
+    expect reply.status() == 400 and reply.text_at("field") == "sent_at"
+    expect cafe.jun.get("/customers/{ana}/statement").body == statement
+
+    // Its last contact is still in the minute before.
+    skip_to(minute + 2)
+    expect cafe.show(ana).text_at("computer.status") == "paused"
   })
 }
 
@@ -277,6 +286,18 @@ test "minutes that the service's clock skips aren't charged, however few" {
   })
 }
 
+test "minutes that the service's clock skips aren't charged at a computer that sends no sent_at" {
+  with_cafe(cafe => {
+    var pcs = [cafe.pc("pc-1")]
+    ana = cafe.seated("Ana", "pc-1", ordinary(10))
+    play(edit pcs, 2)
+    pcs[0].tells_time = false
+    move_clock(each(1m, 2m + 59s, 3m))
+    _ = pcs[0].send()
+    expect cafe.balance(ana)[0] == 0
+  })
+}
+
 test "a computer whose own time is wrong can't get free minutes, or be charged early" {
   with_cafe(cafe => {
     var pcs = [cafe.pc("pc-1")]
@@ -357,19 +378,6 @@ test "a minute that starts while the reply that unlocks the screen is on its way
     set_disk_fault(:ok)
     play(edit pcs, 1)
     expect cafe.balance(ana) == [60, 60, 480]
-  })
-}
-
-test "without sent_at, a clock that jumps ahead a little costs at most two minutes" {
-  with_cafe(cafe => {
-    var pcs = [cafe.pc("pc-1")]
-    ana = cafe.seated("Ana", "pc-1", ordinary(10))
-    play(edit pcs, 2)
-    pcs[0].tells_time = false
-    (jump, charged) = each((1m, 60), (2m + 59s, 120), (3m, 0))
-    move_clock(jump)
-    _ = pcs[0].check_in()
-    expect cafe.balance(ana)[0] == charged
   })
 }
 
