@@ -298,6 +298,50 @@ test "minutes that the service's clock skips aren't charged at a computer that s
   })
 }
 
+type Dating = by_own_clock | left_out | as_null
+type Jump = Int where 60 <= it <= 200
+
+// The service's clock may jump by that many seconds, and then half a minute really passes.
+data Leg { jump: Jump?, dating: Dating }
+type Legs = List<Leg> where it.size <= 12
+
+test "however check-ins are dated, no minute is charged that the service's clock skipped part of" (
+  legs: Legs,
+) {
+  with_cafe(cafe => {
+    var pcs = [cafe.pc("pc-1")]
+    ana = cafe.seated("Ana", "pc-1", ordinary(60))
+    play_to(edit pcs, 1, 5)
+
+    // `behind` is how far the clock has jumped since the computer's last reply.
+    var second = 65, behind = 0, skipped = Set<Int>()
+    for leg in legs {
+      jump = leg.jump else 0
+      for lost in second..second + jump { skipped.add(lost / 60) }
+      second += jump + 30
+      behind += jump
+      skip_to(0, second)
+
+      ending = match leg.dating {
+        :by_own_clock => `,"sent_at":` + json.encode(Clock.now() - 1s * behind) + "}"
+        :left_out => "}"
+        :as_null => `,"sent_at":null}`
+      }
+
+      reply =
+        pcs[0].deliver(`{"boot_id":"boot-1","unlocked_until":` + pcs[0].unlocked_until + ending)
+      if reply.status() == 200 {
+        pcs[0].unlocked_until = reply.json_at("unlocked_until")
+        behind = 0
+      }
+
+      _ = cafe.resume(ana)
+    }
+
+    expect not cafe.charged_minutes(ana).any(minute => skipped.has(minute))
+  })
+}
+
 test "a computer whose own time is wrong can't get free minutes, or be charged early" {
   with_cafe(cafe => {
     var pcs = [cafe.pc("pc-1")]
