@@ -3,8 +3,6 @@
 ## Open questions for the owner
 SPEC.md is a short brief. Each question has the answer that the service gives today.
 
-- **Should `sent_at` be required in a check-in?** It's optional, so that older computers keep
-  working. Rules 1 and 4 can be out by a minute or two at one that doesn't send it.
 - **Should a special be sold when it's about to end?** It is, at full price, even in its last minute,
   which won't unlock a screen. A late sale could be refused, or be for the next night.
 - **Who pays for a slow reply?** The customer. A minute that starts while the reply that unlocks their

@@ -76,7 +76,7 @@ check-in, or null if it has had no reply yet. `locks_at` is the predicted end, f
 `now` is the service's clock, to measure both against.
 
 Once it has had a reply, it also sends `sent_at`: that reply's `now`, plus the time that it has counted
-since. Without that, a check-in is taken to have been sent when the service starts on it.
+since. A check-in without it gets 400 and changes nothing, unless its `unlocked_until` is null.
 
 ## How sure the rules are
 The numbers are those of the rules in NOTES.md. The proofs cover calls that return, and take the
@@ -150,6 +150,4 @@ checked for it.
   are lost, that friend gets up to two whole minutes more than the group had.
 - A minute that starts while the reply that unlocks a screen is on its way is charged.
 - If the service's clock jumps ahead by under a minute, the seconds that it skipped are charged.
-- At a computer that doesn't send `sent_at`, up to two skipped minutes are charged. So is a minute
-  that ends while a check-in is on its way, even if the power fails meanwhile.
 - The service believes what a computer says about its own screen.

@@ -27,6 +27,7 @@ pub fn add_routes(edit router: http.Router<Text>) {
 // `unlocked_until` repeats the last reply that the computer received, which isn't the last one sent
 // if that was lost. It's required, though it may be null, or a computer that left it out by mistake
 // would never be charged for. `sent_at` is that reply's `now`, plus the time that has passed since.
+// Only a check-in that confirms nothing may leave it out.
 data CheckIn is Json { boot_id: BootId, unlocked_until: Moment??, sent_at: Moment? }
 
 data Instruction { now: Moment, unlocked_until: Moment?, computer: Flat<ComputerView> }
@@ -35,7 +36,11 @@ Instruction is Json { writes_null = true }
 fn receive(caller: SignedIn<Text>, request: Request, sent: CheckIn) -> Response {
   obeyed = error.check_field("unlocked_until", sent.unlocked_until, "is needed")
     .map(moment => clock.minute_of(moment))
-  sent_at = sent.sent_at else Clock.now()  // `tx.now` is later, by the wait for other changes.
+  sent_at = if obeyed is none {
+    sent.sent_at else Clock.now()  // `tx.now` is later, by the wait for other changes.
+  } else {
+    error.check_field("sent_at", sent.sent_at, "is needed unless unlocked_until is null")
+  }
 
   // A repeat is a new check-in, and an old reply would be of no use to it.
   meter.write(request, rules.caller(caller).ignore_idempotency_key(), (state, tx) => {
