@@ -404,14 +404,6 @@ test "a screen that doesn't hear that friends have drained its group stays unloc
   })
 }
 
-test "a special is sold in its last minute, though that won't unlock a screen" {
-  with_cafe(cafe => {
-    var pc = cafe.pc("pc-1")
-    _ = cafe.seated("Ana", "pc-1", special(each("08:00", "17:01"), "17:01"))
-    expect pc.check_in().text_at("status") == "out_of_time"
-  })
-}
-
 test "a minute that starts while the reply that unlocks the screen is on its way is charged" {
   with_cafe(cafe => {
     var pcs = [cafe.pc("pc-1")]

@@ -1,5 +1,5 @@
 import server/scenarios { move_clock }
-import ./scenes { field, group, ordinary, special, with_cafe }
+import ./scenes { field, group, ordinary, skip_to, special, with_cafe }
 
 with scenarios
 
@@ -74,5 +74,34 @@ test "a full wallet gives up just the oldest special that has ended" {
     shown = cafe.show(ana)
     expect shown.int_at("packages.size") == 20
     expect shown.text_at("packages.0.opens") == scenes.time_at(60)
+  })
+}
+
+test "a special is refused in its last ten minutes, and then sold for the next night" {
+  with_cafe(cafe => {
+    (ana, ben, night) = (cafe.customer("Ana"), cafe.customer("Ben"), special("22:00", "06:00"))
+    six = 13 * 60
+    skip_to(six - 11, 59)
+    expect cafe.try_sell(ana, night).text_at("closes") == scenes.time_at(six)
+
+    for (minute, second) in [(six - 10, 0), (six - 1, 59)] {
+      skip_to(minute, second)
+      refused = cafe.try_sell(ben, night)
+      expect refused.status() == 409 and refused.text_at("error") == "too_late"
+      expect cafe.try_sell(ana, night).text_at("error") == "already_covered"
+    }
+
+    expect cafe.jun.get("/customers/{ben}/statement").int_at("lines.size") == 0
+    expect cafe.show(ben).int_at("packages.size") == 0
+    skip_to(six)
+    expect cafe.try_sell(ben, night).text_at("opens") == scenes.time_at(six + 16 * 60)
+  })
+}
+
+test "a special that's about to end is refused however long it is, unless it has yet to open" {
+  with_cafe(cafe => {
+    ana = cafe.customer("Ana")
+    expect cafe.try_sell(ana, special(each("08:00", "17:00", "17:01"), "17:01")).status() == 409
+    expect cafe.try_sell(ana, special("17:01", "17:02")).status() == 201
   })
 }
