@@ -59,6 +59,11 @@ pub fn sell(edit state: State, edit tx: Tx, customer: Str, offer_id: Str) -> Tex
       and clock.is_next_window(window, terms.opens, terms.closes, state.minute)
   }
 
+  // Whoever pays for a special has ten whole minutes of it to come, or else all of it.
+  claim if succeeds and state.packages.row(result)?.kind is some(:special(_, window)) {
+    window.closes - max(window.opens, state.minute + 1) >= min(10, window.closes - window.opens)
+  }
+
   claim if succeeds { keeps_the_books(old state, state) }
   claim if succeeds {
     charges_nothing(old state, state)
