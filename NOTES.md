@@ -3,8 +3,6 @@
 ## Open questions for the owner
 SPEC.md is a short brief. Each question has the answer that the service gives today.
 
-- **Should a special be sold when it's about to end?** It is, at full price, even in its last minute,
-  which won't unlock a screen. A late sale could be refused, or be for the next night.
 - **Who pays for a slow reply?** The customer. A minute that starts while the reply that unlocks their
   screen is on its way is charged. To prevent that, computers would have to report when they unlocked.
 - **Who may add a friend to a group?** Any attendant, and no statement or report says who did.
@@ -57,7 +55,8 @@ SPEC.md is a short brief. Each question has the answer that the service gives to
   or an extension doesn't pay for it.
 - A special is for all of the window that's open at the sale, or else the next one, so it also pays
   for minutes in it that are still unconfirmed. It isn't sold to someone who has a special for those
-  seats and for all the hours that remain.
+  seats and for all the hours that remain. Otherwise it's refused as `too_late` in the last ten
+  minutes of an open window.
 - A special that seemed to have ended is good again if the clock is put back into its hours, unless
   its place among the customer's 20 packages has been needed since.
 - Seconds of ordinary hours that don't make a whole minute stay on the balance for the next top-up.

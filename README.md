@@ -97,7 +97,8 @@ checked for it.
   computer's name and words from the request is only tested.
 - **Specials (2).** After every change, no minute is held from a balance if a special in the
   customer's wallet covers it, even one that was just sold. A wallet loses a special only once it
-  has ended. A special is sold for the seats and all of the hours on the price list.
+  has ended. A special is sold for the seats and all of the hours on the price list, and only with
+  ten whole minutes to come, or all of its hours. That it's refused no sooner is only tested.
 - **Groups (3).** A group starts with the minutes on the price list, and no route changes its size.
   It pays minute for minute, and never has more used and held than was bought. Anyone with under 20
   packages may join until it's used up. No part of a minute is stranded, and as a minute starts it's

@@ -35,6 +35,7 @@ type Step =
   | set_clock_ahead(Few)  // by a minute or more. A computer learns of it from its next reply.
   | top_up(Who, Few)
   | buy_special(Who, Tier, Few, Few)
+  | buy_long_special(Who, Tier, Few, Few)  // It ends ten minutes later, so it's never too late.
   | buy_group(Who, Tier, Few)
   | extend(Who, Few)
   | join(Who, Bool)
@@ -308,6 +309,16 @@ fn Room.sell(edit self, who: Who, gives: Terms) -> Text? {
   })
 }
 
+// The special is `length` minutes long, and ends in `left`.
+fn Room.buy_special(edit self, who: Who, tier: Tier, length: Int, left: Int) {
+  closes = (@now / 60 + left) * 60
+  opens = closes - length * 60
+  terms = SpecialTerms { tier, opens: local_time(opens), closes: local_time(closes) }
+  if @sell(who, :special(terms)) is not none {
+    @specials.push(Special { customer: "c{who}", tier, opens, closes })
+  }
+}
+
 fn local_time(seconds: Int) -> TimeOfDay { time.time_of_day(Moment.from_seconds(seconds) + 8h) }
 
 fn Room.group(self, is_newest: Bool) -> Text {
@@ -354,14 +365,8 @@ fn Room.take_step(edit self, step: Step) {
       for at in 0..4 { @check_in(at) }
     }
     :top_up(who, minutes) => _ = @sell(who, :ordinary(OrdinaryTerms { minutes }))
-    :buy_special(who, tier, delay, length) => {
-      closes = (@now / 60 + length) * 60
-      opens = closes - delay * 60
-      terms = SpecialTerms { tier, opens: local_time(opens), closes: local_time(closes) }
-      if @sell(who, :special(terms)) is not none {
-        @specials.push(Special { customer: "c{who}", tier, opens, closes })
-      }
-    }
+    :buy_special(who, tier, length, left) => @buy_special(who, tier, length, left)
+    :buy_long_special(who, tier, length, left) => @buy_special(who, tier, length + 10, left + 10)
     :buy_group(who, tier, n) => if @sell(who, :group(GroupTerms { tier, minutes: n * 3 }))
         is some(id) {
       @groups.push((id, n * 3))

@@ -15,6 +15,9 @@ import ./state { Entry, Sale, SpecialTerms, State }
 import ./views
 import ./wallets
 
+// A special isn't sold in this many minutes before it ends, unless it has yet to open.
+const closing_minutes = 10
+
 pub fn add_routes(edit router: http.Router<Text>) {
   router.write("POST /customers/:id/purchases", record_purchase)
 }
@@ -124,6 +127,10 @@ fn open_special(edit state: State, edit tx: Tx, customer: Str, terms: SpecialTer
 
   if adds_nothing {
     fail error.conflict("The customer has a special for those hours.", code: "already_covered")
+  }
+
+  if window.has(state.minute) and window.closes - state.minute <= closing_minutes {
+    fail error.conflict("The special is about to end.", code: "too_late")
   }
 
   id = wallets.open_package(edit state, edit tx, customer, :special(terms.tier, window))
