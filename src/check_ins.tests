@@ -322,8 +322,10 @@ test "however check-ins are dated, no minute is charged that the service's clock
       behind += jump
       skip_to(0, second)
 
+      // It counts from a reply's `now`, which is in whole milliseconds.
+      own_time = Moment.from_ms(Clock.now().ms()) - 1s * behind
       ending = match leg.dating {
-        :by_own_clock => `,"sent_at":` + json.encode(Clock.now() - 1s * behind) + "}"
+        :by_own_clock => `,"sent_at":` + json.encode(own_time) + "}"
         :left_out => "}"
         :as_null => `,"sent_at":null}`
       }
