@@ -33,10 +33,12 @@ data Player { name: Text, seat: packages.Seat, wallet: List<Text> }
 
 spec fn is_playing(state: State, name: Str) -> Bool {
   state.computers.row(name)?.sitting?.is_paused == false
+    and state.computers.row(name)?.contact is not none
 }
 
 fn player_at(state: State, name: Str) -> Player? {
-  claim if result is some(player) { is_playing(state, player.name) }
+  claim (result is not none) == is_playing(state, name)
+  claim if result is some(player) { player.name == name }
 
   Computer { seat, sitting, contact } = try state.computers.get(name)
   taken = try sitting
