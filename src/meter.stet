@@ -6,7 +6,7 @@ import server/saved_state
 import ./clock { Minute, Window }
 import ./packages { Seat }
 import ./specs {
-  bills_only, charges_nothing, contacts_are_recent, draws_only, hears_nothing,
+  bills_only, charges_nothing, contacts_are_recent, draws_only, changes_only_the_silent,
   holds_await_check_ins, is_in_contact, keeps_the_books, sells_nothing, used, has_special,
   holds_are_fair, is_fair, groups_are_whole, is_drawn_for, has_no_time, left, is_priced,
 }
@@ -49,7 +49,7 @@ pub fn catch_up(edit state: State, now: Minute) {
   // The passing of time never charges anyone, however long the computers are silent.
   claim charges_nothing(old state, state)
   claim sells_nothing(old state, state), keeps_the_books(old state, state)
-  claim state.minute == now and hears_nothing(old state, state)
+  claim state.minute == now and changes_only_the_silent(old state, state)
   claim if is_in_contact(old state) and now > (old state).minute {
     every name: Text { is_drawn_for(state, name, now) }
   }
@@ -81,6 +81,7 @@ pub fn catch_up(edit state: State, now: Minute) {
   }
 
   state.minute = now
+  prove if is_in_contact(old state) { is_in_contact(state) }
   end_waits(edit state)
 }
 
@@ -117,7 +118,7 @@ fn end_waits(edit state: State) {
 fn start_minute(edit state: State, minute: Minute) {
   claim charges_nothing(old state, state)
   claim sells_nothing(old state, state), keeps_the_books(old state, state)
-  claim state.minute == (old state).minute and hears_nothing(old state, state)
+  claim state.minute == (old state).minute and changes_only_the_silent(old state, state)
   claim if is_priced(old state) { is_priced(state) }
   claim draws_only(old state, state, minute, minute)
 

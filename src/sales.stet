@@ -77,6 +77,17 @@ pub fn sell(edit state: State, edit tx: Tx, customer: Str, offer_id: Str) -> Tex
       }
   }
 
+  // No package changes its kind, and no group its size.
+  claim if succeeds {
+    every id: Text {
+      if (old state).packages.row(id) is some(was) {
+        state.packages.row(id) is some(now)
+          and now.kind == was.kind
+          and (was.kind is not :group(_) or now.bought == was.bought)
+      }
+    }
+  }
+
   claim if succeeds { keeps_own_time(old state, state) }
   claim if succeeds and is_sound(old state) { wallets_have_packages(state) }
   claim if succeeds and is_sound(old state) { holds_are_fair(state) }

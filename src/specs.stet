@@ -121,6 +121,14 @@ pub spec fn hears_nothing(before: State, after: State) -> Bool {
   }
 }
 
+// Nothing has changed at a computer that's in contact.
+pub spec fn changes_only_the_silent(before: State, after: State) -> Bool {
+  every name: Text {
+    after.computers.row(name)?.contact is none
+      or after.computers.row(name) == before.computers.row(name)
+  }
+}
+
 // Any minute that's newly held is in this range.
 pub spec fn draws_only(before: State, after: State, first: Int, last: Int) -> Bool {
   every key: (Text, Minute) {
