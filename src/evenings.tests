@@ -211,7 +211,7 @@ fn Room.attend(edit self, make: fn(edit State, Tx) fails error.Error) {
   var caught_up = copy @state
   meter.catch_up(edit caught_up, @now / 60)
   before = caught_up.computers
-  _ = @change((state, tx) => make(edit state, tx))
+  if @change((state, tx) => make(edit state, tx)) is none { return }
   for at, edit tab in @tabs {
     (was, now) = (before.get("pc{at}")?.sitting, @state.computers.get("pc{at}")?.sitting)
     if was?.customer == now?.customer and was?.is_paused == now?.is_paused { continue }
@@ -561,4 +561,19 @@ test "a computer that was out of contact when the clock jumped pauses nobody whe
   }
 
   room.expect_exact_groups()
+}
+
+test "a seat that's refused while every computer is dark starts no wait" {
+  var room = busy_room(has_own_hours: false)
+  for step in [
+    Step.remove(3),
+    :seat_in_the_dark(0, 2),
+    :seat_in_the_dark(0, 0),
+    :seat_in_the_dark(0, 1),
+  ] {
+    room.take_step(step)
+  }
+
+  expect room.waits[1] is none
+  room.expect_true_forecast()
 }
