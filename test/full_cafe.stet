@@ -99,8 +99,17 @@ fn main() {
 
   Console.print("seating everyone and a round of check-ins took {Clock.monotonic() - began}")
 
+  for customer in customers {
+    _ = call(owner, "POST", "/customers/{customer}/pause", "\{}")
+  }
+
   _ = exec.stop(server, :kill, 0s)
   server = start()
+  report = json.parse(owner.get("/reports/extensions?from=0000-01-01&through=9999-12-31").text())
+  if report.at("interruptions").item(0).at("count").int() != computers {
+    panic("an interruption is lost")
+  }
+
   last = json.parse(owner.get("/customers/{customers[computers - 1]}").text())
   if last.at("packages").items().count() != own_groups + 2 { panic("a package is lost") }
   if exec.stop(server, :term, 10s) is not :exited(0) { panic("the server didn't stop cleanly") }
