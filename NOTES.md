@@ -1,21 +1,11 @@
 # Notes
 
 ## Open questions for the owner
-SPEC.md is a short brief. Each question has the answer that the service gives today.
+Each question has the answer that the service gives today.
 
-- **Who pays for a slow reply?** The customer. A minute that starts while the reply that unlocks their
-  screen is on its way is charged. To prevent that, computers would have to report when they unlocked.
-- **Who may add a friend to a group?** Any attendant, and no statement or report says who did.
-- **How much pricier is a gaming machine?** The owner sets a rate for each computer. Unless they do,
-  a gaming minute takes 90 seconds of ordinary hours. A special or a group package is sold for
-  standard seats or for gaming seats, and one for standard seats pays nothing on a gaming machine.
-- **Does a blackout or a pause make a special last longer?** No. A special is a stretch of the
-  night, and it ends on the clock. The attendant can make up for it with a free extension.
-- **Who pays for part of a minute?** The cafe. Only whole clock minutes are charged, so the seconds
-  after a screen unlocks, and before a pause, a move or a power cut, are free.
-- **Is a broken network a power cut?** Yes, since the service can't tell them apart. Someone who
-  pulls the cable gets up to three free minutes, and then needs the attendant to unlock the screen.
-- **Can a sale be undone?** No. There are no refunds, and only specials expire.
+- **Is buying a group joining it?** Yes, so it pays for a minute that started at the buyer's unlocked
+  screen with nothing to pay for it. Otherwise it would give out a minute more than was bought. A
+  top-up or an extension doesn't pay for such a minute.
 
 ## Rules that must always hold
 1. Nobody is charged past the last check-in before a power cut.
@@ -31,6 +21,12 @@ SPEC.md is a short brief. Each question has the answer that the service gives to
 9. Every interruption is in the owner's report once, under whoever made it.
 
 ## Other rules
+- Only whole clock minutes are charged, so the seconds after a screen unlocks, and before a pause, a
+  move or a power cut, are free.
+- The owner sets a rate for each computer. Unless they do, a gaming minute takes 90 seconds of
+  ordinary hours. A special or a group for standard seats pays nothing on a gaming machine.
+- A broken network is a power cut. Someone who pulls the cable gets up to three free minutes, and
+  then needs the attendant to unlock the screen.
 - A computer that checks in during one minute is given up on as the third minute after it starts.
 - A check-in counts as lost if an unconfirmed minute ended while it was on its way. Its reply repeats
   the `unlocked_until` that it sent, even after a pause, and the next check-in confirms the minute.
@@ -43,20 +39,19 @@ SPEC.md is a short brief. Each question has the answer that the service gives to
   silence, it's treated as a power cut. So is a check-in whose `sent_at` is a minute or more behind.
 - Time runs only once the computer has been told to unlock. Someone who runs out of time keeps their
   seat, and the screen unlocks again as soon as something can pay.
-- A predicted lock supposes that a computer which is yet to be told to unlock checks in before the
-  next minute starts. If it doesn't, that minute is free and the prediction moves.
 - Time for gaming seats is good on standard ones, and free time is good on any. Of a customer's
   groups, those for standard seats pay first, and then the one that they joined first.
+- Any attendant may add a friend to a group, and no statement or report says who did.
 - If a group has fewer minutes than friends playing, they go by the order of the computers' names.
   A friend who leaves partway through a minute keeps that minute.
-- If a minute starts at a customer's unlocked screen with nothing to pay for it, and they join or buy
-  a group that can pay before their computer is told to lock, the minute is drawn for then, in the
-  usual order. It stays free after a pause, a move, or a check-in that comes after its end. A top-up
-  or an extension doesn't pay for it.
+- If a minute starts at a customer's unlocked screen with nothing to pay for it, and they join a group
+  that can pay before their computer is told to lock, the minute is drawn for then, in the usual
+  order. It stays free after a pause, a move, or a check-in that comes after its end.
 - A special is for all of the window that's open at the sale, or else the next one, so it also pays
   for minutes in it that are still unconfirmed. It isn't sold to someone who has a special for those
   seats and for all the hours that remain. Otherwise it's refused as `too_late` in the last ten
   minutes of an open window.
+- A special ends on the clock, whatever blackouts or pauses fell in its hours.
 - A special that seemed to have ended is good again if the clock is put back into its hours, unless
   its place among the customer's 20 packages has been needed since.
 - Seconds of ordinary hours that don't make a whole minute stay on the balance for the next top-up.
@@ -66,6 +61,7 @@ SPEC.md is a short brief. Each question has the answer that the service gives to
   if the service hasn't noticed the cut yet.
 - The report's `interruptions` go most first, and then by name, whatever its case. They cover the
   whole period on every page, and leave out those who have none.
+- There are no refunds, and only specials expire.
 - No offer is priced at 0, so free time can only be given as an extension.
 - A computer can't be repriced or removed while someone is at it. An owner can't be dismissed.
 - Quotas: 250 computers, 500 offers, 20 unspent packages for a customer, 100,000 minutes in one sale

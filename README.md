@@ -7,8 +7,7 @@ after a blackout, and reports attendants' free extensions and interruptions to t
 As a clock minute starts, it's drawn for each unlocked screen from the first of these that can pay:
 a special, a group package, free time, ordinary hours. It's **unconfirmed** until the computer
 checks in after its end, and only then charged. If the computer restarts or falls silent instead,
-the minute is returned and the customer is paused. NOTES.md has the finer rules, and some questions
-for the owner.
+the minute is returned and the customer is paused. NOTES.md has the finer rules.
 
 ## Running it
 
@@ -141,6 +140,10 @@ checked for it.
   set back or ahead. Nobody pays for a minute at a locked screen, or twice for one. Every whole minute
   that's played and confirmed is paid for, if the screen had been unlocked for that customer and they
   had time to spare. Screens lock when predicted, and a group can be used to its very last minute.
+  A wait for a computer ends after just ten minutes.
+- Friends who come and go pay for every whole minute at an unlocked screen. The report's interruptions
+  agree with a separate record of the computers' replies.
+- A prediction counts friends' friends, and leaves out those whose computers are off.
 - What replies show, who may call each route, quotas, and crashes and retries.
 
 **Not prevented**
@@ -149,6 +152,10 @@ checked for it.
   out of a group for long enough that their screen locks in every minute.
 - A screen stays unlocked until it hears otherwise. So if friends drain a group while one's check-ins
   are lost, that friend gets up to two whole minutes more than the group had.
+- A minute that nothing could pay for stays free if time then comes back to the group, as when a friend
+  is paused, and keeps the screen unlocked.
 - A minute that starts while the reply that unlocks a screen is on its way is charged.
+- A predicted lock supposes that a computer which is yet to be told to unlock checks in before the
+  next minute starts. If it unlocks later, that minute is free and the prediction slips.
 - If the service's clock jumps ahead by under a minute, the seconds that it skipped are charged.
 - The service believes what a computer says about its own screen.

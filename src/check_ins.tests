@@ -386,7 +386,7 @@ test "a special that's sold while the clock is fast still pays once the clock is
   })
 }
 
-// NOTES.md asks the owner about the next seven, so they record what the service does today.
+// This test and the next record limits that README.md gives.
 test "a screen that doesn't hear that friends have drained its group stays unlocked for free" {
   with_cafe(cafe => {
     var pcs = ["pc-1", "pc-2", "pc-3"].map(name => cafe.pc(name))
