@@ -126,9 +126,9 @@ checked for it.
   extensions between its two moments, each under its attendant. That none is counted twice, turning
   dates into those moments, and the pages that list them are only tested.
 - **Interruptions (9).** A pause, a move or an unseating records one just if the customer had unlocked
-  time left, and leaves them none until the next check-in. On every route, an interruption names who
-  made it and when, and is never changed or removed. Counting them for the report is only tested, and
-  so is that nothing else records one.
+  time left, and leaves them none. On every route, an interruption names who made it and when, and is
+  never changed or removed. Counting them for the report is only tested, and so is that nothing else
+  records one or lets a reply count twice.
 
 **Checked on every change,** which is refused if it would break one
 - The twelve rules in src/invariants.stet, which guard much of the above a second time.
