@@ -3,14 +3,14 @@
 ## Open questions for the owner
 Each question has the answer that the service gives today.
 
-- **Is buying a group joining it?** Yes, so it pays for a minute that started at the buyer's unlocked
-  screen with nothing to pay for it. Otherwise it would give out a minute more than was bought. A
-  top-up or an extension doesn't pay for such a minute.
+- **How old is a sale after the clock is set back?** Its age goes by the service's clock. So its seller
+  may void it until that clock is ten minutes past the sale's time, unless it's handed over or in use.
 
 ## Rules that must always hold
 1. Nobody is charged past the last check-in before a power cut.
 2. Ordinary hours never run down while a valid special covers the seat.
-3. A group package gives out exactly the minutes bought, however many friends join or leave.
+3. A group package gives out exactly the minutes bought, however many friends join or leave. One
+   that's voided gives out none.
 4. Nobody is charged for a minute that they couldn't use, or twice for the same minute.
 5. The screen locks when the service said it would, unless something has changed since.
 6. Every free extension is in the owner's report, under the attendant who gave it.
@@ -19,6 +19,11 @@ Each question has the answer that the service gives today.
 8. Nobody's time starts running at a computer that they've waited ten minutes for, until an attendant
    resumes them.
 9. Every interruption is in the owner's report once, under whoever made it.
+10. A sale is voided at most once, taking back exactly the time that it gave, and never time that's
+    used or unconfirmed.
+11. Every sale and void is in exactly one handover, or else in the report's `open`, to the centavo.
+    Sales from before the till count as handed over.
+12. No sale, void or handover is ever changed or removed, and each is in the owner's report once.
 
 ## Other rules
 - Only whole clock minutes are charged, so the seconds after a screen unlocks, and before a pause, a
@@ -44,9 +49,9 @@ Each question has the answer that the service gives today.
 - Any attendant may add a friend to a group, and no statement or report says who did.
 - If a group has fewer minutes than friends playing, they go by the order of the computers' names.
   A friend who leaves partway through a minute keeps that minute.
-- If a minute starts at a customer's unlocked screen with nothing to pay for it, and they join a group
-  that can pay before their computer is told to lock, the minute is drawn for then, in the usual
-  order. It stays free after a pause, a move, or a check-in that comes after its end.
+- If a minute starts at a customer's unlocked screen with nothing to pay for it, and they buy, are
+  given or join a package that can pay before their computer is told to lock, the minute is drawn for
+  then, in the usual order. It stays free after a pause, a move, or a check-in that comes after its end.
 - A special is for all of the window that's open at the sale, or else the next one, so it also pays
   for minutes in it that are still unconfirmed. It isn't sold to someone who has a special for those
   seats and for all the hours that remain. Otherwise it's refused as `too_late` in the last ten
@@ -61,7 +66,24 @@ Each question has the answer that the service gives today.
   if the service hasn't noticed the cut yet.
 - The report's `interruptions` go most first, and then by name, whatever its case. They cover the
   whole period on every page, and leave out those who have none.
-- There are no refunds, and only specials expire.
+- A void is the only refund, and is for a sale's whole price. Only specials expire.
+- Attendants may void their own sales that are under ten minutes old and not handed over, and the
+  owner may void any. Refusals come in this order: 400 for a bad body, 404, 403, `already_voided`,
+  `in_use`.
+- A top-up is in use if its package has fewer seconds left than it added. A group or a special is in
+  use if a minute is charged to it or unconfirmed on it. Returned minutes don't count.
+- A voided group or special leaves every wallet. The group can still be looked up, with no time and no
+  friends, and joining it gets `voided`.
+- A void changes predicted locks at once, and screens hear at their next check-in. It isn't an
+  interruption.
+- A sale goes into its seller's cash. A void comes out of the seller's if the sale isn't handed over,
+  even if they've been dismissed, and otherwise out of the voider's.
+- A handover covers all that's in someone's cash since their last one, even nothing, whatever the clock
+  did. Attendants aren't shown `expected` beforehand. One who names anyone else gets 403, even if
+  there's no such person.
+- In the sales report, everything counts on the day when it was done, under the attendant whose cash it
+  is. `totals` and `open` go by name, whatever its case, and are on every page. `open` is as of now,
+  and includes those whose sales and voids come to 0.
 - No offer is priced at 0, so free time can only be given as an extension.
 - A computer can't be repriced or removed while someone is at it. An owner can't be dismissed.
 - Quotas: 250 computers, 500 offers, 20 unspent packages for a customer, 100,000 minutes in one sale
