@@ -9,6 +9,7 @@ import server/saved_state { Tx }
 import server/verbs { Verbs }
 import ./clock
 import ./meter
+import ./specs
 import ./staff { Attendant, Owner }
 import ./state { Entry, Event, Extension, Minutes, Reason, State, database }
 import ./views { AttendantSummary, CustomerSummary, PageSize }
@@ -46,9 +47,14 @@ pub fn extend(
       and entry.package == result
   }
 
+  // It pays for the customer's unpaid minutes if it can, and no other is drawn for.
+  claim if succeeds { specs.pays_what_it_can(state, result, customer) }
+  claim if succeeds { specs.draws_only_unpaid(old state, state, customer) }
+
   package = wallets.running_balance(edit state, edit tx, customer, :free)
   event = Event.extended(Extension { reason, attendant: tx.user_id })
   wallets.credit(edit state, customer, Entry { at: tx.now, package, seconds: minutes * 60, event })
+  meter.draw_unpaid(edit state, customer, package)
   package
 }
 

@@ -88,7 +88,7 @@ pub fn join(edit state: State, id: Str, customer: Str) {
   }
 
   wallets.admit(edit state, customer, id)
-  meter.apply_group(edit state, customer, id)
+  meter.draw_unpaid(edit state, customer, id)
 }
 
 pub fn leave(edit state: State, id: Str, customer: Str) {

@@ -88,7 +88,7 @@ test "a minute that's drawn for late is confirmed or returned like any other" {
   })
 }
 
-test "buying a group is joining it, but a top-up doesn't pay for a minute that has started" {
+test "buying a group is joining it, so it pays for a minute that nothing else could" {
   with_cafe(cafe => {
     var pcs = [cafe.pc("pc-1")]
     ana = cafe.customer("Ana")
@@ -97,9 +97,9 @@ test "buying a group is joining it, but a top-up doesn't pay for a minute that h
     play_to(edit pcs, 0, 55)
     _ = cafe.leave(barkada, ana)
     skip_to(1, 2)
-    expect cafe.try_sell(ana, ordinary(10)).int_at("seconds.unconfirmed") == 0
+    _ = cafe.sell(ana, special("17:02", "20:00"))
 
-    // The top-up has kept the screen unlocked through two check-ins.
+    // The special has kept the screen unlocked through two check-ins.
     play_to(edit pcs, 1, 30)
     expect cafe.try_sell(ana, group(5)).int_at("seconds.unconfirmed") == 60
     expect cafe.join(barkada, ana).int_at("seconds.unconfirmed") == 0

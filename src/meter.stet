@@ -297,11 +297,11 @@ pub fn held_minutes(state: State, name: Str) -> List<Minute> {
   state.holds.all().under(name).keys().map(((_, minute)) => minute)
 }
 
-// A group that the customer has just joined will keep their screen unlocked. So it pays for the
-// unconfirmed minutes that started there with nothing to pay for them.
-pub fn apply_group(edit state: State, customer: Str, group: Str) {
-  proved require state.customers.row(customer) is some(friend) and friend.wallet.has(group)
-  claim specs.pays_what_it_can(state, group, customer)
+// A package that the customer has just bought, been given or joined will keep their screen
+// unlocked. So it pays for the unconfirmed minutes that started there with nothing to pay for them.
+pub fn draw_unpaid(edit state: State, customer: Str, package: Str) {
+  proved require state.customers.row(customer) is some(found) and found.wallet.has(package)
+  claim specs.pays_what_it_can(state, package, customer)
   claim specs.draws_only_unpaid(old state, state, customer)
   claim if specs.owes_nothing(old state, customer) { identical(state, old state) }
   claim identical(state, State { ..old state, packages: state.packages, holds: state.holds })
@@ -314,16 +314,14 @@ pub fn apply_group(edit state: State, customer: Str, group: Str) {
   last = computer.contact else return
   for minute in last.minute..state.minute + 1 {
     invariant every earlier: Minute {
-      if earlier < minute
-          and specs.is_unpaid(state, customer, name, earlier)
-          and state.packages.row(group)?.kind is some(:group(tier)) {
-        (tier is :standard and computer.seat.tier is :gaming) or left(state, group) < 60
+      if earlier < minute and specs.is_unpaid(state, customer, name, earlier) {
+        specs.cannot_pay(state, package, computer.seat, earlier)
       }
     }
 
     if computer.is_unlocked_for(minute)
         and not state.holds.has((name, minute))
-        and state.package(group).can_pay(computer.seat, minute) {
+        and state.package(package).can_pay(computer.seat, minute) {
       hold(edit state, name, minute, customer, computer.seat)
     }
   }

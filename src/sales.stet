@@ -33,15 +33,13 @@ fn record_purchase(caller: Attendant, request: Request, id: Str, purchase: Purch
 
 // Returns the id of the package that has the time.
 pub fn sell(edit state: State, edit tx: Tx, customer: Str, offer_id: Str) -> Text {
-  // A group package starts out with just the minutes that are on the price list. Its buyer joins
-  // it, so it pays for their unpaid minutes.
+  // A group package starts out with just the minutes that are on the price list.
   claim if succeeds and (old state).offers.row(offer_id)?.gives is some(:group(terms)) {
     (old state).packages.row(result) is none
       and state.packages.row(result) is some(group)
       and group.kind == :group(terms.tier)
       and group.bought == terms.minutes * 60
       and (group.left() == group.bought or not specs.owes_nothing(old state, customer))
-      and specs.pays_what_it_can(state, result, customer)
   }
 
   // A top-up adds just its minutes, to ordinary hours.
@@ -67,13 +65,15 @@ pub fn sell(edit state: State, edit tx: Tx, customer: Str, offer_id: Str) -> Tex
     window.closes - max(window.opens, state.minute + 1) >= min(10, window.closes - window.opens)
   }
 
+  // It pays for the buyer's unpaid minutes if it can. No other is drawn for, or is charged.
+  claim if succeeds { specs.pays_what_it_can(state, result, customer) }
   claim if succeeds { keeps_the_books(old state, state) }
   claim if succeeds {
     charges_nothing(old state, state)
-      and if (old state).offers.row(offer_id)?.gives is some(:group(_)) {
-        specs.draws_only_unpaid(old state, state, customer)
+      and if (old state).offers.row(offer_id)?.gives is some(:special(_)) {
+        specs.adds_only_unpaid(old state, state, customer)
       } else {
-        moves_nobody(old state, state)
+        specs.draws_only_unpaid(old state, state, customer)
       }
   }
 
@@ -111,7 +111,7 @@ pub fn sell(edit state: State, edit tx: Tx, customer: Str, offer_id: Str) -> Tex
     event: :bought(sale),
   })
 
-  if offer.gives is :group(_) { meter.apply_group(edit state, customer, package) }
+  meter.draw_unpaid(edit state, customer, package)
   package
 }
 

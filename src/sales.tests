@@ -1,5 +1,5 @@
 import server/scenarios { move_clock }
-import ./scenes { field, group, ordinary, skip_to, special, with_cafe }
+import ./scenes { field, give_minutes, group, ordinary, play_to, skip_to, special, with_cafe }
 
 with scenarios
 
@@ -103,5 +103,28 @@ test "a special that's about to end is refused however long it is, unless it has
     ana = cafe.customer("Ana")
     expect cafe.try_sell(ana, special(each("08:00", "17:00", "17:01"), "17:01")).status() == 409
     expect cafe.try_sell(ana, special("17:01", "17:02")).status() == 201
+  })
+}
+
+test "every sale and extension pays for a minute that started with nothing to pay for it" {
+  with_cafe(cafe => {
+    var pcs = [cafe.pc("pc-1")]
+    ana = cafe.customer("Ana")
+    barkada = cafe.sell(ana, group(10))
+    _ = cafe.seat(ana, "pc-1")
+    play_to(edit pcs, 0, 55)
+    _ = cafe.leave(barkada, ana)
+
+    // The computer is told to lock at 17:01:05, unless she has time by then.
+    (second, charged) = each((2, [1, 2][..]), (10, [2][..]))
+    play_to(edit pcs, 1, second)
+    _ = match each(0..3) {
+      0 => cafe.try_sell(ana, ordinary(10))
+      1 => cafe.try_sell(ana, special("17:00", "20:00"))
+      else => give_minutes(cafe.jun, ana, 5)
+    }
+
+    play_to(edit pcs, 3, 5)
+    expect cafe.charged_minutes(ana) == charged
   })
 }

@@ -221,16 +221,19 @@ pub spec fn left(state: State, id: Str) -> Int {
   package.bought - package.held - package.used
 }
 
+pub spec fn cannot_pay(state: State, id: Str, seat: Seat, minute: Minute) -> Bool {
+  state.packages.row(id) is some(package) and match package.kind {
+    :special(_, _) => not packages.is_valid_special(package, seat, minute)
+    :group(tier) => (tier is :standard and seat.tier is :gaming) or left(state, id) < 60
+    :free => left(state, id) < 60
+    :ordinary => left(state, id) < seat.rate
+  }
+}
+
 // Nothing in the wallet can pay for this minute at this seat.
 pub spec fn has_no_time(state: State, customer: Str, seat: Seat, minute: Minute) -> Bool {
-  state.customers.row(customer) is some(found) and every id in found.wallet {
-    state.packages.row(id) is some(package) and match package.kind {
-      :special(_, _) => not packages.is_valid_special(package, seat, minute)
-      :group(tier) => (tier is :standard and seat.tier is :gaming) or left(state, id) < 60
-      :free => left(state, id) < 60
-      :ordinary => left(state, id) < seat.rate
-    }
-  }
+  state.customers.row(customer) is some(found)
+    and every id in found.wallet { cannot_pay(state, id, seat, minute) }
 }
 
 // If the screen has been told to stay unlocked in this minute, it's held or nothing can pay for it.
@@ -315,13 +318,27 @@ pub spec fn draws_only_unpaid(before: State, after: State, customer: Str) -> Boo
     }
 }
 
-// The customer has no unpaid minute that this group could pay for.
-pub spec fn pays_what_it_can(state: State, group: Str, customer: Str) -> Bool {
+// The same, except that a minute which was held already may now be held by another package.
+pub spec fn adds_only_unpaid(before: State, after: State, customer: Str) -> Bool {
+  identical(after.computers, before.computers)
+    and after.minute == before.minute
+    and every key: (Text, Minute) {
+      if after.holds.row(key) is some(hold) {
+        (before.holds.row(key) is some(was)
+            and was.customer == hold.customer
+            and was.seat == hold.seat)
+          or (is_unpaid(before, customer, key.0, key.1)
+            and hold.customer == customer
+            and hold.seat == before.computers.row(key.0)?.seat)
+      }
+    }
+}
+
+// The customer has no unpaid minute that this package could pay for.
+pub spec fn pays_what_it_can(state: State, id: Str, customer: Str) -> Bool {
   every key: (Text, Minute) {
-    if is_unpaid(state, customer, key.0, key.1)
-        and state.packages.row(group)?.kind is some(:group(tier)) {
-      (tier is :standard and state.computers.row(key.0)?.seat.tier is some(:gaming))
-        or left(state, group) < 60
+    if is_unpaid(state, customer, key.0, key.1) and state.computers.row(key.0) is some(computer) {
+      cannot_pay(state, id, computer.seat, key.1)
     }
   }
 }
