@@ -11,7 +11,7 @@ import ./clock
 import ./meter
 import ./specs
 import ./staff { Attendant, Owner }
-import ./state { Entry, Event, Extension, Minutes, Reason, State, database }
+import ./state { Entry, EntryKey, Event, Extension, Minutes, Reason, State, database }
 import ./views { AttendantSummary, CustomerSummary, PageSize }
 import ./wallets
 
@@ -97,7 +97,7 @@ fn show_report(_: Owner, request: Request, period: Period) -> Report {
 fn report(state: State, accounts: Members, period: Period) -> Report {
   // Everyone who gave an extension in the period has a total.
   claim if succeeds {
-    every key: Key {
+    every key: EntryKey {
       if is_between(state, key, period.start(), period.end()) {
         any total in result.totals { is_by(state, key, total.attendant.id) }
       }
@@ -142,16 +142,13 @@ fn interruptions_between(
     .sorted_by(tally => (-tally.count, unicode.name_key(tally.attendant.name)))
 }
 
-// A customer, and the number of a line on their statement.
-type Key = (Text, Int)
-
-fn given_between(state: State, start: Moment, end: Moment) -> List<Key> {
-  claim every key: Key { result.has(key) == is_between(state, key, start, end) }
+fn given_between(state: State, start: Moment, end: Moment) -> List<EntryKey> {
+  claim every key: EntryKey { result.has(key) == is_between(state, key, start, end) }
 
   state.entries.all_by(it => it.extended_at).from(start).before(end).keys()
 }
 
-fn totals_of(state: State, accounts: Members, keys: [Key]) -> List<Total> {
+fn totals_of(state: State, accounts: Members, keys: [EntryKey]) -> List<Total> {
   claim every total in result { adds_up(total, state, keys) }
   claim every key in keys {
     any total in result { is_by(state, key, total.attendant.id) }
@@ -190,16 +187,16 @@ fn totals_of(state: State, accounts: Members, keys: [Key]) -> List<Total> {
   all
 }
 
-spec fn is_between(state: State, key: Key, start: Moment, end: Moment) -> Bool {
+spec fn is_between(state: State, key: EntryKey, start: Moment, end: Moment) -> Bool {
   state.entries.row(key) is some(entry) and entry.event is :extended(_) and start <= entry.at < end
 }
 
-spec fn is_by(state: State, key: Key, attendant: Str) -> Bool {
+spec fn is_by(state: State, key: EntryKey, attendant: Str) -> Bool {
   state.entries.row(key)?.event is some(:extended(extension)) and extension.attendant == attendant
 }
 
 // The total counts just its attendant's extensions among these, and their minutes.
-spec fn adds_up(total: Total, state: State, keys: [Key]) -> Bool {
+spec fn adds_up(total: Total, state: State, keys: [EntryKey]) -> Bool {
   id = total.attendant.id
   total.extensions == keys.count(key => is_by(state, key, id))
     and total.minutes == keys.sum(key => if is_by(state, key, id) {

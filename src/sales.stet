@@ -1,18 +1,20 @@
 // Selling what's on the price list.
 import error
+import format { Flat }
 import json { Json }
 import server/http { Created, Reply, Request, Response }
 import server/saved_state { Tx }
 import server/verbs { Verbs }
 import ./clock
 import ./meter
+import ./sale_ids
 import ./specs {
   groups_are_whole, groups_pay_by_the_minute, holds_are_fair, is_sound, keeps_the_books,
   charges_nothing, keeps_own_time, moves_nobody, wallets_have_packages,
 }
 import ./staff { Attendant }
 import ./state { Entry, Sale, SpecialTerms, State }
-import ./views
+import ./views { PackageView }
 import ./wallets
 
 // A special isn't sold in this many minutes before it ends, unless it has yet to open.
@@ -23,16 +25,28 @@ pub fn add_routes(edit router: http.Router<Text>) {
 }
 
 data Purchase is Json { offer: Text }
+data Receipt is Json { package: Flat<PackageView>, sale: Text }
 
 fn record_purchase(caller: Attendant, request: Request, id: Str, purchase: Purchase) -> Response {
   meter.write(request, caller, (state, tx) => {
+    sale = sale_ids.of((id, state.entries.count_under(id)))
     package = sell(edit state, edit tx, id, purchase.offer)
-    Created(views.package(state, package)).respond()
+    Created(Receipt { package: Flat(views.package(state, package)), sale }).respond()
   })
 }
 
 // Returns the id of the package that has the time.
 pub fn sell(edit state: State, edit tx: Tx, customer: Str, offer_id: Str) -> Text {
+  // The sale is the next line of the buyer's statement, with the name and price on the price list.
+  claim if succeeds {
+    state.entries.row((customer, (old state).entries.count_in(:under(customer)))) is some(entry)
+      and entry.package == result
+      and entry.event is :bought(sold)
+      and (old state).offers.row(offer_id) is some(listed)
+      and sold.offer == listed.name
+      and sold.price == listed.price
+  }
+
   // A group package starts out with just the minutes that are on the price list.
   claim if succeeds and (old state).offers.row(offer_id)?.gives is some(:group(terms)) {
     (old state).packages.row(result) is none

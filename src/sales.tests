@@ -128,3 +128,14 @@ test "every sale and extension pays for a minute that started with nothing to pa
     expect cafe.charged_minutes(ana) == charged
   })
 }
+
+test "each sale has its own id, in its reply and on its statement" {
+  with_cafe(cafe => {
+    (ana, ben) = (cafe.customer("Ana"), cafe.customer("Ben"))
+    ids = [ana, ben, ana].map(buyer => cafe.try_sell(buyer, ordinary(60)).text_at("sale"))
+    expect Set.of(ids).size == 3
+
+    statement = cafe.jun.get("/customers/{ana}/statement")
+    expect [1, 0].map(at => statement.text_at("lines.{at}.sale")) == [ids[0], ids[2]]
+  })
+}

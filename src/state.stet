@@ -95,6 +95,9 @@ HoldIndexes is store.Indexes<(Text, Minute), Hold> {
 // A line of a customer's statement. `seconds` is what it added to the package, or took from it.
 pub data Entry { at: Moment, package: Text, seconds: Seconds, event: Event }
 
+// A customer, and the number of a line on their statement.
+pub type EntryKey = (Text, Int)
+
 pub type Event = bought(Sale) | extended(Extension) | ran(Run)
 
 pub data Sale { offer: Name, price: Pesos, attendant: Text }

@@ -6,8 +6,9 @@ import server/http { Request }
 import server/verbs { Verbs }
 import ./clock
 import ./meter
+import ./sale_ids
 import ./staff { Attendant }
-import ./state { Entry, Pesos, State }
+import ./state { Entry, EntryKey, Pesos, State }
 import ./views { KindName, PageSize }
 
 pub fn add_routes(edit router: http.Router<Text>) {
@@ -25,6 +26,7 @@ data Line {
   package: Text,
   kind: KindName,
   seconds: Int,
+  sale: Text? = none,
   offer: Text? = none,
   price: Pesos? = none,
   reason: Text? = none,
@@ -40,12 +42,12 @@ fn show(_: Attendant, request: Request, id: Str, paging: Paging) -> Statement {
   meter.read(request, state => {
     if not state.customers.has(id) { fail error.not_found() }
     rows = state.entries.all().under(id).reversed()
-    page = rows.page(paging.cursor, paging.limit, (_, entry) => line_for(state, entry))
+    page = rows.page(paging.cursor, paging.limit, (key, entry) => line_for(state, key, entry))
     Statement { lines: page.items, next: page.next }
   })
 }
 
-fn line_for(state: State, entry: Entry) -> Line {
+fn line_for(state: State, key: EntryKey, entry: Entry) -> Line {
   Entry { at, package, seconds, event } = entry
   kind = views.package(state, package).kind
   match event {
@@ -55,6 +57,7 @@ fn line_for(state: State, entry: Entry) -> Line {
       package,
       kind,
       seconds,
+      sale: sale_ids.of(key),
       offer: sale.offer,
       price: sale.price,
       attendant_id: sale.attendant,
