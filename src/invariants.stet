@@ -144,3 +144,50 @@ pub fn interruptions_are_recorded(before: State, after: State, user: Str, now: M
     was is none and changed is some(added) and added.attendant == user and added.at == now
   })
 }
+
+// A new sale is in its seller's open shift.
+pub fn cash_is_open(before: State, after: State) -> Bool {
+  after.entries.all_changes(before.entries, (_, _, now) => match now?.event {
+    some(:bought(sale)) => sale.shift is some(number) and is_open_for(after, number, sale.attendant)
+    else => true
+  })
+}
+
+fn is_open_for(state: State, number: Int, attendant: Str) -> Bool {
+  state.shifts.get(number) is some(shift)
+    and shift.attendant == attendant
+    and shift.handover is none
+}
+
+pub fn cash_adds_up(before: State, after: State) -> Bool {
+  after.entries.totals_match(
+    before.entries,
+    key: entry => cash_of(entry).0,
+    amount: entry => cash_of(entry).1,
+    totals: after.shifts,
+    totals_before: before.shifts,
+    total: shift => shift.expected.units,
+  )
+}
+
+// A shift, and the centavos that the entry adds to it.
+fn cash_of(entry: Entry) -> (Int, Int) {
+  match entry.event {
+    :bought(sale) if sale.shift is some(number) => (number, sale.price.units)
+    else => (0, 0)
+  }
+}
+
+// A handover names whoever made it and has the true time, and its shift never changes again.
+pub fn handovers_are_recorded(before: State, after: State, user: Str, now: Moment) -> Bool {
+  after.shifts.all_changes(before.shifts, (_, was, changed) => {
+    shift = changed else return false
+    if was is some(earlier)
+        and (earlier.handover is not none or earlier.attendant != shift.attendant) {
+      return false
+    }
+
+    handover = shift.handover else return true
+    handover.by == user and handover.at == now
+  })
+}

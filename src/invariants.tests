@@ -4,7 +4,10 @@ import server/saved_state
 import ./clock { Window }
 import ./meter
 import ./packages { Kind, Package, Seat }
-import ./state { BootId, Computer, Contact, Customer, Extension, Interruption, Sitting }
+import ./shifts
+import ./state {
+  BootId, Computer, Contact, Customer, Extension, Handover, Interruption, Money, Sale, Sitting,
+}
 
 const seat = Seat { tier: :standard, rate: 60 }
 
@@ -150,4 +153,49 @@ test "an interruption can't be put down to someone else, backdated, rewritten or
   interrupt_as(edit interrupted, "mia")
   expect broken_by(state => interrupt_as(edit state, "jun"), before: interrupted) == rule
   expect broken_by(state => state.interruptions.remove(0), before: interrupted) == rule
+}
+
+// Jun sells Ana a minute for 20 pesos, and puts it down to this shift.
+fn sell_into(edit state: State, shift: Int?) {
+  add_package(edit state, "hours", :ordinary, 60)
+  sale = Sale { offer: "Promo", price: 20, attendant: "jun", shift }
+  state.add_entry("ana", Entry {
+    at: clock.start_of(102),
+    package: "hours",
+    seconds: 60,
+    event: :bought(sale),
+  })
+}
+
+fn sell_for(edit state: State, attendant: Str, amount: Money = 20) {
+  shift = shifts.add_cash(edit state, attendant, amount)
+  sell_into(edit state, shift)
+}
+
+fn hand_over_as(edit state: State, attendant: Str) {
+  handover = Handover { at: clock.start_of(102), by: attendant, counted: 20 }
+  _ = state.shifts.update(0, shift => { shift.handover = handover })
+}
+
+test "a sale's whole price goes into its seller's open shift" {
+  rule = "cash goes into the right open shift"
+  expect broken_by(state => sell_for(edit state, "jun")) == ""
+  expect broken_by(state => sell_for(edit state, "mia")) == rule
+  expect broken_by(state => sell_into(edit state, none)) == rule
+  expect broken_by(state => sell_for(edit state, "jun", 19.99))
+    == "a shift expects its sales less its voids"
+}
+
+test "a handover can't be put down to someone else, backdated, rewritten or undone" {
+  rule = "handovers are on record"
+  var sold = ana_playing()
+  sell_for(edit sold, "jun")
+  expect broken_by(state => hand_over_as(edit state, "jun"), before: sold) == ""
+  expect broken_by(state => hand_over_as(edit state, "mia"), before: sold) == rule
+  expect broken_by(state => hand_over_as(edit state, "jun"), 103, sold) == rule
+
+  hand_over_as(edit sold, "mia")
+  expect broken_by(state => hand_over_as(edit state, "jun"), before: sold) == rule
+  expect broken_by(state => _ = state.shifts.update(0, it => { it.handover = none }), before: sold)
+    == rule
 }

@@ -16,6 +16,7 @@ import ./groups
 import ./offers
 import ./sales
 import ./seating
+import ./shifts
 import ./staff
 import ./statements
 import ./state { database }
@@ -30,6 +31,7 @@ fn add_routes(edit router: http.Router<Text>) {
   customers.add_routes(edit router)
   statements.add_routes(edit router)
   sales.add_routes(edit router)
+  shifts.add_routes(edit router)
   groups.add_routes(edit router)
   extensions.add_routes(edit router)
   seating.add_routes(edit router)

@@ -8,6 +8,7 @@ import server/verbs { Verbs }
 import ./clock
 import ./meter
 import ./sale_ids
+import ./shifts
 import ./specs {
   groups_are_whole, groups_pay_by_the_minute, holds_are_fair, is_sound, keeps_the_books,
   charges_nothing, keeps_own_time, moves_nobody, wallets_have_packages,
@@ -117,7 +118,8 @@ pub fn sell(edit state: State, edit tx: Tx, customer: Str, offer_id: Str) -> Tex
     :special(terms) => (open_special(edit state, edit tx, customer, terms), 0)
   }
 
-  sale = Sale { offer: offer.name, price: offer.price, attendant: tx.user_id }
+  shift = shifts.add_cash(edit state, tx.user_id, offer.price)
+  sale = Sale { offer: offer.name, price: offer.price, attendant: tx.user_id, shift }
   wallets.credit(edit state, customer, Entry {
     at: tx.now,
     package,

@@ -207,3 +207,26 @@ pub fn Cafe.charged_minutes(self, customer: Str) -> List<Int> {
 fn minute_at(reply: Reply, path: Str) -> Int {
   (json.decode<Moment>(reply.json_at(path)) - opening).seconds() / 60
 }
+
+// These fields of a reply, or of the object that's `under` a path in it, with spaces between them.
+pub fn parts(reply: Reply, names: [Str], under: Str = "") -> Text {
+  names.map(name => reply.json_at("{under}{name}").replace(`"`, "")).join(" ")
+}
+
+pub fn Cafe.staff_id(self, name: Str) -> Text {
+  listed = @owner.get("/staff")
+  for at in 0..listed.int_at("staff.size") {
+    if listed.text_at("staff.{at}.name") == name { return listed.text_at("staff.{at}.id") }
+  }
+
+  panic("nobody has that name")
+}
+
+// `counted` is JSON.
+pub fn hand_over(caller: TestClient, counted: Str) -> Reply {
+  caller.post("/handovers", `{"counted":` + counted + "}")
+}
+
+pub fn hand_over_for(caller: TestClient, attendant: Str, counted: Str) -> Reply {
+  caller.post("/handovers", `{"attendant":"` + attendant + `","counted":` + counted + "}")
+}

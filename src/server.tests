@@ -5,7 +5,7 @@ import server/access_test { Customer }
 import server/request_search
 import server/scenarios { Reply, TestClient, move_clock, power_loss, start }
 import ./scenes {
-  Cafe, field, give_minutes, group, hired, logged_in, ordinary, play, special, with_cafe,
+  Cafe, field, give_minutes, group, hand_over, hired, logged_in, ordinary, play, special, with_cafe,
   with_server,
 }
 
@@ -124,6 +124,7 @@ fn set_up_shift(name: Str) -> Customer {
   _ = cafe.pause(ben)
   _ = cafe.resume(ben)
   _ = give_minutes(cafe.jun, ana, 1)
+  _ = hand_over(cafe.jun, "60")
   _ = pc.check_in()
   _ = pc.check_in()
   _ = owner.get("/reports/extensions?from=2027-03-01&through=2027-03-01")

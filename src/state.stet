@@ -11,8 +11,11 @@ import ./specs
 pub type Name = Text
   where it.char_count() <= 100 and not unicode.trim(it).is_empty(), "must be 1 to 100 characters"
 
+// In pesos, to the centavo.
+pub type Money = Decimal(2)
+
 // Nothing is sold for 0 pesos, since that would be free time that the owner's report doesn't show.
-pub type Pesos = Decimal(2) where 0 < it <= 1_000_000
+pub type Pesos = Money where 0 < it <= 1_000_000
 pub type Minutes = Int where 1 <= it <= 100_000
 
 // An item on the price list.
@@ -100,7 +103,8 @@ pub type EntryKey = (Text, Int)
 
 pub type Event = bought(Sale) | extended(Extension) | ran(Run)
 
-pub data Sale { offer: Name, price: Pesos, attendant: Text }
+// A sale from before the till has no `shift`, and counts as handed over.
+pub data Sale { offer: Name, price: Pesos, attendant: Text, shift: Int? = none }
 
 pub type Reason = Text
   where it.char_count() <= 500 and not unicode.trim(it).is_empty(), "must be 1 to 500 characters"
@@ -132,6 +136,22 @@ InterruptionIndexes is store.Indexes<Int, Interruption> {
   fn add_keys(edit self, _number: Int, interruption: Interruption) { @at.add(interruption.at) }
 }
 
+// One member of staff's cash between two handovers. `expected` is its sales less its voids. A shift
+// begins with the first thing that's put in it, so one that's open is never empty.
+pub data Shift { attendant: Text, expected: Money = 0, handover: Handover? = none }
+
+pub type Counted = Money where 0 <= it <= 10_000_000
+
+pub data Handover { at: Moment, by: Text, counted: Counted }
+
+pub data ShiftIndexes { open: store.Index<Text> }
+
+pub ShiftIndexes is store.Indexes<Int, Shift> {
+  fn add_keys(edit self, _number: Int, shift: Shift) {
+    if shift.handover is none { @open.add_unique(shift.attendant) }
+  }
+}
+
 pub type State {
   pub offers: store.Table<Text, Offer> = store.Table(),
   pub customers: store.Table<Text, Customer, store.InMemory, CustomerIndexes> = store.Table(),
@@ -145,6 +165,8 @@ pub type State {
   // numbered from 0
   pub interruptions: store.Table<Int, Interruption, store.InMemory, InterruptionIndexes> =
     store.Table(),
+  // numbered from 0
+  pub shifts: store.Table<Int, Shift, store.InMemory, ShiftIndexes> = store.Table(),
   pub minute: Minute = 0,  // The latest minute that has been drawn for.
 }
 
@@ -166,6 +188,11 @@ pub fn State.edit_package(edit self, id: Str, change: fn(edit Package)) {
 // For an id that came from a sitting or a hold.
 pub fn State.customer(self, id: Str) -> Customer {
   @customers.get(id) else panic("a customer is never removed")
+}
+
+// For a number that came from a sale or a void.
+pub fn State.shift(self, number: Int) -> Shift {
+  @shifts.get(number) else panic("a shift is never removed")
 }
 
 // Returns the name of the computer that the customer sits at.
@@ -195,6 +222,7 @@ pub State is saved_state.Stored {
       holds: _,
       entries: _,
       interruptions: _,
+      shifts: _,
       minute: _,
     } = after
 
@@ -237,6 +265,20 @@ pub State is saved_state.Stored {
       invariants.interruptions_are_recorded(before, after, tx.user_id, tx.now),
     )
     proved require kept_interruptions
+
+    kept_cash =
+      tx.keeps_rule("cash goes into the right open shift", invariants.cash_is_open(before, after))
+    proved require kept_cash
+    tx.guard_rule(
+      "a shift expects its sales less its voids",
+      invariants.cash_adds_up(before, after),
+    )
+
+    kept_handovers = tx.keeps_rule(
+      "handovers are on record",
+      invariants.handovers_are_recorded(before, after, tx.user_id, tx.now),
+    )
+    proved require kept_handovers
 
     // These never run. They prove what the guards above check, starting from data that's sound. The
     // `if` leaves out the tests that break a rule on purpose.

@@ -1,0 +1,52 @@
+// Each member of staff has their own cash, which they hand over at the end of a shift.
+import error
+import json { Json }
+import server/http { Created, Reply, Request, Response }
+import server/saved_state { Tx }
+import server/verbs { Verbs }
+import ./meter
+import ./staff { Attendant }
+import ./state { Counted, Handover, Money, Shift, State }
+import ./till_lines
+
+pub fn add_routes(edit router: http.Router<Text>) {
+  router.write("POST /handovers", record_handover)
+}
+
+data NewHandover is Json { counted: Counted, attendant: Text? }
+
+fn record_handover(caller: Attendant, request: Request, new: NewHandover) -> Response {
+  meter.write(request, caller, (state, tx) => {
+    attendant = new.attendant else tx.user_id
+    if attendant != tx.user_id and tx.role < staff.owner_role {
+      fail error.forbidden("Only the owner may hand over for someone else.")
+    }
+
+    _ = error.found(tx.members.get(attendant))
+    number = end_shift(edit state, tx, attendant, new.counted)
+    Created(till_lines.of_handover(tx.members, state.shift(number))).respond()
+  })
+}
+
+// Returns the number of the shift, which may have nothing in it.
+pub fn end_shift(edit state: State, tx: Tx, attendant: Str, counted: Counted) -> Int {
+  number = open_shift(edit state, attendant)
+  handover = Handover { at: tx.now, by: tx.user_id, counted }
+  _ = state.shifts.update(number, shift => { shift.handover = handover })
+  number
+}
+
+// Adds to the attendant's cash, and returns the number of the shift that it's in.
+pub fn add_cash(edit state: State, attendant: Str, amount: Money) -> Int {
+  number = open_shift(edit state, attendant)
+  _ = state.shifts.update(number, shift => { shift.expected += amount })
+  number
+}
+
+// Returns the number of the attendant's open shift, which is a new one if they had none.
+fn open_shift(edit state: State, attendant: Str) -> Int {
+  if state.shifts.find(it => it.open, attendant) is some((number, _)) { return number }
+  next = state.shifts.size()
+  state.shifts.insert(next, Shift { attendant })
+  next
+}
