@@ -1,18 +1,16 @@
 // Attendants give free extensions, and the owner gets a report of them and of their interruptions.
-import error
 import json { Json }
-import time { Date }
 import unicode
 import server/http { Created, Reply, Request, Response }
 import server/members { Members }
 import server/saved_state { Tx }
 import server/verbs { Verbs }
-import ./clock
 import ./meter
+import ./periods { Period }
 import ./specs
 import ./staff { Attendant, Owner }
 import ./state { Entry, EntryKey, Event, Extension, Minutes, Reason, State, database }
-import ./views { AttendantSummary, CustomerSummary, PageSize }
+import ./views { AttendantSummary, CustomerSummary }
 import ./wallets
 
 pub fn add_routes(edit router: http.Router<Text>) {
@@ -58,12 +56,6 @@ pub fn extend(
   package
 }
 
-// `from` and `through` are Philippine dates, and both are included.
-data Period is http.Query { from: Date, through: Date, cursor: Text = "", limit: PageSize = 50 }
-
-fn Period.start(self) -> Moment { clock.local_midnight(@from) }
-fn Period.end(self) -> Moment { clock.local_midnight(@through) + 24h }
-
 data Total { attendant: AttendantSummary, extensions: Int = 0, minutes: Int = 0 }
 
 data Line {
@@ -85,7 +77,7 @@ data Report is Json {
 }
 
 fn show_report(_: Owner, request: Request, period: Period) -> Report {
-  error.check(period.from <= period.through, "The period ends before it begins.")
+  period.check_dates()
 
   // The report doesn't depend on the meter. Accounts are read last, so that they include whoever
   // gave one of these extensions or made one of these interruptions.

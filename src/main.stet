@@ -15,6 +15,7 @@ import ./extensions
 import ./groups
 import ./offers
 import ./sales
+import ./sales_report
 import ./seating
 import ./shifts
 import ./staff
@@ -32,6 +33,7 @@ fn add_routes(edit router: http.Router<Text>) {
   statements.add_routes(edit router)
   sales.add_routes(edit router)
   shifts.add_routes(edit router)
+  sales_report.add_routes(edit router)
   groups.add_routes(edit router)
   extensions.add_routes(edit router)
   seating.add_routes(edit router)

@@ -230,3 +230,19 @@ pub fn hand_over(caller: TestClient, counted: Str) -> Reply {
 pub fn hand_over_for(caller: TestClient, attendant: Str, counted: Str) -> Reply {
   caller.post("/handovers", `{"attendant":"` + attendant + `","counted":` + counted + "}")
 }
+
+// These fields of each item in one of a reply's lists.
+pub fn rows(reply: Reply, list: Str, names: [Str]) -> List<Text> {
+  List.filled_by(reply.int_at("{list}.size"), at => parts(reply, names, "{list}.{at}."))
+}
+
+// The sales report for one of the first days of March.
+pub fn Cafe.sales_on(self, day: Int, paging: Str = "") -> Reply {
+  @owner.get("/reports/sales?from=2027-03-0{day}&through=2027-03-0{day}{paging}")
+}
+
+pub fn totals_in(report: Reply) -> List<Text> {
+  rows(report, "totals", ["attendant.name", "sold", "voided", "counted", "difference"])
+}
+
+pub fn open_in(report: Reply) -> List<Text> { rows(report, "open", ["attendant.name", "expected"]) }

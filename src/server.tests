@@ -128,6 +128,7 @@ fn set_up_shift(name: Str) -> Customer {
   _ = pc.check_in()
   _ = pc.check_in()
   _ = owner.get("/reports/extensions?from=2027-03-01&through=2027-03-01")
+  _ = cafe.sales_on(1)
 
   Customer {
     people: [cafe.jun, pc.client],

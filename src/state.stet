@@ -118,12 +118,24 @@ pub data Run { computer: Text, minutes: Window, outcome: Outcome }
 // Minutes are `returned` if a power cut left them unconfirmed.
 pub type Outcome = charged | returned
 
-// The owner's report reads the statements themselves, through this index.
-pub data EntryIndexes { extended_at: store.Index<Moment> }
+// Where a line comes in the sales report. No two lines share a place. At the same moment, those
+// from statements come first, by their keys, and then handovers, by their shifts.
+pub type ReportPlace = (Moment, Int, Text, Int)
+
+pub fn Entry.report_place(self, key: EntryKey) -> ReportPlace { (@at, 0, key.0, key.1) }
+
+pub fn Handover.report_place(self, shift: Int) -> ReportPlace { (@at, 1, "", shift) }
+
+// The owner's reports read the statements themselves, through these indexes.
+pub data EntryIndexes { extended_at: store.Index<Moment>, report_place: store.Index<ReportPlace> }
 
 EntryIndexes is store.Indexes<(Text, Int), Entry> {
-  fn add_keys(edit self, _key: (Text, Int), entry: Entry) {
-    if entry.event is :extended(_) { @extended_at.add(entry.at) }
+  fn add_keys(edit self, key: (Text, Int), entry: Entry) {
+    match entry.event {
+      :bought(_) => @report_place.add(entry.report_place(key))
+      :extended(_) => @extended_at.add(entry.at)
+      :ran(_) => {}
+    }
   }
 }
 
@@ -144,11 +156,19 @@ pub type Counted = Money where 0 <= it <= 10_000_000
 
 pub data Handover { at: Moment, by: Text, counted: Counted }
 
-pub data ShiftIndexes { open: store.Index<Text> }
+// For a shift that's known to be handed over.
+pub fn Shift.ending(self) -> Handover { @handover else panic("a handover is never undone") }
+
+pub fn Shift.difference(self) -> Money { @ending().counted - @expected }
+
+pub data ShiftIndexes { open: store.Index<Text>, report_place: store.Index<ReportPlace> }
 
 pub ShiftIndexes is store.Indexes<Int, Shift> {
-  fn add_keys(edit self, _number: Int, shift: Shift) {
-    if shift.handover is none { @open.add_unique(shift.attendant) }
+  fn add_keys(edit self, number: Int, shift: Shift) {
+    match shift.handover {
+      none => @open.add_unique(shift.attendant)
+      some(handover) => @report_place.add(handover.report_place(number))
+    }
   }
 }
 
