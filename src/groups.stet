@@ -83,6 +83,10 @@ pub fn join(edit state: State, id: Str, customer: Str) {
 
   check_is_group(state, id)
   if error.found(state.customers.get(customer)).wallet.has(id) { return }
+  if state.package(id).is_voided_group() {
+    fail error.conflict("The package has been voided.", code: "voided")
+  }
+
   if state.package(id).is_spent(state.minute) {
     fail error.conflict("The package has been used up.", code: "used_up")
   }

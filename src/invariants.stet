@@ -70,9 +70,11 @@ pub fn specials_take_over(before: State, after: State) -> Bool {
   })
 }
 
+// Only a void shrinks a group, and it takes all of one that nobody has used.
 pub fn groups_keep_their_size(before: State, after: State) -> Bool {
   after.packages.all_changes(before.packages, (_, was, now) => {
     not (was is some(group) and group.kind is :group(_) and now?.bought != group.bought)
+      or (was?.used == 0 and now?.bought == 0)
   })
 }
 
@@ -89,7 +91,11 @@ pub fn bought_adds_up(before: State, after: State) -> Bool {
   after.entries.totals_match(
     before.entries,
     key: entry => entry.package,
-    amount: entry => if entry.event is :ran(_) { 0 } else { entry.seconds },
+    amount: entry => match entry.event {
+      :bought(_) | :extended(_) => entry.seconds
+      :voided(_) => -entry.seconds
+      :ran(_) => 0
+    },
     totals: after.packages,
     totals_before: before.packages,
     total: package => package.bought,
@@ -122,7 +128,8 @@ pub fn held_adds_up(before: State, after: State) -> Bool {
   )
 }
 
-// A sale or an extension names whoever made it, has the true time, and is never changed or removed.
+// A sale, a void or an extension names whoever made it, has the true time, and is never changed or
+// removed.
 pub fn credits_are_recorded(before: State, after: State, user: Str, now: Moment) -> Bool {
   after.entries.all_changes(before.entries, (_, was, changed) => {
     entry = changed else return false
@@ -133,6 +140,7 @@ pub fn credits_are_recorded(before: State, after: State, user: Str, now: Moment)
     match entry.event {
       :bought(sale) => sale.attendant == user and entry.at == now
       :extended(extension) => extension.attendant == user and entry.at == now
+      :voided(void) => void.attendant == user and entry.at == now
       :ran(_) => true
     }
   })
@@ -145,16 +153,37 @@ pub fn interruptions_are_recorded(before: State, after: State, user: Str, now: M
   })
 }
 
-// A new sale is in its seller's open shift.
+pub fn voids_match_sales(before: State, after: State) -> Bool {
+  after.entries.all_changes(before.entries, ((customer, _), _, now) => {
+    entry = now else return true
+    :voided(void) = entry.event else return true
+    before.entries.get((customer, void.sale)) is some(sold)
+      and sold.event is :bought(sale)
+      and entry.package == sold.package
+      and entry.seconds == sold.seconds
+      and void.price == sale.price
+  })
+}
+
+// A new sale is in its seller's open shift. So is its void, until that's handed over, and from then
+// on the void is in the voider's.
 pub fn cash_is_open(before: State, after: State) -> Bool {
-  after.entries.all_changes(before.entries, (_, _, now) => match now?.event {
-    some(:bought(sale)) => sale.shift is some(number) and is_open_for(after, number, sale.attendant)
+  after.entries.all_changes(before.entries, ((customer, _), _, now) => match now?.event {
+    some(:bought(sale)) => is_open_for(after, sale.shift, sale.attendant)
+    some(:voided(void)) => {
+      some(:bought(sale)) = before.entries.get((customer, void.sale))?.event else return false
+      if sale.shift is some(number) and before.shifts.get(number)?.handover is none {
+        is_open_for(after, void.shift, sale.attendant)
+      } else {
+        is_open_for(after, void.shift, void.attendant)
+      }
+    }
     else => true
   })
 }
 
-fn is_open_for(state: State, number: Int, attendant: Str) -> Bool {
-  state.shifts.get(number) is some(shift)
+fn is_open_for(state: State, number: Int?, attendant: Str) -> Bool {
+  state.shifts.get(number else return false) is some(shift)
     and shift.attendant == attendant
     and shift.handover is none
 }
@@ -174,6 +203,7 @@ pub fn cash_adds_up(before: State, after: State) -> Bool {
 fn cash_of(entry: Entry) -> (Int, Int) {
   match entry.event {
     :bought(sale) if sale.shift is some(number) => (number, sale.price.units)
+    :voided(void) => (void.shift, -void.price.units)
     else => (0, 0)
   }
 }

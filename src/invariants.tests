@@ -6,7 +6,8 @@ import ./meter
 import ./packages { Kind, Package, Seat }
 import ./shifts
 import ./state {
-  BootId, Computer, Contact, Customer, Extension, Handover, Interruption, Money, Sale, Sitting,
+  BootId, Computer, Contact, Customer, Extension, Handover, Interruption, Money, Pesos, Sale,
+  Sitting, Void,
 }
 
 const seat = Seat { tier: :standard, rate: 60 }
@@ -128,7 +129,7 @@ fn extend_as(edit state: State, attendant: Str) {
 }
 
 test "an extension can't be put down to someone else, backdated or rewritten" {
-  rule = "sales and extensions are on record"
+  rule = "sales, voids and extensions are on record"
   expect broken_by(state => extend_as(edit state, "jun")) == ""
   expect broken_by(state => extend_as(edit state, "mia")) == rule
   expect broken_by(state => extend_as(edit state, "jun"), minute: 103) == rule
@@ -198,4 +199,33 @@ test "a handover can't be put down to someone else, backdated, rewritten or undo
   expect broken_by(state => hand_over_as(edit state, "jun"), before: sold) == rule
   expect broken_by(state => _ = state.shifts.update(0, it => { it.handover = none }), before: sold)
     == rule
+}
+
+// Voids the first line of Ana's statement, which is a sale of 60 seconds for 20 pesos.
+fn void_as(edit state: State, by: Str, cash_of: Str, seconds: Size = 60, price: Pesos = 20) {
+  state.edit_package("hours", hours => hours.take_back(seconds))
+  shift = shifts.add_cash(edit state, cash_of, -price)
+  void = Void { sale: 0, price, reason: "why", attendant: by, shift }
+  state.add_entry("ana", Entry {
+    at: clock.start_of(102),
+    package: "hours",
+    seconds,
+    event: :voided(void),
+  })
+}
+
+test "a void names who made it, matches its sale, and comes out of the right cash" {
+  var sold = ana_playing()
+  sell_for(edit sold, "jun")
+  expect broken_by(state => void_as(edit state, "jun", "jun"), before: sold) == ""
+  expect broken_by(state => void_as(edit state, "mia", "jun"), before: sold)
+    == "sales, voids and extensions are on record"
+  expect broken_by(state => void_as(edit state, "jun", "mia"), before: sold)
+    == "cash goes into the right open shift"
+
+  rule = "a void takes back just what its sale gave"
+  expect broken_by(state => void_as(edit state, "jun", "jun", seconds: 59), before: sold) == rule
+  expect broken_by(state => void_as(edit state, "jun", "jun", price: 21), before: sold) == rule
+  expect broken_by(state => state.edit_package("group", it => it.take_back(60)))
+    == "a group keeps its size"
 }

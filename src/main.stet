@@ -21,6 +21,7 @@ import ./shifts
 import ./staff
 import ./statements
 import ./state { database }
+import ./voids
 
 // Only a check-in charges (src/state.stet), and only the computers' own route makes one.
 claim never uses check_ins.check_in except [check_ins.receive]
@@ -32,6 +33,7 @@ fn add_routes(edit router: http.Router<Text>) {
   customers.add_routes(edit router)
   statements.add_routes(edit router)
   sales.add_routes(edit router)
+  voids.add_routes(edit router)
   shifts.add_routes(edit router)
   sales_report.add_routes(edit router)
   groups.add_routes(edit router)

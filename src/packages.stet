@@ -38,6 +38,12 @@ pub fn Package.left(self) -> Seconds { @bought - @held - @used }
 
 pub fn Package.add(edit self, seconds: Seconds) { @bought += seconds }
 
+pub fn Package.take_back(edit self, seconds: Seconds) {
+  require seconds <= @left()
+
+  @bought -= seconds
+}
+
 pub fn Package.hold(edit self, seconds: Seconds) {
   require seconds <= @left()
 
@@ -63,6 +69,9 @@ pub fn Package.is_spent(self, now: Minute) -> Bool {
 }
 
 pub fn Package.is_used_up(self) -> Bool { @kind is not :special(_, _) and @used == @bought }
+
+// A group is sold with at least a minute, so only a void leaves it with none.
+pub fn Package.is_voided_group(self) -> Bool { @kind is :group(_) and @bought == 0 }
 
 // What one minute at this seat takes from the balance.
 pub fn Package.cost(self, seat: Seat) -> Seconds {

@@ -55,7 +55,7 @@ fn page_of(state: State, accounts: Members, period: Period) -> Page<Line> {
 
   var lines = List<(ReportPlace, Line)>()
   for (key, entry) in entries.limit(limit + 1).to_list() {
-    lines.push((entry.report_place(key), till_lines.of_entry(state, accounts, key, entry)))
+    lines.push((entry.report_place(key), till_lines.of_entry(state, accounts, key)))
   }
 
   for (number, shift) in shifts.limit(limit + 1).to_list() {
@@ -79,8 +79,12 @@ fn totals_of(state: State, accounts: Members, period: Period) -> List<Total> {
   (start, end) = (period.start(), period.end())
   var totals = Map<Text, Total>()
   for row in state.entries.all_by(it => it.report_place).from(start).before(end) {
-    :bought(sale) = row.value().event else panic("the index has only sales")
-    total_for(edit totals, accounts, sale.attendant).sold += sale.price
+    match row.value().event {
+      :bought(sale) => total_for(edit totals, accounts, sale.attendant).sold += sale.price
+      :voided(void) =>
+        total_for(edit totals, accounts, state.shift(void.shift).attendant).voided += void.price
+      :extended(_) | :ran(_) => panic("the index has only sales and voids")
+    }
   }
 
   for row in state.shifts.all_by(it => it.report_place).from(start).before(end) {

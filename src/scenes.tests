@@ -54,12 +54,22 @@ pub fn Cafe.customer(self, name: Str) -> Text {
 }
 
 // Returns the new offer's id.
-pub fn Cafe.offer(self, terms: Str) -> Text {
-  @owner.post("/offers", `{"name":"Promo","price":20,"gives":` + terms + "}").text_at("id")
+pub fn Cafe.offer(self, terms: Str, price: Str = "20") -> Text {
+  @owner.post("/offers", `{"name":"Promo","price":` + price + `,"gives":` + terms + "}")
+    .text_at("id")
 }
 
-pub fn Cafe.try_sell(self, customer: Str, terms: Str) -> Reply {
-  @jun.post("/customers/{customer}/purchases", field("offer", @offer(terms)))
+pub fn Cafe.try_sell(self, customer: Str, terms: Str, price: Str = "20") -> Reply {
+  @jun.post("/customers/{customer}/purchases", field("offer", @offer(terms, price)))
+}
+
+// Returns the id of the sale.
+pub fn Cafe.sale(self, customer: Str, terms: Str, price: Str = "20") -> Text {
+  @try_sell(customer, terms, price).text_at("sale")
+}
+
+pub fn void(caller: TestClient, sale: Str) -> Reply {
+  caller.post("/sales/{sale}/void", field("reason", "Mistake"))
 }
 
 // Returns the id of the package that has the time.

@@ -5,8 +5,8 @@ import server/access_test { Customer }
 import server/request_search
 import server/scenarios { Reply, TestClient, move_clock, power_loss, start }
 import ./scenes {
-  Cafe, field, give_minutes, group, hand_over, hired, logged_in, ordinary, play, special, with_cafe,
-  with_server,
+  Cafe, field, give_minutes, group, hand_over, hired, logged_in, ordinary, play, special, void,
+  with_cafe, with_server,
 }
 
 with scenarios
@@ -124,7 +124,9 @@ fn set_up_shift(name: Str) -> Customer {
   _ = cafe.pause(ben)
   _ = cafe.resume(ben)
   _ = give_minutes(cafe.jun, ana, 1)
+  _ = void(cafe.jun, cafe.sale(ben, group(1)))
   _ = hand_over(cafe.jun, "60")
+  _ = cafe.sale(ben, ordinary(1))
   _ = pc.check_in()
   _ = pc.check_in()
   _ = owner.get("/reports/extensions?from=2027-03-01&through=2027-03-01")

@@ -42,7 +42,12 @@ pub spec fn keeps_the_books(before: State, after: State) -> Bool {
 }
 
 spec fn added_to(id: Text, entry: Entry) -> Int {
-  if entry.package == id and entry.event is not :ran(_) { entry.seconds } else { 0 }
+  if entry.package != id { return 0 }
+  match entry.event {
+    :bought(_) | :extended(_) => entry.seconds
+    :voided(_) => -entry.seconds
+    :ran(_) => 0
+  }
 }
 
 spec fn charged_to(id: Text, entry: Entry) -> Int {
@@ -356,7 +361,7 @@ pub spec fn gives_only_by_extensions(before: State, after: State) -> Bool {
       match entry.event {
         :bought(_) => after.packages.row(entry.package)?.kind is not some(:free)
         :extended(_) => entry.seconds % 60 == 0
-        :ran(_) => true
+        :ran(_) | :voided(_) => true
       }
     }
   }

@@ -101,7 +101,7 @@ pub data Entry { at: Moment, package: Text, seconds: Seconds, event: Event }
 // A customer, and the number of a line on their statement.
 pub type EntryKey = (Text, Int)
 
-pub type Event = bought(Sale) | extended(Extension) | ran(Run)
+pub type Event = bought(Sale) | extended(Extension) | ran(Run) | voided(Void)
 
 // A sale from before the till has no `shift`, and counts as handed over.
 pub data Sale { offer: Name, price: Pesos, attendant: Text, shift: Int? = none }
@@ -111,6 +111,10 @@ pub type Reason = Text
 
 // Time that an attendant gave for free.
 pub data Extension { reason: Reason, attendant: Text }
+
+// `sale` is the number of the sale's line, on the same statement. `attendant` made the void, and
+// the refund came out of `shift`, which may be someone else's.
+pub data Void { sale: Int, price: Pesos, reason: Reason, attendant: Text, shift: Int }
 
 // Minutes in a row at one computer.
 pub data Run { computer: Text, minutes: Window, outcome: Outcome }
@@ -126,8 +130,12 @@ pub fn Entry.report_place(self, key: EntryKey) -> ReportPlace { (@at, 0, key.0, 
 
 pub fn Handover.report_place(self, shift: Int) -> ReportPlace { (@at, 1, "", shift) }
 
-// The owner's reports read the statements themselves, through these indexes.
-pub data EntryIndexes { extended_at: store.Index<Moment>, report_place: store.Index<ReportPlace> }
+// The owner's reports read the statements themselves, through the first two of these.
+pub data EntryIndexes {
+  extended_at: store.Index<Moment>,
+  report_place: store.Index<ReportPlace>,
+  voided_sale: store.Index<EntryKey>,
+}
 
 EntryIndexes is store.Indexes<(Text, Int), Entry> {
   fn add_keys(edit self, key: (Text, Int), entry: Entry) {
@@ -135,6 +143,10 @@ EntryIndexes is store.Indexes<(Text, Int), Entry> {
       :bought(_) => @report_place.add(entry.report_place(key))
       :extended(_) => @extended_at.add(entry.at)
       :ran(_) => {}
+      :voided(void) => {
+        @report_place.add(entry.report_place(key))
+        @voided_sale.add_unique((key.0, void.sale))
+      }
     }
   }
 }
@@ -210,6 +222,11 @@ pub fn State.customer(self, id: Str) -> Customer {
   @customers.get(id) else panic("a customer is never removed")
 }
 
+// For a key that came from an index or a void.
+pub fn State.entry(self, key: EntryKey) -> Entry {
+  @entries.get(key) else panic("a statement's line is never removed")
+}
+
 // For a number that came from a sale or a void.
 pub fn State.shift(self, number: Int) -> Shift {
   @shifts.get(number) else panic("a shift is never removed")
@@ -275,7 +292,7 @@ pub State is saved_state.Stored {
     tx.guard_rule("time that's held awaits a check-in", invariants.held_adds_up(before, after))
 
     kept_credits = tx.keeps_rule(
-      "sales and extensions are on record",
+      "sales, voids and extensions are on record",
       invariants.credits_are_recorded(before, after, tx.user_id, tx.now),
     )
     proved require kept_credits
@@ -285,6 +302,12 @@ pub State is saved_state.Stored {
       invariants.interruptions_are_recorded(before, after, tx.user_id, tx.now),
     )
     proved require kept_interruptions
+
+    kept_voids = tx.keeps_rule(
+      "a void takes back just what its sale gave",
+      invariants.voids_match_sales(before, after),
+    )
+    proved require kept_voids
 
     kept_cash =
       tx.keeps_rule("cash goes into the right open shift", invariants.cash_is_open(before, after))

@@ -17,7 +17,7 @@ pub fn add_routes(edit router: http.Router<Text>) {
 
 data Paging is http.Query { cursor: Text = "", limit: PageSize = 50 }
 
-type What = bought | extended | charged | returned
+type What = bought | voided | extended | charged | returned
 
 // `seconds` is what the line added to the package, took from it or returned to it.
 data Line {
@@ -61,6 +61,17 @@ fn line_for(state: State, key: EntryKey, entry: Entry) -> Line {
       offer: sale.offer,
       price: sale.price,
       attendant_id: sale.attendant,
+    }
+    :voided(void) => Line {
+      at,
+      what: :voided,
+      package,
+      kind,
+      seconds,
+      sale: sale_ids.of((key.0, void.sale)),
+      price: void.price,
+      reason: void.reason,
+      attendant_id: void.attendant,
     }
     :extended(extension) => Line {
       at,

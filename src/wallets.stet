@@ -1,4 +1,4 @@
-// Puts packages into customers' wallets.
+// Puts packages into customers' wallets, and takes them out.
 import error
 import server/saved_state { Tx }
 import ./clock { Minute }
@@ -54,6 +54,13 @@ spec fn is_finished(state: State, id: Str) -> Bool {
   state.packages.row(id) is some(package) and match package.kind {
     :special(_, window) => window.closes <= state.minute
     else => package.used == package.bought
+  }
+}
+
+// Takes a package out of every wallet that has it.
+pub fn withdraw(edit state: State, package_id: Str) {
+  for holder in state.customers.all_with_key(it => it.package, package_id).keys() {
+    _ = state.customers.update(holder, customer => customer.wallet.retain(id => id != package_id))
   }
 }
 
