@@ -13,7 +13,11 @@ import ./packages { Rate, Seat, Tier }
 import ./sales
 import ./screens
 import ./seating
-import ./state { Computer, Customer, GroupTerms, Offer, OrdinaryTerms, SpecialTerms, State, Terms }
+import ./staff
+import ./state {
+  Computer, Customer, EntryKey, GroupTerms, Offer, OrdinaryTerms, SpecialTerms, State, Terms,
+}
+import ./voids
 
 type Who = Int where 0 <= it <= 2
 type Which = Int where 0 <= it <= 3
@@ -37,6 +41,7 @@ type Step =
   | buy_special(Who, Tier, Few, Few)
   | buy_long_special(Who, Tier, Few, Few)  // It ends ten minutes later, so it's never too late.
   | buy_group(Who, Tier, Few)
+  | void(Who, Bool)  // their newest sale that still stands, or else their oldest
   | extend(Who, Few)
   | join(Who, Bool)
   | leave(Who, Bool)
@@ -70,7 +75,8 @@ fn Pc.obey(edit self, until: Int?) {
 // which the last reply sent there gave to the customer who's still at it. They're written off if
 // there's a silence after `heard_at`, its last check-in that wasn't held up.
 data Tab { told_until: Int? = none, owed: List<Int> = [], heard_at: Int = 0 }
-data Special { customer: Text, tier: Tier, opens: Int, closes: Int }
+data Sold { key: EntryKey, package: Text, gives: Terms }
+data Special { package: Text, customer: Text, tier: Tier, opens: Int, closes: Int }
 data Charge { customer: Text, computer: Text, minute: Int, package: Text }
 
 data Room {
@@ -87,13 +93,15 @@ data Room {
   last_check_in: [Int; 4] = [0; 4],
   // The minute since which a computer's customer has been waiting for it to check in.
   waits: [Int?; 4] = [none, none, none, none],
+  sales: List<Sold> = [],  // that haven't been voided
   specials: List<Special> = [],
   groups: List<(Text, Int)> = [],  // with the minutes bought
 }
 
 // Makes a change as a route does, and returns none if it was refused.
 fn Room.change<T: Owned>(edit self, make: fn(edit State, edit Tx) -> T fails error.Error) -> T? {
-  var after = copy @state, tx = saved_state.fake_tx("jun", Moment.from_seconds(@now))
+  var after = copy @state
+  var tx = saved_state.fake_tx("owner", Moment.from_seconds(@now), staff.owner_role)
   for _ in 0..@ids_made { _ = tx.new_id() }
   meter.catch_up(edit after, @now / 60)
   @expect_short_waits(after)
@@ -303,10 +311,42 @@ fn Room.cut_power(edit self, at: Which) {
 
 fn Room.sell(edit self, who: Who, gives: Terms) -> Text? {
   @ids_made += 1
-  @change((state, tx) => {
+  package = try @change((state, tx) => {
     state.offers.put("offer", Offer { name: "Promo", price: 20, gives })
     sales.sell(edit state, edit tx, "c{who}", "offer")
   })
+
+  @sales.push(Sold { key: ("c{who}", @state.entries.count_under("c{who}") - 1), package, gives })
+  package
+}
+
+// A void is refused just if its sale is in use, and otherwise takes back what the sale gave.
+fn Room.void(edit self, who: Who, is_newest: Bool) {
+  own = @sales.filter(it => it.key.0 == "c{who}")
+  Sold { key, package, gives } = (if is_newest { own.last() } else { own.first() }) else return
+  var before = copy @state
+  meter.catch_up(edit before, @now / 60)
+  left = before.package(package).left()
+  is_drawn_on = @charges.any(it => it.package == package)
+    or before.holds.all().values().any(it => it.package == package)
+  (seconds, is_in_use) = match gives {
+    :ordinary(terms) => (terms.minutes * 60, left < terms.minutes * 60)
+    :group(terms) => (terms.minutes * 60, is_drawn_on)
+    :special(_) => (0, is_drawn_on)
+  }
+
+  expect @try_void(key) != is_in_use
+  if is_in_use { return }
+  expect not @try_void(key) and @state.package(package).left() == left - seconds
+  @sales.retain(it => it.key != key)
+  @specials.retain(it => it.package != package)
+  for edit group in @groups {
+    if group.0 == package { group.1 = 0 }
+  }
+}
+
+fn Room.try_void(edit self, key: EntryKey) -> Bool {
+  @change((state, tx) => voids.void_sale(edit state, tx, key, "why")) is not none
 }
 
 // The special is `length` minutes long, and ends in `left`.
@@ -314,8 +354,8 @@ fn Room.buy_special(edit self, who: Who, tier: Tier, length: Int, left: Int) {
   closes = (@now / 60 + left) * 60
   opens = closes - length * 60
   terms = SpecialTerms { tier, opens: local_time(opens), closes: local_time(closes) }
-  if @sell(who, :special(terms)) is not none {
-    @specials.push(Special { customer: "c{who}", tier, opens, closes })
+  if @sell(who, :special(terms)) is some(package) {
+    @specials.push(Special { package, customer: "c{who}", tier, opens, closes })
   }
 }
 
@@ -371,6 +411,7 @@ fn Room.take_step(edit self, step: Step) {
         is some(id) {
       @groups.push((id, n * 3))
     }
+    :void(who, is_newest) => @void(who, is_newest)
     :extend(who, minutes) => {
       @ids_made += 1
       _ = @change((state, tx) => extensions.extend(edit state, edit tx, "c{who}", minutes, "why"))
@@ -517,6 +558,46 @@ test "however friends come and go, a group pays for every whole minute at an unl
         :join(is_newest) => room.take_step(:join(who, is_newest))
         :leave_all => room.leave_all(who)
         :buy(tier) => room.take_step(:buy_group(who, tier, 1))
+      }
+    }
+  }
+
+  room.play(1)
+  for (_, _, minute), uncharged in room.usable { expect uncharged < 60 or minute == room.now / 60 }
+}
+
+type Deal = nothing | top_up(Few) | special | group | extend | void_all
+type Deals = List<[Deal; 3]> where it.size <= 30
+
+// The same, for customers who are sold time. All that can be is voided just before each minute.
+test "however sales are voided and made again, every whole minute at an unlocked screen is paid for" (
+  rounds: Deals,
+) {
+  set_time_limit(120s)
+  var room = empty_room()
+  for who in 0..3 {
+    for step in [Step.top_up(who, 5), :seat(who, who)] { room.take_step(step) }
+  }
+
+  // The deals begin just before the first minute that could be charged.
+  room.play(1)
+  room.wait(10)
+  for round in 0..rounds.size + 8 {
+    room.wait(10)
+    for who in 0..3 {
+      if round % 2 == 0 { room.check_in(who) }
+      deal: Deal = if round < rounds.size { rounds[round][who] } else { :nothing }
+      match deal {
+        :nothing => {}
+        :top_up(minutes) => room.take_step(:top_up(who, minutes))
+        :special => room.take_step(:buy_long_special(who, :gaming, 5, 1))
+        :group => room.take_step(:buy_group(who, :gaming, 1))
+        :extend => room.take_step(:extend(who, 1))
+        :void_all => {}
+      }
+
+      if deal is :void_all or room.now % 60 == 50 {
+        for _ in 0..room.sales.size { room.void(who, true) }
       }
     }
   }
