@@ -1,7 +1,7 @@
 import server/scenarios { move_clock, power_loss, start }
 import ./scenes {
   field, give_minutes, hand_over, hand_over_for, hired, open_in, ordinary, parts, rows, skip_to,
-  totals_in, with_cafe,
+  totals_in, void, with_cafe,
 }
 
 with scenarios
@@ -82,5 +82,30 @@ test "every page has the totals and the open cash, by name whatever its case" {
     _ = hand_over(cafe.jun, "20")
     expect rows(cafe.sales_on(2, "&cursor={first.text_at("next")}"), "lines", ["what"])
       == ["handover"]
+  })
+}
+
+test "lines of the same moment are each on one page" {
+  with_cafe(cafe => {
+    customers = ["Ana", "Ben"].map(name => cafe.customer(name))
+
+    // The store's time stands still through a small step back.
+    move_clock(-30s)
+    for customer in customers {
+      _ = void(cafe.jun, cafe.sale(customer, ordinary(60)))
+      _ = hand_over(cafe.jun, if customer == customers[0] { "1" } else { "2" })
+    }
+
+    whole = cafe.sales_on(1)
+    expect Set.of(rows(whole, "lines", ["at"])).size == 1
+    var page = cafe.sales_on(1, "&limit=1")
+    for at in 0..6 {
+      expect page.json_at("lines.0") == whole.json_at("lines.{at}")
+      if at < 5 {
+        page = cafe.sales_on(1, "&limit=1&cursor={page.text_at("next")}")
+      }
+    }
+
+    expect not page.contains(`"next"`)
   })
 }

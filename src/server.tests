@@ -5,8 +5,8 @@ import server/access_test { Customer }
 import server/request_search
 import server/scenarios { Reply, TestClient, move_clock, power_loss, start }
 import ./scenes {
-  Cafe, field, give_minutes, group, hand_over, hired, logged_in, ordinary, play, special, void,
-  with_cafe, with_server,
+  Cafe, field, give_minutes, group, hand_over, hired, logged_in, open_in, ordinary, rows, totals_in,
+  play, special, void, with_cafe, with_server,
 }
 
 with scenarios
@@ -77,6 +77,45 @@ fn top_up_or_extend(cafe: Cafe, customer: Str, offer: Str, at: Int) -> Reply {
   jun = cafe.jun.with_header("idempotency-key", "key-{at}")
   if at == 1 { return give_minutes(jun, customer, 5) }
   jun.post("/customers/{customer}/purchases", field("offer", offer))
+}
+
+test "when two void a sale as its seller hands over, it's refunded once and the cash adds up" {
+  with_cafe(cafe => {
+    ana = cafe.customer("Ana")
+    sales = [0, 1].map(_ => cafe.sale(ana, ordinary(60)))
+    replies = simulate(only: [], () => tasks.map_index(3, at => match at {
+      0 => void(cafe.jun, sales[0])
+      1 => void(cafe.owner, sales[0])
+      else => hand_over(cafe.jun, "20")
+    }))
+
+    expect replies[..2].count(reply => reply.status() == 201) == 1
+    expect cafe.balance(ana) == [0, 0, 3600]
+    cash = [replies[2].json_at("expected")] + open_in(cafe.sales_on(1))
+    expect cash == ["20.00"] or cash == ["40.00", "owner -20.00"]
+  })
+}
+
+test "whatever fails, a void or a handover that's sent again counts once" {
+  with_cafe(cafe => {
+    sale = cafe.sale(cafe.customer("Ana"), ordinary(60))
+    _ = simulate(() => tasks.map_index(2, at => void_or_hand_over(cafe, sale, at)))
+    for at in 0..2 { expect void_or_hand_over(cafe, sale, at).status() == 201 }
+
+    power_loss()
+    start([])
+    report = cafe.sales_on(1)
+    expect rows(report, "lines", ["what"]).sorted() == ["handover", "sale", "void"]
+    expect totals_in(report) == ["jun 20.00 20.00 0.00 0.00", "owner 0.00 0.00 5.00 5.00"]
+  })
+}
+
+fn void_or_hand_over(cafe: Cafe, sale: Str, at: Int) -> Reply {
+  if at == 0 {
+    return void(cafe.jun.with_header("idempotency-key", "void"), sale)
+  }
+
+  hand_over(cafe.owner.with_header("idempotency-key", "handover"), "5")
 }
 
 test "whatever fails during a check-in, its minute is charged once or returned" {
