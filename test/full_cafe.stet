@@ -103,11 +103,25 @@ fn main() {
     _ = call(owner, "POST", "/customers/{customer}/pause", "\{}")
   }
 
+  // The first customer's last group is the one that links them to the second.
+  statement = json.parse(owner.get("/customers/{customers[0]}/statement").text())
+  bought = statement.at("lines").items().filter_map(line => line.at("sale").as_text())
+  reason = json.object().put("reason", "ñ".repeat(500)).finish()
+  _ = call(owner, "POST", "/sales/{bought[0]}/void", reason)
+  _ = call(owner, "POST", "/handovers", `{"counted":10000000}`)
+
   _ = exec.stop(server, :kill, 0s)
   server = start()
   report = json.parse(owner.get("/reports/extensions?from=0000-01-01&through=9999-12-31").text())
   if report.at("interruptions").item(0).at("count").int() != computers {
     panic("an interruption is lost")
+  }
+
+  sales =
+    json.parse(owner.get("/reports/sales?from=0000-01-01&through=9999-12-31&limit=200").text())
+  expected = (computers * (own_groups + 1) - 1) * 100
+  if sales.at("totals").item(0).at("difference").float() != F64(10_000_000 - expected) {
+    panic("the till doesn't add up")
   }
 
   last = json.parse(owner.get("/customers/{customers[computers - 1]}").text())
