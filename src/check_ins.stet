@@ -81,6 +81,16 @@ pub fn answer(
     }
   }
 
+  // Any charge is for minutes between the computer's last check-in and this one.
+  claim if succeeds and is_in_contact(old state) {
+    charges_nothing(old state, state)
+      or ((old state).computers.row(name)?.contact is some(last)
+        and last.boot_id == boot_id
+        and last.minute < state.minute
+        and state.computers.row(name)?.contact == Contact { minute: state.minute, boot_id }
+        and bills_only(old state, state, name, last.minute, state.minute))
+  }
+
   // A whole minute that the computer hasn't counted may be one that the service's clock skipped.
   if now - sent_at >= 1m and state.computers.get(name)?.contact is not none {
     meter.lose_contact(edit state, name)

@@ -71,6 +71,7 @@ pub fn join(edit state: State, id: Str, customer: Str) {
   claim if succeeds and not is_in(old state, id, customer) { pays_what_it_can(state, id, customer) }
   claim draws_only_unpaid(old state, state, customer)
   claim charges_nothing(old state, state), keeps_the_books(old state, state)
+  claim if specs.is_priced(old state) { specs.is_priced(state) }
 
   // Anyone with room in their wallet may join while the group has any time that isn't used.
   claim if state.packages.row(id) is some(group)
@@ -92,6 +93,7 @@ pub fn join(edit state: State, id: Str, customer: Str) {
   }
 
   wallets.admit(edit state, customer, id)
+  prove if specs.holds_are_fair(old state) { specs.holds_are_fair(state) }
   meter.draw_unpaid(edit state, customer, id)
 }
 

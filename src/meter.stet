@@ -329,6 +329,7 @@ pub fn draw_unpaid(edit state: State, customer: Str, package: Str) {
 
 // A special that has just been sold takes over the customer's held minutes that it covers.
 pub fn apply_special(edit state: State, customer: Str, special: Str) {
+  proved require state.customers.row(customer) is some(found) and found.wallet.has(special)
   claim sells_nothing(old state, state), specs.moves_nobody(old state, state)
   claim keeps_the_books(old state, state), identical(state.entries, (old state).entries)
   claim if groups_are_whole(old state) and groups_hold_whole_minutes(old state) {

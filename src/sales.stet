@@ -7,6 +7,7 @@ import server/saved_state { Tx }
 import server/verbs { Verbs }
 import ./clock
 import ./meter
+import ./packages { Package }
 import ./sale_ids
 import ./shifts
 import ./specs {
@@ -14,7 +15,7 @@ import ./specs {
   charges_nothing, keeps_own_time, moves_nobody, wallets_have_packages,
 }
 import ./staff { Attendant }
-import ./state { Entry, Sale, SpecialTerms, State }
+import ./state { Entry, Sale, SpecialTerms, State, Terms }
 import ./views { PackageView }
 import ./wallets
 
@@ -39,13 +40,20 @@ fn record_purchase(caller: Attendant, request: Request, id: Str, purchase: Purch
 // Returns the id of the package that has the time.
 pub fn sell(edit state: State, edit tx: Tx, customer: Str, offer_id: Str) -> Text {
   // The sale is the next line of the buyer's statement, with the name and price on the price list.
+  // It goes into the seller's open shift.
   claim if succeeds {
-    state.entries.row((customer, (old state).entries.count_in(:under(customer)))) is some(entry)
+    Int.of((old state).entries.count_in(:under(customer))) is some(line)
+      and (old state).entries.row((customer, line)) is none
+      and state.entries.differs_only_at((old state).entries, (customer, line))
+      and state.entries.row((customer, line)) is some(entry)
+      and entry.at == (old tx).now
       and entry.package == result
       and entry.event is :bought(sold)
       and (old state).offers.row(offer_id) is some(listed)
       and sold.offer == listed.name
       and sold.price == listed.price
+      and sold.attendant == (old tx).user_id
+      and specs.changes_only_open(old state, state, sold.shift, sold.attendant)
   }
 
   // A group package starts out with just the minutes that are on the price list.
@@ -92,17 +100,7 @@ pub fn sell(edit state: State, edit tx: Tx, customer: Str, offer_id: Str) -> Tex
       }
   }
 
-  // No package changes its kind, and no group its size.
-  claim if succeeds {
-    every id: Text {
-      if (old state).packages.row(id) is some(was) {
-        state.packages.row(id) is some(now)
-          and now.kind == was.kind
-          and (was.kind is not :group(_) or now.bought == was.bought)
-      }
-    }
-  }
-
+  claim if succeeds { keeps_kinds_and_sizes(old state, state) }
   claim if succeeds { keeps_own_time(old state, state) }
   claim if succeeds and is_sound(old state) { wallets_have_packages(state) }
   claim if succeeds and is_sound(old state) { holds_are_fair(state) }
@@ -110,25 +108,80 @@ pub fn sell(edit state: State, edit tx: Tx, customer: Str, offer_id: Str) -> Tex
   claim if succeeds and is_sound(old state) { groups_pay_by_the_minute(state) }
 
   offer = error.found(state.offers.get(offer_id))
-  (package, minutes) = match offer.gives {
-    :ordinary(terms) =>
-      (wallets.running_balance(edit state, edit tx, customer, :ordinary), Int(terms.minutes))
-    :group(terms) =>
-      (wallets.open_package(edit state, edit tx, customer, :group(terms.tier)), Int(terms.minutes))
-    :special(terms) => (open_special(edit state, edit tx, customer, terms), 0)
-  }
-
+  package = package_for(edit state, edit tx, customer, offer.gives)
   shift = shifts.add_cash(edit state, tx.user_id, offer.price)
   sale = Sale { offer: offer.name, price: offer.price, attendant: tx.user_id, shift }
   wallets.credit(edit state, customer, Entry {
     at: tx.now,
     package,
-    seconds: minutes * 60,
+    seconds: minutes_of(offer.gives) * 60,
     event: :bought(sale),
   })
 
+  prove keeps_the_books(old state, state)
+  prove moves_nobody(old state, state)
+  prove keeps_kinds_and_sizes(old state, state)
+  prove keeps_own_time(old state, state)
+  prove if is_sound(old state) { wallets_have_packages(state) }
+  prove if is_sound(old state) { holds_are_fair(state) }
+  prove if is_sound(old state) { groups_are_whole(state) }
+  prove if is_sound(old state) { groups_pay_by_the_minute(state) }
   meter.draw_unpaid(edit state, customer, package)
   package
+}
+
+fn minutes_of(gives: Terms) -> Int {
+  match gives {
+    :ordinary(terms) => terms.minutes
+    :group(terms) => terms.minutes
+    :special(_) => 0
+  }
+}
+
+// Returns the id of the package in the customer's wallet that the sale's time is to go into.
+fn package_for(edit state: State, edit tx: Tx, customer: Str, gives: Terms) -> Text {
+  claim identical(tx.now, (old tx).now), tx.user_id == (old tx).user_id
+  claim if succeeds {
+    identical(state.entries, (old state).entries)
+      and state.customers.row(customer) is some(buyer)
+      and buyer.wallet.has(result)
+      and state.packages.row(result) is some(package)
+      and package.bought == ((old state).packages.row(result)?.bought else 0)
+      and match gives {
+        :ordinary(_) => package.kind is :ordinary and identical(state.holds, (old state).holds)
+        :group(terms) => package == Package(:group(terms.tier))
+          and (old state).packages.row(result) is none
+          and identical(state.holds, (old state).holds)
+        :special(_) => package.kind is :special(_, _)
+      }
+  }
+
+  claim if succeeds {
+    keeps_the_books(old state, state) and charges_nothing(old state, state)
+  }
+
+  claim if succeeds { moves_nobody(old state, state) }
+  claim if succeeds { keeps_kinds_and_sizes(old state, state) }
+  claim if succeeds { keeps_own_time(old state, state) }
+  claim if succeeds and is_sound(old state) { wallets_have_packages(state) }
+  claim if succeeds and is_sound(old state) { specs.is_priced(state) }
+
+  match gives {
+    :ordinary(_) => wallets.running_balance(edit state, edit tx, customer, :ordinary)
+    :group(terms) => wallets.open_package(edit state, edit tx, customer, :group(terms.tier))
+    :special(terms) => open_special(edit state, edit tx, customer, terms)
+  }
+}
+
+// No package has changed its kind, and no group its size.
+spec fn keeps_kinds_and_sizes(before: State, after: State) -> Bool {
+  every id: Text {
+    if before.packages.row(id) is some(was) {
+      after.packages.row(id) is some(now)
+        and now.kind == was.kind
+        and (was.kind is not :group(_) or now.bought == was.bought)
+    }
+  }
 }
 
 fn open_special(edit state: State, edit tx: Tx, customer: Str, terms: SpecialTerms) -> Text {

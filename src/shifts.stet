@@ -30,6 +30,22 @@ fn record_handover(caller: Attendant, request: Request, new: NewHandover) -> Res
 
 // Returns the number of the shift, which may have nothing in it.
 pub fn end_shift(edit state: State, tx: Tx, attendant: Str, counted: Counted) -> Int {
+  // It's the attendant's open shift, with all its cash, or else a new one with none.
+  claim state.shifts.row(result) is some(shift)
+    and shift.attendant == attendant
+    and shift.handover == Handover { at: tx.now, by: tx.user_id, counted }
+    and shift.expected == ((old state).shifts.row(result)?.expected else 0)
+    and (old state).shifts.row(result)?.handover is none
+
+  // Nothing of theirs is left open, and nobody else's cash changes.
+  claim every other: Int {
+    if state.shifts.row(other) is some(shift) and shift.attendant == attendant {
+      shift.handover is not none
+    }
+  }
+
+  claim state.shifts.differs_only_at((old state).shifts, result)
+
   number = open_shift(edit state, attendant)
   handover = Handover { at: tx.now, by: tx.user_id, counted }
   _ = state.shifts.update(number, shift => { shift.handover = handover })

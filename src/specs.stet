@@ -29,9 +29,10 @@ pub spec fn sells_nothing(before: State, after: State) -> Bool {
 
 spec fn is_run(entry: Entry?) -> Bool { entry?.event is some(:ran(_)) }
 
-// Each package's three totals have moved by as much as its lines and its held minutes.
+// Each package's three totals have moved by as much as its lines and its held minutes, and each
+// shift's cash by as much as its sales and voids.
 pub spec fn keeps_the_books(before: State, after: State) -> Bool {
-  every id: Text {
+  keeps_the_cash(before, after) and every id: Text {
     after.entries.sum_change(before.entries, entry => added_to(id, entry))
         == (after.packages.row(id)?.bought else 0) - (before.packages.row(id)?.bought else 0)
       and after.entries.sum_change(before.entries, entry => charged_to(id, entry))
@@ -60,6 +61,49 @@ spec fn charged_to(id: Text, entry: Entry) -> Int {
 
 spec fn held_from(id: Text, hold: Hold) -> Int {
   if hold.package == id { hold.seconds } else { 0 }
+}
+
+// ## The till
+
+spec fn keeps_the_cash(before: State, after: State) -> Bool {
+  every shift: Int {
+    after.entries.sum_change(before.entries, entry => centavos_in(shift, entry))
+      == expected_centavos(after, shift) - expected_centavos(before, shift)
+  }
+}
+
+spec fn expected_centavos(state: State, shift: Int) -> Int {
+  number = Int.of(shift) else return 0
+  state.shifts.row(number)?.expected.units else 0
+}
+
+spec fn centavos_in(shift: Int, entry: Entry) -> Int {
+  match entry.event {
+    :bought(sale) if sale.shift is some(number) and number == shift => sale.price.units
+    :voided(void) if void.shift == shift => -void.price.units
+    else => 0
+  }
+}
+
+// No shift has changed but this one, which is the attendant's, and is open as before or else new.
+pub spec fn changes_only_open(before: State, after: State, shift: Int?, attendant: Str) -> Bool {
+  shift is some(given)
+    and Int.of(given) is some(number)
+    and after.shifts.differs_only_at(before.shifts, number)
+    and after.shifts.row(number) is some(now)
+    and now.attendant == attendant
+    and now.handover is none
+    and if before.shifts.row(number) is some(was) {
+      was.attendant == attendant and was.handover is none
+    } else {
+      true
+    }
+}
+
+pub spec fn is_voided(state: State, package: Str) -> Bool {
+  any key: (Text, Int) {
+    state.entries.row(key) is some(entry) and entry.event is :voided(_) and entry.package == package
+  }
 }
 
 // ## Check-ins
@@ -147,16 +191,13 @@ pub spec fn draws_nothing(before: State, after: State) -> Bool {
   }
 }
 
-// Everyone is where they were, and each held minute was held already, if by another package.
+// Everyone is where they were, and the same minutes are held, if by other packages.
 pub spec fn moves_nobody(before: State, after: State) -> Bool {
   identical(after.computers, before.computers)
     and after.minute == before.minute
     and every key: (Text, Minute) {
-      if after.holds.row(key) is some(hold) {
-        before.holds.row(key) is some(was)
-          and was.customer == hold.customer
-          and was.seat == hold.seat
-      }
+      after.holds.row(key)?.customer == before.holds.row(key)?.customer
+        and after.holds.row(key)?.seat == before.holds.row(key)?.seat
     }
 }
 
@@ -254,15 +295,15 @@ pub spec fn is_drawn_for(state: State, name: Str, minute: Minute) -> Bool {
   }
 }
 
-// No wallet has lost a special that hasn't ended, or ordinary hours or free time that aren't used
-// up.
+// No wallet has lost a special that hasn't ended or been voided, or ordinary hours or free time
+// that aren't used up.
 pub spec fn keeps_own_time(before: State, after: State) -> Bool {
   every name: Text {
     if before.customers.row(name) is some(was) {
       after.customers.row(name) is some(now) and every id in was.wallet {
         if before.packages.row(id) is not none and after.packages.row(id) is some(package) {
           now.wallet.has(id) or match package.kind {
-            :special(_, window) => window.closes <= after.minute
+            :special(_, window) => window.closes <= after.minute or is_voided(after, id)
             :group(_) => true
             :free | :ordinary => package.used == package.bought
           }

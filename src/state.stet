@@ -35,6 +35,10 @@ pub data CustomerIndexes { name: store.Index<Text>, package: store.Index<Text> }
 
 CustomerIndexes is store.Indexes<Text, Customer> {
   fn add_keys(edit self, _id: Text, customer: Customer) {
+    claim every id: Text {
+      @package.has(id) == ((old @package).has(id) or customer.wallet.has(id))
+    }
+
     @name.add(unicode.name_key(customer.name))
     for id in customer.wallet { @package.add(id) }
   }

@@ -4,6 +4,7 @@ import json { Json }
 import server/http { Created, Reply, Request, Response }
 import server/saved_state { Tx }
 import server/verbs { Verbs }
+import ./clock { Minute }
 import ./meter
 import ./sale_ids
 import ./shifts
@@ -11,6 +12,7 @@ import ./staff { Attendant }
 import ./state { Entry, EntryKey, Reason, Sale, State, Void }
 import ./till_lines
 import ./wallets
+import ./specs
 
 // Attendants may void their own sales for this long.
 const grace = 10m
@@ -30,6 +32,41 @@ fn record_void(caller: Attendant, request: Request, id: Str, new: NewVoid) -> Re
 
 // Returns the key of the void's own line.
 pub fn void_sale(edit state: State, tx: Tx, key: EntryKey, reason: Reason) -> EntryKey {
+  claim if fails { identical(state, old state) }
+  claim succeeds
+    == (may_void(old state, tx, key) and not has_void(old state, key) and is_unused(old state, key))
+  claim if succeeds { has_void(state, key) }
+
+  // Just the time that the sale gave goes, and none of it was used or unconfirmed.
+  claim if succeeds {
+    (old state).entries.row(key) is some(entry)
+      and (old state).packages.row(entry.package) is some(was)
+      and state.packages.row(entry.package) is some(now)
+      and now.bought == was.bought - entry.seconds
+      and now.used == was.used
+      and now.held == was.held
+      and state.packages.differs_only_at((old state).packages, entry.package)
+  }
+
+  // A group or a special is then in nobody's wallet.
+  claim if succeeds
+      and (old state).entries.row(key) is some(entry)
+      and state.packages.row(entry.package)?.kind is some(:group(_) | :special(_, _)) {
+    every name: Text {
+      if state.customers.row(name) is some(customer) { not customer.wallet.has(entry.package) }
+    }
+  }
+
+  // Nobody is interrupted.
+  claim identical(state.computers, (old state).computers), identical(state.holds, (old state).holds)
+  claim identical(state.interruptions, (old state).interruptions)
+
+  claim if succeeds { specs.charges_nothing(old state, state) }
+  claim if succeeds { specs.keeps_the_books(old state, state) }
+  claim if succeeds { specs.keeps_own_time(old state, state) }
+  claim if succeeds and specs.is_sound(old state) { specs.wallets_have_packages(state) }
+  claim if succeeds and specs.is_sound(old state) { specs.holds_are_fair(state) }
+
   (buyer, number) = key
   sold = error.found(state.entries.get(key))
   :bought(sale) = sold.event else fail error.not_found()
@@ -49,7 +86,7 @@ pub fn void_sale(edit state: State, tx: Tx, key: EntryKey, reason: Reason) -> En
 
   // A top-up's package is shared with the buyer's other top-ups, so it stays.
   state.edit_package(sold.package, package => package.take_back(sold.seconds))
-  if state.package(sold.package).kind is not :ordinary {
+  if state.package(sold.package).kind is :group(_) | :special(_, _) {
     wallets.withdraw(edit state, sold.package)
   }
 
@@ -67,18 +104,76 @@ fn is_handed_over(state: State, sale: Sale) -> Bool {
 
 fn is_in_use(state: State, buyer: Str, sold: Entry) -> Bool {
   package = state.package(sold.package)
+  match package.kind {
+    :ordinary | :free => package.left() < sold.seconds
+    :group(_) if package.bought != sold.seconds => panic("a group has just its one sale's minutes")
+    :group(_) => package.held + package.used > 0
 
-  // A group has just one sale, so this finds any minute that's charged to it or held from it.
-  if package.kind is not :special(_, _) { return package.left() < sold.seconds }
+    // A special has no balance to show its use, and pays only for its buyer.
+    :special(_, _) => is_held(state, sold.package) or is_charged(state, buyer, sold.package)
+  }
+}
 
-  // A special has no balance to show its use, and pays only for its buyer.
-  if state.holds.all().values().any(hold => hold.package == sold.package) { return true }
-  for row in state.entries.all().under(buyer) {
+fn is_held(state: State, package: Str) -> Bool {
+  claim result == has_held_minute(state, package)
+
+  state.holds.all().values().any(hold => hold.package == package)
+}
+
+fn is_charged(state: State, customer: Str, package: Str) -> Bool {
+  claim result == has_charged_minute(state, customer, package)
+
+  for row in state.entries.all().under(customer) {
     entry = row.value()
-    if entry.package == sold.package and entry.event is :ran(run) and run.outcome is :charged {
+    if entry.package == package and entry.event is :ran(run) and run.outcome is :charged {
       return true
     }
   }
 
   false
+}
+
+// It's a sale, and the caller is the owner, or sold it under ten minutes ago and still has its
+// cash.
+spec fn may_void(state: State, tx: Tx, key: EntryKey) -> Bool {
+  state.entries.row(key) is some(entry)
+    and entry.event is :bought(sale)
+    and (tx.role >= 1
+      or (sale.attendant == tx.user_id
+        and tx.now - entry.at < 10m
+        and sale.shift is some(number)
+        and state.shifts.row(number)?.handover is none))
+}
+
+spec fn has_void(state: State, key: EntryKey) -> Bool {
+  any other: EntryKey {
+    state.entries.row(other)?.event is some(:voided(void))
+      and other.0 == key.0
+      and void.sale == key.1
+  }
+}
+
+spec fn is_unused(state: State, key: EntryKey) -> Bool {
+  state.entries.row(key) is some(entry)
+    and state.packages.row(entry.package) is some(package)
+    and match package.kind {
+      :ordinary | :free => package.used + package.held + entry.seconds <= package.bought
+      :group(_) => package.used == 0 and package.held == 0
+      :special(_, _) => not has_held_minute(state, entry.package)
+        and not has_charged_minute(state, key.0, entry.package)
+    }
+}
+
+spec fn has_held_minute(state: State, package: Str) -> Bool {
+  any key: (Text, Minute) { state.holds.row(key)?.package == package }
+}
+
+spec fn has_charged_minute(state: State, customer: Str, package: Str) -> Bool {
+  any key: EntryKey {
+    key.0 == customer
+      and state.entries.row(key) is some(entry)
+      and entry.package == package
+      and entry.event is :ran(run)
+      and run.outcome is :charged
+  }
 }

@@ -59,8 +59,30 @@ spec fn is_finished(state: State, id: Str) -> Bool {
 
 // Takes a package out of every wallet that has it.
 pub fn withdraw(edit state: State, package_id: Str) {
-  for holder in state.customers.all_with_key(it => it.package, package_id).keys() {
+  claim identical(state, State { ..old state, customers: state.customers })
+  claim every name: Text { has_lost(old state, state, name, package_id) }
+  claim if wallets_have_packages(old state) { wallets_have_packages(state) }
+  claim if holds_are_fair(old state) { holds_are_fair(state) }
+
+  holders = state.customers.all_with_key(it => it.package, package_id).keys()
+  for done, holder in holders {
+    invariant every name: Text {
+      if holders[..done].has(name) {
+        has_lost(old state, state, name, package_id)
+      } else {
+        state.customers.row(name) == (old state).customers.row(name)
+      }
+    }
+
     _ = state.customers.update(holder, customer => customer.wallet.retain(id => id != package_id))
+  }
+}
+
+// The customer's wallet is without this package, and otherwise has just what it had.
+spec fn has_lost(before: State, after: State, name: Str, package_id: Str) -> Bool {
+  was = before.customers.row(name) else return after.customers.row(name) is none
+  after.customers.row(name) is some(now) and every id: Text {
+    now.wallet.has(id) == (id != package_id and was.wallet.has(id))
   }
 }
 
