@@ -2,7 +2,8 @@
 
 An HTTP service that runs down the prepaid computer time of an internet cafe's customers. It decides
 which package pays for each minute, predicts when each screen should lock, returns unconfirmed time
-after a blackout, and reports attendants' free extensions and interruptions to the owner.
+after a blackout, keeps each attendant's cash, and reports sales, free extensions and interruptions
+to the owner.
 
 As a clock minute starts, it's drawn for each unlocked screen from the first of these that can pay:
 a special, a group package, free time, ordinary hours. It's **unconfirmed** until the computer
@@ -35,9 +36,9 @@ call $PC POST /check-in '{"boot_id":"b1","unlocked_until":null}'
 
 ## Routes
 Staff send the token from `POST /login`, and a computer sends its key, as `Authorization: Bearer`.
-Give a sale or an extension an `Idempotency-Key` header, so that a retry doesn't count twice. Replies
-have times in UTC, while offers' hours and reports' dates are Philippine time. A list that has `next`
-goes on at `?cursor=NEXT`.
+Give a sale, a void, a handover or an extension an `Idempotency-Key` header, so that a retry doesn't
+count twice. Replies have times in UTC, while offers' hours and reports' dates are Philippine time. A
+list that has `next` goes on at `?cursor=NEXT`.
 
 | Attendants and the owner | Body or query |
 |-|-|
@@ -46,8 +47,10 @@ goes on at `?cursor=NEXT`.
 | `GET /computers` | Every seat, with its `status` and `locks_at` |
 | `POST /customers`, `GET /customers` | `name`; `?name=` finds the names that start so |
 | `GET /customers/:id` | Their packages and their computer |
-| `GET /customers/:id/statement` | What was bought, extended, charged and returned |
-| `POST /customers/:id/purchases` | `offer`. The reply is the package, whose id a group is joined by |
+| `GET /customers/:id/statement` | What was bought, voided, extended, charged and returned |
+| `POST /customers/:id/purchases` | `offer`. The reply is the package, whose id a group is joined by, and the `sale`'s id |
+| `POST /sales/:id/void` | `reason`. Takes back the sale's time and refunds its price. The reply is its line in the sales report |
+| `POST /handovers` | `counted`, in pesos. Ends the caller's shift, or that of the `attendant` whose id the owner gives. The reply is its line in the sales report |
 | `POST /customers/:id/extensions` | `minutes`, `reason` |
 | `PUT`, `DELETE /customers/:id/seat` | `computer`, to seat or move them |
 | `POST /customers/:id/pause`, `POST /customers/:id/resume` | |
@@ -60,6 +63,11 @@ goes on at `?cursor=NEXT`.
 | `PUT`, `DELETE /computers/:name` | `tier`, which is `standard` or `gaming`, and optionally `rate`, the seconds of ordinary hours that a minute takes. A name has lower-case letters, digits and dashes |
 | `POST /computers/:name/key` | Replaces the computer's key, and shows it once |
 | `GET /reports/extensions` | `?from=2027-03-01&through=2027-03-31`. It has `totals`, a page of `extensions`, and `interruptions`, each with its `attendant` and `count` |
+| `GET /reports/sales` | The same dates. It has a page of `lines`, oldest first, each `attendant`'s `totals` (`sold`, `voided`, `counted`, `difference`), and `open`, the cash that's `expected` of each and isn't handed over |
+
+A line of the sales report has `at`, `what`, `attendant` (whose cash it is) and `by` (who did it). A
+`sale` or a `void` also has `sale`, `customer`, `offer` and `price`, and a `void` has its `reason`. A
+`handover` has `expected`, `counted` and `difference`.
 
 An offer `gives` one of these:
 
@@ -96,22 +104,24 @@ checked for it.
   computer's name and words from the request is only tested.
 - **Specials (2).** After every change, no minute is held from a balance if a special in the
   customer's wallet covers it, even one that was just sold. A wallet loses a special only once it
-  has ended. A special is sold for the seats and all of the hours on the price list, and only with
-  ten whole minutes to come, or all of its hours. That it's refused no sooner is only tested.
-- **Groups (3).** A group starts with the minutes on the price list, and no route changes its size.
-  It pays minute for minute, and never has more used and held than was bought. Anyone with under 20
-  packages may join until it's used up. No part of a minute is stranded, and as a minute starts it's
-  held at every screen that was told to stay unlocked, if even one last minute can pay. That the
-  screen is told so is only tested.
-- **Joining and leaving (7).** Joining or buying a group leaves no minute unpaid that the group could
-  pay for, if it's unconfirmed and the friend's screen is on record as unlocked since its start. It
-  draws for no other minute, and leaving changes only that friend's wallet. That check-ins keep that
-  record right, and that no whole minute gets through some other way, are only tested.
+  has ended or been voided. A special is sold for the seats and all of the hours on the price list,
+  and only with ten whole minutes to come, or all of its hours. That it's refused no sooner is only
+  tested.
+- **Groups (3).** A group starts with the minutes on the price list, and no route changes its size,
+  except to void all of one that's unused. It pays minute for minute, and never has more used and held
+  than was bought. Anyone with under 20 packages may join until it's used up or voided. No part of a
+  minute is stranded, and as a minute starts it's held at every screen that was told to stay unlocked,
+  if even one last minute can pay. That the screen is told so is only tested.
+- **Minutes that start unpaid (7).** A sale, an extension or joining a group leaves no minute unpaid
+  that its package could pay for, if it's unconfirmed and the customer's screen is on record as
+  unlocked since its start. It draws for no other minute, and leaving a group changes only that
+  friend's wallet. That check-ins keep that record right, and that no whole minute gets through some
+  other way, are only tested.
 - **Waits (8).** Before a route sees the data, everyone whose wait for a computer began ten minutes
   ago is paused, and no route leaves one waiting longer. When a wait begins, and that nothing but a
   resume ends the pause, are only tested.
 - **Top-ups.** A top-up adds just the minutes on the price list to ordinary hours in the buyer's
-  wallet. No route takes ordinary hours or free time out of a wallet until they're used up.
+  wallet. No route takes ordinary hours or free time out of a wallet until they're used up or voided.
 - **Prices.** A minute is drawn from the customer's own wallet, at its package's price for that seat.
   The choice of package follows the order at the top of this page. On every route, each balance moves
   by just as much as its lines on statements and its held minutes. That the meter keeps to that order
@@ -129,31 +139,46 @@ checked for it.
   time left, and leaves them none. On every route, an interruption names who made it and when, and is
   never changed or removed. Counting them for the report is only tested, and so is that nothing else
   records one or lets a reply count twice.
+- **Voids (10).** A void succeeds just if the caller may make it, and the sale is neither voided nor
+  in use. It takes just the sale's seconds from the sale's package, changes no used or unconfirmed
+  time, interrupts nobody, and leaves a group or a special in no wallet. A special's charges are
+  looked for on its buyer's statement. That they're all there, that nobody joins a voided group
+  afterwards, and finding a sale from its id are only tested.
+- **Cash (11, 12).** A sale is for the price on the price list. On every route, each new sale and void
+  goes into the right person's open shift, and a shift's `expected` moves by just those prices. A
+  handover closes all that its attendant had open, and nobody else's. A sale, a void or a handover names
+  who made it and when, and is never changed or removed, and nor is a shift that's handed over. Who may
+  hand over for whom, and all of the sales report, are only tested.
 
 **Checked on every change,** which is refused if it would break one
-- The twelve rules in src/invariants.stet, which guard much of the above a second time.
+- The sixteen rules in src/invariants.stet, which guard much of the above a second time.
 - A customer has one seat, and no minute held at two.
+- A sale has at most one void, and a member of staff at most one open shift.
 
 **Only tested,** besides what's named above
 - Generated evenings hold every charge against a separate record of the room, through power cuts,
-  lost replies, check-ins that are held up, moves, repriced and removed computers, and a clock that's
-  set back or ahead. Nobody pays for a minute at a locked screen, or twice for one. Every whole minute
-  that's played and confirmed is paid for, if the screen had been unlocked for that customer and they
-  had time to spare. Screens lock when predicted, and a group can be used to its very last minute.
+  lost replies, check-ins that are held up, moves, voids, repriced and removed computers, and a clock
+  that's set back or ahead. Nobody pays for a minute at a locked screen, or twice for one. Every whole
+  minute that's played and confirmed is paid for, if the screen had been unlocked for that customer and
+  they had time to spare. Screens lock when predicted, and a group can be used to its very last minute.
   A wait for a computer ends after just ten minutes.
 - Friends who come and go pay for every whole minute at an unlocked screen. The report's interruptions
   agree with a separate record of the computers' replies.
+- The sales report's pages, totals and open cash agree with a plain list of generated sales, voids and
+  handovers, through restarts and a clock that jumps. A sale from before the till is in it too.
 - A prediction counts friends' friends, and leaves out those whose computers are off.
 - What replies show, who may call each route, quotas, and crashes and retries.
 
 **Not prevented**
 - Only whole minutes are charged, and nothing limits how many part-minutes a customer gets. The report
   counts those that come from pauses, moves and unseatings. It doesn't count those of a friend who's
-  out of a group for long enough that their screen locks in every minute.
+  out of a group for long enough that their screen locks in every minute. Those that come from voiding
+  and reselling show only as voids in the sales report.
 - A screen stays unlocked until it hears otherwise. So if friends drain a group while one's check-ins
   are lost, that friend gets up to two whole minutes more than the group had.
 - A minute that nothing could pay for stays free if time then comes back to the group, as when a friend
-  is paused, and keeps the screen unlocked.
+  is paused, and keeps the screen unlocked. So it does if the customer is then sold a special that
+  opens as the next minute starts.
 - A minute that starts while the reply that unlocks a screen is on its way is charged.
 - A predicted lock supposes that a computer which is yet to be told to unlock checks in before the
   next minute starts. If it unlocks later, that minute is free and the prediction slips.
