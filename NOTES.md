@@ -3,14 +3,17 @@
 ## Open questions for the owner
 Each question has the answer that the service gives today.
 
-- **How old is a sale after the clock is set back?** Its age goes by the service's clock. So its seller
-  may void it until that clock is ten minutes past the sale's time, unless it's handed over or in use.
+- **Can a refill be voided once the friends have played?** Yes, like a top-up: so long as the group
+  has as many seconds left as the refill added. Someone who joined by buying it stays in the group.
+- **What does voiding a refilled group's first sale do?** It takes back just that sale's minutes, and
+  the friends keep the refill's. It gets `in_use` once the group has a minute charged or unconfirmed,
+  however much is left.
 
 ## Rules that must always hold
 1. Nobody is charged past the last check-in before a power cut.
 2. Ordinary hours never run down while a valid special covers the seat.
-3. A group package gives out exactly the minutes bought, however many friends join or leave. One
-   that's voided gives out none.
+3. A group package gives out exactly the minutes bought, refills included, however many friends join
+   or leave. It gives out none for a sale that's voided.
 4. Nobody is charged for a minute that they couldn't use, or twice for the same minute.
 5. The screen locks when the service said it would, unless something has changed since.
 6. Every free extension is in the owner's report, under the attendant who gave it.
@@ -24,6 +27,8 @@ Each question has the answer that the service gives today.
 11. Every sale and void is in exactly one handover, or else in the report's `open`, to the centavo.
     Sales from before the till count as handed over.
 12. No sale, void or handover is ever changed or removed, and each is in the owner's report once.
+13. A refill adds exactly the offer's minutes to that group, and to no other package.
+14. A refill that's refused changes nothing.
 
 ## Other rules
 - Only whole clock minutes are charged, so the seconds after a screen unlocks, and before a pause, a
@@ -47,11 +52,20 @@ Each question has the answer that the service gives today.
 - Time for gaming seats is good on standard ones, and free time is good on any. Of a customer's
   groups, those for standard seats pay first, and then the one that they joined first.
 - Any attendant may add a friend to a group, and no statement or report says who did.
+- Any customer may refill a group, and one who isn't in it joins by buying. The group keeps its id, its
+  friends and its turn to pay. Predicted locks change at once, screens hear at their next check-in,
+  and nobody is paused, resumed or interrupted.
+- A group that's used up can be refilled, for the friends whom looking it up still shows, and others
+  may then join. A friend drops out of a used-up group when they next get a new package.
+- A refill's refusals come in this order: 404 for an unknown customer, offer or group, or another kind
+  of package; `wrong_offer`, unless the offer gives a group of just the same tier; `voided`;
+  `balance_too_large`; and `too_many_packages`, unless the buyer has the group already.
 - If a group has fewer minutes than friends playing, they go by the order of the computers' names.
   A friend who leaves partway through a minute keeps that minute.
 - If a minute starts at a customer's unlocked screen with nothing to pay for it, and they buy, are
   given or join a package that can pay before their computer is told to lock, the minute is drawn for
   then, in the usual order. It stays free after a pause, a move, or a check-in that comes after its end.
+  A refill does this for all of the group's friends, oldest minute first.
 - A special is for all of the window that's open at the sale, or else the next one, so it also pays
   for minutes in it that are still unconfirmed. It isn't sold to someone who has a special for those
   seats and for all the hours that remain. Otherwise it's refused as `too_late` in the last ten
@@ -70,10 +84,13 @@ Each question has the answer that the service gives today.
 - Attendants may void their own sales that are under ten minutes old and not handed over, and the
   owner may void any. Refusals come in this order: 400 for a bad body, 404, 403, `already_voided`,
   `in_use`.
-- A top-up is in use if its package has fewer seconds left than it added. A group or a special is in
-  use if a minute is charged to it or unconfirmed on it. Returned minutes don't count.
-- A voided group or special leaves every wallet. The group can still be looked up, with no time and no
-  friends, and joining it gets `voided`.
+- A sale's age goes by the service's clock, even if that's set back. So its seller's ten minutes last
+  until that clock is ten minutes past the sale's time.
+- A top-up or a refill is in use if its package has fewer seconds left than it added. A special, or a
+  group's first sale, is in use if a minute is charged to its package or unconfirmed on it. Returned
+  minutes don't count.
+- A group is voided once all of its sales are. A voided group or special leaves every wallet. The group
+  can still be looked up, with no time and no friends, and joining it gets `voided`.
 - A void changes predicted locks at once, and screens hear at their next check-in. It isn't an
   interruption.
 - A sale goes into its seller's cash. A void comes out of the seller's if the sale isn't handed over,
