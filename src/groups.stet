@@ -50,8 +50,14 @@ fn remove_friend(caller: Attendant, request: Request, id: Str, customer: Str) ->
 }
 
 // Any other package is for its buyer alone.
-fn check_is_group(state: State, id: Str) {
+pub fn check_is_group(state: State, id: Str) {
   if error.found(state.packages.get(id)).kind is not :group(_) { fail error.not_found() }
+}
+
+pub fn check_is_not_voided(state: State, id: Str) {
+  if state.package(id).is_voided_group() {
+    fail error.conflict("The package has been voided.", code: "voided")
+  }
 }
 
 spec fn is_in(state: State, id: Str, customer: Str) -> Bool {
@@ -84,10 +90,7 @@ pub fn join(edit state: State, id: Str, customer: Str) {
 
   check_is_group(state, id)
   if error.found(state.customers.get(customer)).wallet.has(id) { return }
-  if state.package(id).is_voided_group() {
-    fail error.conflict("The package has been voided.", code: "voided")
-  }
-
+  check_is_not_voided(state, id)
   if state.package(id).is_spent(state.minute) {
     fail error.conflict("The package has been used up.", code: "used_up")
   }

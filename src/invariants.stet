@@ -70,11 +70,23 @@ pub fn specials_take_over(before: State, after: State) -> Bool {
   })
 }
 
-// Only a void shrinks a group, and it takes all of one that nobody has used.
+// Only a refill grows a group, and never one that's voided. Only a void shrinks a group, and it
+// takes all of one that nobody has used.
 pub fn groups_keep_their_size(before: State, after: State) -> Bool {
-  after.packages.all_changes(before.packages, (_, was, now) => {
-    not (was is some(group) and group.kind is :group(_) and now?.bought != group.bought)
-      or (was?.used == 0 and now?.bought == 0)
+  after.packages.all_changes(before.packages, (id, was, now) => {
+    group = was else return true
+    size = now?.bought else return false
+    if group.kind is not :group(_) or size == group.bought { return true }
+    if size < group.bought { return group.used == 0 and size == 0 }
+    is_unexplained = after.entries.all_changes(before.entries, (_, _, line) => {
+      not (line is some(entry)
+        and entry.package == id
+        and entry.event is :bought(sale)
+        and sale.is_refill
+        and entry.seconds == size - group.bought)
+    })
+
+    group.bought > 0 and not is_unexplained
   })
 }
 

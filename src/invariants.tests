@@ -229,3 +229,27 @@ test "a void names who made it, matches its sale, and comes out of the right cas
   expect broken_by(state => state.edit_package("group", it => it.take_back(60)))
     == "a group keeps its size"
 }
+
+// Jun sells Ana a minute for 20 pesos, and her group grows by these seconds.
+fn refill_by(edit state: State, seconds: Size, is_refill: Bool = true) {
+  state.edit_package("group", group => group.add(seconds))
+  shift = shifts.add_cash(edit state, "jun", 20)
+  sale = Sale { offer: "Promo", price: 20, attendant: "jun", shift, is_refill }
+  state.add_entry("ana", Entry {
+    at: clock.start_of(102),
+    package: "group",
+    seconds: 60,
+    event: :bought(sale),
+  })
+}
+
+test "a group grows by just a refill's minutes, and never once it's voided" {
+  rule = "a group keeps its size"
+  expect broken_by(state => refill_by(edit state, 60)) == ""
+  expect broken_by(state => refill_by(edit state, 120)) == rule
+  expect broken_by(state => refill_by(edit state, 60, is_refill: false)) == rule
+
+  var voided = ana_playing()
+  voided.packages.put("group", Package(:group(:standard)))
+  expect broken_by(state => refill_by(edit state, 60), before: voided) == rule
+}

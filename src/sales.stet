@@ -6,6 +6,7 @@ import server/http { Created, Reply, Request, Response }
 import server/saved_state { Tx }
 import server/verbs { Verbs }
 import ./clock
+import ./groups
 import ./meter
 import ./packages { Package }
 import ./sale_ids
@@ -15,7 +16,7 @@ import ./specs {
   charges_nothing, keeps_own_time, moves_nobody, wallets_have_packages,
 }
 import ./staff { Attendant }
-import ./state { Entry, Sale, SpecialTerms, State, Terms }
+import ./state { Entry, Offer, Sale, SpecialTerms, State, Terms }
 import ./views { PackageView }
 import ./wallets
 
@@ -26,13 +27,19 @@ pub fn add_routes(edit router: http.Router<Text>) {
   router.write("POST /customers/:id/purchases", record_purchase)
 }
 
-data Purchase is Json { offer: Text }
+data Purchase is Json { offer: Text, group: Text? }
 data Receipt is Json { package: Flat<PackageView>, sale: Text }
 
 fn record_purchase(caller: Attendant, request: Request, id: Str, purchase: Purchase) -> Response {
   meter.write(request, caller, (state, tx) => {
     sale = sale_ids.of((id, state.entries.count_under(id)))
-    package = sell(edit state, edit tx, id, purchase.offer)
+    package = if purchase.group is some(group) {
+      refill(edit state, tx, id, purchase.offer, group)
+      group
+    } else {
+      sell(edit state, edit tx, id, purchase.offer)
+    }
+
     Created(Receipt { package: Flat(views.package(state, package)), sale }).respond()
   })
 }
@@ -109,14 +116,7 @@ pub fn sell(edit state: State, edit tx: Tx, customer: Str, offer_id: Str) -> Tex
 
   offer = error.found(state.offers.get(offer_id))
   package = package_for(edit state, edit tx, customer, offer.gives)
-  shift = shifts.add_cash(edit state, tx.user_id, offer.price)
-  sale = Sale { offer: offer.name, price: offer.price, attendant: tx.user_id, shift }
-  wallets.credit(edit state, customer, Entry {
-    at: tx.now,
-    package,
-    seconds: minutes_of(offer.gives) * 60,
-    event: :bought(sale),
-  })
+  ring_up(edit state, tx, customer, offer, package)
 
   prove keeps_the_books(old state, state)
   prove moves_nobody(old state, state)
@@ -128,6 +128,42 @@ pub fn sell(edit state: State, edit tx: Tx, customer: Str, offer_id: Str) -> Tex
   prove if is_sound(old state) { groups_pay_by_the_minute(state) }
   meter.draw_unpaid(edit state, customer, package)
   package
+}
+
+// Sells more minutes for a group. A buyer who isn't in it joins it.
+pub fn refill(edit state: State, tx: Tx, customer: Str, offer_id: Str, group: Str) {
+  is_friend = error.found(state.customers.get(customer)).wallet.has(group)
+  offer = error.found(state.offers.get(offer_id))
+  groups.check_is_group(state, group)
+  if not (offer.gives is :group(terms) and state.package(group).kind == :group(terms.tier)) {
+    fail error.conflict("The offer isn't a group for the same seats.", code: "wrong_offer")
+  }
+
+  groups.check_is_not_voided(state, group)
+  wallets.check_balance(state.package(group), minutes_of(offer.gives) * 60)
+  if not is_friend { wallets.admit(edit state, customer, group) }
+  ring_up(edit state, tx, customer, offer, group, is_refill: true)
+  meter.draw_unpaid(edit state, customer, group)
+}
+
+// Puts the offer's time in the package, its price in the seller's cash, and the sale on the buyer's
+// statement.
+fn ring_up(
+  edit state: State,
+  tx: Tx,
+  customer: Str,
+  offer: Offer,
+  package: Str,
+  is_refill: Bool = false,
+) {
+  shift = shifts.add_cash(edit state, tx.user_id, offer.price)
+  sale = Sale { offer: offer.name, price: offer.price, attendant: tx.user_id, shift, is_refill }
+  wallets.credit(edit state, customer, Entry {
+    at: tx.now,
+    package,
+    seconds: minutes_of(offer.gives) * 60,
+    event: :bought(sale),
+  })
 }
 
 fn minutes_of(gives: Terms) -> Int {

@@ -77,6 +77,29 @@ pub fn Cafe.sell(self, customer: Str, terms: Str) -> Text {
   @try_sell(customer, terms).text_at("id")
 }
 
+pub fn refill_with(seller: TestClient, customer: Str, package: Str, offer: Str) -> Reply {
+  body = json.object().put("offer", offer).put("group", package).finish()
+  seller.post("/customers/{customer}/purchases", body)
+}
+
+pub fn Cafe.refill(self, customer: Str, package: Str, terms: Str) -> Reply {
+  refill_with(@jun, customer, package, @offer(terms))
+}
+
+pub fn refusal(reply: Reply) -> Text { "{reply.status()} {reply.text_at("error")}" }
+
+// The names of a group's friends, in order.
+pub fn Cafe.friends(self, package: Str) -> List<Text> {
+  rows(@jun.get("/groups/{package}"), "friends", ["name"]).sorted()
+}
+
+// The seconds that a group has bought, has used, has unconfirmed and has left.
+pub fn Cafe.group_seconds(self, package: Str) -> Text { seconds_in(@jun.get("/groups/{package}")) }
+
+pub fn seconds_in(package: Reply) -> Text {
+  parts(package, ["bought", "used", "unconfirmed", "left"], "seconds.")
+}
+
 pub fn Cafe.show(self, customer: Str) -> Reply { @jun.get("/customers/{customer}") }
 
 pub fn Cafe.join(self, package: Str, customer: Str) -> Reply {

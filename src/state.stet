@@ -107,8 +107,15 @@ pub type EntryKey = (Text, Int)
 
 pub type Event = bought(Sale) | extended(Extension) | ran(Run) | voided(Void)
 
-// A sale from before the till has no `shift`, and counts as handed over.
-pub data Sale { offer: Name, price: Pesos, attendant: Text, shift: Int? = none }
+// A sale from before the till has no `shift`, and counts as handed over. A refill is a sale into a
+// group that was there already.
+pub data Sale {
+  offer: Name,
+  price: Pesos,
+  attendant: Text,
+  shift: Int? = none,
+  is_refill: Bool = false,
+}
 
 pub type Reason = Text
   where it.char_count() <= 500 and not unicode.trim(it).is_empty(), "must be 1 to 500 characters"

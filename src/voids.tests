@@ -1,12 +1,10 @@
 import server/scenarios { move_clock }
 import ./scenes {
-  field, give_minutes, group, hand_over, hired, open_in, ordinary, parts, play_to, rows, skip_to,
-  special, time_at, totals_in, void, with_cafe,
+  field, give_minutes, group, hand_over, hired, open_in, ordinary, parts, play_to, refusal, rows,
+  skip_to, special, time_at, totals_in, void, with_cafe,
 }
 
 with scenarios
-
-fn refusal(reply: scenarios.Reply) -> Text { "{reply.status()} {reply.text_at("error")}" }
 
 test "a void takes back a top-up's time, once, and only if that much is left" {
   with_cafe(cafe => {

@@ -2,7 +2,7 @@
 import error
 import server/saved_state { Tx }
 import ./clock { Minute }
-import ./packages { Kind, Package }
+import ./packages { Kind, Package, Seconds }
 import ./specs { has_special, holds_are_fair, is_sound, wallets_have_packages }
 import ./state { Entry, State }
 
@@ -133,12 +133,15 @@ pub fn running_balance(edit state: State, edit tx: Tx, customer_id: Str, kind: K
   open_package(edit state, edit tx, customer_id, kind)
 }
 
-// Adds the entry's seconds to its package, and the entry to the customer's statement.
-pub fn credit(edit state: State, customer_id: Str, take entry: Entry) {
-  if state.package(entry.package).left() > max_balance - entry.seconds {
+pub fn check_balance(package: Package, added: Seconds) {
+  if package.left() > max_balance - added {
     fail error.conflict("The balance is too large.", code: "balance_too_large")
   }
+}
 
+// Adds the entry's seconds to its package, and the entry to the customer's statement.
+pub fn credit(edit state: State, customer_id: Str, take entry: Entry) {
+  check_balance(state.package(entry.package), entry.seconds)
   state.edit_package(entry.package, package => package.add(entry.seconds))
   state.add_entry(customer_id, entry)
 }

@@ -1,0 +1,225 @@
+// Buying more minutes for a group, through the real server.
+import server/scenarios { power_loss, start }
+import ./scenes {
+  Cafe, Pc, group, open_in, ordinary, parts, play_to, refill_with, refusal, rows, seconds_in,
+  skip_to, special, time_at, totals_in, void, with_cafe,
+}
+
+with scenarios
+
+data Barkada { id: Text, sale: Text, ana: Text, ben: Text, pcs: List<Pc> }
+
+// Ana is sold a group for 50 pesos, Ben joins it, and both are seated.
+fn two_playing(cafe: Cafe, minutes: Int) -> Barkada {
+  pcs = ["pc-1", "pc-2"].map(name => cafe.pc(name))
+  (ana, ben) = (cafe.customer("Ana"), cafe.customer("Ben"))
+  sold = cafe.try_sell(ana, group(minutes), "50")
+  _ = cafe.join(sold.text_at("id"), ben)
+  _ = cafe.seat(ana, "pc-1")
+  _ = cafe.seat(ben, "pc-2")
+  Barkada { id: sold.text_at("id"), sale: sold.text_at("sale"), ana, ben, pcs }
+}
+
+fn floor(cafe: Cafe, column: Str) -> List<Text> {
+  rows(cafe.jun.get("/computers"), "computers", [column])
+}
+
+// The id, seconds and price of each sale on a customer's statement.
+fn bought_by(cafe: Cafe, customer: Str) -> List<Text> {
+  statement = cafe.jun.get("/customers/{customer}/statement")
+  var sales = List<Text>()
+  for at, what in rows(statement, "lines", ["what"]) {
+    if what == "bought" {
+      sales.push(parts(statement, ["sale", "seconds", "price"], "lines.{at}."))
+    }
+  }
+
+  sales
+}
+
+// The sales report, and these customers' packages and statements.
+fn books(cafe: Cafe, customers: [Text]) -> List<Text> {
+  [cafe.sales_on(1).body]
+    + customers.map(id => cafe.show(id).body + cafe.jun.get("/customers/{id}/statement").body)
+}
+
+test "a refill puts off every friend's lock, and a buyer who isn't in the group joins it" {
+  with_cafe(cafe => {
+    var barkada = two_playing(cafe, 60)
+    play_to(edit barkada.pcs, 10, 10)
+    expect floor(cafe, "locks_at") == [time_at(31), time_at(31)]
+
+    is_friend = each(true, false)
+    buyer = if is_friend { barkada.ben } else { cafe.customer("Cy") }
+    reply = cafe.refill(buyer, barkada.id, group(60))
+    expect reply.status() == 201 and reply.text_at("id") == barkada.id
+    expect seconds_in(reply) == "7200 1080 120 6000"
+    expect cafe.friends(barkada.id).join(" ") == if is_friend { "Ana Ben" } else { "Ana Ben Cy" }
+    for id in [barkada.ana, barkada.ben, buyer] {
+      expect cafe.show(id).int_at("packages.size") == 1
+    }
+
+    expect floor(cafe, "locks_at") == [time_at(61), time_at(61)]
+
+    play_to(edit barkada.pcs, 60, 59)
+    expect barkada.pcs.all(pc => pc.is_unlocked())
+    skip_to(61)
+    expect not barkada.pcs.any(pc => pc.is_unlocked())
+    play_to(edit barkada.pcs, 61, 5)
+    expect cafe.group_seconds(barkada.id) == "7200 7200 0 0"
+    report = cafe.owner.get("/reports/extensions?from=2027-03-01&through=2027-03-01")
+    expect report.json_at("interruptions") == "[]"
+  })
+}
+
+test "a refill is one sale, on its buyer's statement and in the till, through retries and a restart" {
+  with_cafe(cafe => {
+    var barkada = two_playing(cafe, 60)
+    play_to(edit barkada.pcs, 10, 10)
+    (jun, hour) = (cafe.jun.with_header("idempotency-key", "refill"), cafe.offer(group(60), "50"))
+    reply = refill_with(jun, barkada.ben, barkada.id, hour)
+    for _ in 0..2 {
+      expect refill_with(jun, barkada.ben, barkada.id, hour).body == reply.body
+      expect cafe.group_seconds(barkada.id) == "7200 1080 120 6000"
+      expect bought_by(cafe, barkada.ben) == ["{reply.text_at("sale")} 3600 50.00"]
+      expect bought_by(cafe, barkada.ana) == ["{barkada.sale} 3600 50.00"]
+
+      report = cafe.sales_on(1)
+      expect rows(report, "lines", ["what", "customer.name"]) == ["sale Ana", "sale Ben"]
+      expect totals_in(report) == ["jun 100.00 0.00 0.00 0.00"]
+        and open_in(report) == ["jun 100.00"]
+      power_loss()
+      start([])
+    }
+  })
+}
+
+test "refilling a group that's used up unlocks its friends' screens, and lets others join" {
+  with_cafe(cafe => {
+    var barkada = two_playing(cafe, 4)
+    cy = cafe.customer("Cy")
+    play_to(edit barkada.pcs, 3)
+    expect not barkada.pcs.any(pc => pc.is_unlocked())
+    play_to(edit barkada.pcs, 5)
+    expect refusal(cafe.join(barkada.id, cy)) == "409 used_up"
+
+    play_to(edit barkada.pcs, 5, 10)
+    expect seconds_in(cafe.refill(barkada.ana, barkada.id, group(60))) == "3840 240 0 3600"
+    skip_to(5, 25)
+    for edit pc in barkada.pcs {
+      expect pc.check_in().text_at("locks_at") == time_at(36)
+      expect pc.is_unlocked()
+    }
+
+    expect cafe.join(barkada.id, cy).status() == 200
+  })
+}
+
+test "a friend who has dropped out of a used-up group isn't brought back by another's refill" {
+  with_cafe(cafe => {
+    var barkada = two_playing(cafe, 2)
+    play_to(edit barkada.pcs, 2, 10)
+    _ = cafe.sell(barkada.ben, ordinary(60))
+    expect cafe.friends(barkada.id) == ["Ana"]
+    _ = cafe.refill(barkada.ana, barkada.id, group(60))
+    expect cafe.friends(barkada.id) == ["Ana"]
+    _ = cafe.refill(barkada.ben, barkada.id, group(60))
+    expect cafe.friends(barkada.id) == ["Ana", "Ben"]
+  })
+}
+
+test "a refilled group keeps its turn to pay, even if it was used up" {
+  with_cafe(cafe => {
+    var pcs = [cafe.pc("pc-1")]
+    ana = cafe.customer("Ana")
+    (minutes, second_seconds) = each((60, "3600 0 0 3600"), (5, "3600 300 0 3300"))
+    (first, second) = (cafe.sell(ana, group(minutes)), cafe.sell(ana, group(60)))
+    _ = cafe.seat(ana, "pc-1")
+    play_to(edit pcs, 10, 10)
+    expect floor(cafe, "locks_at") == [time_at(minutes + 61)]
+    _ = cafe.refill(ana, first, group(60))
+    expect floor(cafe, "locks_at") == [time_at(minutes + 121)]
+
+    play_to(edit pcs, 11, 5)
+    expect floor(cafe, "paid_by") == [first] and cafe.group_seconds(second) == second_seconds
+  })
+}
+
+test "a refill after a power cut resumes nobody" {
+  with_cafe(cafe => {
+    var barkada = two_playing(cafe, 60)
+    play_to(edit barkada.pcs, 10, 10)
+    _ = cafe.refill(barkada.ben, barkada.id, group(60))
+    play_to(edit barkada.pcs, 10, 45)
+    skip_to(13)
+    expect cafe.group_seconds(barkada.id) == "7200 1080 0 6120"
+    expect floor(cafe, "status") == ["paused", "paused"]
+
+    expect seconds_in(cafe.refill(barkada.ben, barkada.id, group(60))) == "10800 1080 0 9720"
+    expect floor(cafe, "status") == ["paused", "paused"]
+  })
+}
+
+test "a refill needs a group that isn't voided and an offer of its tier, or it changes nothing" {
+  with_cafe(cafe => {
+    (ana, ben, cy) = (cafe.customer("Ana"), cafe.customer("Ben"), cafe.customer("Cy"))
+    (standard, gaming) = (cafe.sell(ana, group(60)), cafe.sell(ben, group(60, "gaming")))
+    (hour, night) = (cafe.sell(ana, ordinary(60)), cafe.sell(ana, special("22:00", "06:00")))
+    mistake = cafe.try_sell(cy, group(60))
+    _ = void(cafe.jun, mistake.text_at("sale"))
+    voided = mistake.text_at("id")
+    before = books(cafe, [ana, ben, cy])
+
+    others: List<Text> = [ordinary(60), special("22:00", "06:00"), group(60, "gaming")]
+    for terms in others + [group(60)] {
+      for id in [hour, night, "nothing", ""] { expect cafe.refill(ana, id, terms).status() == 404 }
+      for id in [standard, voided] { expect cafe.refill("nobody", id, terms).status() == 404 }
+    }
+
+    for id in [standard, voided] {
+      expect refill_with(cafe.jun, ana, id, "nothing").status() == 404
+      for terms in others {
+        expect refusal(cafe.refill(ana, id, terms)) == "409 wrong_offer"
+      }
+    }
+
+    for buyer in [ana, ben, cy] {
+      expect refusal(cafe.refill(buyer, gaming, group(60))) == "409 wrong_offer"
+      expect refusal(cafe.refill(buyer, voided, group(60))) == "409 voided"
+    }
+
+    expect books(cafe, [ana, ben, cy]) == before
+  })
+}
+
+test "a refill keeps to the quotas, and a friend needs no room for another package" {
+  with_cafe(cafe => {
+    (ana, ben, cy) = (cafe.customer("Ana"), cafe.customer("Ben"), cafe.customer("Cy"))
+    own = List.filled_by(20, _ => cafe.sell(ana, group(100_000)))
+    for _ in 0..9 {
+      expect cafe.refill(ana, own[0], group(100_000)).status() == 201
+    }
+
+    other = cafe.try_sell(ben, group(5))
+    before = books(cafe, [ana, ben, cy])
+
+    expect refusal(cafe.refill(ana, other.text_at("id"), group(5))) == "409 too_many_packages"
+    for buyer in [ana, cy] {
+      expect refusal(cafe.refill(buyer, own[0], group(1))) == "409 balance_too_large"
+    }
+
+    expect books(cafe, [ana, ben, cy]) == before
+    _ = void(cafe.jun, other.text_at("sale"))
+    expect refusal(cafe.refill(ana, other.text_at("id"), group(5))) == "409 voided"
+  })
+}
+
+test "a purchase whose group is null makes a new one" {
+  with_cafe(cafe => {
+    ana = cafe.customer("Ana")
+    first = cafe.sell(ana, group(60))
+    body = `{"group":null,"offer":"` + cafe.offer(group(60)) + `"}`
+    second = cafe.jun.post("/customers/{ana}/purchases", body).text_at("id")
+    expect rows(cafe.show(ana), "packages", ["id", "minutes_left"]) == ["{first} 60", "{second} 60"]
+  })
+}
