@@ -70,24 +70,32 @@ pub fn specials_take_over(before: State, after: State) -> Bool {
   })
 }
 
-// Only a refill grows a group, and never one that's voided. Only a void shrinks a group, and it
-// takes all of one that nobody has used.
+// A group's size changes only by a refill or a void, and never once the group is voided.
 pub fn groups_keep_their_size(before: State, after: State) -> Bool {
   after.packages.all_changes(before.packages, (id, was, now) => {
     group = was else return true
     size = now?.bought else return false
     if group.kind is not :group(_) or size == group.bought { return true }
-    if size < group.bought { return group.used == 0 and size == 0 }
-    is_unexplained = after.entries.all_changes(before.entries, (_, _, line) => {
+    is_unexplained = after.entries.all_changes(before.entries, ((customer, _), _, line) => {
       not (line is some(entry)
         and entry.package == id
-        and entry.event is :bought(sale)
-        and sale.is_refill
-        and entry.seconds == size - group.bought)
+        and explains(before, customer, entry, size - group.bought))
     })
 
     group.bought > 0 and not is_unexplained
   })
+}
+
+// Whether this line lets its group grow by those seconds, which are negative if it shrinks. A
+// group's first sale is voided only if nobody has used the group.
+fn explains(before: State, customer: Str, entry: Entry, growth: Int) -> Bool {
+  match entry.event {
+    :bought(sale) => sale.is_refill and growth == entry.seconds
+    :voided(void) => growth == -entry.seconds
+      and before.entries.get((customer, void.sale))?.event is some(:bought(sale))
+      and (sale.is_refill or before.packages.get(entry.package)?.used == 0)
+    :extended(_) | :ran(_) => false
+  }
 }
 
 pub fn groups_pay_by_the_minute(before: State, after: State) -> Bool {

@@ -253,3 +253,21 @@ test "a group grows by just a refill's minutes, and never once it's voided" {
   voided.packages.put("group", Package(:group(:standard)))
   expect broken_by(state => refill_by(edit state, 60), before: voided) == rule
 }
+
+// Voids the sale that `refill_by` made, and her group shrinks by these seconds.
+fn void_from_group(edit state: State, seconds: Size) {
+  state.edit_package("group", group => group.take_back(seconds))
+  shift = shifts.add_cash(edit state, "jun", -20)
+  void = Void { sale: 0, price: 20, reason: "why", attendant: "jun", shift }
+  state.add_entry("ana", Entry { ..state.entry(("ana", 0)), event: :voided(void) })
+}
+
+test "a group that's been used shrinks by just a voided refill's minutes" {
+  (rule, is_refill) = ("a group keeps its size", each(true, false))
+  var used = ana_playing()
+  refill_by(edit used, 60, is_refill)
+  meter.settle(edit used, "pc", 101, :charged)
+  expect broken_by(state => void_from_group(edit state, 60), before: used)
+    == if is_refill { "" } else { rule }
+  expect broken_by(state => void_from_group(edit state, 120), before: used) == rule
+}

@@ -70,7 +70,7 @@ pub fn Package.is_spent(self, now: Minute) -> Bool {
 
 pub fn Package.is_used_up(self) -> Bool { @kind is not :special(_, _) and @used == @bought }
 
-// A group is sold with at least a minute, so only a void leaves it with none.
+// Each of a group's sales gives at least a minute, so it has none only once all of them are voided.
 pub fn Package.is_voided_group(self) -> Bool { @kind is :group(_) and @bought == 0 }
 
 // What one minute at this seat takes from the balance.

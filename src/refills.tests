@@ -223,3 +223,45 @@ test "a purchase whose group is null makes a new one" {
     expect rows(cafe.show(ana), "packages", ["id", "minutes_left"]) == ["{first} 60", "{second} 60"]
   })
 }
+
+test "a refill is voided like a top-up, and its friends play on with the rest" {
+  with_cafe(cafe => {
+    var barkada = two_playing(cafe, 10)
+    play_to(edit barkada.pcs, 2, 10)
+    sale = cafe.refill(cafe.customer("Cy"), barkada.id, group(60)).text_at("sale")
+    expect refusal(void(cafe.owner, barkada.sale)) == "409 in_use"
+
+    // The first sale's ten minutes pay for both of them until 17:06.
+    is_late = each(false, true)
+    play_to(edit barkada.pcs, 5, if is_late { 60 } else { 59 })
+    reply = void(cafe.jun, sale)
+    if is_late {
+      expect refusal(reply) == "409 in_use"
+      return
+    }
+
+    expect reply.status() == 201 and refusal(void(cafe.jun, sale)) == "409 already_voided"
+    expect cafe.group_seconds(barkada.id) == "600 480 120 0"
+    expect cafe.friends(barkada.id) == ["Ana", "Ben", "Cy"]
+    expect floor(cafe, "locks_at") == [time_at(6), time_at(6)]
+    expect open_in(cafe.sales_on(1)) == ["jun 50.00"]
+    expect cafe.refill(barkada.ana, barkada.id, group(60)).status() == 201
+  })
+}
+
+test "a refilled group is voided only with its last sale, whichever goes first" {
+  with_cafe(cafe => {
+    (ana, ben, cy) = (cafe.customer("Ana"), cafe.customer("Ben"), cafe.customer("Cy"))
+    sold = cafe.try_sell(ana, group(60))
+    barkada = sold.text_at("id")
+    sales = [sold, cafe.refill(ben, barkada, group(30))].map(reply => reply.text_at("sale"))
+
+    (first, rest) = each((0, "1800 0 0 1800"), (1, "3600 0 0 3600"))
+    expect void(cafe.jun, sales[first]).status() == 201 and cafe.group_seconds(barkada) == rest
+    expect cafe.join(barkada, cy).status() == 200 and cafe.friends(barkada) == ["Ana", "Ben", "Cy"]
+
+    expect void(cafe.jun, sales[1 - first]).status() == 201
+    expect cafe.group_seconds(barkada) == "0 0 0 0" and cafe.friends(barkada).is_empty()
+    expect refusal(cafe.refill(ana, barkada, group(60))) == "409 voided"
+  })
+}

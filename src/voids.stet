@@ -48,12 +48,17 @@ pub fn void_sale(edit state: State, tx: Tx, key: EntryKey, reason: Reason) -> En
       and state.packages.differs_only_at((old state).packages, entry.package)
   }
 
-  // A group or a special is then in nobody's wallet.
+  // A special, or a group that had no other minutes, is then in nobody's wallet. Nobody loses a
+  // package that has time from another sale.
   claim if succeeds
       and (old state).entries.row(key) is some(entry)
-      and state.packages.row(entry.package)?.kind is some(:group(_) | :special(_, _)) {
-    every name: Text {
-      if state.customers.row(name) is some(customer) { not customer.wallet.has(entry.package) }
+      and (old state).packages.row(entry.package) is some(was) {
+    if was.kind is :special(_, _) or (was.kind is :group(_) and was.bought == entry.seconds) {
+      every name: Text {
+        if state.customers.row(name) is some(customer) { not customer.wallet.has(entry.package) }
+      }
+    } else {
+      identical(state.customers, (old state).customers)
     }
   }
 
@@ -80,13 +85,15 @@ pub fn void_sale(edit state: State, tx: Tx, key: EntryKey, reason: Reason) -> En
     fail error.conflict("The sale has been voided already.", code: "already_voided")
   }
 
-  if is_in_use(state, buyer, sold) {
+  if is_in_use(state, buyer, sold, sale.is_refill) {
     fail error.conflict("Some of the sale's time is used or unconfirmed.", code: "in_use")
   }
 
-  // A top-up's package is shared with the buyer's other top-ups, so it stays.
+  // A top-up's package is shared with the buyer's other top-ups, so it stays. So does a group that
+  // has another sale's minutes.
   state.edit_package(sold.package, package => package.take_back(sold.seconds))
-  if state.package(sold.package).kind is :group(_) | :special(_, _) {
+  rest = state.package(sold.package)
+  if rest.is_voided_group() or rest.kind is :special(_, _) {
     wallets.withdraw(edit state, sold.package)
   }
 
@@ -102,11 +109,11 @@ fn is_handed_over(state: State, sale: Sale) -> Bool {
   state.shift(sale.shift else return true).handover is not none
 }
 
-fn is_in_use(state: State, buyer: Str, sold: Entry) -> Bool {
+fn is_in_use(state: State, buyer: Str, sold: Entry, is_refill: Bool) -> Bool {
   package = state.package(sold.package)
   match package.kind {
     :ordinary | :free => package.left() < sold.seconds
-    :group(_) if package.bought != sold.seconds => panic("a group has just its one sale's minutes")
+    :group(_) if is_refill => package.left() < sold.seconds
     :group(_) => package.held + package.used > 0
 
     // A special has no balance to show its use, and pays only for its buyer.
@@ -158,6 +165,8 @@ spec fn is_unused(state: State, key: EntryKey) -> Bool {
     and state.packages.row(entry.package) is some(package)
     and match package.kind {
       :ordinary | :free => package.used + package.held + entry.seconds <= package.bought
+      :group(_) if entry.event is :bought(sale) and sale.is_refill =>
+        package.used + package.held + entry.seconds <= package.bought
       :group(_) => package.used == 0 and package.held == 0
       :special(_, _) => not has_held_minute(state, entry.package)
         and not has_charged_minute(state, key.0, entry.package)

@@ -61,6 +61,19 @@ test "attendants void their own sales for ten minutes, and the owner voids any" 
   })
 }
 
+test "a sale's age goes by the service's clock, even if that's set back" {
+  with_cafe(cafe => {
+    sales = ["Ben", "Cy"].map(name => cafe.sale(cafe.customer(name), ordinary(60)))
+    move_clock(-1h)
+    move_clock(69m + 59s)
+    expect void(cafe.jun, sales[0]).status() == 201
+    move_clock(1s)
+    expect void(cafe.jun, sales[1]).status() == 403
+    move_clock(-5m)
+    expect void(cafe.jun, sales[1]).status() == 201
+  })
+}
+
 test "a void needs a reason and a sale" {
   with_cafe(cafe => {
     ana = cafe.customer("Ana")
