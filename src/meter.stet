@@ -327,6 +327,27 @@ pub fn draw_unpaid(edit state: State, customer: Str, package: Str) {
   }
 }
 
+// A refill keeps every friend's screen unlocked, so it does the same for them all, in the order in
+// which the minutes would have been drawn.
+pub fn draw_friends_unpaid(edit state: State, group: Str) {
+  for minute in state.minute + 1 - patience..state.minute + 1 {
+    draw_friends_minute(edit state, group, minute)
+  }
+}
+
+fn draw_friends_minute(edit state: State, group: Str, minute: Minute) {
+  computers = state.computers.all().to_list()
+  for (name, computer) in computers {
+    if computer.sitting is some(sitting)
+        and computer.is_unlocked_for(minute)
+        and not state.holds.has((name, minute))
+        and state.customer(sitting.customer).wallet.has(group)
+        and state.package(group).can_pay(computer.seat, minute) {
+      hold(edit state, name, minute, sitting.customer, computer.seat)
+    }
+  }
+}
+
 // A special that has just been sold takes over the customer's held minutes that it covers.
 pub fn apply_special(edit state: State, customer: Str, special: Str) {
   proved require state.customers.row(customer) is some(found) and found.wallet.has(special)

@@ -265,3 +265,39 @@ test "a refilled group is voided only with its last sale, whichever goes first" 
     expect refusal(cafe.refill(ana, barkada, group(60))) == "409 voided"
   })
 }
+
+test "voiding a refill and selling it again doesn't play free, for any friend" {
+  with_cafe(cafe => {
+    var barkada = two_playing(cafe, 2)
+    buyer = if each(true, false) { barkada.ben } else { cafe.customer("Cy") }
+    play_to(edit barkada.pcs, 1, 10)
+    sale = cafe.refill(buyer, barkada.id, group(60)).text_at("sale")
+    play_to(edit barkada.pcs, 1, 55)
+    expect void(cafe.jun, sale).status() == 201
+
+    // The computers are told to lock at 17:02:05, unless the group has time by then.
+    (second, charged) = each((2, [1, 2, 3][..]), (10, [1, 3][..]))
+    play_to(edit barkada.pcs, 2, second)
+    _ = cafe.refill(buyer, barkada.id, group(60))
+    play_to(edit barkada.pcs, 4, 5)
+    for id in [barkada.ana, barkada.ben] { expect cafe.charged_minutes(id) == charged }
+  })
+}
+
+test "a refill pays for the oldest unpaid minutes first, then by computer, and only for friends" {
+  with_cafe(cafe => {
+    var barkada = two_playing(cafe, 2)
+    sale = cafe.refill(barkada.ben, barkada.id, group(60)).text_at("sale")
+    play_to(edit barkada.pcs, 1, 55)
+    _ = void(cafe.jun, sale)
+
+    // Two minutes start before the computers are next heard from.
+    skip_to(3, 2)
+    (ana_leaves, anas, bens) =
+      each((false, [1, 2, 3][..], [1, 2][..]), (true, [1][..], [1, 2, 3][..]))
+    if ana_leaves { _ = cafe.leave(barkada.id, barkada.ana) }
+    _ = cafe.refill(barkada.ben, barkada.id, group(3))
+    play_to(edit barkada.pcs, 4, 5)
+    expect cafe.charged_minutes(barkada.ana) == anas and cafe.charged_minutes(barkada.ben) == bens
+  })
+}

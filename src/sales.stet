@@ -143,7 +143,7 @@ pub fn refill(edit state: State, tx: Tx, customer: Str, offer_id: Str, group: St
   wallets.check_balance(state.package(group), minutes_of(offer.gives) * 60)
   if not is_friend { wallets.admit(edit state, customer, group) }
   ring_up(edit state, tx, customer, offer, group, is_refill: true)
-  meter.draw_unpaid(edit state, customer, group)
+  meter.draw_friends_unpaid(edit state, group)
 }
 
 // Puts the offer's time in the package, its price in the seller's cash, and the sale on the buyer's
