@@ -41,7 +41,8 @@ type Step =
   | buy_special(Who, Tier, Few, Few)
   | buy_long_special(Who, Tier, Few, Few)  // It ends ten minutes later, so it's never too late.
   | buy_group(Who, Tier, Few)
-  | void(Who, Bool)  // their newest sale that still stands, or else their oldest
+  | refill(Who, Bool, Tier, Few)  // the newest group, or else the oldest
+  | void(Who, Bool)               // their newest sale that still stands, or else their oldest
   | extend(Who, Few)
   | join(Who, Bool)
   | leave(Who, Bool)
@@ -75,7 +76,7 @@ fn Pc.obey(edit self, until: Int?) {
 // which the last reply sent there gave to the customer who's still at it. They're written off if
 // there's a silence after `heard_at`, its last check-in that wasn't held up.
 data Tab { told_until: Int? = none, owed: List<Int> = [], heard_at: Int = 0 }
-data Sold { key: EntryKey, package: Text, gives: Terms }
+data Sold { key: EntryKey, package: Text, gives: Terms, is_refill: Bool = false }
 data Special { package: Text, customer: Text, tier: Tier, opens: Int, closes: Int }
 data Charge { customer: Text, computer: Text, minute: Int, package: Text }
 
@@ -320,10 +321,44 @@ fn Room.sell(edit self, who: Who, gives: Terms) -> Text? {
   package
 }
 
+// A refill is refused just if its group is voided or of another tier. Otherwise that group alone
+// grows, and nobody but a buyer who's new to it has their wallet changed.
+fn Room.refill(edit self, who: Who, package: Text, terms: GroupTerms) {
+  (buyer, gives, before) = ("c{who}", Terms.group(terms), copy @state)
+  is_sold = @change((state, tx) => {
+    state.offers.put("offer", Offer { name: "Promo", price: 20, gives })
+    sales.refill(edit state, tx, buyer, "offer", package)
+  }) is not none
+
+  expect is_sold
+    == (before.package(package).kind == :group(terms.tier) and not @groups.has((package, 0)))
+  if not is_sold { return }
+  for (id, was) in before.packages.all().to_list() {
+    expect @state.package(id).bought
+      == was.bought + if id == package { terms.minutes * 60 } else { 0 }
+  }
+
+  expect @state.customer(buyer).wallet.has(package)
+  for (id, was) in before.customers.all().to_list() {
+    if id != buyer or was.wallet.has(package) { expect @state.customer(id) == was }
+  }
+
+  key: EntryKey = (buyer, @state.entries.count_under(buyer) - 1)
+  @sales.push(Sold { key, package, gives, is_refill: true })
+  @resize_group(package, terms.minutes)
+}
+
+fn Room.resize_group(edit self, package: Str, minutes: Int) {
+  for edit group in @groups {
+    if group.0 == package { group.1 += minutes }
+  }
+}
+
 // A void is refused just if its sale is in use, and otherwise takes back what the sale gave.
 fn Room.void(edit self, who: Who, is_newest: Bool) {
   own = @sales.filter(it => it.key.0 == "c{who}")
-  Sold { key, package, gives } = (if is_newest { own.last() } else { own.first() }) else return
+  Sold { key, package, gives, is_refill } =
+    (if is_newest { own.last() } else { own.first() }) else return
   var before = copy @state
   meter.catch_up(edit before, @now / 60)
   left = before.package(package).left()
@@ -331,6 +366,7 @@ fn Room.void(edit self, who: Who, is_newest: Bool) {
     or before.holds.all().values().any(it => it.package == package)
   (seconds, is_in_use) = match gives {
     :ordinary(terms) => (terms.minutes * 60, left < terms.minutes * 60)
+    :group(terms) if is_refill => (terms.minutes * 60, left < terms.minutes * 60)
     :group(terms) => (terms.minutes * 60, is_drawn_on)
     :special(_) => (0, is_drawn_on)
   }
@@ -340,9 +376,7 @@ fn Room.void(edit self, who: Who, is_newest: Bool) {
   expect not @try_void(key) and @state.package(package).left() == left - seconds
   @sales.retain(it => it.key != key)
   @specials.retain(it => it.package != package)
-  for edit group in @groups {
-    if group.0 == package { group.1 = 0 }
-  }
+  @resize_group(package, -seconds / 60)
 }
 
 fn Room.try_void(edit self, key: EntryKey) -> Bool {
@@ -411,6 +445,8 @@ fn Room.take_step(edit self, step: Step) {
         is some(id) {
       @groups.push((id, n * 3))
     }
+    :refill(who, is_newest, tier, minutes) =>
+      @refill(who, @group(is_newest), GroupTerms { tier, minutes })
     :void(who, is_newest) => @void(who, is_newest)
     :extend(who, minutes) => {
       @ids_made += 1
@@ -533,7 +569,7 @@ test "neither a customer nor the cafe is wronged, whatever happens in an evening
   room.expect_exact_groups()
 }
 
-type Shuffle = stay | join(Bool) | leave_all | buy(Tier)
+type Shuffle = stay | join(Bool) | leave_all | buy(Tier) | refill(Bool)
 type Rounds = List<[Shuffle; 3]> where it.size <= 30
 
 // The friends have no time of their own. Each may come or go every 10 seconds, and their computers
@@ -558,6 +594,7 @@ test "however friends come and go, a group pays for every whole minute at an unl
         :join(is_newest) => room.take_step(:join(who, is_newest))
         :leave_all => room.leave_all(who)
         :buy(tier) => room.take_step(:buy_group(who, tier, 1))
+        :refill(is_newest) => room.take_step(:refill(who, is_newest, :gaming, 1))
       }
     }
   }
@@ -566,7 +603,7 @@ test "however friends come and go, a group pays for every whole minute at an unl
   for (_, _, minute), uncharged in room.usable { expect uncharged < 60 or minute == room.now / 60 }
 }
 
-type Deal = nothing | top_up(Few) | special | group | extend | void_all
+type Deal = nothing | top_up(Few) | special | group | refill(Few) | extend | void_all
 type Deals = List<[Deal; 3]> where it.size <= 30
 
 // The same, for customers who are sold time. All that can be is voided just before each minute.
@@ -592,6 +629,9 @@ test "however sales are voided and made again, every whole minute at an unlocked
         :top_up(minutes) => room.take_step(:top_up(who, minutes))
         :special => room.take_step(:buy_long_special(who, :gaming, 5, 1))
         :group => room.take_step(:buy_group(who, :gaming, 1))
+        :refill(minutes) => if not room.groups.is_empty() {
+          room.take_step(:refill(who, true, :gaming, minutes))
+        }
         :extend => room.take_step(:extend(who, 1))
         :void_all => {}
       }
@@ -604,6 +644,52 @@ test "however sales are voided and made again, every whole minute at an unlocked
 
   room.play(1)
   for (_, _, minute), uncharged in room.usable { expect uncharged < 60 or minute == room.now / 60 }
+}
+
+type Refills = List<(Who, Few)?> where it.size <= 30
+
+// The same, for friends whose group has run out, so that only refills keep their screens unlocked.
+test "however refills are voided and made again, every friend's whole minutes are paid for" (
+  rounds: Refills,
+) {
+  set_time_limit(120s)
+  var room = empty_room()
+  room.take_step(:buy_group(0, :gaming, 1))
+  for who in 0..3 {
+    for step in [Step.join(who, true), :seat(who, who)] { room.take_step(step) }
+  }
+
+  // As above, check-ins come at :10, :30 and :50. Replies take no time here, so the free part of a
+  // minute in which a screen was unlocked at :00 would look like a whole one.
+  room.play(3)
+  room.wait(10)
+  for round in 0..rounds.size + 8 {
+    room.wait(10)
+    if round < rounds.size and rounds[round] is some((who, minutes)) {
+      room.take_step(:refill(who, true, :gaming, minutes))
+    }
+
+    for who in 0..3 {
+      if round % 2 == 0 { room.check_in(who) }
+      if room.now % 60 == 50 {
+        for _ in 0..room.sales.size { room.void(who, true) }
+      }
+    }
+  }
+
+  room.play(1)
+  for (_, _, minute), uncharged in room.usable { expect uncharged < 60 or minute == room.now / 60 }
+}
+
+test "a minute that starts as a screen locks is free, though a refill or a sale unlocks it at once" {
+  var room = empty_room()
+  for step in [Step.buy_group(0, :gaming, 1), :seat(0, 0), :play(7)] { room.take_step(step) }
+  room.wait(30)
+  expect room.pcs[0].unlocked_until == room.now
+  room.take_step(each(Step.refill(0, true, :gaming, 3), Step.buy_group(0, :gaming, 1)))
+  room.check_in(0)
+  room.play(10)
+  expect room.charges.map(it => it.minute - opening / 60) == [1, 2, 3, 5, 6, 7]
 }
 
 test "someone who takes over a screen that's still unlocked can use it, even if a reply is lost" {
