@@ -6,7 +6,7 @@ import server/request_search
 import server/scenarios { Reply, TestClient, move_clock, power_loss, start }
 import ./scenes {
   Cafe, field, give_minutes, group, hand_over, hired, logged_in, open_in, ordinary, rows, totals_in,
-  play, special, void, with_cafe, with_server,
+  play, refill_with, refusal, special, void, with_cafe, with_server,
 }
 
 with scenarios
@@ -118,6 +118,42 @@ fn void_or_hand_over(cafe: Cafe, sale: Str, at: Int) -> Reply {
   hand_over(cafe.owner.with_header("idempotency-key", "handover"), "5")
 }
 
+test "when two refill a group as its first sale is voided, it has both refills or is voided" {
+  with_cafe(cafe => {
+    buyers = ["Ana", "Ben"].map(name => cafe.customer(name))
+    (sold, offer) = (cafe.try_sell(buyers[0], group(60)), cafe.offer(group(10)))
+    barkada = sold.text_at("id")
+    replies = simulate(only: [], () => tasks.map_index(3, at => if at < 2 {
+      refill_with(cafe.jun, buyers[at], barkada, offer)
+    } else {
+      void(cafe.owner, sold.text_at("sale"))
+    }))
+
+    expect replies[2].status() == 201
+    if replies[0].status() == 201 {
+      expect replies[1].status() == 201 and cafe.group_seconds(barkada) == "1200 0 0 1200"
+      expect cafe.friends(barkada) == ["Ana", "Ben"] and open_in(cafe.sales_on(1)) == ["jun 40.00"]
+    } else {
+      expect replies[..2].all(reply => refusal(reply) == "409 voided")
+      expect cafe.friends(barkada).is_empty() and open_in(cafe.sales_on(1)) == ["jun 0.00"]
+    }
+  })
+}
+
+test "whatever fails, a refill that's sent again counts once" {
+  with_cafe(cafe => {
+    (barkada, ben) = (cafe.sell(cafe.customer("Ana"), group(60)), cafe.customer("Ben"))
+    (jun, offer) = (cafe.jun.with_header("idempotency-key", "refill"), cafe.offer(group(10)))
+    _ = simulate(() => refill_with(jun, ben, barkada, offer))
+    expect refill_with(jun, ben, barkada, offer).status() == 201
+
+    power_loss()
+    start([])
+    expect cafe.group_seconds(barkada) == "4200 0 0 4200"
+    expect cafe.friends(barkada) == ["Ana", "Ben"] and open_in(cafe.sales_on(1)) == ["jun 40.00"]
+  })
+}
+
 test "whatever fails during a check-in, its minute is charged once or returned" {
   with_cafe(cafe => {
     var pcs = [cafe.pc("pc-1")]
@@ -159,6 +195,7 @@ fn set_up_shift(name: Str) -> Customer {
   barkada = cafe.sell(ana, group(2))
   _ = cafe.sell(ben, special("17:02", "17:05"))
   _ = cafe.join(barkada, ben)
+  _ = cafe.refill(ben, barkada, group(1))
   _ = cafe.seat(ben, rig_name)
   _ = cafe.pause(ben)
   _ = cafe.resume(ben)

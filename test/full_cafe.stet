@@ -7,6 +7,7 @@ import web
 
 const computers = 250
 const own_groups = 18
+const refills = 9
 
 fn start() -> exec.Child {
   program = settings.program("PROGRAM") else panic("PROGRAM isn't set")
@@ -99,6 +100,15 @@ fn main() {
 
   Console.print("seating everyone and a round of check-ins took {Clock.monotonic() - began}")
 
+  // The last customer's wallet is full, and their last group gets nearly all that a balance may
+  // hold.
+  refill = json.object().put("offer", offers[0]).put("group", shared).finish()
+  for _ in 0..refills {
+    if id_from(owner, "/customers/{customers[computers - 1]}/purchases", refill) != shared {
+      panic("a refill made a new group")
+    }
+  }
+
   for customer in customers {
     _ = call(owner, "POST", "/customers/{customer}/pause", "\{}")
   }
@@ -119,7 +129,7 @@ fn main() {
 
   sales =
     json.parse(owner.get("/reports/sales?from=0000-01-01&through=9999-12-31&limit=200").text())
-  expected = (computers * (own_groups + 1) - 1) * 100
+  expected = (computers * (own_groups + 1) + refills - 1) * 100
   if sales.at("totals").item(0).at("difference").float() != F64(10_000_000 - expected) {
     panic("the till doesn't add up")
   }
