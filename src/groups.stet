@@ -7,7 +7,7 @@ import server/http { Request, Response }
 import server/verbs { Verbs }
 import ./meter
 import ./specs {
-  charges_nothing, draws_only_unpaid, keeps_the_books, owes_nothing, pays_what_it_can,
+  charges_nothing, draws_only_unpaid, is_in, keeps_the_books, owes_nothing, pays_what_it_can,
 }
 import ./staff { Attendant }
 import ./state { State }
@@ -58,10 +58,6 @@ pub fn check_is_not_voided(state: State, id: Str) {
   if state.package(id).is_voided_group() {
     fail error.conflict("The package has been voided.", code: "voided")
   }
-}
-
-spec fn is_in(state: State, id: Str, customer: Str) -> Bool {
-  state.customers.row(customer) is some(friend) and friend.wallet.has(id)
 }
 
 pub fn join(edit state: State, id: Str, customer: Str) {

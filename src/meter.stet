@@ -330,14 +330,42 @@ pub fn draw_unpaid(edit state: State, customer: Str, package: Str) {
 // A refill keeps every friend's screen unlocked, so it does the same for them all, in the order in
 // which the minutes would have been drawn.
 pub fn draw_friends_unpaid(edit state: State, group: Str) {
-  for minute in state.minute + 1 - patience..state.minute + 1 {
+  claim if contacts_are_recent(old state, state.minute) {
+    every key: (Text, Minute) { not specs.is_owed_by_group(state, group, key.0, key.1) }
+  }
+
+  claim specs.draws_only_for_friends(old state, state, group)
+  claim identical(state, State { ..old state, packages: state.packages, holds: state.holds })
+  claim charges_nothing(old state, state)
+  claim sells_nothing(old state, state), keeps_the_books(old state, state)
+  claim if is_priced(old state) { is_priced(state) }
+
+  first = state.minute + 1 - patience
+  for minute in first..state.minute + 1 {
+    invariant every key: (Text, Minute) {
+      if first <= key.1 < minute { not specs.is_owed_by_group(state, group, key.0, key.1) }
+    }
+
     draw_friends_minute(edit state, group, minute)
   }
 }
 
 fn draw_friends_minute(edit state: State, group: Str, minute: Minute) {
+  proved require minute <= state.minute
+  claim every name: Text { not specs.is_owed_by_group(state, group, name, minute) }
+  claim left(state, group) <= left(old state, group)
+  claim specs.draws_only_for_friends(old state, state, group)
+  claim identical(state, State { ..old state, packages: state.packages, holds: state.holds })
+  claim charges_nothing(old state, state)
+  claim sells_nothing(old state, state), keeps_the_books(old state, state)
+  claim if is_priced(old state) { is_priced(state) }
+
   computers = state.computers.all().to_list()
-  for (name, computer) in computers {
+  for done, (name, computer) in computers {
+    invariant every at in 0..done {
+      not specs.is_owed_by_group(state, group, computers[at].0, minute)
+    }
+
     if computer.sitting is some(sitting)
         and computer.is_unlocked_for(minute)
         and not state.holds.has((name, minute))

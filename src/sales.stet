@@ -46,21 +46,8 @@ fn record_purchase(caller: Attendant, request: Request, id: Str, purchase: Purch
 
 // Returns the id of the package that has the time.
 pub fn sell(edit state: State, edit tx: Tx, customer: Str, offer_id: Str) -> Text {
-  // The sale is the next line of the buyer's statement, with the name and price on the price list.
-  // It goes into the seller's open shift.
   claim if succeeds {
-    Int.of((old state).entries.count_in(:under(customer))) is some(line)
-      and (old state).entries.row((customer, line)) is none
-      and state.entries.differs_only_at((old state).entries, (customer, line))
-      and state.entries.row((customer, line)) is some(entry)
-      and entry.at == (old tx).now
-      and entry.package == result
-      and entry.event is :bought(sold)
-      and (old state).offers.row(offer_id) is some(listed)
-      and sold.offer == listed.name
-      and sold.price == listed.price
-      and sold.attendant == (old tx).user_id
-      and specs.changes_only_open(old state, state, sold.shift, sold.attendant)
+    is_rung_up(old state, state, old tx, customer, offer_id, result, false)
   }
 
   // A group package starts out with just the minutes that are on the price list.
@@ -132,6 +119,51 @@ pub fn sell(edit state: State, edit tx: Tx, customer: Str, offer_id: Str) -> Tex
 
 // Sells more minutes for a group. A buyer who isn't in it joins it.
 pub fn refill(edit state: State, tx: Tx, customer: Str, offer_id: Str, group: Str) {
+  claim if fails { identical(state, old state) }
+  claim if succeeds {
+    is_rung_up(old state, state, tx, customer, offer_id, group, true)
+  }
+
+  // It's refused only for the offer, the group, or a newcomer's full wallet.
+  claim if succeeds { fits(old state, offer_id, group) }
+  claim if fits(old state, offer_id, group)
+      and (old state).customers.row(customer) is some(buyer)
+      and (buyer.wallet.has(group) or buyer.wallet.size < 20) {
+    succeeds
+  }
+
+  // The group gains just the offer's minutes, and no other package is made or gains any.
+  claim if succeeds and (old state).offers.row(offer_id)?.gives is some(:group(terms)) {
+    every id: Text {
+      state.packages.row(id)?.kind == (old state).packages.row(id)?.kind
+        and (state.packages.row(id)?.bought else 0)
+          == ((old state).packages.row(id)?.bought else 0)
+            + if id == group { terms.minutes * 60 } else { 0 }
+    }
+  }
+
+  // The buyer is then in the group. No friend's wallet changes, so it keeps its turn in each.
+  claim if succeeds { specs.is_in(state, group, customer) }
+  claim state.customers.differs_only_at((old state).customers, customer)
+  claim if specs.is_in(old state, group, customer) {
+    identical(state.customers, (old state).customers)
+  }
+
+  // It pays for its friends' unpaid minutes if it can. No other is drawn for, or is charged, and
+  // nobody is paused, resumed or interrupted.
+  claim if succeeds and specs.is_in_contact(old state) {
+    every key: (Text, clock.Minute) { not specs.is_owed_by_group(state, group, key.0, key.1) }
+  }
+
+  claim if succeeds { specs.draws_only_for_friends(old state, state, group) }
+  claim if succeeds { charges_nothing(old state, state) }
+  claim identical(state.interruptions, (old state).interruptions)
+
+  claim if succeeds { keeps_the_books(old state, state) }
+  claim if succeeds { keeps_own_time(old state, state) }
+  claim if succeeds and is_sound(old state) { wallets_have_packages(state) }
+  claim if succeeds and is_sound(old state) { specs.is_priced(state) }
+
   is_friend = error.found(state.customers.get(customer)).wallet.has(group)
   offer = error.found(state.offers.get(offer_id))
   groups.check_is_group(state, group)
@@ -144,6 +176,16 @@ pub fn refill(edit state: State, tx: Tx, customer: Str, offer_id: Str, group: St
   if not is_friend { wallets.admit(edit state, customer, group) }
   ring_up(edit state, tx, customer, offer, group, is_refill: true)
   meter.draw_friends_unpaid(edit state, group)
+}
+
+// The offer is for a group of the same tier, and this one isn't voided and has room for its
+// minutes.
+spec fn fits(state: State, offer_id: Str, group: Str) -> Bool {
+  state.offers.row(offer_id)?.gives is some(:group(terms))
+    and state.packages.row(group) is some(package)
+    and package.kind == :group(terms.tier)
+    and package.bought > 0
+    and specs.left(state, group) + terms.minutes * 60 <= 1_000_000 * 60
 }
 
 // Puts the offer's time in the package, its price in the seller's cash, and the sale on the buyer's
@@ -164,6 +206,37 @@ fn ring_up(
     seconds: minutes_of(offer.gives) * 60,
     event: :bought(sale),
   })
+}
+
+// The sale is the next line of the buyer's statement, with the name, time and price on the price
+// list. It goes into the seller's open shift.
+spec fn is_rung_up(
+  before: State,
+  after: State,
+  tx: Tx,
+  customer: Str,
+  offer_id: Str,
+  package: Str,
+  is_refill: Bool,
+) -> Bool {
+  Int.of(before.entries.count_in(:under(customer))) is some(line)
+    and before.entries.row((customer, line)) is none
+    and after.entries.differs_only_at(before.entries, (customer, line))
+    and after.entries.row((customer, line)) is some(entry)
+    and entry.at == tx.now
+    and entry.package == package
+    and entry.event is :bought(sold)
+    and before.offers.row(offer_id) is some(listed)
+    and match listed.gives {
+      :ordinary(terms) => entry.seconds == terms.minutes * 60
+      :group(terms) => entry.seconds == terms.minutes * 60
+      :special(_) => entry.seconds == 0
+    }
+    and sold.offer == listed.name
+    and sold.price == listed.price
+    and sold.attendant == tx.user_id
+    and sold.is_refill == is_refill
+    and specs.changes_only_open(before, after, sold.shift, sold.attendant)
 }
 
 fn minutes_of(gives: Terms) -> Int {

@@ -315,11 +315,24 @@ pub spec fn keeps_own_time(before: State, after: State) -> Bool {
 
 // ## Groups
 
+pub spec fn is_in(state: State, id: Str, customer: Str) -> Bool {
+  state.customers.row(customer) is some(friend) and friend.wallet.has(id)
+}
+
 // A group is bought, held and used in whole minutes, so no part of one is ever stranded.
 pub spec fn groups_are_whole(state: State) -> Bool {
   every id: Text {
     if state.packages.row(id) is some(package) and package.kind is :group(_) {
       package.bought % 60 == 0 and package.held % 60 == 0 and package.used % 60 == 0
+    }
+  }
+}
+
+// Each sale is of whole minutes too, since a void may take just one of them out of a group.
+pub spec fn sales_are_whole(state: State) -> Bool {
+  every key: (Text, Int) {
+    if state.entries.row(key) is some(entry) and entry.event is :bought(_) {
+      entry.seconds % 60 == 0
     }
   }
 }
@@ -389,6 +402,29 @@ pub spec fn pays_what_it_can(state: State, id: Str, customer: Str) -> Bool {
   }
 }
 
+// Everyone is where they were, and no held minute has changed but the unpaid ones of this group's
+// friends.
+pub spec fn draws_only_for_friends(before: State, after: State, id: Str) -> Bool {
+  identical(after.computers, before.computers)
+    and after.minute == before.minute
+    and every key: (Text, Minute) {
+      after.holds.row(key) == before.holds.row(key)
+        or (after.holds.row(key) is some(hold)
+          and is_in(after, id, hold.customer)
+          and is_unpaid(before, hold.customer, key.0, key.1)
+          and hold.seat == before.computers.row(key.0)?.seat)
+    }
+}
+
+// One of the group's friends has this minute unpaid, though the group could pay for it.
+pub spec fn is_owed_by_group(state: State, id: Str, name: Str, minute: Minute) -> Bool {
+  state.computers.row(name) is some(computer)
+    and computer.sitting is some(sitting)
+    and is_in(state, id, sitting.customer)
+    and is_unpaid(state, sitting.customer, name, minute)
+    and not cannot_pay(state, id, computer.seat, minute)
+}
+
 pub spec fn is_priced(state: State) -> Bool {
   holds_are_fair(state) and groups_are_whole(state) and groups_pay_by_the_minute(state)
 }
@@ -411,7 +447,10 @@ pub spec fn gives_only_by_extensions(before: State, after: State) -> Bool {
 // ## What's true of the data between any two changes
 
 pub spec fn is_sound(state: State) -> Bool {
-  is_in_contact(state) and wallets_have_packages(state) and is_priced(state)
+  is_in_contact(state)
+    and wallets_have_packages(state)
+    and is_priced(state)
+    and sales_are_whole(state)
 }
 
 pub proof fn a_new_cafe_is_sound() { claim is_sound(State {}) and waits_are_short(State {}) }

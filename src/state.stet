@@ -345,6 +345,7 @@ pub State is saved_state.Stored {
       // The data stays sound. That's claimed a part at a time, so that a failure names its part.
       proved require if specs.is_in_contact(before) { specs.is_in_contact(after) }
       proved require if specs.waits_are_short(before) { specs.waits_are_short(after) }
+      proved require if specs.sales_are_whole(before) { specs.sales_are_whole(after) }
       proved require if specs.is_sound(before) { specs.wallets_have_packages(after) }
       proved require if specs.is_sound(before) { specs.holds_are_fair(after) }
       proved require if specs.is_sound(before) { specs.groups_are_whole(after) }
