@@ -48,7 +48,7 @@ list that has `next` goes on at `?cursor=NEXT`.
 | `POST /customers`, `GET /customers` | `name`; `?name=` finds the names that start so |
 | `GET /customers/:id` | Their packages and their computer |
 | `GET /customers/:id/statement` | What was bought, voided, extended, charged and returned |
-| `POST /customers/:id/purchases` | `offer`. The reply is the package, whose id a group is joined by, and the `sale`'s id |
+| `POST /customers/:id/purchases` | `offer`, and optionally the id of a `group` to refill with its minutes. The reply is the package, whose id a group is joined by, and the `sale`'s id |
 | `POST /sales/:id/void` | `reason`. Takes back the sale's time and refunds its price. The reply is its line in the sales report |
 | `POST /handovers` | `counted`, in pesos. Ends the caller's shift, or that of the `attendant` whose id the owner gives. The reply is its line in the sales report |
 | `POST /customers/:id/extensions` | `minutes`, `reason` |
@@ -108,15 +108,23 @@ checked for it.
   and only with ten whole minutes to come, or all of its hours. That it's refused no sooner is only
   tested.
 - **Groups (3).** A group starts with the minutes on the price list, and no route changes its size,
-  except to void all of one that's unused. It pays minute for minute, and never has more used and held
-  than was bought. Anyone with under 20 packages may join until it's used up or voided. No part of a
-  minute is stranded, and as a minute starts it's held at every screen that was told to stay unlocked,
-  if even one last minute can pay. That the screen is told so is only tested.
+  except by just a refill's or a void's minutes, and never once it's voided. It pays minute for minute,
+  and never has more used and held than was bought. Anyone with under 20 packages may join unless it's
+  used up or voided. No part of a minute is stranded, and as a minute starts it's held at every screen
+  that was told to stay unlocked, if even one last minute can pay. That the screen is told so is only
+  tested.
+- **Refills (13, 14).** A refill adds just the offer's minutes to its group and none to any other
+  package, and one that's refused changes nothing. It needs an offer for a group of the same tier, and
+  a group that isn't voided and has room for the minutes. Then any friend may buy it, and so may anyone
+  with under 20 packages, who joins. No other wallet changes, so the group keeps its friends and its
+  turn, and nobody is paused, resumed or interrupted. Reading `group` from the request, which refusal
+  is given, and refusing a newcomer whose wallet is full are only tested.
 - **Minutes that start unpaid (7).** A sale, an extension or joining a group leaves no minute unpaid
   that its package could pay for, if it's unconfirmed and the customer's screen is on record as
-  unlocked since its start. It draws for no other minute, and leaving a group changes only that
-  friend's wallet. That check-ins keep that record right, and that no whole minute gets through some
-  other way, are only tested.
+  unlocked since its start. A refill does that for all of the group's friends. None draws for any other
+  minute, and leaving a group changes only that friend's wallet. That check-ins keep that record right,
+  the order in which a refill draws, and that no whole minute gets through some other way, are only
+  tested.
 - **Waits (8).** Before a route sees the data, everyone whose wait for a computer began ten minutes
   ago is paused, and no route leaves one waiting longer. When a wait begins, and that nothing but a
   resume ends the pause, are only tested.
@@ -141,9 +149,10 @@ checked for it.
   records one or lets a reply count twice.
 - **Voids (10).** A void succeeds just if the caller may make it, and the sale is neither voided nor
   in use. It takes just the sale's seconds from the sale's package, changes no used or unconfirmed
-  time, interrupts nobody, and leaves a group or a special in no wallet. A special's charges are
-  looked for on its buyer's statement. That they're all there, that nobody joins a voided group
-  afterwards, and finding a sale from its id are only tested.
+  time, interrupts nobody, and leaves a special, or a group with no other sale's minutes, in no wallet.
+  Otherwise it changes no wallet. A special's charges are looked for on its buyer's statement. That
+  they're all there, that nobody joins a voided group afterwards, and finding a sale from its id are
+  only tested.
 - **Cash (11, 12).** A sale is for the price on the price list. On every route, each new sale and void
   goes into the right person's open shift, and a shift's `expected` moves by just those prices. A
   handover closes all that its attendant had open, and nobody else's. A sale, a void or a handover names
@@ -157,11 +166,11 @@ checked for it.
 
 **Only tested,** besides what's named above
 - Generated evenings hold every charge against a separate record of the room, through power cuts,
-  lost replies, check-ins that are held up, moves, voids, repriced and removed computers, and a clock
-  that's set back or ahead. Nobody pays for a minute at a locked screen, or twice for one. Every whole
-  minute that's played and confirmed is paid for, if the screen had been unlocked for that customer and
-  they had time to spare. Screens lock when predicted, and a group can be used to its very last minute.
-  A wait for a computer ends after just ten minutes.
+  lost replies, check-ins that are held up, moves, refills, voids, repriced and removed computers, and
+  a clock that's set back or ahead. Nobody pays for a minute at a locked screen, or twice for one. Every
+  whole minute that's played and confirmed is paid for, if the screen had been unlocked for that
+  customer and they had time to spare. Screens lock when predicted, and a group can be used to its very
+  last minute. A wait for a computer ends after just ten minutes.
 - Friends who come and go pay for every whole minute at an unlocked screen. The report's interruptions
   agree with a separate record of the computers' replies.
 - The sales report's pages, totals and open cash agree with a plain list of generated sales, voids and
@@ -179,6 +188,8 @@ checked for it.
 - A minute that nothing could pay for stays free if time then comes back to the group, as when a friend
   is paused, and keeps the screen unlocked. So it does if the customer is then sold a special that
   opens as the next minute starts.
+- A friend who ran out of time and went home is still seated until an attendant says otherwise. So a
+  refill unlocks their screen too, and the group pays for it.
 - A minute that starts while the reply that unlocks a screen is on its way is charged.
 - A predicted lock supposes that a computer which is yet to be told to unlock checks in before the
   next minute starts. If it unlocks later, that minute is free and the prediction slips.
