@@ -86,10 +86,12 @@ Once it has had a reply, it also sends `sent_at`: that reply's `now`, plus the t
 since. A check-in without it gets 400 and changes nothing, unless its `unlocked_until` is null.
 
 ## How sure the rules are
-The numbers are those of the rules in NOTES.md. The proofs cover calls that return, and take the
-store's word for its tables. Those about every route (src/state.stet) show that a new cafe's data is
-sound and that each change keeps it so, as src/specs.stet defines that. Data saved earlier isn't
-checked for it.
+The numbers are those of the rules in NOTES.md. The proofs share these limits:
+- They cover calls that return, and trust the store to keep what it's given.
+- They start from a new cafe, and show that each change keeps its data in order (src/specs.stet). Data
+  that an older version saved isn't checked.
+- Reading a request and writing its reply are only tested. That includes which customer, group, sale
+  or computer it names, and what a computer says and is told.
 
 **Proved**
 - **Power cuts (1, 4).** On every route, nothing is charged unless a computer has just checked in,
@@ -97,43 +99,45 @@ checked for it.
   computer restarts or is given up on, all that it hadn't confirmed goes back. That none is given up
   on too soon is only tested.
 - **Check-ins (1, 4).** None charges for a minute that hadn't ended by its `sent_at`. One that's
-  handled in the minute when it was sent charges each package for exactly the held minutes that are
-  over, and to whose end the computer says that the screen was unlocked. Unless a check-in counts as
-  lost, the rest go back, but for the minute under way. That one is only ever held for whoever is
-  there and isn't paused, and a pause or an unseating that's accepted takes effect. Reading the
-  computer's name and words from the request is only tested.
-- **Specials (2).** After every change, no minute is held from a balance if a special in the
-  customer's wallet covers it, even one that was just sold. A wallet loses a special only once it
+  handled in the minute when it was sent charges for just the unconfirmed minutes that are over, if the
+  computer says that its screen was unlocked to their end. Unless the check-in counts as lost, the rest
+  go back, except for the minute under way. That one is only ever drawn for the customer who is there
+  and isn't paused. A pause or an unseating that's accepted takes effect. Which check-ins count as lost
+  is only tested.
+- **Specials (2).** After every change, no unconfirmed minute is drawn from a balance if one of the
+  customer's specials covers it, even one that was just sold. A customer loses a special only once it
   has ended or been voided. A special is sold for the seats and all of the hours on the price list,
   and only with ten whole minutes to come, or all of its hours. That it's refused no sooner is only
   tested.
-- **Groups (3).** A group starts with the minutes on the price list, and no route changes its size,
-  except by just a refill's or a void's minutes, and never once it's voided. It pays minute for minute,
-  and never has more used and held than was bought. Anyone with under 20 packages may join unless it's
-  used up or voided. No part of a minute is stranded, and as a minute starts it's held at every screen
-  that was told to stay unlocked, if even one last minute can pay. That the screen is told so is only
-  tested.
+- **Groups (3).** A group starts with the minutes on the price list. Only a refill or a void changes
+  its size, by just that sale's minutes, and nothing does once the group is voided. It pays minute for
+  minute, never gives out more than was bought, and strands no part of a minute. As a minute starts,
+  it's drawn for every screen that was told to stay unlocked, down to the group's last one. That the
+  screen is told so is only tested, and so is drawing for a minute in which the service got no request.
+- **Joining.** Anyone with a free place in their wallet may join a group, unless it's used up or voided.
+  A wallet has 20 places, and specials that have ended can fill it, though replies don't show them.
+  Clearing a place then, and refusing someone with 20 unspent packages, are only tested.
 - **Refills (13, 14).** A refill adds just the offer's minutes to its group and none to any other
   package, and one that's refused changes nothing. It needs an offer for a group of the same tier, and
   a group that isn't voided and has room for the minutes. Then any friend may buy it, and so may anyone
-  with under 20 packages, who joins. No other wallet changes, so the group keeps its friends and its
-  turn, and nobody is paused, resumed or interrupted. Reading `group` from the request, which refusal
-  is given, and refusing a newcomer whose wallet is full are only tested.
-- **Minutes that start unpaid (7).** A sale, an extension or joining a group leaves no minute unpaid
-  that its package could pay for, if it's unconfirmed and the customer's screen is on record as
-  unlocked since its start. A refill does that for all of the group's friends. None draws for any other
-  minute, and leaving a group changes only that friend's wallet. That check-ins keep that record right,
-  the order in which a refill draws, and that no whole minute gets through some other way, are only
-  tested.
+  with a free place, who joins. The group keeps its friends and its turn to pay, and nobody is paused,
+  resumed or interrupted. Which refusal is given is only tested.
+- **Minutes that start unpaid (7).** These are unconfirmed minutes that nothing has paid for, at a
+  screen that's on record as unlocked since they started. A package that the customer buys, is given or
+  joins leaves none unpaid that it could pay for. A refill does that for all of the group's friends.
+  None of these draws for any other new minute, and leaving a group changes only that friend's wallet.
+  That check-ins keep the record right, and the order in which a refill draws, are only tested. Rule 7
+  as a whole isn't proved, and REVIEWS.md has a case that breaks it.
 - **Waits (8).** Before a route sees the data, everyone whose wait for a computer began ten minutes
   ago is paused, and no route leaves one waiting longer. When a wait begins, and that nothing but a
   resume ends the pause, are only tested.
 - **Top-ups.** A top-up adds just the minutes on the price list to ordinary hours in the buyer's
   wallet. No route takes ordinary hours or free time out of a wallet until they're used up or voided.
 - **Prices.** A minute is drawn from the customer's own wallet, at its package's price for that seat.
-  The choice of package follows the order at the top of this page. On every route, each balance moves
-  by just as much as its lines on statements and its held minutes. That the meter keeps to that order
-  among balances, and whose statement gets a charge, are only tested.
+  On every route, each balance moves by just as much as its lines on statements and its unconfirmed
+  minutes. That groups pay before free time, and free time before ordinary hours, is proved of the
+  function that chooses. That the meter follows its choice, and whose statement gets a charge, are only
+  tested.
 - **Predictions (5).** From the sitters and packages that it's given, a forecast finds the same
   locks as playing them out minute by minute (src/forecast_model.stet). A check-in that doesn't count
   as lost unlocks a screen until its predicted lock or for three minutes, whichever is sooner, and
@@ -148,11 +152,10 @@ checked for it.
   never changed or removed. Counting them for the report is only tested, and so is that nothing else
   records one or lets a reply count twice.
 - **Voids (10).** A void succeeds just if the caller may make it, and the sale is neither voided nor
-  in use. It takes just the sale's seconds from the sale's package, changes no used or unconfirmed
-  time, interrupts nobody, and leaves a special, or a group with no other sale's minutes, in no wallet.
-  Otherwise it changes no wallet. A special's charges are looked for on its buyer's statement. That
-  they're all there, that nobody joins a voided group afterwards, and finding a sale from its id are
-  only tested.
+  in use. It takes just the sale's seconds from what's left in its package, whichever sale put them
+  there. It changes no used or unconfirmed time, and interrupts nobody. A voided special leaves every
+  wallet, and so does a group with no other sale's minutes. No other void changes a wallet. Finding all
+  of a special's charged minutes, and that nobody joins a voided group, are only tested.
 - **Cash (11, 12).** A sale is for the price on the price list. On every route, each new sale and void
   goes into the right person's open shift, and a shift's `expected` moves by just those prices. A
   handover closes all that its attendant had open, and nobody else's. A sale, a void or a handover names
