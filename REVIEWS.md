@@ -1,5 +1,70 @@
 # Reviews
 
+## 2027-01-08, a second look after refills (71a26c6)
+I looked where the review below didn't, and found one small bug, which is about speed. I saw no wrong
+answer that the notes rule out, no lost data and no panic. The code hasn't changed since that review,
+so its bug and its questions still stand. Times are Philippine.
+
+### Bug: reading a busy year's sales report takes minutes
+- **Input.** 200,005 sales in one period, which is a year of just over two a day at each of 250
+  computers. The owner asks for `GET /reports/sales?from=2027-01-01&through=2027-12-31&limit=200`,
+  and follows `next` to the end.
+- **Right answer.** All the lines in about ten seconds. A period with 9,871 sales takes half a second,
+  and this one has twenty times as many.
+- **What it did.** The built server took 134 seconds, though each line came just once. At the default
+  page size, the first 200 of 4,001 pages took 27 seconds, so all of them would take nine minutes.
+- **Size.** One page takes 0.14 seconds, so only someone who reads every line of a long period would
+  notice.
+
+### For the owner to decide
+README.md or NOTES.md allows each of these, but each could hurt someone. The worst come first.
+
+1. **Whoever learns the owner's password can keep the account for good.** They change the password.
+   Restarting with a new `OWNER_PASSWORD` doesn't reset it. A new `OWNER_NAME` makes a second owner, but
+   dismissing the first gets `is_owner`, and it can still log in and read the sales report. Should one
+   owner be able to shut another out?
+2. **A wrong date after a blackout costs customers their specials.** The server comes back with its
+   clock ten years behind, as from a dead battery, and staff log in again. Ana has tonight's special,
+   but is charged 30 minutes of ordinary hours. Ben pays 100 pesos for tonight's, and plays. When the
+   clock is put right, his special is gone, and even the owner's void gets `in_use`. The sale is in Jun's
+   cash, but not in that day's lines or totals. Should the service refuse to sell or charge while its
+   clock is far behind its last sale?
+3. **An attendant can give unlimited time that no report shows.** Ana has 5 minutes. She pulls the cable
+   as her screen unlocks, and three minutes later plugs it in and is resumed. After ten rounds she has
+   had 29 minutes of unlocked screen, with no network, and still has all 5. The extensions report is
+   empty, and only her statement shows the returned time. Should the report count resumes after a
+   silence, or returned minutes?
+4. **A mistyped extension can't be taken back.** Jun gives 6000 minutes for 60. It's in the report, but
+   the owner can't void it (404) or give a negative one (400), and Ana still has it two years later.
+5. **Someone who's seated at a computer while it restarts is paused, unannounced.** A vacant computer
+   checks in at 17:00:45 and restarts. Ana is seated at 17:01:00, and shows as `playing`, also after a
+   resume. It's back at 17:01:30, and she's paused at a locked screen until she's resumed again. Had it
+   been off for three minutes, it would have unlocked. A cafe that restarts its computers between
+   customers would see this often.
+6. **An attendant who forgets their password, or is rehired, needs a new name.** No route resets a
+   password or undoes a dismissal, and hiring the old name gets `taken`. Reports then have them as two
+   people.
+
+### What I tried
+- **Older data:** I built four earlier versions (bb5926d, 9c9742d, 71ff13e and ca6da25), killed each
+  while customers were playing, and started today's on its data. Unconfirmed minutes, logins, keys and a
+  retried sale carried over. Old groups could be refilled, and voids of old sales came out of the right
+  cash. Each older build then refused the newer data, and left it whole.
+- **A whole night, simulated:** ordinary hours, then a 22:00 to 06:00 special, with a 40-minute blackout
+  of the server too at midnight, and a move to a gaming seat and back. Every charge was right, and the
+  last one ended at the predicted lock.
+- **Check-ins, simulated:** one that's delivered again after later ones, two computers with one key, a
+  clock that's set back by 50 seconds, and a key that's 800 days old. In the built server: a key that's
+  replaced 130 times, a retry of that, and the old key of a computer that's removed and set up again.
+- **The disk:** when its file can't grow, sales get 507, and go on once there's room. When the folder is
+  swapped under a running server, they get 503. No accepted sale was lost, and no refused one was kept.
+  A folder that's reached through a link works.
+- **Input:** prices and counts with fractions of a centavo, exponents or -0; hours such as 24:00; names
+  with NULs, emoji or combining accents, searched one to a page; staff names that differ only in case;
+  impossible dates; forged cursors; and ids of 54,000 characters.
+- **Size:** 10,000 customers with those 200,005 sales, and 250 players in five groups of 2,000 friends.
+  A round of check-ins took 2.9 seconds, and a start after `kill -9` took 0.7.
+
 ## 2027-01-08, after refills (b64ff0a)
 I found one small bug. I saw no wrong charge, no cash that didn't add up, and no panic.
 
