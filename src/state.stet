@@ -351,6 +351,9 @@ pub State is saved_state.Stored {
       proved require if specs.is_sound(before) { specs.groups_are_whole(after) }
       proved require if specs.is_sound(before) { specs.groups_pay_by_the_minute(after) }
 
+      // Nothing changes before 2027 begins in the Philippines.
+      proved require if tx.now.seconds() < 1_798_732_800 { identical(after, before) }
+
       // Nothing is charged unless a computer has just checked in.
       proved require if specs.is_in_contact(before) and specs.hears_nothing(before, after) {
         specs.charges_nothing(before, after)
