@@ -29,6 +29,7 @@ Each question has the answer that the service gives today.
 12. No sale, void or handover is ever changed or removed, and each is in the owner's report once.
 13. A refill adds exactly the offer's minutes to that group, and to no other package.
 14. A refill that's refused changes nothing.
+15. Nothing is sold or charged while the clock shows a date before 2027.
 
 ## Other rules
 - Only whole clock minutes are charged, so the seconds after a screen unlocks, and before a pause, a
@@ -47,6 +48,11 @@ Each question has the answer that the service gives today.
   doesn't restart the wait. Anyone who was waiting in data from before this rule is paused.
 - If the service's clock is set back by over a minute, or jumps ahead far enough to look like a
   silence, it's treated as a power cut. So is a check-in whose `sent_at` is a minute or more behind.
+- While the clock shows a date before 2027, Philippine time, only logins, staff accounts and looking
+  things up work. Every other request gets 409 `wrong_clock` and changes nothing, even a check-in or the
+  retry of something that was done earlier. A bad caller or body is refused first, as is an attendant
+  who hands over for someone else. Refusals that depend on the cafe's data, such as a 404 or a void's
+  403, come after it.
 - Time runs only once the computer has been told to unlock. Someone who runs out of time keeps their
   seat, and the screen unlocks again as soon as something can pay.
 - Time for gaming seats is good on standard ones, and free time is good on any. Of a customer's

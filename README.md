@@ -161,6 +161,8 @@ The numbers are those of the rules in NOTES.md. The proofs share these limits:
   handover closes all that its attendant had open, and nobody else's. A sale, a void or a handover names
   who made it and when, and is never changed or removed, and nor is a shift that's handed over. Who may
   hand over for whom, and all of the sales report, are only tested.
+- **A wrong date (15).** No route changes anything but logins, accounts and keys while the clock is
+  before 2027. That computers' keys don't change either, and what's answered, are only tested.
 
 **Checked on every change,** which is refused if it would break one
 - The sixteen rules in src/invariants.stet, which guard much of the above a second time.
@@ -197,4 +199,5 @@ The numbers are those of the rules in NOTES.md. The proofs share these limits:
 - A predicted lock supposes that a computer which is yet to be told to unlock checks in before the
   next minute starts. If it unlocks later, that minute is free and the prediction slips.
 - If the service's clock jumps ahead by under a minute, the seconds that it skipped are charged.
+- Any date from 2027 on is believed, however wrong it is. Specials are sold and used by that date.
 - The service believes what a computer says about its own screen.

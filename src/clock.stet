@@ -9,6 +9,9 @@ pub const minutes_per_day = 24 * 60
 // The Philippines has no daylight saving time.
 const minutes_ahead_of_utc = 8 * 60
 
+// The start of 2027 in the Philippines. A clock that shows an earlier time is wrong.
+pub const earliest = Moment.from_seconds(1_798_732_800)
+
 pub fn minute_of(moment: Moment) -> Minute {
   claim result * 60 <= moment.seconds() < (result + 1) * 60
 

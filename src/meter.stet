@@ -27,7 +27,10 @@ pub fn write(
   by: any saved_state.Author,
   change: saved_state.Edit<State, Response>,
 ) -> Response {
+  // A repeated request never gets to the change, and `tx.now` doesn't follow a small step back.
+  check_clock(Clock.now())
   database.write(request, by, (state, tx) => {
+    check_clock(tx.now)
     catch_up(edit state, clock.minute_of(tx.now))
     change(edit state, edit tx)
   })
@@ -43,6 +46,12 @@ pub fn read<T: Copy + Owned>(request: Request, look: pure fn(State) -> T fails e
     catch_up(edit state, max(now, saved.minute))
     look(state)
   })
+}
+
+fn check_clock(now: Moment) {
+  if now < clock.earliest {
+    fail error.conflict("The service's clock shows a date before 2027.", code: "wrong_clock")
+  }
 }
 
 pub fn catch_up(edit state: State, now: Minute) {

@@ -16,12 +16,12 @@ pub fn add_routes(edit router: http.Router<Text>) {
 data NewHandover is Json { counted: Counted, attendant: Text? }
 
 fn record_handover(caller: Attendant, request: Request, new: NewHandover) -> Response {
-  meter.write(request, caller, (state, tx) => {
-    attendant = new.attendant else tx.user_id
-    if attendant != tx.user_id and tx.role < staff.owner_role {
-      fail error.forbidden("Only the owner may hand over for someone else.")
-    }
+  attendant = new.attendant else caller.id
+  if attendant != caller.id and caller.role < staff.owner_role {
+    fail error.forbidden("Only the owner may hand over for someone else.")
+  }
 
+  meter.write(request, caller, (state, tx) => {
     _ = error.found(tx.members.get(attendant))
     number = end_shift(edit state, tx, attendant, new.counted)
     Created(till_lines.of_handover(tx.members, state.shift(number))).respond()

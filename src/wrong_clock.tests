@@ -10,7 +10,8 @@ with scenarios
 
 // `local` is a date and a time in the Philippines. Staff have to log in again after a long jump.
 fn set_clock(local: Str) {
-  move_clock((time.parse("{local}+08:00") else panic("that's a time")) - Clock.now())
+  wanted = time.parse("{local}+08:00") else panic("that's a time")
+  move_clock(wanted - Moment.from_ms(Clock.now().ms()))  // It moves by whole milliseconds.
 }
 
 fn logged_in_again() -> Cafe { Cafe { owner: logged_in("owner"), jun: logged_in("jun") } }
