@@ -1,5 +1,8 @@
-import server/scenarios { anonymous }
-import ./scenes { hired, logged_in, with_server }
+import server/scenarios { TestClient, anonymous, start }
+import ./scenes {
+  Cafe, field, hand_over_for, hired, logged_in, ordinary, parts, refusal, rows, with_cafe,
+  with_server,
+}
 
 with scenarios
 
@@ -29,5 +32,41 @@ test "an attendant can choose a password that the owner doesn't know" {
     expect jun.put("/password", change).status() == 200
     expect anonymous().post("/login", `{"name":"jun","password":"jun password"}`).status() == 401
     expect anonymous().post("/login", `{"name":"jun","password":"only jun knows"}`).status() == 200
+  })
+}
+
+fn start_as(name: Str) {
+  start(["OWNER_NAME={name}", "OWNER_PASSWORD={name} password"])
+}
+
+fn is_shut_out(client: TestClient, name: Str) -> Bool {
+  client.get("/offers").status() == 401
+    and anonymous().post("/login", "name={name}&password={name}+password", :form).status() == 403
+}
+
+test "a new owner can dismiss the old one, whose computers, sales and cash stay" {
+  with_cafe(stolen => {
+    pc = stolen.pc("pc-1")
+    (ana, hour) = (stolen.customer("Ana"), stolen.offer(ordinary(60)))
+    _ = stolen.owner.post("/customers/{ana}/purchases", field("offer", hour))
+
+    start_as("second")
+    cafe = Cafe { ..stolen, owner: logged_in("second") }
+    for asker in [stolen.owner, cafe.owner] {
+      expect refusal(asker.delete("/staff/{cafe.staff_id("second")}")) == "409 is_owner"
+    }
+
+    first = cafe.staff_id("owner")
+    expect cafe.owner.delete("/staff/{first}").status() == 204
+    expect is_shut_out(stolen.owner, "owner")
+    start_as("owner")
+    expect is_shut_out(stolen.owner, "owner")
+
+    expect pc.send().status() == 200
+    expect rows(cafe.sales_on(1), "lines", ["what", "attendant.name"]) == ["sale owner"]
+    expect parts(hand_over_for(cafe.owner, first, "20"), ["expected", "difference"]) == "20.00 0.00"
+
+    // The new owner can replace a key that the old one made.
+    expect cafe.new_pc("pc-1").send().status() == 200 and pc.send().status() == 401
   })
 }
