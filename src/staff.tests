@@ -1,4 +1,4 @@
-import server/scenarios { TestClient, anonymous, start }
+import server/scenarios { TestClient, anonymous, move_clock, start }
 import ./scenes {
   Cafe, field, hand_over_for, hired, logged_in, ordinary, parts, refusal, rows, with_cafe,
   with_server,
@@ -68,5 +68,39 @@ test "a new owner can dismiss the old one, whose computers, sales and cash stay"
 
     // The new owner can replace a key that the old one made.
     expect cafe.new_pc("pc-1").send().status() == 200 and pc.send().status() == 401
+  })
+}
+
+type Nth = Int where 0 <= it <= 3
+type Years = Int where -10 <= it <= 10
+
+// The clock jumps by that many years before each later owner's account is made.
+test "an owner can dismiss just the earlier owners, whatever their names and the clock say" (
+  jumps: [Years; 3],
+  tries: [(Nth, Nth); 5],
+) {
+  with_cafe(cafe => {
+    names = ["owner", "zed", "abe", "pia"]
+    for at, years in jumps {
+      move_clock(24h * 365 * years)
+      start_as(names[at + 1])
+    }
+
+    owners = names.map(name => logged_in(name))
+    ids = names.map(name => Cafe { ..cafe, owner: owners[0] }.staff_id(name))
+    var dismissed = Set<Int>()
+    for (by, whom) in tries {
+      reply = owners[by].delete("/staff/{ids[whom]}")
+      if dismissed.has(by) {
+        expect reply.status() == 401
+      } else if whom < by {
+        expect reply.status() == 204
+        dismissed.add(whom)
+      } else {
+        expect refusal(reply) == "409 is_owner"
+      }
+    }
+
+    for at, name in names { expect is_shut_out(owners[at], name) == dismissed.has(at) }
   })
 }
