@@ -108,6 +108,10 @@ Each question has the answer that the service gives today.
   is. `totals` and `open` go by name, whatever its case, and are on every page. `open` is as of now,
   and includes those whose sales and voids come to 0.
 - No offer is priced at 0, so free time can only be given as an extension.
-- A computer can't be repriced or removed while someone is at it. An owner can't be dismissed.
+- A computer can't be repriced or removed while someone is at it.
+- An owner may dismiss an owner whose account was made before their own, just as they would an
+  attendant. Dismissing oneself or a later owner gets `is_owner`. Computers' keys keep working, whoever
+  made them. The order of accounts doesn't depend on the clock, except among owners in data from before
+  this rule, who go by the times when theirs were made.
 - Quotas: 250 computers, 500 offers, 20 unspent packages for a customer, 100,000 minutes in one sale
   or extension, and 1,000,000 in one balance. A computer's rate is 60 to 600 seconds a minute.

@@ -34,6 +34,15 @@ call $OWNER PUT /customers/$ANA/seat '{"computer":"pc-1"}'
 call $PC POST /check-in '{"boot_id":"b1","unlocked_until":null}'
 ```
 
+### If the owner's password is lost or stolen
+1. Start the service again with a new `OWNER_PASSWORD`, and an `OWNER_NAME` that no account has. That
+   makes a second owner. An old name won't do, since a start never resets or restores an account.
+2. Log in as the new owner, find the old one's id in `GET /staff`, and send `DELETE /staff/:id`. Its
+   password and tokens stop working. An owner can only be dismissed by a later one.
+3. Computers' keys and attendants' accounts keep working. So dismiss anyone whom you didn't hire, and
+   replace any key that the thief may have made. The old account's sales stay in the report, and you
+   can hand over its cash.
+
 ## Routes
 Staff send the token from `POST /login`, and a computer sends its key, as `Authorization: Bearer`.
 Give a sale, a void, a handover or an extension an `Idempotency-Key` header, so that a retry doesn't
@@ -161,8 +170,9 @@ The numbers are those of the rules in NOTES.md. The proofs share these limits:
   handover closes all that its attendant had open, and nobody else's. A sale, a void or a handover names
   who made it and when, and is never changed or removed, and nor is a shift that's handed over. Who may
   hand over for whom, and all of the sales report, are only tested.
-- **A wrong date (15).** No route changes anything but logins, accounts and keys while the clock is
-  before 2027. That computers' keys don't change either, and what's answered, are only tested.
+- **A wrong date (15).** No change that's dated before 2027 touches anything but logins, accounts and
+  keys, on any route. What's answered is only tested, and so is that computers' keys don't change, and
+  that a clock which steps back into 2026 by under a minute is noticed.
 
 **Checked on every change,** which is refused if it would break one
 - The sixteen rules in src/invariants.stet, which guard much of the above a second time.
@@ -181,6 +191,7 @@ The numbers are those of the rules in NOTES.md. The proofs share these limits:
 - The sales report's pages, totals and open cash agree with a plain list of generated sales, voids and
   handovers, through restarts and a clock that jumps. A sale from before the till is in it too.
 - A prediction counts friends' friends, and leaves out those whose computers are off.
+- An owner can dismiss just the earlier owners, whatever the clock did.
 - What replies show, who may call each route, quotas, and crashes and retries.
 
 **Not prevented**

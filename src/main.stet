@@ -56,7 +56,7 @@ fn main() {
   // Check the settings first, since opening the data may upgrade it, and that can't be undone.
   http_config.validate(host)
   with saved_state.Store = database.open() {
-    members.add_admin_from_env("OWNER_NAME", "OWNER_PASSWORD", database, role: staff.owner_role)
+    staff.add_owner_from_env()
     cores.each(config.core_count(port), _ => {
       http.serve(
         host,

@@ -5,7 +5,7 @@ import server/account
 import server/http { Anyone, Created, NoLimit, Reply, Request, Response, SignedIn, Staff }
 import server/members
 import server/verbs { Verbs }
-import ./state { database }
+import ./state { State, database }
 
 pub const owner_role = 1
 
@@ -76,12 +76,31 @@ fn hire(owner: Owner, request: Request, new: NewAttendant) -> Response {
 
 // The account is only disabled, so that the owner's reports can still name it.
 fn dismiss(owner: Owner, request: Request, id: Str) -> Response {
-  database.write(request, owner, (_, tx) => {
-    if error.found(tx.members.get(id)).role >= owner_role {
-      fail error.conflict("An owner can't be dismissed.", code: "is_owner")
+  database.write(request, owner, (state, tx) => {
+    if error.found(tx.members.get(id)).role >= owner_role
+        and place_of(state, id) >= place_of(state, tx.user_id) {
+      fail error.conflict("An owner can only be dismissed by a later one.", code: "is_owner")
     }
 
-    members.disable(edit tx, id, members.as_staff(owner), database)
+    // Owners all have the same role, so `members.as_staff` wouldn't let one dismiss another.
+    members.disable(edit tx, id, members.allowed_by_app(), database)
     http.empty(204)
   })
+}
+
+// Owners sort in the order in which their accounts were made. An account's id only follows the
+// clock, so that's just for those in older data, who have no number.
+fn place_of(state: State, owner: Str) -> (Int, Text) { (state.owners.get(owner) else 0, owner) }
+
+// Makes an account for OWNER_NAME, unless that name has been used.
+pub fn add_owner_from_env() {
+  members.add_admin_from_env_with(
+    "OWNER_NAME",
+    "OWNER_PASSWORD",
+    database,
+    owner_role,
+    (draft, owner) => {
+      draft.state.owners.insert(owner.id, draft.state.owners.size() + 1)
+    },
+  )
 }

@@ -210,6 +210,8 @@ pub type State {
     store.Table(),
   // numbered from 0
   pub shifts: store.Table<Int, Shift, store.InMemory, ShiftIndexes> = store.Table(),
+  // Each owner's number, from 1, by their account's id.
+  pub owners: store.Table<Text, Int> = store.Table(),
   pub minute: Minute = 0,  // The latest minute that has been drawn for.
 }
 
@@ -271,6 +273,7 @@ pub State is saved_state.Stored {
       entries: _,
       interruptions: _,
       shifts: _,
+      owners: _,
       minute: _,
     } = after
 
@@ -351,8 +354,10 @@ pub State is saved_state.Stored {
       proved require if specs.is_sound(before) { specs.groups_are_whole(after) }
       proved require if specs.is_sound(before) { specs.groups_pay_by_the_minute(after) }
 
-      // Nothing changes before 2027 begins in the Philippines.
-      proved require if tx.now.seconds() < 1_798_732_800 { identical(after, before) }
+      // Before 2027 begins in the Philippines, nothing changes but who the owners are.
+      proved require if tx.now.seconds() < 1_798_732_800 {
+        identical(after, State { ..before, owners: after.owners })
+      }
 
       // Nothing is charged unless a computer has just checked in.
       proved require if specs.is_in_contact(before) and specs.hears_nothing(before, after) {

@@ -1,4 +1,4 @@
-// Starts the server on a sale that was saved before there was a till.
+// Starts the server on data that older builds saved.
 import server/http { Request, SignedIn }
 import server/members
 import server/rules
@@ -8,7 +8,7 @@ import server/store
 import server/verbs { Verbs }
 import ./main
 import ./packages { Package }
-import ./scenes { Cafe, hand_over, logged_in, open_in, rows, totals_in, void }
+import ./scenes { Cafe, hand_over, logged_in, open_in, refusal, rows, totals_in, void }
 import ./state { Customer, Pesos }
 
 with scenarios
@@ -59,8 +59,9 @@ fn add_old_routes(edit router: http.Router<Text>) {
 
 fn old_main() {
   with saved_state.Store = old_database.open() {
+    members.add_admin_from_env("OWNER_NAME", "OWNER_PASSWORD", old_database)
     password = members.hash_password("jun password", old_database)
-    old_database.change(rules.no_caller(), (_, tx) => {
+    old_database.change(rules.no_caller(), (_, tx) => if tx.members.by_name("jun") is none {
       _ = members.add_account(edit tx, "jun", password, old_database)
     })
 
@@ -105,5 +106,24 @@ test "a sale from before the till has an id, is in the report, and counts as han
     expect hand_over(cafe.jun, "0").json_at("expected") == "0.00"
     expect void(owner, sale).status() == 201 and cafe.show("ana").int_at("packages.size") == 0
     expect hand_over(owner, "0").json_at("expected") == "-20.00"
+  })
+}
+
+test "owners from before they were numbered go by their accounts' times, and before any later one" {
+  scenarios.run(either_build, settings: ["BUILD=old"], () => {
+    names = ["zed", "abe", "pia"]
+    for name in names[..2] {
+      start(["OWNER_NAME={name}", "OWNER_PASSWORD={name} password"])
+    }
+
+    move_clock(-1h)
+    start(["BUILD=new", "OWNER_NAME=pia", "OWNER_PASSWORD=pia password"])
+
+    owners = names.map(name => logged_in(name))
+    cafe = Cafe { owner: owners[2], jun: logged_in("jun") }
+    for at in 0..2 {
+      expect refusal(owners[at].delete("/staff/{cafe.staff_id(names[at + 1])}")) == "409 is_owner"
+      expect owners[at + 1].delete("/staff/{cafe.staff_id(names[at])}").status() == 204
+    }
   })
 }
