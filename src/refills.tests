@@ -249,6 +249,60 @@ test "a refill is voided like a top-up, and its friends play on with the rest" {
   })
 }
 
+test "a refill that's been played stays in use, however much is added after it" {
+  with_cafe(cafe => {
+    var barkada = two_playing(cafe, 4)
+    play_to(edit barkada.pcs, 5, 10)
+    bens = cafe.refill(barkada.ben, barkada.id, group(60)).text_at("sale")
+    play_to(edit barkada.pcs, 36)
+    expect not barkada.pcs.any(pc => pc.is_unlocked())
+
+    // The clock may be set back to before Ben's sale.
+    play_to(edit barkada.pcs, 37, 10)
+    minute = each(37, 1)
+    skip_to(minute, 10)
+    cys = cafe.refill(cafe.customer("Cy"), barkada.id, group(60)).text_at("sale")
+    expect refusal(void(cafe.owner, bens)) == "409 in_use"
+    expect cafe.group_seconds(barkada.id) == "7440 3840 0 3600"
+
+    skip_to(minute, 15)
+    expect void(cafe.owner, cys).status() == 201
+    expect cafe.group_seconds(barkada.id) == "3840 3840 0 0"
+  })
+}
+
+test "a refill is in use from when its own first minute is drawn, unless that's returned" {
+  with_cafe(cafe => {
+    var pcs = [cafe.pc("pc-1")]
+    ana = cafe.customer("Ana")
+    barkada = cafe.sell(ana, group(10))
+    _ = cafe.seat(ana, "pc-1")
+    play_to(edit pcs, 0, 10)
+    bens = cafe.refill(cafe.customer("Ben"), barkada, group(10)).text_at("sale")
+    skip_to(0, 15)
+    cys = cafe.refill(cafe.customer("Cy"), barkada, group(10)).text_at("sale")
+    play_to(edit pcs, 10, 59)
+    expect floor(cafe, "locks_at") == [time_at(31)]
+
+    match each(0..3) {
+      0 => {
+        expect void(cafe.owner, bens).status() == 201 and floor(cafe, "locks_at") == [time_at(21)]
+        expect cafe.friends(barkada) == ["Ana", "Ben", "Cy"]
+      }
+      1 => {
+        skip_to(11)
+        expect refusal(void(cafe.owner, bens)) == "409 in_use"
+        expect void(cafe.owner, cys).status() == 201
+      }
+      else => {
+        skip_to(13)  // The power has failed.
+        expect void(cafe.owner, bens).status() == 201
+        expect cafe.group_seconds(barkada) == "1200 540 0 660"
+      }
+    }
+  })
+}
+
 test "a refilled group is voided only with its last sale, whichever goes first" {
   with_cafe(cafe => {
     (ana, ben, cy) = (cafe.customer("Ana"), cafe.customer("Ben"), cafe.customer("Cy"))
