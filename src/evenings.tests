@@ -76,7 +76,7 @@ fn Pc.obey(edit self, until: Int?) {
 // which the last reply sent there gave to the customer who's still at it. They're written off if
 // there's a silence after `heard_at`, its last check-in that wasn't held up.
 data Tab { told_until: Int? = none, owed: List<Int> = [], heard_at: Int = 0 }
-data Sold { key: EntryKey, package: Text, gives: Terms, is_refill: Bool = false }
+data Sold { key: EntryKey, package: Text, gives: Terms }
 data Special { package: Text, customer: Text, tier: Tier, opens: Int, closes: Int }
 data Charge { customer: Text, computer: Text, minute: Int, package: Text }
 
@@ -344,7 +344,7 @@ fn Room.refill(edit self, who: Who, package: Text, terms: GroupTerms) {
   }
 
   key: EntryKey = (buyer, @state.entries.count_under(buyer) - 1)
-  @sales.push(Sold { key, package, gives, is_refill: true })
+  @sales.push(Sold { key, package, gives })
   @resize_group(package, terms.minutes)
 }
 
@@ -354,21 +354,31 @@ fn Room.resize_group(edit self, package: Str, minutes: Int) {
   }
 }
 
+// The sale that each of a group's minutes came from, in the order in which they're used.
+fn Room.sales_by_minute(self, group: Str) -> List<EntryKey> {
+  var minutes = List<EntryKey>()
+  for sold in @sales {
+    if sold.package == group and sold.gives is :group(terms) {
+      minutes.grow_by(terms.minutes, sold.key)
+    }
+  }
+
+  minutes
+}
+
 // A void is refused just if its sale is in use, and otherwise takes back what the sale gave.
 fn Room.void(edit self, who: Who, is_newest: Bool) {
   own = @sales.filter(it => it.key.0 == "c{who}")
-  Sold { key, package, gives, is_refill } =
-    (if is_newest { own.last() } else { own.first() }) else return
+  Sold { key, package, gives } = (if is_newest { own.last() } else { own.first() }) else return
   var before = copy @state
   meter.catch_up(edit before, @now / 60)
   left = before.package(package).left()
-  is_drawn_on = @charges.any(it => it.package == package)
-    or before.holds.all().values().any(it => it.package == package)
+  drawn = @charges.count(it => it.package == package)
+    + before.holds.all().values().count(it => it.package == package)
   (seconds, is_in_use) = match gives {
     :ordinary(terms) => (terms.minutes * 60, left < terms.minutes * 60)
-    :group(terms) if is_refill => (terms.minutes * 60, left < terms.minutes * 60)
-    :group(terms) => (terms.minutes * 60, is_drawn_on)
-    :special(_) => (0, is_drawn_on)
+    :group(terms) => (terms.minutes * 60, @sales_by_minute(package)[..drawn].has(key))
+    :special(_) => (0, drawn > 0)
   }
 
   expect @try_void(key) != is_in_use
@@ -679,6 +689,25 @@ test "however refills are voided and made again, every friend's whole minutes ar
 
   room.play(1)
   for (_, _, minute), uncharged in room.usable { expect uncharged < 60 or minute == room.now / 60 }
+}
+
+// Someone refills the group, the friends play, the clock may be set back, and a sale is voided.
+data Turn { buyer: Who, minutes: Few, plays: Which, back: Few?, voided: Who, is_newest: Bool }
+type Turns = List<Turn> where it.size <= 10
+
+test "a group's sale can be voided until its own minutes are reached, whatever the clock does" (
+  turns: Turns,
+) {
+  set_time_limit(120s)
+  var room = busy_room(has_own_hours: false)
+  room.play(8)
+  for turn in turns {
+    room.take_step(:refill(turn.buyer, true, :standard, turn.minutes))
+    for who in 0..3 { room.take_step(:resume(who)) }
+    room.play(turn.plays * 3)
+    if turn.back is some(n) { room.take_step(:set_clock_back(n)) }
+    room.void(turn.voided, turn.is_newest)
+  }
 }
 
 test "a minute that starts as a screen locks is free, though a refill or a sale unlocks it at once" {
