@@ -1,13 +1,7 @@
 # Notes
 
 ## Open questions for the owner
-Each question has the answer that the service gives today.
-
-- **Can a refill be voided once the friends have played?** Yes, like a top-up: so long as the group
-  has as many seconds left as the refill added. Someone who joined by buying it stays in the group.
-- **What does voiding a refilled group's first sale do?** It takes back just that sale's minutes, and
-  the friends keep the refill's. It gets `in_use` once the group has a minute charged or unconfirmed,
-  however much is left.
+There are none.
 
 ## Rules that must always hold
 1. Nobody is charged past the last check-in before a power cut.
@@ -30,6 +24,7 @@ Each question has the answer that the service gives today.
 13. A refill adds exactly the offer's minutes to that group, and to no other package.
 14. A refill that's refused changes nothing.
 15. Nothing is sold or charged while the clock shows a date before 2027.
+16. Voiding a group's sale never refunds minutes that were played, or takes those of another sale.
 
 ## Other rules
 - Only whole clock minutes are charged, so the seconds after a screen unlocks, and before a pause, a
@@ -92,9 +87,12 @@ Each question has the answer that the service gives today.
   `in_use`.
 - A sale's age goes by the service's clock, even if that's set back. So its seller's ten minutes last
   until that clock is ten minutes past the sale's time.
-- A top-up or a refill is in use if its package has fewer seconds left than it added. A special, or a
-  group's first sale, is in use if a minute is charged to its package or unconfirmed on it. Returned
-  minutes don't count.
+- A top-up is in use if its package has fewer seconds left than it added. A special, or any of a group's
+  sales, is in use if one of its own minutes is charged or unconfirmed. Returned minutes don't count.
+- A group's minutes are used in the order in which they were sold, whatever the clock did, leaving out
+  voided sales. Refills in data from before this rule go by their times, after the group's first sale.
+- Voiding one of a group's sales takes just that sale's minutes. Someone who joined by buying it stays
+  until they're taken out.
 - A group is voided once all of its sales are. A voided group or special leaves every wallet. The group
   can still be looked up, with no time and no friends, and joining it gets `voided`.
 - A void changes predicted locks at once, and screens hear at their next check-in. It isn't an

@@ -160,11 +160,12 @@ The numbers are those of the rules in NOTES.md. The proofs share these limits:
   time left, and leaves them none. On every route, an interruption names who made it and when, and is
   never changed or removed. Counting them for the report is only tested, and so is that nothing else
   records one or lets a reply count twice.
-- **Voids (10).** A void succeeds just if the caller may make it, and the sale is neither voided nor
-  in use. It takes just the sale's seconds from what's left in its package, whichever sale put them
-  there. It changes no used or unconfirmed time, and interrupts nobody. A voided special leaves every
-  wallet, and so does a group with no other sale's minutes. No other void changes a wallet. Finding all
-  of a special's charged minutes, and that nobody joins a voided group, are only tested.
+- **Voids (10, 16).** A void succeeds just if the caller may make it, and the sale is neither voided nor
+  in use. It takes just the sale's seconds from what's left in its package. A group has to have those
+  left, and all of its later refills' too. A void changes no used or unconfirmed time, and interrupts
+  nobody. A voided special leaves every wallet, and so does a group with no other sale's minutes. No
+  other void changes a wallet. That refills are numbered in the order of their sale, finding all of a
+  special's charged minutes, and that nobody joins a voided group, are only tested.
 - **Cash (11, 12).** A sale is for the price on the price list. On every route, each new sale and void
   goes into the right person's open shift, and a shift's `expected` moves by just those prices. A
   handover closes all that its attendant had open, and nobody else's. A sale, a void or a handover names

@@ -224,7 +224,7 @@ test "a purchase whose group is null makes a new one" {
   })
 }
 
-test "a refill is voided like a top-up, and its friends play on with the rest" {
+test "a refill that nobody has reached is voided, and its friends play on with the rest" {
   with_cafe(cafe => {
     var barkada = two_playing(cafe, 10)
     play_to(edit barkada.pcs, 2, 10)

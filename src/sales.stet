@@ -199,7 +199,19 @@ fn ring_up(
   is_refill: Bool = false,
 ) {
   shift = shifts.add_cash(edit state, tx.user_id, offer.price)
-  sale = Sale { offer: offer.name, price: offer.price, attendant: tx.user_id, shift, is_refill }
+  sale = Sale {
+    offer: offer.name,
+    price: offer.price,
+    attendant: tx.user_id,
+    shift,
+    is_refill,
+    refill_number: if is_refill {
+      state.entries.count_by(it => it.refilled_group, package) + 1
+    } else {
+      0
+    },
+  }
+
   wallets.credit(edit state, customer, Entry {
     at: tx.now,
     package,

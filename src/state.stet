@@ -108,13 +108,14 @@ pub type EntryKey = (Text, Int)
 pub type Event = bought(Sale) | extended(Extension) | ran(Run) | voided(Void)
 
 // A sale from before the till has no `shift`, and counts as handed over. A refill is a sale into a
-// group that was there already.
+// group that was there already. A group's refills are numbered from 1, but older data has 0.
 pub data Sale {
   offer: Name,
   price: Pesos,
   attendant: Text,
   shift: Int? = none,
   is_refill: Bool = false,
+  refill_number: Int = 0,
 }
 
 pub type Reason = Text
@@ -146,12 +147,16 @@ pub data EntryIndexes {
   extended_at: store.Index<Moment>,
   report_place: store.Index<ReportPlace>,
   voided_sale: store.Index<EntryKey>,
+  refilled_group: store.Index<Text>,
 }
 
 EntryIndexes is store.Indexes<(Text, Int), Entry> {
   fn add_keys(edit self, key: (Text, Int), entry: Entry) {
     match entry.event {
-      :bought(_) => @report_place.add(entry.report_place(key))
+      :bought(sale) => {
+        @report_place.add(entry.report_place(key))
+        if sale.is_refill { @refilled_group.add(entry.package) }
+      }
       :extended(_) => @extended_at.add(entry.at)
       :ran(_) => {}
       :voided(void) => {

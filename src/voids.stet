@@ -81,11 +81,11 @@ pub fn void_sale(edit state: State, tx: Tx, key: EntryKey, reason: Reason) -> En
     fail error.forbidden("Only the owner may void that sale.")
   }
 
-  if state.entries.find(it => it.voided_sale, key) is not none {
+  if is_voided(state, key) {
     fail error.conflict("The sale has been voided already.", code: "already_voided")
   }
 
-  if is_in_use(state, buyer, sold, sale.is_refill) {
+  if is_in_use(state, key, sold) {
     fail error.conflict("Some of the sale's time is used or unconfirmed.", code: "in_use")
   }
 
@@ -109,16 +109,46 @@ fn is_handed_over(state: State, sale: Sale) -> Bool {
   state.shift(sale.shift else return true).handover is not none
 }
 
-fn is_in_use(state: State, buyer: Str, sold: Entry, is_refill: Bool) -> Bool {
+fn is_voided(state: State, key: EntryKey) -> Bool {
+  claim result == has_void(state, key)
+
+  state.entries.find(it => it.voided_sale, key) is not none
+}
+
+fn is_in_use(state: State, key: EntryKey, sold: Entry) -> Bool {
   package = state.package(sold.package)
   match package.kind {
     :ordinary | :free => package.left() < sold.seconds
-    :group(_) if is_refill => package.left() < sold.seconds
-    :group(_) => package.held + package.used > 0
+
+    // A group's minutes are used in the order of their sales, so what's left is the latest ones'.
+    :group(_) => package.left() < sold.seconds + seconds_of(state, later_refills(state, key))
 
     // A special has no balance to show its use, and pays only for its buyer.
-    :special(_, _) => is_held(state, sold.package) or is_charged(state, buyer, sold.package)
+    :special(_, _) => is_held(state, sold.package) or is_charged(state, key.0, sold.package)
   }
+}
+
+// The refills of this sale's group that were sold after it, and aren't voided.
+fn later_refills(state: State, key: EntryKey) -> List<EntryKey> {
+  claim every other: EntryKey {
+    result.has(other) == (is_later_refill(state, other, key) and not has_void(state, other))
+  }
+
+  refills = state.entries.all_with_key(it => it.refilled_group, state.entry(key).package).keys()
+  turn = turn_of(state, key)
+  refills.filter(other => turn < turn_of(state, other) and not is_voided(state, other))
+}
+
+// A group's sales sort in the order in which they were made. Its first sale comes first, and then
+// any refills from before they were numbered, by their times.
+fn turn_of(state: State, key: EntryKey) -> (Bool, Int, Moment, EntryKey) {
+  entry = state.entry(key)
+  :bought(sale) = entry.event else panic("only a sale has a turn")
+  (sale.is_refill, sale.refill_number, entry.at, key)
+}
+
+fn seconds_of(state: State, sales: [EntryKey]) -> Int {
+  sales.sum(key => Int(state.entry(key).seconds))
 }
 
 fn is_held(state: State, package: Str) -> Bool {
@@ -165,12 +195,25 @@ spec fn is_unused(state: State, key: EntryKey) -> Bool {
     and state.packages.row(entry.package) is some(package)
     and match package.kind {
       :ordinary | :free => package.used + package.held + entry.seconds <= package.bought
-      :group(_) if entry.event is :bought(sale) and sale.is_refill =>
-        package.used + package.held + entry.seconds <= package.bought
-      :group(_) => package.used == 0 and package.held == 0
+      :group(_) => package.used
+          + package.held
+          + entry.seconds
+          + later_refills(state, key).sum(other => state.entries.row(other)?.seconds else 0)
+        <= package.bought
       :special(_, _) => not has_held_minute(state, entry.package)
         and not has_charged_minute(state, key.0, entry.package)
     }
+}
+
+spec fn is_later_refill(state: State, other: EntryKey, key: EntryKey) -> Bool {
+  state.entries.row(key) is some(sold)
+    and sold.event is :bought(sale)
+    and state.entries.row(other) is some(added)
+    and added.event is :bought(refill)
+    and refill.is_refill
+    and added.package == sold.package
+    and (not sale.is_refill
+      or (sale.refill_number, sold.at, key) < (refill.refill_number, added.at, other))
 }
 
 spec fn has_held_minute(state: State, package: Str) -> Bool {

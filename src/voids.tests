@@ -1,8 +1,10 @@
 import server/scenarios { move_clock }
+import ./sales
 import ./scenes {
   field, give_minutes, group, hand_over, hired, open_in, ordinary, parts, play_to, refusal, rows,
   skip_to, special, time_at, totals_in, void, with_cafe,
 }
+import ./state { Customer, GroupTerms, Offer, Terms }
 
 with scenarios
 
@@ -199,4 +201,30 @@ test "a sale that's handed over is refunded from the owner's cash, on the day of
     expect totals_in(cafe.sales_on(2)) == ["owner 0.00 20.00 0.00 0.00"]
     for day in [1, 2] { expect open_in(cafe.sales_on(day)) == ["owner -20.00"] }
   })
+}
+
+test "refills in older data go by their times, after the first sale and before any newer refill" {
+  var state = State {}, tx = saved_state.fake_tx("owner", clock.start_of(50), staff.owner_role)
+  state.customers.insert("ana", Customer { name: "Ana" })
+  gives = Terms.group(GroupTerms { tier: :standard, minutes: 1 })
+  state.offers.insert("offer", Offer { name: "Promo", price: 20, gives })
+  barkada = sales.sell(edit state, edit tx, "ana", "offer")
+  for at, minute in [40, 30, 20] {
+    sales.refill(
+      edit state,
+      saved_state.fake_tx("owner", clock.start_of(minute)),
+      "ana",
+      "offer",
+      barkada,
+    )
+    _ = state.entries.update(("ana", at + 1), entry => {
+      if at < 2 and edit entry.event is :bought(sale) { sale.refill_number = 0 }
+    })
+  }
+
+  drawn = each(0..=4)
+  state.edit_package(barkada, package => package.hold(drawn * 60))
+  for turn, line in [0, 2, 1, 3] {
+    expect is_in_use(state, ("ana", line), state.entry(("ana", line))) == (turn < drawn)
+  }
 }
