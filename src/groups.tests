@@ -1,5 +1,5 @@
 import server/scenarios
-import ./scenes { group, ordinary, play_to, skip_to, special, with_cafe }
+import ./scenes { group, ordinary, parts, play_to, skip_to, special, time_at, with_cafe }
 
 with scenarios
 
@@ -115,5 +115,34 @@ test "a group doesn't pay for a minute at a screen that had locked, whatever it 
     skip_to(1)
     play_to(edit pcs, 1, 30)
     expect pcs[0].is_unlocked() and cafe.join(barkada, ana).int_at("seconds.left") == 600
+  })
+}
+
+test "a screen locks in a minute that nothing pays for, though a special opens in the next" {
+  with_cafe(cafe => {
+    var pcs = [cafe.pc("pc-1")]
+    ana = cafe.customer("Ana")
+    barkada = cafe.sell(ana, group(60))
+    _ = cafe.sell(ana, special("17:05", "20:00"))
+    _ = cafe.seat(ana, "pc-1")
+    play_to(edit pcs, 3, 55)
+    _ = cafe.leave(barkada, ana)
+    skip_to(4)
+    expect cafe.show(ana).text_at("computer.status") == "out_of_time"
+
+    skip_to(4, 2)
+    (is_put_back, charged, seconds) = each(
+      (false, [1, 2, 3, 5][..], "3600 180 0 3420"),
+      (true, [1, 2, 3, 4, 5][..], "3600 240 0 3360"),
+    )
+    if is_put_back { _ = cafe.join(barkada, ana) }
+    play_to(edit pcs, 4, 5)
+    expect pcs[0].is_told_to_lock() != is_put_back
+
+    skip_to(4, 25)
+    expect parts(pcs[0].check_in(), ["status", "locks_at"]) == "playing {time_at(180)}"
+    expect pcs[0].is_unlocked()
+    play_to(edit pcs, 6, 5)
+    expect cafe.charged_minutes(ana) == charged and cafe.group_seconds(barkada) == seconds
   })
 }
