@@ -579,13 +579,16 @@ test "neither a customer nor the cafe is wronged, whatever happens in an evening
   room.expect_exact_groups()
 }
 
-type Shuffle = stay | join(Bool) | leave_all | buy(Tier) | refill(Bool)
+type Shuffle = stay | join(Bool) | leave_all | buy(Tier) | refill(Bool) | next_minutes_special
+type Round = Int where 0 <= it <= 30
 type Rounds = List<[Shuffle; 3]> where it.size <= 30
 
-// The friends have no time of their own. Each may come or go every 10 seconds, and their computers
-// check in every 20.
+// Each friend may come or go every 10 seconds, and their computers check in every 20. They have no
+// time of their own but one-minute specials. The first may be paused in some round, which gives a
+// minute back to the group.
 test "however friends come and go, a group pays for every whole minute at an unlocked screen" (
   rounds: Rounds,
+  paused_in: Round?,
 ) {
   set_time_limit(120s)
   var room = empty_room()
@@ -596,6 +599,7 @@ test "however friends come and go, a group pays for every whole minute at an unl
 
   for round in 0..rounds.size + 8 {
     room.wait(10)
+    if paused_in == round { room.take_step(:pause(0)) }
     for who in 0..3 {
       if round % 2 == 0 { room.check_in(who) }
       shuffle: Shuffle = if round < rounds.size { rounds[round][who] } else { :stay }
@@ -605,6 +609,7 @@ test "however friends come and go, a group pays for every whole minute at an unl
         :leave_all => room.leave_all(who)
         :buy(tier) => room.take_step(:buy_group(who, tier, 1))
         :refill(is_newest) => room.take_step(:refill(who, is_newest, :gaming, 1))
+        :next_minutes_special => room.buy_special(who, :gaming, length: 1, left: 2)
       }
     }
   }
