@@ -67,6 +67,9 @@ There are none.
   given or join a package that can pay before their computer is told to lock, the minute is drawn for
   then, in the usual order. It stays free after a pause, a move, or a check-in that comes after its end.
   A refill does this for all of the group's friends, oldest minute first.
+- While such a minute is under way and still unpaid, the customer shows as `out_of_time`, and a check-in
+  that doesn't count as lost is told to lock, even if the next minute can be paid for. The check-in after
+  that may unlock the screen.
 - A special is for all of the window that's open at the sale, or else the next one, so it also pays
   for minutes in it that are still unconfirmed. It isn't sold to someone who has a special for those
   seats and for all the hours that remain. Otherwise it's refused as `too_late` in the last ten

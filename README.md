@@ -135,8 +135,8 @@ The numbers are those of the rules in NOTES.md. The proofs share these limits:
   screen that's on record as unlocked since they started. A package that the customer buys, is given or
   joins leaves none unpaid that it could pay for. A refill does that for all of the group's friends.
   None of these draws for any other new minute, and leaving a group changes only that friend's wallet.
-  That check-ins keep the record right, and the order in which a refill draws, are only tested. Rule 7
-  as a whole isn't proved, and REVIEWS.md has a case that breaks it.
+  That check-ins keep the record right, and the order in which a refill draws, are only tested. So is
+  that a screen is told to lock in a minute that stays unpaid, so rule 7 as a whole isn't proved.
 - **Waits (8).** Before a route sees the data, everyone whose wait for a computer began ten minutes
   ago is paused, and no route leaves one waiting longer. When a wait begins, and that nothing but a
   resume ends the pause, are only tested.
@@ -202,9 +202,6 @@ The numbers are those of the rules in NOTES.md. The proofs share these limits:
   and reselling show only as voids in the sales report.
 - A screen stays unlocked until it hears otherwise. So if friends drain a group while one's check-ins
   are lost, that friend gets up to two whole minutes more than the group had.
-- A minute that nothing could pay for stays free if time then comes back to the group, as when a friend
-  is paused, and keeps the screen unlocked. So it does if the customer is then sold a special that
-  opens as the next minute starts.
 - A friend who ran out of time and went home is still seated until an attendant says otherwise. So a
   refill unlocks their screen too, and the group pays for it.
 - A minute that starts while the reply that unlocks a screen is on its way is charged.

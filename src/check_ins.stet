@@ -182,15 +182,12 @@ pub fn check_in(
   was_unlocked = computer.is_unlocked_for(now) and verdict(now, obeyed, now) is :under_way
   settle_minutes(edit state, name, obeyed)
   computer.contact = Contact { minute: now, boot_id }
+  if edit computer.sitting is some(sitting) { sitting.was_unlocked = was_unlocked }
   state.computers.put(name, computer)
 
   lock = screens.lock_time(state, name)
   until = lock.map(minute => min(minute, now + meter.patience))
-  if edit computer.sitting is some(sitting) {
-    sitting.unlocked_until = until
-    sitting.was_unlocked = was_unlocked
-  }
-
+  if edit computer.sitting is some(sitting) { sitting.unlocked_until = until }
   state.computers.put(name, computer)
   (until, lock)
 }

@@ -99,9 +99,10 @@ test "buying a group is joining it, so it pays for a minute that nothing else co
     skip_to(1, 2)
     _ = cafe.sell(ana, special("17:02", "20:00"))
 
-    // The special has kept the screen unlocked through two check-ins.
-    play_to(edit pcs, 1, 30)
-    expect cafe.try_sell(ana, group(5)).int_at("seconds.unconfirmed") == 60
+    // Unless she has bought by 17:01:05, her screen is locked from then until 17:01:25.
+    (second, drawn) = each((4, 60), (30, 0))
+    play_to(edit pcs, 1, second)
+    expect cafe.try_sell(ana, group(5)).int_at("seconds.unconfirmed") == drawn
     expect cafe.join(barkada, ana).int_at("seconds.unconfirmed") == 0
   })
 }
@@ -131,16 +132,16 @@ test "a screen locks in a minute that nothing pays for, though a special opens i
     expect cafe.show(ana).text_at("computer.status") == "out_of_time"
 
     skip_to(4, 2)
-    (is_put_back, charged, seconds) = each(
-      (false, [1, 2, 3, 5][..], "3600 180 0 3420"),
-      (true, [1, 2, 3, 4, 5][..], "3600 240 0 3360"),
+    (is_put_back, lock, charged, seconds) = each(
+      (false, 180, [1, 2, 3, 5][..], "3600 180 0 3420"),
+      (true, 180 + 56, [1, 2, 3, 4, 5][..], "3600 240 0 3360"),
     )
     if is_put_back { _ = cafe.join(barkada, ana) }
     play_to(edit pcs, 4, 5)
     expect pcs[0].is_told_to_lock() != is_put_back
 
     skip_to(4, 25)
-    expect parts(pcs[0].check_in(), ["status", "locks_at"]) == "playing {time_at(180)}"
+    expect parts(pcs[0].check_in(), ["status", "locks_at"]) == "playing {time_at(lock)}"
     expect pcs[0].is_unlocked()
     play_to(edit pcs, 6, 5)
     expect cafe.charged_minutes(ana) == charged and cafe.group_seconds(barkada) == seconds

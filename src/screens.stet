@@ -18,8 +18,9 @@ pub fn lock_times(state: State, names: [Text]) -> Map<Text, Minute> {
       member = players[at].name
       seen.add(member)
 
-      // If the next minute is paid for, the rest of this one is free.
-      if lock > next or state.holds.has((member, state.minute)) { locks[member] = lock }
+      // If the next minute is paid for, the rest of this one is free, unless all of it would be.
+      is_free = lock > next and not players[at].began_unlocked
+      if is_free or state.holds.has((member, state.minute)) { locks[member] = lock }
     }
   }
 
@@ -28,8 +29,9 @@ pub fn lock_times(state: State, names: [Text]) -> Map<Text, Minute> {
 
 pub fn lock_time(state: State, name: Str) -> Minute? { lock_times(state, [name]).get(name) }
 
-// Someone whose time is running, or will be from their computer's next check-in.
-data Player { name: Text, seat: packages.Seat, wallet: List<Text> }
+// Someone whose time is running, or will be from their computer's next check-in. `began_unlocked`
+// says that their screen has been unlocked for them since this minute started.
+data Player { name: Text, seat: packages.Seat, wallet: List<Text>, began_unlocked: Bool }
 
 spec fn is_playing(state: State, name: Str) -> Bool {
   state.computers.row(name)?.sitting?.is_paused == false
@@ -40,10 +42,15 @@ fn player_at(state: State, name: Str) -> Player? {
   claim (result is not none) == is_playing(state, name)
   claim if result is some(player) { player.name == name }
 
-  Computer { seat, sitting, contact } = try state.computers.get(name)
-  taken = try sitting
-  if taken.is_paused or contact is none { return none }
-  Player { name, seat, wallet: state.customer(taken.customer).wallet }
+  computer = try state.computers.get(name)
+  sitting = try computer.sitting
+  if sitting.is_paused or computer.contact is none { return none }
+  Player {
+    name,
+    seat: computer.seat,
+    wallet: state.customer(sitting.customer).wallet,
+    began_unlocked: computer.is_unlocked_for(state.minute),
+  }
 }
 
 // The player at this computer, their friends, their friends' friends and so on, since each can
