@@ -115,6 +115,70 @@ test "refilling a group that's used up unlocks its friends' screens, and lets ot
   })
 }
 
+test "a refill pauses a friend who ran out long ago, until they're resumed" {
+  with_cafe(cafe => {
+    var barkada = two_playing(cafe, 4)
+    play_to(edit barkada.pcs, 60, 10)
+    _ = cafe.refill(barkada.ana, barkada.id, group(60))
+    expect floor(cafe, "status") == ["playing", "paused"]
+    expect cafe.friends(barkada.id) == ["Ana", "Ben"]
+    skip_to(60, 25)
+    expect barkada.pcs[0].check_in().text_at("locks_at") == time_at(121)
+    _ = barkada.pcs[1].check_in()
+    expect barkada.pcs.map(pc => pc.is_unlocked()) == [true, false]
+
+    skip_to(60, 30)
+    if each(true, false) {
+      _ = cafe.resume(barkada.ben)
+      expect floor(cafe, "locks_at") == [time_at(91), time_at(91)]
+      return
+    }
+
+    play_to(edit barkada.pcs, 65)
+    expect cafe.charged_minutes(barkada.ben) == [1, 2]
+    report = cafe.owner.get("/reports/extensions?from=2027-03-01&through=2027-03-01")
+    expect report.json_at("interruptions") == "[]"
+  })
+}
+
+test "a refill in the tenth minute after the screens locked still unlocks them" {
+  with_cafe(cafe => {
+    var barkada = two_playing(cafe, 4)
+    play_to(edit barkada.pcs, 12, 59)
+    _ = cafe.refill(cafe.customer("Cy"), barkada.id, group(60))
+    skip_to(13, 5)
+    for edit pc in barkada.pcs {
+      expect pc.check_in().text_at("locks_at") == time_at(44)
+      expect pc.is_unlocked()
+    }
+  })
+}
+
+type Meanwhile = nothing | restart | repeat_seat_and_resume | move | pause_and_resume | top_up
+
+test "a refill after ten minutes pauses a friend, unless they've been moved or resumed, or have time" {
+  with_cafe(cafe => {
+    var barkada = two_playing(cafe, 4)
+    barkada.pcs.push(cafe.pc("pc-3"))
+    (ben, meanwhile) = (copy barkada.ben, each(Meanwhile.all))
+    play_to(edit barkada.pcs, 4)
+    if meanwhile is :move { _ = cafe.seat(ben, "pc-3") }
+    if meanwhile is :repeat_seat_and_resume { _ = (cafe.seat(ben, "pc-2"), cafe.resume(ben)) }
+    if meanwhile is :pause_and_resume { _ = (cafe.pause(ben), cafe.resume(ben)) }
+
+    play_to(edit barkada.pcs, 8)
+    if meanwhile is :restart { start([]) }
+    play_to(edit barkada.pcs, 12, 50)
+    if meanwhile is :top_up { _ = cafe.sell(ben, ordinary(60)) }
+
+    skip_to(13)
+    _ = cafe.refill(cafe.customer("Cy"), barkada.id, group(60))
+    expect cafe.show(barkada.ana).text_at("computer.status") == "paused"
+    expect cafe.show(ben).text_at("computer.status")
+      == if meanwhile is :move | :pause_and_resume | :top_up { "playing" } else { "paused" }
+  })
+}
+
 test "a friend who has dropped out of a used-up group isn't brought back by another's refill" {
   with_cafe(cafe => {
     var barkada = two_playing(cafe, 2)
