@@ -94,6 +94,8 @@ data Room {
   last_check_in: [Int; 4] = [0; 4],
   // The minute since which a computer's customer has been waiting for it to check in.
   waits: [Int?; 4] = [none, none, none, none],
+  // The last minute in which a screen was unlocked, or its customer was seated, moved or resumed.
+  last_active: [Int; 4] = [0; 4],
   sales: List<Sold> = [],  // that haven't been voided
   specials: List<Special> = [],
   groups: List<(Text, Int)> = [],  // with the minutes bought
@@ -224,6 +226,7 @@ fn Room.attend(edit self, make: fn(edit State, Tx) fails error.Error) {
   for at, edit tab in @tabs {
     (was, now) = (before.get("pc{at}")?.sitting, @state.computers.get("pc{at}")?.sitting)
     if was?.customer == now?.customer and was?.is_paused == now?.is_paused { continue }
+    @last_active[at] = @now / 60
     tab.told_until = none
     tab.owed.retain(minute => minute < @now / 60)
 
@@ -235,6 +238,7 @@ fn Room.attend(edit self, make: fn(edit State, Tx) fails error.Error) {
 fn Room.wait(edit self, seconds: Int) {
   for _ in 0..seconds / 10 {
     for at, pc in @pcs {
+      if @now < (pc.unlocked_until else 0) { @last_active[at] = (@now + 10) / 60 }
       sitting = @state.computers.get("pc{at}")?.sitting else continue
       if pc.unlocked_until is some(end) and @now < end and not sitting.is_paused {
         @usable.get_or_insert((sitting.customer, "pc{at}", @now / 60), 0) += 10
@@ -260,6 +264,7 @@ fn Room.deliver(edit self, at: Which, pc: Pc, delay: Int = 0) -> Int? {
   }) else panic("a check-in is never refused")
 
   @waits[at] = none
+  if @now < (pc.unlocked_until else 0) { @last_active[at] = @now / 60 }
   paid = @charges[charged_before..].filter(it => it.computer == "pc{at}").map(it => it.minute)
   @tabs[at].owed.retain(minute => not paid.has(minute))
   until
@@ -343,9 +348,27 @@ fn Room.refill(edit self, who: Who, package: Text, terms: GroupTerms) {
     if id != buyer or was.wallet.has(package) { expect @state.customer(id) == was }
   }
 
+  @expect_empty_seats_paused(before, package, buyer)
   key: EntryKey = (buyer, @state.entries.count_under(buyer) - 1)
   @sales.push(Sold { key, package, gives })
   @resize_group(package, terms.minutes)
+}
+
+// A refill pauses just the buyer's friends who are out of time, and have been locked for ten
+// minutes. The service can't yet know if its last reply was lost, so it takes that to have arrived.
+fn Room.expect_empty_seats_paused(self, take before: State, group: Str, buyer: Str) {
+  meter.catch_up(edit before, @now / 60)
+  for at, minute in @last_active {
+    computer = before.computers.get("pc{at}") else continue
+    was = computer.sitting else continue
+    is_friend = was.customer != buyer and before.customer(was.customer).wallet.has(group)
+    is_out_of_time = computer.contact is not none and screens.lock_time(before, "pc{at}") is none
+    is_long_locked = minute + 10 <= @now / 60 and was.unlocked_until is none
+    expect @state.computers.get("pc{at}")?.sitting?.is_paused
+      == (was.is_paused or (is_friend and is_out_of_time and is_long_locked))
+  }
+
+  expect @state.interruptions.size() == before.interruptions.size()
 }
 
 fn Room.resize_group(edit self, package: Str, minutes: Int) {
@@ -712,6 +735,26 @@ test "a group's sale can be voided until its own minutes are reached, whatever t
     room.play(turn.plays * 3)
     if turn.back is some(n) { room.take_step(:set_clock_back(n)) }
     room.void(turn.voided, turn.is_newest)
+  }
+}
+
+// Anything may happen. The room is then left for about ten minutes, and the group is refilled.
+data Lull { step: Step, length: Few, buyer: Who, minutes: Few }
+type Lulls = List<Lull> where it.size <= 5
+
+test "whatever came before a lull, a refill after it unlocks no screen that's been locked for long" (
+  lulls: Lulls,
+) {
+  set_time_limit(120s)
+  var room = busy_room(has_own_hours: false)
+  room.play(8)
+  for lull in lulls {
+    room.take_step(lull.step)
+    room.take_step(:idle(8))
+    room.play(lull.length)
+    room.take_step(:refill(lull.buyer, false, :standard, lull.minutes))
+    for who in 0..3 { room.take_step(:resume(who)) }
+    room.play(1)
   }
 }
 
