@@ -25,6 +25,8 @@ There are none.
 14. A refill that's refused changes nothing.
 15. Nothing is sold or charged while the clock shows a date before 2027.
 16. Voiding a group's sale never refunds minutes that were played, or takes those of another sale.
+17. A refill never starts anyone's time but its buyer's at a screen that's been locked for ten minutes,
+    until an attendant resumes them.
 
 ## Other rules
 - Only whole clock minutes are charged, so the seconds after a screen unlocks, and before a pause, a
@@ -55,7 +57,12 @@ There are none.
 - Any attendant may add a friend to a group, and no statement or report says who did.
 - Any customer may refill a group, and one who isn't in it joins by buying. The group keeps its id, its
   friends and its turn to pay. Predicted locks change at once, screens hear at their next check-in,
-  and nobody is paused, resumed or interrupted.
+  and nobody is resumed or interrupted.
+- A refill pauses each of the group's friends, other than its buyer, who is `out_of_time` and has been
+  locked for ten minutes or more. That counts from the start of the minute in which their screen locked,
+  by its computer's check-ins, or in which they were last seated, moved or resumed, if that's later.
+  Repeating a seat or a resume doesn't restart the count. Someone who was locked already in data from
+  before this rule counts from that seating, move or resume.
 - A group that's used up can be refilled, for the friends whom looking it up still shows, and others
   may then join. A friend drops out of a used-up group when they next get a new package.
 - A refill's refusals come in this order: 404 for an unknown customer, offer or group, or another kind

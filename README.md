@@ -202,8 +202,9 @@ The numbers are those of the rules in NOTES.md. The proofs share these limits:
   and reselling show only as voids in the sales report.
 - A screen stays unlocked until it hears otherwise. So if friends drain a group while one's check-ins
   are lost, that friend gets up to two whole minutes more than the group had.
-- A friend who ran out of time and went home is still seated until an attendant says otherwise. So a
-  refill unlocks their screen too, and the group pays for it.
+- A friend who ran out of time and went home is still seated until an attendant says otherwise. A
+  refill pauses them once their screen has been locked for ten minutes. An earlier refill still unlocks
+  the empty seat, and the group pays for it.
 - A minute that starts while the reply that unlocks a screen is on its way is charged.
 - A predicted lock supposes that a computer which is yet to be told to unlock checks in before the
   next minute starts. If it unlocks later, that minute is free and the prediction slips.

@@ -182,7 +182,11 @@ pub fn check_in(
   was_unlocked = computer.is_unlocked_for(now) and verdict(now, obeyed, now) is :under_way
   settle_minutes(edit state, name, obeyed)
   computer.contact = Contact { minute: now, boot_id }
-  if edit computer.sitting is some(sitting) { sitting.was_unlocked = was_unlocked }
+  if edit computer.sitting is some(sitting) {
+    sitting.was_unlocked = was_unlocked
+    if obeyed is some(end) { sitting.since = max(sitting.since, min(end, now)) }
+  }
+
   state.computers.put(name, computer)
 
   lock = screens.lock_time(state, name)

@@ -108,6 +108,21 @@ fn end_waits(edit state: State) {
 
   waiting = state.computers.all_by(it => it.waiting_since)
   names = waiting.through(state.minute - longest_wait).keys()
+  pause_locked(edit state, names)
+}
+
+// Pauses the customers at these computers. Their screens are locked, so nothing is cut short.
+pub fn pause_locked(edit state: State, names: [Text]) {
+  claim identical(state, State { ..old state, computers: state.computers })
+  claim every name: Text {
+    state.computers.row(name)
+      == if names.has(name) {
+        specs.paused((old state).computers.row(name))
+      } else {
+        (old state).computers.row(name)
+      }
+  }
+
   for done, name in names {
     invariant every other: Text {
       state.computers.row(other)

@@ -10,6 +10,7 @@ import ./groups
 import ./meter
 import ./packages { Package }
 import ./sale_ids
+import ./screens
 import ./shifts
 import ./specs {
   groups_are_whole, groups_pay_by_the_minute, holds_are_fair, is_sound, keeps_the_books,
@@ -117,7 +118,8 @@ pub fn sell(edit state: State, edit tx: Tx, customer: Str, offer_id: Str) -> Tex
   package
 }
 
-// Sells more minutes for a group. A buyer who isn't in it joins it.
+// Sells more minutes for a group. A buyer who isn't in it joins it, and friends who may have gone
+// home are paused.
 pub fn refill(edit state: State, tx: Tx, customer: Str, offer_id: Str, group: Str) {
   claim if fails { identical(state, old state) }
   claim if succeeds {
@@ -173,9 +175,11 @@ pub fn refill(edit state: State, tx: Tx, customer: Str, offer_id: Str, group: St
 
   groups.check_is_not_voided(state, group)
   wallets.check_balance(state.package(group), minutes_of(offer.gives) * 60)
+  abandoned = screens.abandoned(state, group, customer)
   if not is_friend { wallets.admit(edit state, customer, group) }
   ring_up(edit state, tx, customer, offer, group, is_refill: true)
   meter.draw_friends_unpaid(edit state, group)
+  meter.pause_locked(edit state, abandoned)
 }
 
 // The offer is for a group of the same tier, and this one isn't voided and has room for its

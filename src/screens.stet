@@ -4,6 +4,9 @@ import ./forecast { Sitter }
 import ./packages { Package }
 import ./state { Computer, State }
 
+// Someone who's out of time may have gone home, once their screen has been locked for this long.
+const longest_lock = 10
+
 // Returns when each of these screens should lock, by the computer's name. It leaves out those that
 // should be locked now, and may include their friends'.
 pub fn lock_times(state: State, names: [Text]) -> Map<Text, Minute> {
@@ -28,6 +31,21 @@ pub fn lock_times(state: State, names: [Text]) -> Map<Text, Minute> {
 }
 
 pub fn lock_time(state: State, name: Str) -> Minute? { lock_times(state, [name]).get(name) }
+
+// The computers of the group's friends, other than this buyer, who may have gone home.
+pub fn abandoned(state: State, group: Str, buyer: Str) -> List<Text> {
+  names = state.computers.all().keys().filter(name => {
+    state.computers.get(name)?.sitting is some(sitting)
+      and sitting.customer != buyer
+      and sitting.unlocked_until is none
+      and sitting.since <= state.minute - longest_lock
+      and player_at(state, name) is some(player)
+      and player.wallet.has(group)
+  })
+
+  locks = lock_times(state, names)
+  names.filter(name => not locks.has(name))
+}
 
 // Someone whose time is running, or will be from their computer's next check-in. `began_unlocked`
 // says that their screen has been unlocked for them since this minute started.

@@ -3,7 +3,7 @@ import ./check_ins
 import ./meter
 import ./packages { Seat }
 import ./scenes { group, play_to, skip_to, time_at, with_cafe }
-import ./state { Customer, Sitting }
+import ./state { Contact, Customer, Sitting }
 
 test "a prediction counts friends' friends" with scenarios {
   with_cafe(cafe => {
@@ -99,4 +99,18 @@ test "each reply predicts just the minutes that the meter draws, whoever shares 
 
     _ = check_in_all(edit state, friends)
   }
+}
+
+test "someone who was locked already in older data counts from when they were seated" {
+  var state = State { minute: each(109, 110) }
+  state.packages.insert("group", Package(:group(:standard)))
+  state.customers.insert("ben", Customer { name: "Ben", wallet: ["group"] })
+  state.computers.insert("pc", Computer {
+    seat: Seat { tier: :standard, rate: 60 },
+    sitting: Sitting { customer: "ben", since: 100 },
+    contact: Contact { minute: 108, boot_id: "boot" },
+  })
+
+  _ = check_ins.check_in(edit state, "pc", "boot", none)
+  expect abandoned(state, "group", "ana").has("pc") == (state.minute == 110)
 }

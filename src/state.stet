@@ -57,7 +57,8 @@ pub data Sitting {
   is_paused: Bool = false,
   unlocked_until: Minute? = none,
   was_unlocked: Bool = false,
-  // When they were last seated, moved, paused or resumed. Older data has 0, so its waits are over.
+  // When they were last seated, moved, paused or resumed, or their screen was last known to be
+  // unlocked, if that's later. The oldest data has 0, so its waits are over.
   since: Minute = 0,
 }
 
