@@ -129,8 +129,10 @@ The numbers are those of the rules in NOTES.md. The proofs share these limits:
 - **Refills (13, 14).** A refill adds just the offer's minutes to its group and none to any other
   package, and one that's refused changes nothing. It needs an offer for a group of the same tier, and
   a group that isn't voided and has room for the minutes. Then any friend may buy it, and so may anyone
-  with a free place, who joins. The group keeps its friends and its turn to pay, and nobody is paused,
-  resumed or interrupted. Which refusal is given is only tested.
+  with a free place, who joins. The group keeps its friends and its turn to pay, and nobody is resumed or
+  interrupted. Nobody is paused but the buyer's friends whose screens are on record as locked for ten
+  minutes. That it pauses just those of them who are out of time (17) is only tested, and so are keeping
+  that record and which refusal is given.
 - **Minutes that start unpaid (7).** These are unconfirmed minutes that nothing has paid for, at a
   screen that's on record as unlocked since they started. A package that the customer buys, is given or
   joins leaves none unpaid that it could pay for. A refill does that for all of the group's friends.
@@ -161,11 +163,12 @@ The numbers are those of the rules in NOTES.md. The proofs share these limits:
   never changed or removed. Counting them for the report is only tested, and so is that nothing else
   records one or lets a reply count twice.
 - **Voids (10, 16).** A void succeeds just if the caller may make it, and the sale is neither voided nor
-  in use. It takes just the sale's seconds from what's left in its package. A group has to have those
-  left, and all of its later refills' too. A void changes no used or unconfirmed time, and interrupts
-  nobody. A voided special leaves every wallet, and so does a group with no other sale's minutes. No
-  other void changes a wallet. That refills are numbered in the order of their sale, finding all of a
-  special's charged minutes, and that nobody joins a voided group, are only tested.
+  in use. It takes just the sale's seconds from what's left in its package. Voiding a refill leaves
+  all of the later refills' seconds, and a group's first sale is voided only if the group is unused. A
+  void changes no used or unconfirmed time, and interrupts nobody. A voided special leaves every wallet,
+  and so does a group with no other sale's minutes. No other void changes a wallet. That refills are
+  numbered in the order of their sale, finding all of a special's charged minutes, and that nobody joins
+  a voided group, are only tested.
 - **Cash (11, 12).** A sale is for the price on the price list. On every route, each new sale and void
   goes into the right person's open shift, and a shift's `expected` moves by just those prices. A
   handover closes all that its attendant had open, and nobody else's. A sale, a void or a handover names
@@ -186,7 +189,8 @@ The numbers are those of the rules in NOTES.md. The proofs share these limits:
   a clock that's set back or ahead. Nobody pays for a minute at a locked screen, or twice for one. Every
   whole minute that's played and confirmed is paid for, if the screen had been unlocked for that
   customer and they had time to spare. Screens lock when predicted, and a group can be used to its very
-  last minute. A wait for a computer ends after just ten minutes.
+  last minute. A wait for a computer ends after just ten minutes. A refill pauses just the friends whom
+  it should, and a group's sale can be voided just until its own minutes are reached.
 - Friends who come and go pay for every whole minute at an unlocked screen. The report's interruptions
   agree with a separate record of the computers' replies.
 - The sales report's pages, totals and open cash agree with a plain list of generated sales, voids and

@@ -1,5 +1,8 @@
 # Reviews
 
+Five of the findings below have since been fixed: the second look's 1 and 2, and the first review's bug,
+1 and 2. The owner has left the others as they are.
+
 ## 2027-01-08, a second look after refills (71a26c6)
 I looked where the review below didn't, and found one small bug, which is about speed. I saw no wrong
 answer that the notes rule out, no lost data and no panic. The code hasn't changed since that review,

@@ -1,6 +1,7 @@
 // What every change has to keep true, whichever route made it. These are written from NOTES.md, and
 // call nothing of the meter's, so that a slip there isn't repeated here.
 import ./clock { Minute }
+import ./specs
 import ./state { Entry, Hold, Run, State }
 
 pub fn nothing_is_removed(before: State, after: State) -> Bool {
@@ -18,6 +19,9 @@ fn charged_run(entry: Entry?) -> Run? {
 // Each newly charged minute lies between the computer's last check-in and one that it's making now,
 // with no restart and no silence of three minutes between them.
 pub fn charges_are_confirmed(before: State, after: State, now: Moment) -> Bool {
+  claim if specs.charges_nothing(before, after) { result }
+  claim if any name: Text { specs.bills_a_check_in(before, after, name, now) } { result }
+
   after.entries.all_changes(before.entries, (_, was, entry) => {
     run = charged_run(entry) else return true
     first_new = charged_run(was)?.minutes.closes else run.minutes.opens

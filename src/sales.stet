@@ -151,14 +151,29 @@ pub fn refill(edit state: State, tx: Tx, customer: Str, offer_id: Str, group: St
     identical(state.customers, (old state).customers)
   }
 
-  // It pays for its friends' unpaid minutes if it can. No other is drawn for, or is charged, and
-  // nobody is paused, resumed or interrupted.
+  // It pays for its friends' unpaid minutes if it can. No other is drawn for, or is charged.
   claim if succeeds and specs.is_in_contact(old state) {
     every key: (Text, clock.Minute) { not specs.is_owed_by_group(state, group, key.0, key.1) }
   }
 
-  claim if succeeds { specs.draws_only_for_friends(old state, state, group) }
+  claim if succeeds {
+    specs.draws_only_for_friends(
+      old state,
+      State { ..state, computers: (old state).computers },
+      group,
+    )
+  }
+
   claim if succeeds { charges_nothing(old state, state) }
+
+  // Nobody is resumed or interrupted, or paused unless they're another friend who's long been
+  // locked.
+  claim every name: Text {
+    state.computers.row(name) == (old state).computers.row(name)
+      or (specs.is_locked_out_friend(old state, group, customer, name)
+        and state.computers.row(name) == specs.paused((old state).computers.row(name)))
+  }
+
   claim identical(state.interruptions, (old state).interruptions)
 
   claim if succeeds { keeps_the_books(old state, state) }

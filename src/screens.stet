@@ -2,6 +2,7 @@
 import ./clock { Minute }
 import ./forecast { Sitter }
 import ./packages { Package }
+import ./specs
 import ./state { Computer, State }
 
 // Someone who's out of time may have gone home, once their screen has been locked for this long.
@@ -11,13 +12,33 @@ const longest_lock = 10
 // should be locked now, and may include their friends'.
 pub fn lock_times(state: State, names: [Text]) -> Map<Text, Minute> {
   claim every name, _ in result { is_playing(state, name) }
+  claim every name in names {
+    if is_paid_for(state, name) { result.has(name) }
+  }
 
   var seen = Set<Text>(), locks = Map<Text, Minute>()
   next = state.minute + 1
-  for name in names {
+  for done, name in names {
+    invariant every other in names[..done] {
+      if is_playing(state, other) { seen.has(other) }
+    }
+
+    invariant every other in seen {
+      if is_paid_for(state, other) { locks.has(other) }
+    }
+
     if seen.has(name) { continue }
     players = circle_of(state, name)
     for at, lock in forecast_for(state, players, next) {
+      invariant every other in names[..done] {
+        if is_playing(state, other) { seen.has(other) }
+      }
+
+      invariant every player in players[..at] { seen.has(player.name) }
+      invariant every other in seen {
+        if is_paid_for(state, other) { locks.has(other) }
+      }
+
       member = players[at].name
       seen.add(member)
 
@@ -34,6 +55,8 @@ pub fn lock_time(state: State, name: Str) -> Minute? { lock_times(state, [name])
 
 // The computers of the group's friends, other than this buyer, who may have gone home.
 pub fn abandoned(state: State, group: Str, buyer: Str) -> List<Text> {
+  claim every name in result { specs.is_locked_out_friend(state, group, buyer, name) }
+
   names = state.computers.all().keys().filter(name => {
     state.computers.get(name)?.sitting is some(sitting)
       and sitting.customer != buyer
@@ -56,6 +79,10 @@ spec fn is_playing(state: State, name: Str) -> Bool {
     and state.computers.row(name)?.contact is not none
 }
 
+spec fn is_paid_for(state: State, name: Str) -> Bool {
+  is_playing(state, name) and state.holds.row((name, state.minute)) is not none
+}
+
 fn player_at(state: State, name: Str) -> Player? {
   claim (result is not none) == is_playing(state, name)
   claim if result is some(player) { player.name == name }
@@ -75,6 +102,9 @@ fn player_at(state: State, name: Str) -> Player? {
 // bring another's lock forward. They're in the order in which the meter draws for them.
 fn circle_of(state: State, name: Str) -> List<Player> {
   claim every player in result { is_playing(state, player.name) }
+  claim if is_playing(state, name) {
+    any player in result { player.name == name }
+  }
 
   var circle: List<Player> = [player_at(state, name) else return []]
   var computers = Set.of([Text(name)]), package_ids = Set<Text>(), done = 0
@@ -100,6 +130,8 @@ fn circle_of(state: State, name: Str) -> List<Player> {
 }
 
 fn forecast_for(state: State, players: [Player], start: Minute) -> List<Minute> {
+  claim result.size == players.size
+
   var pool = List<Package>(), positions = Map<Text, Size>(), sitters = List<Sitter>()
   for player in players {
     for id in player.wallet {

@@ -225,6 +225,17 @@ pub spec fn bills_only(before: State, after: State, name: Str, opens: Int, close
   }
 }
 
+// This computer has just checked in, with no restart or silence since its last check-in, and any
+// new charge is for its minutes between the two.
+pub spec fn bills_a_check_in(before: State, after: State, name: Str, now: Moment) -> Bool {
+  before.computers.row(name)?.contact is some(last)
+    and after.computers.row(name)?.contact is some(this)
+    and this.boot_id == last.boot_id
+    and this.minute < last.minute + 3
+    and this.minute * 60 <= now.seconds()
+    and bills_only(before, after, name, last.minute, this.minute)
+}
+
 spec fn charged_run(entry: Entry?) -> Run? {
   if entry?.event is some(:ran(run)) and run.outcome is :charged { run } else { none }
 }
@@ -414,6 +425,16 @@ pub spec fn draws_only_for_friends(before: State, after: State, id: Str) -> Bool
           and is_unpaid(before, hold.customer, key.0, key.1)
           and hold.seat == before.computers.row(key.0)?.seat)
     }
+}
+
+// A friend other than the buyer has been at this screen for ten minutes, and it's been locked.
+pub spec fn is_locked_out_friend(state: State, id: Str, buyer: Str, name: Str) -> Bool {
+  state.computers.row(name)?.sitting is some(sitting)
+    and sitting.customer != buyer
+    and is_in(state, id, sitting.customer)
+    and sitting.since + 10 <= state.minute
+    and sitting.unlocked_until is none
+    and state.holds.row((name, state.minute)) is none
 }
 
 // One of the group's friends has this minute unpaid, though the group could pay for it.

@@ -349,6 +349,11 @@ pub State is saved_state.Stored {
       proved require specs.keeps_the_books(before, after)
       proved require specs.gives_only_by_extensions(before, after)
       proved require specs.keeps_own_time(before, after)
+      proved require if specs.is_in_contact(before) {
+        specs.charges_nothing(before, after)
+          or any name: Text { specs.bills_a_check_in(before, after, name, tx.now) }
+      }
+
       proved require if specs.is_in_contact(before) { is_confirmed }
 
       // The data stays sound. That's claimed a part at a time, so that a failure names its part.

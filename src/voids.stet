@@ -116,19 +116,23 @@ fn is_voided(state: State, key: EntryKey) -> Bool {
 }
 
 fn is_in_use(state: State, key: EntryKey, sold: Entry) -> Bool {
+  claim if state.entries.row(key) == sold { result != is_unused(state, key) }
+
   package = state.package(sold.package)
   match package.kind {
     :ordinary | :free => package.left() < sold.seconds
 
     // A group's minutes are used in the order of their sales, so what's left is the latest ones'.
-    :group(_) => package.left() < sold.seconds + seconds_of(state, later_refills(state, key))
+    :group(_) if sold.event is :bought(sale) and sale.is_refill =>
+      package.left() < sold.seconds + seconds_of(state, later_refills(state, key))
+    :group(_) => package.held + package.used > 0
 
     // A special has no balance to show its use, and pays only for its buyer.
     :special(_, _) => is_held(state, sold.package) or is_charged(state, key.0, sold.package)
   }
 }
 
-// The refills of this sale's group that were sold after it, and aren't voided.
+// The group's refills that were sold after this one, and aren't voided.
 fn later_refills(state: State, key: EntryKey) -> List<EntryKey> {
   claim every other: EntryKey {
     result.has(other) == (is_later_refill(state, other, key) and not has_void(state, other))
@@ -139,16 +143,20 @@ fn later_refills(state: State, key: EntryKey) -> List<EntryKey> {
   refills.filter(other => turn < turn_of(state, other) and not is_voided(state, other))
 }
 
-// A group's sales sort in the order in which they were made. Its first sale comes first, and then
-// any refills from before they were numbered, by their times.
-fn turn_of(state: State, key: EntryKey) -> (Bool, Int, Moment, EntryKey) {
+// A group's refills sort in the order in which they were sold. Those from before they were numbered
+// come first, by their times.
+fn turn_of(state: State, key: EntryKey) -> (Int, Moment, EntryKey) {
   entry = state.entry(key)
   :bought(sale) = entry.event else panic("only a sale has a turn")
-  (sale.is_refill, sale.refill_number, entry.at, key)
+  (sale.refill_number, entry.at, key)
 }
 
 fn seconds_of(state: State, sales: [EntryKey]) -> Int {
-  sales.sum(key => Int(state.entry(key).seconds))
+  claim result == total_seconds(state, sales)
+
+  var total = 0
+  for key in sales { total += state.entry(key).seconds }
+  total
 }
 
 fn is_held(state: State, package: Str) -> Bool {
@@ -195,14 +203,19 @@ spec fn is_unused(state: State, key: EntryKey) -> Bool {
     and state.packages.row(entry.package) is some(package)
     and match package.kind {
       :ordinary | :free => package.used + package.held + entry.seconds <= package.bought
-      :group(_) => package.used
+      :group(_) if entry.event is :bought(sale) and sale.is_refill => package.used
           + package.held
           + entry.seconds
-          + later_refills(state, key).sum(other => state.entries.row(other)?.seconds else 0)
+          + total_seconds(state, later_refills(state, key))
         <= package.bought
+      :group(_) => package.used == 0 and package.held == 0
       :special(_, _) => not has_held_minute(state, entry.package)
         and not has_charged_minute(state, key.0, entry.package)
     }
+}
+
+spec fn total_seconds(state: State, sales: [EntryKey]) -> Int {
+  sales.sum(key => state.entries.row(key)?.seconds else 0)
 }
 
 spec fn is_later_refill(state: State, other: EntryKey, key: EntryKey) -> Bool {
@@ -212,8 +225,7 @@ spec fn is_later_refill(state: State, other: EntryKey, key: EntryKey) -> Bool {
     and added.event is :bought(refill)
     and refill.is_refill
     and added.package == sold.package
-    and (not sale.is_refill
-      or (sale.refill_number, sold.at, key) < (refill.refill_number, added.at, other))
+    and (sale.refill_number, sold.at, key) < (refill.refill_number, added.at, other)
 }
 
 spec fn has_held_minute(state: State, package: Str) -> Bool {
