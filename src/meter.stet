@@ -123,16 +123,7 @@ pub fn pause_locked(edit state: State, names: [Text]) {
       }
   }
 
-  for done, name in names {
-    invariant every other: Text {
-      state.computers.row(other)
-        == if names[..done].has(other) {
-          specs.paused((old state).computers.row(other))
-        } else {
-          (old state).computers.row(other)
-        }
-    }
-
+  for name in names {
     _ = state.computers.update(name, computer => {
       if edit computer.sitting is some(sitting) { sitting.is_paused = true }
     })

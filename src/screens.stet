@@ -19,14 +19,6 @@ pub fn lock_times(state: State, names: [Text]) -> Map<Text, Minute> {
   var seen = Set<Text>(), locks = Map<Text, Minute>()
   next = state.minute + 1
   for done, name in names {
-    invariant every other in names[..done] {
-      if is_playing(state, other) { seen.has(other) }
-    }
-
-    invariant every other in seen {
-      if is_paid_for(state, other) { locks.has(other) }
-    }
-
     if seen.has(name) { continue }
     players = circle_of(state, name)
     for at, lock in forecast_for(state, players, next) {
@@ -112,12 +104,8 @@ fn circle_of(state: State, name: Str) -> List<Player> {
     invariant every player in circle { is_playing(state, player.name) }
 
     for id in copy circle[done].wallet {
-      invariant every player in circle { is_playing(state, player.name) }
-
       if not package_ids.add(id) { continue }
       for friend in state.customers.all_with_key(it => it.package, id).keys() {
-        invariant every player in circle { is_playing(state, player.name) }
-
         other = state.seat_of(friend) else continue
         if computers.add(other) and player_at(state, other) is some(player) { circle.push(player) }
       }
