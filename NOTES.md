@@ -51,7 +51,7 @@ There are none.
   who hands over for someone else. Refusals that depend on the cafe's data, such as a 404 or a void's
   403, come after it.
 - Time runs only once the computer has been told to unlock. Someone who runs out of time keeps their
-  seat, and the screen unlocks again as soon as something can pay.
+  seat, and the screen unlocks again as soon as something can pay, unless a refill pauses them.
 - Time for gaming seats is good on standard ones, and free time is good on any. Of a customer's
   groups, those for standard seats pay first, and then the one that they joined first.
 - Any attendant may add a friend to a group, and no statement or report says who did.
@@ -75,8 +75,8 @@ There are none.
   then, in the usual order. It stays free after a pause, a move, or a check-in that comes after its end.
   A refill does this for all of the group's friends, oldest minute first.
 - While such a minute is under way and still unpaid, the customer shows as `out_of_time`, and a check-in
-  that doesn't count as lost is told to lock, even if the next minute can be paid for. The check-in after
-  that may unlock the screen.
+  that doesn't count as lost is told to lock, even if the next minute can be paid for. From then on
+  they're like anyone at a locked screen, so the check-in after that may unlock it.
 - A special is for all of the window that's open at the sale, or else the next one, so it also pays
   for minutes in it that are still unconfirmed. It isn't sold to someone who has a special for those
   seats and for all the hours that remain. Otherwise it's refused as `too_late` in the last ten

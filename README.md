@@ -208,7 +208,8 @@ The numbers are those of the rules in NOTES.md. The proofs share these limits:
   are lost, that friend gets up to two whole minutes more than the group had.
 - A friend who ran out of time and went home is still seated until an attendant says otherwise. A
   refill pauses them once their screen has been locked for ten minutes. An earlier refill still unlocks
-  the empty seat, and the group pays for it.
+  the empty seat, and the group pays for it. A screen that's told to unlock counts as unlocked until its
+  next check-in, even if that reply was lost.
 - A minute that starts while the reply that unlocks a screen is on its way is charged.
 - A predicted lock supposes that a computer which is yet to be told to unlock checks in before the
   next minute starts. If it unlocks later, that minute is free and the prediction slips.
