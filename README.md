@@ -126,12 +126,12 @@ The numbers are those of the rules in NOTES.md. The proofs share these limits:
 - **Joining.** Anyone with a free place in their wallet may join a group, unless it's used up or voided.
   A wallet has 20 places, and specials that have ended can fill it, though replies don't show them.
   Clearing a place then, and refusing someone with 20 unspent packages, are only tested.
-- **Refills (13, 14).** A refill adds just the offer's minutes to its group and none to any other
+- **Refills (9).** A refill adds just the offer's minutes to its group and none to any other
   package, and one that's refused changes nothing. It needs an offer for a group of the same tier, and
   a group that isn't voided and has room for the minutes. Then any friend may buy it, and so may anyone
   with a free place, who joins. The group keeps its friends and its turn to pay, and nobody is resumed or
   interrupted. Nobody is paused but the buyer's friends whose screens are on record as locked for ten
-  minutes. That it pauses just those of them who are out of time (17) is only tested, and so are keeping
+  minutes. That it pauses just those of them who are out of time (8) is only tested, and so are keeping
   that record and which refusal is given.
 - **Minutes that start unpaid (7).** These are unconfirmed minutes that nothing has paid for, at a
   screen that's on record as unlocked since they started. A package that the customer buys, is given or
@@ -158,11 +158,11 @@ The numbers are those of the rules in NOTES.md. The proofs share these limits:
   extension names who made it and when, and is never changed. The report's totals count just the
   extensions between its two moments, each under its attendant. That none is counted twice, turning
   dates into those moments, and the pages that list them are only tested.
-- **Interruptions (9).** A pause, a move or an unseating records one just if the customer had unlocked
+- **Interruptions (6).** A pause, a move or an unseating records one just if the customer had unlocked
   time left, and leaves them none. On every route, an interruption names who made it and when, and is
   never changed or removed. Counting them for the report is only tested, and so is that nothing else
   records one or lets a reply count twice.
-- **Voids (10, 16).** A void succeeds just if the caller may make it, and the sale is neither voided nor
+- **Voids (10).** A void succeeds just if the caller may make it, and the sale is neither voided nor
   in use. It takes just the sale's seconds from what's left in its package. Voiding a refill leaves
   all of the later refills' seconds, and a group's first sale is voided only if the group is unused. A
   void changes no used or unconfirmed time, and interrupts nobody. A voided special leaves every wallet,
@@ -174,7 +174,7 @@ The numbers are those of the rules in NOTES.md. The proofs share these limits:
   handover closes all that its attendant had open, and nobody else's. A sale, a void or a handover names
   who made it and when, and is never changed or removed, and nor is a shift that's handed over. Who may
   hand over for whom, and all of the sales report, are only tested.
-- **A wrong date (15).** No change that's dated before 2027 touches anything but logins, accounts and
+- **A wrong date (13).** No change that's dated before 2027 touches anything but logins, accounts and
   keys, on any route. What's answered is only tested, and so is that computers' keys don't change, and
   that a clock which steps back into 2026 by under a minute is noticed.
 
