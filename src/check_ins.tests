@@ -1,5 +1,7 @@
 import server/scenarios { move_clock, power_loss, set_disk_fault, start }
-import ./scenes { group, ordinary, play, play_to, skip_to, special, time_at, with_cafe }
+import ./scenes {
+  group, ordinary, parts, play, play_to, rows, skip_to, special, time_at, with_cafe,
+}
 
 with scenarios
 
@@ -45,6 +47,24 @@ test "a move to a gaming machine runs ordinary hours down faster" {
     expect cafe.seat(ana, "rig-1").text_at("locks_at") == time_at(11)
     play(edit pcs, 4)
     expect pcs[0].is_told_to_lock() and cafe.balance(ana) == [120 + 2 * 90, 90, 270]
+  })
+}
+
+test "seconds that a gaming machine leaves over count towards the next top-up" {
+  with_cafe(cafe => {
+    var pcs = [cafe.pc("rig-1", "gaming")]
+    ana = cafe.seated("Ana", "rig-1", ordinary(2))
+    play_to(edit pcs, 3, 10)
+    shown = cafe.show(ana)
+    expect shown.text_at("computer.status") == "out_of_time"
+    expect rows(shown, "packages", ["minutes_left", "seconds.left"]) == ["0 30"]
+
+    hours = shown.text_at("packages.0.id")
+    expect parts(cafe.try_sell(ana, ordinary(1)), ["id", "seconds.left"]) == "{hours} 90"
+    skip_to(3, 25)
+    expect pcs[0].check_in().text_at("locks_at") == time_at(5)
+    play_to(edit pcs, 5, 5)
+    expect cafe.show(ana).int_at("packages.size") == 0
   })
 }
 

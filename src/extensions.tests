@@ -1,5 +1,8 @@
 import server/scenarios { move_clock }
-import ./scenes { field, give_minutes, hired, ordinary, play, play_to, skip_to, time_at, with_cafe }
+import ./scenes {
+  field, give_minutes, group, hired, ordinary, play, play_to, refusal, rows, skip_to, time_at,
+  with_cafe,
+}
 
 with scenarios
 
@@ -14,6 +17,17 @@ test "free minutes are used before ordinary hours, and are whole minutes on any 
 
     expect give_minutes(cafe.jun, ana, 0).status() == 400
     expect give_minutes(cafe.jun, "nobody", 5).status() == 404
+  })
+}
+
+test "an extension past a quota is refused, and isn't in the report" {
+  with_cafe(cafe => {
+    (ana, ben) = (cafe.customer("Ana"), cafe.customer("Ben"))
+    for _ in 0..10 { _ = give_minutes(cafe.jun, ana, 100_000) }
+    expect refusal(give_minutes(cafe.jun, ana, 1)) == "409 balance_too_large"
+    for _ in 0..20 { _ = cafe.sell(ben, group(5)) }
+    expect refusal(give_minutes(cafe.jun, ben, 1)) == "409 too_many_packages"
+    expect rows(cafe.extensions_on(1), "totals", ["extensions", "minutes"]) == ["10 1000000"]
   })
 }
 
@@ -47,6 +61,19 @@ test "the owner's report adds up each attendant's extensions by Philippine date"
     ever = cafe.owner.get("/reports/extensions?from=0000-01-01&through=9999-12-31")
     expect ever.int_at("totals.0.minutes") == 65
     expect cafe.owner.get("/reports/extensions?from=2027-03-02&through=2027-03-01").status() == 400
+  })
+}
+
+test "totals go most minutes first, and a tie goes by who gave first" {
+  with_cafe(cafe => {
+    ana = cafe.customer("Ana")
+    (abe, mia, zed) = (hired(cafe.owner, "abe"), hired(cafe.owner, "Mia"), hired(cafe.owner, "Zed"))
+    for at, (attendant, minutes) in [(zed, 5), (abe, 5), (mia, 10)] {
+      skip_to(at + 1)
+      _ = give_minutes(attendant, ana, minutes)
+    }
+
+    expect rows(cafe.extensions_on(1), "totals", ["attendant.name"]) == ["Mia", "Zed", "abe"]
   })
 }
 

@@ -1,5 +1,5 @@
 import server/scenarios
-import ./scenes { hired, logged_in, with_server }
+import ./scenes { field, hired, logged_in, ordinary, refusal, rows, with_cafe, with_server }
 
 with scenarios
 
@@ -33,5 +33,20 @@ test "an offer needs a price, some minutes, and times on whole minutes" {
     expect owner.post("/offers", offer("20", `{"type":"ordinary","minutes":0}`)).status() == 400
     expect owner.post("/offers", offer("20", overnight.replace("22:00", "22:00:30"))).status()
       == 400
+  })
+}
+
+test "withdrawing an offer makes room on a full price list, and what it sold stays good" {
+  with_cafe(cafe => {
+    listed = List.filled_by(500, _ => cafe.offer(ordinary(60)))
+    another = offer("100", overnight)
+    expect refusal(cafe.owner.post("/offers", another)) == "409 too_many_offers"
+
+    (ana, hour) = (cafe.customer("Ana"), field("offer", listed[0]))
+    expect cafe.jun.post("/customers/{ana}/purchases", hour).status() == 201
+    expect cafe.owner.delete("/offers/{listed[0]}").status() == 204
+    expect cafe.owner.post("/offers", another).status() == 201
+    expect cafe.jun.post("/customers/{ana}/purchases", hour).status() == 404
+    expect rows(cafe.show(ana), "packages", ["minutes_left"]) == ["60"]
   })
 }

@@ -115,6 +115,28 @@ test "refilling a group that's used up unlocks its friends' screens, and lets ot
   })
 }
 
+// This records a limit that README.md gives.
+test "a refill after the last check-in before a lock doesn't stop that lock" {
+  with_cafe(cafe => {
+    var barkada = two_playing(cafe, 4)
+    play_to(edit barkada.pcs, 2, 50)
+    _ = cafe.refill(barkada.ana, barkada.id, group(60))
+    expect floor(cafe, "locks_at") == [time_at(33), time_at(33)]
+    skip_to(3)
+    expect not barkada.pcs.any(pc => pc.is_unlocked())
+
+    skip_to(3, 5)
+    for edit pc in barkada.pcs {
+      expect pc.check_in().text_at("locks_at") == time_at(34)
+      expect pc.is_unlocked()
+    }
+
+    play_to(edit barkada.pcs, 5, 5)
+    for id in [barkada.ana, barkada.ben] { expect cafe.charged_minutes(id) == [1, 2, 4] }
+    expect cafe.group_seconds(barkada.id) == "3840 360 120 3360"
+  })
+}
+
 test "a refill pauses a friend who ran out long ago, until they're resumed" {
   with_cafe(cafe => {
     var barkada = two_playing(cafe, 4)

@@ -274,6 +274,11 @@ pub fn Cafe.sales_on(self, day: Int, paging: Str = "") -> Reply {
   @owner.get("/reports/sales?from=2027-03-0{day}&through=2027-03-0{day}{paging}")
 }
 
+// The same, for the extensions report.
+pub fn Cafe.extensions_on(self, day: Int, paging: Str = "") -> Reply {
+  @owner.get("/reports/extensions?from=2027-03-0{day}&through=2027-03-0{day}{paging}")
+}
+
 pub fn totals_in(report: Reply) -> List<Text> {
   rows(report, "totals", ["attendant.name", "sold", "voided", "counted", "difference"])
 }

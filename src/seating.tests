@@ -112,3 +112,19 @@ test "a move to another computer that's off starts a new wait, and so does a res
     expect cafe.show(ana).text_at("computer.status") == "paused"
   })
 }
+
+// This records a limit that README.md gives.
+test "someone who's seated at a computer while it restarts is paused, and keeps their time" {
+  with_cafe(cafe => {
+    var pcs = [cafe.pc("pc-1")]
+    play_to(edit pcs, 0, 45)
+    pcs[0].reboot()
+    skip_to(1)
+    ana = cafe.seated("Ana", "pc-1", ordinary(60))
+    expect cafe.show(ana).text_at("computer.status") == "playing"
+
+    skip_to(1, 30)
+    expect pcs[0].check_in().text_at("status") == "paused"
+    expect pcs[0].is_told_to_lock() and cafe.balance(ana) == [0, 0, 3600]
+  })
+}

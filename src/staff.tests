@@ -25,6 +25,16 @@ test "only the owner hires, and a dismissed attendant is shut out" {
   })
 }
 
+test "a dismissed attendant stays on the list, and their name can't be hired again" {
+  with_cafe(cafe => {
+    expect cafe.owner.delete("/staff/{cafe.staff_id("jun")}").status() == 204
+    again = cafe.owner.post("/staff", `{"name":"Jun","password":"a new password"}`)
+    expect refusal(again) == "409 taken"
+    expect rows(cafe.owner.get("/staff"), "staff", ["name", "is_dismissed"]).sorted()
+      == ["jun true", "owner false"]
+  })
+}
+
 test "an attendant can choose a password that the owner doesn't know" {
   with_server(() => {
     jun = hired(logged_in("owner"), "jun")
