@@ -46,15 +46,19 @@ pub fn extend(
   }
 
   // It pays for the customer's unpaid minutes if it can, and no other is drawn for.
-  claim if succeeds { specs.pays_what_it_can(state, result, customer) }
-  claim if succeeds { specs.draws_only_unpaid(old state, state, customer) }
+  claim if succeeds { specs.pays_what_it_can(state, result, :customer(customer)) }
+  claim if succeeds {
+    specs.draws_only_unpaid(old state, state, :customer(customer))
+  }
+
+  claim if succeeds { specs.keeps_holds(old state, state) }
   claim if succeeds { specs.keeps_own_time(old state, state) }
 
   package = wallets.running_balance(edit state, edit tx, customer, :free)
   event = Event.extended(Extension { reason, attendant: tx.user_id })
   wallets.credit(edit state, customer, Entry { at: tx.now, package, seconds: minutes * 60, event })
   prove specs.keeps_own_time(old state, state)
-  meter.draw_unpaid(edit state, customer, package)
+  meter.draw_unpaid(edit state, package, :customer(customer))
   package
 }
 

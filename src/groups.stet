@@ -62,7 +62,7 @@ pub fn check_is_not_voided(state: State, id: Str) {
 
 pub fn join(edit state: State, id: Str, customer: Str) {
   // Unless the friend has an unpaid minute, nothing changes but their wallet.
-  claim if owes_nothing(old state, customer) {
+  claim if owes_nothing(old state, :customer(customer)) {
     identical(state, State { ..old state, customers: state.customers })
   }
 
@@ -70,8 +70,12 @@ pub fn join(edit state: State, id: Str, customer: Str) {
   claim if succeeds { is_in(state, id, customer) }
 
   // Those minutes are held as far as the group can pay, and no other is, or is charged.
-  claim if succeeds and not is_in(old state, id, customer) { pays_what_it_can(state, id, customer) }
-  claim draws_only_unpaid(old state, state, customer)
+  claim if succeeds and not is_in(old state, id, customer) {
+    pays_what_it_can(state, id, :customer(customer))
+  }
+
+  claim draws_only_unpaid(old state, state, :customer(customer)),
+    specs.keeps_holds(old state, state)
   claim charges_nothing(old state, state), keeps_the_books(old state, state)
   claim if specs.is_priced(old state) { specs.is_priced(state) }
 
@@ -93,7 +97,7 @@ pub fn join(edit state: State, id: Str, customer: Str) {
 
   wallets.admit(edit state, customer, id)
   prove if specs.holds_are_fair(old state) { specs.holds_are_fair(state) }
-  meter.draw_unpaid(edit state, customer, id)
+  meter.draw_unpaid(edit state, id, :customer(customer))
 }
 
 pub fn leave(edit state: State, id: Str, customer: Str) {

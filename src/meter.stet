@@ -312,83 +312,86 @@ pub fn held_minutes(state: State, name: Str) -> List<Minute> {
   state.holds.all().under(name).keys().map(((_, minute)) => minute)
 }
 
-// A package that the customer has just bought, been given or joined will keep their screen
-// unlocked. So it pays for the unconfirmed minutes that started there with nothing to pay for them.
-pub fn draw_unpaid(edit state: State, customer: Str, package: Str) {
-  proved require state.customers.row(customer) is some(found) and found.wallet.has(package)
-  claim specs.pays_what_it_can(state, package, customer)
-  claim specs.draws_only_unpaid(old state, state, customer)
-  claim if specs.owes_nothing(old state, customer) { identical(state, old state) }
+// Whose unpaid minutes are drawn for. A refill gives time to all of its group's friends, while any
+// other sale, an extension or a join gives it to one customer.
+pub type Whose = customer(Text) | friends_of(Text)
+
+// Time that has just come into a wallet will keep its screen unlocked. So it pays for the
+// unconfirmed minutes that started there with nothing to pay for them, in the order in which they
+// would have been drawn.
+pub fn draw_unpaid(edit state: State, package: Str, whose: Whose) {
+  proved require every customer: Text {
+    if specs.is_among(state, whose, customer) { specs.is_in(state, package, customer) }
+  }
+
+  claim specs.pays_what_it_can(state, package, whose)
+  claim specs.draws_only_unpaid(old state, state, whose), specs.keeps_holds(old state, state)
+  claim if specs.owes_nothing(old state, whose) { identical(state, old state) }
   claim identical(state, State { ..old state, packages: state.packages, holds: state.holds })
   claim charges_nothing(old state, state)
   claim sells_nothing(old state, state), keeps_the_books(old state, state)
   claim if is_priced(old state) { is_priced(state) }
 
-  name = state.seat_of(customer) else return
-  computer = state.computers.get(name) else panic("the index of seats names only computers")
-  last = computer.contact else return
-  for minute in last.minute..state.minute + 1 {
-    invariant every earlier: Minute {
-      if earlier < minute and specs.is_unpaid(state, customer, name, earlier) {
-        specs.cannot_pay(state, package, computer.seat, earlier)
-      }
+  keys = unlocked_minutes(state, computers_of(state, whose))
+  for done, (name, minute) in keys {
+    invariant every key: (Text, Minute) {
+      if specs.is_payable(state, package, whose, key) { keys[done..].has(key) }
     }
 
-    if computer.is_unlocked_for(minute)
+    invariant specs.draws_only_unpaid(old state, state, whose)
+    invariant specs.keeps_holds(old state, state)
+
+    if state.computers.get(name) is some(computer)
+        and computer.sitting is some(sitting)
         and not state.holds.has((name, minute))
         and state.package(package).can_pay(computer.seat, minute) {
-      hold(edit state, name, minute, customer, computer.seat)
-    }
-  }
-}
-
-// A refill keeps every friend's screen unlocked, so it does the same for them all, in the order in
-// which the minutes would have been drawn.
-pub fn draw_friends_unpaid(edit state: State, group: Str) {
-  claim if contacts_are_recent(old state, state.minute) {
-    every key: (Text, Minute) { not specs.is_owed_by_group(state, group, key.0, key.1) }
-  }
-
-  claim specs.draws_only_for_friends(old state, state, group)
-  claim identical(state, State { ..old state, packages: state.packages, holds: state.holds })
-  claim charges_nothing(old state, state)
-  claim sells_nothing(old state, state), keeps_the_books(old state, state)
-  claim if is_priced(old state) { is_priced(state) }
-
-  first = state.minute + 1 - patience
-  for minute in first..state.minute + 1 {
-    invariant every key: (Text, Minute) {
-      if first <= key.1 < minute { not specs.is_owed_by_group(state, group, key.0, key.1) }
-    }
-
-    draw_friends_minute(edit state, group, minute)
-  }
-}
-
-fn draw_friends_minute(edit state: State, group: Str, minute: Minute) {
-  proved require minute <= state.minute
-  claim every name: Text { not specs.is_owed_by_group(state, group, name, minute) }
-  claim left(state, group) <= left(old state, group)
-  claim specs.draws_only_for_friends(old state, state, group)
-  claim identical(state, State { ..old state, packages: state.packages, holds: state.holds })
-  claim charges_nothing(old state, state)
-  claim sells_nothing(old state, state), keeps_the_books(old state, state)
-  claim if is_priced(old state) { is_priced(state) }
-
-  computers = state.computers.all().to_list()
-  for done, (name, computer) in computers {
-    invariant every at in 0..done {
-      not specs.is_owed_by_group(state, group, computers[at].0, minute)
-    }
-
-    if computer.sitting is some(sitting)
-        and computer.is_unlocked_for(minute)
-        and not state.holds.has((name, minute))
-        and state.customer(sitting.customer).wallet.has(group)
-        and state.package(group).can_pay(computer.seat, minute) {
       hold(edit state, name, minute, sitting.customer, computer.seat)
     }
   }
+}
+
+// The names of the computers that these customers sit at, in order.
+fn computers_of(state: State, whose: Whose) -> List<Text> {
+  claim every name: Text { result.has(name) == specs.is_seat_of(state, whose, name) }
+
+  match whose {
+    :customer(id) => [state.seat_of(id) else return []]
+
+    // A group may have far more friends than the cafe has computers.
+    :friends_of(group) => state.computers.all().keys().filter(name => {
+      state.computers.get(name)?.sitting is some(sitting)
+        and state.customers.get(sitting.customer) is some(customer)
+        and customer.wallet.has(group)
+    })
+  }
+}
+
+// The unconfirmed minutes that have started with these computers' screens unlocked, oldest first.
+fn unlocked_minutes(state: State, names: [Text]) -> List<(Text, Minute)> {
+  claim every key: (Text, Minute) {
+    result.has(key) == (names.has(key.0) and specs.started_unlocked(state, key))
+  }
+
+  var keys = List<(Text, Minute)>()
+  for done, name in names {
+    invariant every key: (Text, Minute) {
+      keys.has(key) == (names[..done].has(key.0) and specs.started_unlocked(state, key))
+    }
+
+    computer = state.computers.get(name) else panic("these are the names of computers")
+    last = computer.contact else continue
+    for minute in last.minute..state.minute + 1 {
+      invariant every key: (Text, Minute) {
+        keys.has(key)
+          == ((names[..done].has(key.0) or (key.0 == name and key.1 < minute))
+            and specs.started_unlocked(state, key))
+      }
+
+      if computer.is_unlocked_for(minute) { keys.push((name, minute)) }
+    }
+  }
+
+  keys.sorted_by(((_, minute)) => minute)
 }
 
 // A special that has just been sold takes over the customer's held minutes that it covers.

@@ -57,7 +57,7 @@ pub fn sell(edit state: State, edit tx: Tx, customer: Str, offer_id: Str) -> Tex
       and state.packages.row(result) is some(group)
       and group.kind == :group(terms.tier)
       and group.bought == terms.minutes * 60
-      and (group.left() == group.bought or not specs.owes_nothing(old state, customer))
+      and (group.left() == group.bought or not specs.owes_nothing(old state, :customer(customer)))
   }
 
   // A top-up adds just its minutes, to ordinary hours.
@@ -84,15 +84,15 @@ pub fn sell(edit state: State, edit tx: Tx, customer: Str, offer_id: Str) -> Tex
   }
 
   // It pays for the buyer's unpaid minutes if it can. No other is drawn for, or is charged.
-  claim if succeeds { specs.pays_what_it_can(state, result, customer) }
+  claim if succeeds { specs.pays_what_it_can(state, result, :customer(customer)) }
   claim if succeeds { keeps_the_books(old state, state) }
+  claim if succeeds { charges_nothing(old state, state) }
   claim if succeeds {
-    charges_nothing(old state, state)
-      and if (old state).offers.row(offer_id)?.gives is some(:special(_)) {
-        specs.adds_only_unpaid(old state, state, customer)
-      } else {
-        specs.draws_only_unpaid(old state, state, customer)
-      }
+    specs.draws_only_unpaid(old state, state, :customer(customer))
+  }
+
+  claim if succeeds and (old state).offers.row(offer_id)?.gives is not some(:special(_)) {
+    specs.keeps_holds(old state, state)
   }
 
   claim if succeeds { keeps_kinds_and_sizes(old state, state) }
@@ -114,7 +114,7 @@ pub fn sell(edit state: State, edit tx: Tx, customer: Str, offer_id: Str) -> Tex
   prove if is_sound(old state) { holds_are_fair(state) }
   prove if is_sound(old state) { groups_are_whole(state) }
   prove if is_sound(old state) { groups_pay_by_the_minute(state) }
-  meter.draw_unpaid(edit state, customer, package)
+  meter.draw_unpaid(edit state, package, :customer(customer))
   package
 }
 
@@ -152,18 +152,13 @@ pub fn refill(edit state: State, tx: Tx, customer: Str, offer_id: Str, group: St
   }
 
   // It pays for its friends' unpaid minutes if it can. No other is drawn for, or is charged.
-  claim if succeeds and specs.is_in_contact(old state) {
-    every key: (Text, clock.Minute) { not specs.is_owed_by_group(state, group, key.0, key.1) }
-  }
-
+  claim if succeeds { specs.pays_what_it_can(state, group, :friends_of(group)) }
   claim if succeeds {
-    specs.draws_only_for_friends(
-      old state,
-      State { ..state, computers: (old state).computers },
-      group,
-    )
+    unpaused = State { ..state, computers: (old state).computers }
+    specs.draws_only_unpaid(old state, unpaused, :friends_of(group))
   }
 
+  claim if succeeds { specs.keeps_holds(old state, state) }
   claim if succeeds { charges_nothing(old state, state) }
 
   // Nobody is resumed or interrupted, or paused unless they're another friend who's long been
@@ -193,7 +188,7 @@ pub fn refill(edit state: State, tx: Tx, customer: Str, offer_id: Str, group: St
   abandoned = screens.abandoned(state, group, customer)
   if not is_friend { wallets.admit(edit state, customer, group) }
   ring_up(edit state, tx, customer, offer, group, is_refill: true)
-  meter.draw_friends_unpaid(edit state, group)
+  meter.draw_unpaid(edit state, group, :friends_of(group))
   meter.pause_locked(edit state, abandoned)
 }
 

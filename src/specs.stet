@@ -1,6 +1,7 @@
 // The terms in which claims say what a function leaves true. None of this runs. The proofs of the
 // rules in src/state.stet are put together from these, a function at a time.
 import ./clock { Minute }
+import ./meter { Whose }
 import ./packages { Kind, Seat }
 import ./state { Computer, Entry, Hold, Run, Sitting, State }
 
@@ -359,74 +360,6 @@ pub spec fn groups_pay_by_the_minute(state: State) -> Bool {
   }
 }
 
-// Nothing is held for this minute, though it started with the customer's screen unlocked. Their
-// computer hasn't been told to lock since, and hasn't checked in after the minute's end.
-pub spec fn is_unpaid(state: State, customer: Str, name: Str, minute: Minute) -> Bool {
-  state.computers.row(name) is some(computer)
-    and computer.contact is some(last)
-    and computer.sitting is some(sitting)
-    and sitting.customer == customer
-    and last.minute + (if sitting.was_unlocked { 0 } else { 1 }) <= minute <= state.minute
-    and sitting.unlocked_until is some(end)
-    and minute < end
-    and state.holds.row((name, minute)) is none
-}
-
-pub spec fn owes_nothing(state: State, customer: Str) -> Bool {
-  every key: (Text, Minute) { not is_unpaid(state, customer, key.0, key.1) }
-}
-
-// Everyone is where they were, and no held minute has changed but this customer's unpaid ones.
-pub spec fn draws_only_unpaid(before: State, after: State, customer: Str) -> Bool {
-  identical(after.computers, before.computers)
-    and after.minute == before.minute
-    and every key: (Text, Minute) {
-      after.holds.row(key) == before.holds.row(key)
-        or (is_unpaid(before, customer, key.0, key.1)
-          and after.holds.row(key)?.customer == customer
-          and after.holds.row(key)?.seat == before.computers.row(key.0)?.seat)
-    }
-}
-
-// The same, except that a minute which was held already may now be held by another package.
-pub spec fn adds_only_unpaid(before: State, after: State, customer: Str) -> Bool {
-  identical(after.computers, before.computers)
-    and after.minute == before.minute
-    and every key: (Text, Minute) {
-      if after.holds.row(key) is some(hold) {
-        (before.holds.row(key) is some(was)
-            and was.customer == hold.customer
-            and was.seat == hold.seat)
-          or (is_unpaid(before, customer, key.0, key.1)
-            and hold.customer == customer
-            and hold.seat == before.computers.row(key.0)?.seat)
-      }
-    }
-}
-
-// The customer has no unpaid minute that this package could pay for.
-pub spec fn pays_what_it_can(state: State, id: Str, customer: Str) -> Bool {
-  every key: (Text, Minute) {
-    if is_unpaid(state, customer, key.0, key.1) and state.computers.row(key.0) is some(computer) {
-      cannot_pay(state, id, computer.seat, key.1)
-    }
-  }
-}
-
-// Everyone is where they were, and no held minute has changed but the unpaid ones of this group's
-// friends.
-pub spec fn draws_only_for_friends(before: State, after: State, id: Str) -> Bool {
-  identical(after.computers, before.computers)
-    and after.minute == before.minute
-    and every key: (Text, Minute) {
-      after.holds.row(key) == before.holds.row(key)
-        or (after.holds.row(key) is some(hold)
-          and is_in(after, id, hold.customer)
-          and is_unpaid(before, hold.customer, key.0, key.1)
-          and hold.seat == before.computers.row(key.0)?.seat)
-    }
-}
-
 // A friend other than the buyer has been at this screen for ten minutes, and it's been locked.
 pub spec fn is_locked_out_friend(state: State, id: Str, buyer: Str, name: Str) -> Bool {
   state.computers.row(name)?.sitting is some(sitting)
@@ -437,17 +370,77 @@ pub spec fn is_locked_out_friend(state: State, id: Str, buyer: Str, name: Str) -
     and state.holds.row((name, state.minute)) is none
 }
 
-// One of the group's friends has this minute unpaid, though the group could pay for it.
-pub spec fn is_owed_by_group(state: State, id: Str, name: Str, minute: Minute) -> Bool {
-  state.computers.row(name) is some(computer)
-    and computer.sitting is some(sitting)
-    and is_in(state, id, sitting.customer)
-    and is_unpaid(state, sitting.customer, name, minute)
-    and not cannot_pay(state, id, computer.seat, minute)
-}
-
 pub spec fn is_priced(state: State) -> Bool {
   holds_are_fair(state) and groups_are_whole(state) and groups_pay_by_the_minute(state)
+}
+
+// ## Unpaid minutes
+
+pub spec fn is_among(state: State, whose: Whose, customer: Str) -> Bool {
+  match whose {
+    :customer(id) => customer == id
+    :friends_of(group) => is_in(state, group, customer)
+  }
+}
+
+pub spec fn is_seat_of(state: State, whose: Whose, name: Str) -> Bool {
+  state.computers.row(name)?.sitting is some(sitting) and is_among(state, whose, sitting.customer)
+}
+
+// This computer's minute started with the screen unlocked for the customer who's there. It hasn't
+// been told to lock since, and hasn't checked in after the minute's end.
+pub spec fn started_unlocked(state: State, key: (Text, Minute)) -> Bool {
+  (name, minute) = key
+  state.computers.row(name) is some(computer)
+    and computer.contact is some(last)
+    and computer.sitting is some(sitting)
+    and last.minute + (if sitting.was_unlocked { 0 } else { 1 }) <= minute <= state.minute
+    and sitting.unlocked_until is some(end)
+    and minute < end
+}
+
+spec fn is_unpaid(state: State, whose: Whose, key: (Text, Minute)) -> Bool {
+  is_seat_of(state, whose, key.0) and started_unlocked(state, key) and state.holds.row(key) is none
+}
+
+pub spec fn owes_nothing(state: State, whose: Whose) -> Bool {
+  every key: (Text, Minute) { not is_unpaid(state, whose, key) }
+}
+
+// The minute is unpaid, though this package could pay for it.
+pub spec fn is_payable(state: State, id: Str, whose: Whose, key: (Text, Minute)) -> Bool {
+  is_unpaid(state, whose, key)
+    and state.computers.row(key.0) is some(computer)
+    and not cannot_pay(state, id, computer.seat, key.1)
+}
+
+pub spec fn pays_what_it_can(state: State, id: Str, whose: Whose) -> Bool {
+  every key: (Text, Minute) { not is_payable(state, id, whose, key) }
+}
+
+// Everyone is where they were. A newly held minute was an unpaid one of these customers', including
+// one who has just joined, and any other keeps its customer and its seat.
+pub spec fn draws_only_unpaid(before: State, after: State, whose: Whose) -> Bool {
+  identical(after.computers, before.computers)
+    and after.minute == before.minute
+    and every key: (Text, Minute) {
+      if after.holds.row(key) is some(hold) {
+        match before.holds.row(key) {
+          some(was) => hold.customer == was.customer and hold.seat == was.seat
+          none => started_unlocked(before, key)
+            and is_among(after, whose, hold.customer)
+            and hold.customer == before.computers.row(key.0)?.sitting?.customer
+            and hold.seat == before.computers.row(key.0)?.seat
+        }
+      }
+    }
+}
+
+// Each minute that was held still is, by the same package. That isn't so when a special is sold.
+pub spec fn keeps_holds(before: State, after: State) -> Bool {
+  every key: (Text, Minute) {
+    before.holds.row(key) is none or after.holds.row(key) == before.holds.row(key)
+  }
 }
 
 // ## Free time
