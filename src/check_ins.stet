@@ -45,17 +45,20 @@ fn receive(caller: SignedIn<Text>, request: Request, sent: CheckIn) -> Response 
   // A repeat is a new check-in, and an old reply would be of no use to it.
   meter.write(request, rules.caller(caller).ignore_idempotency_key(), (state, tx) => {
     name = api_keys.team_of(tx.members, caller) else fail error.new(401, code: "bad_key")
-    (until, lock) = answer(edit state, name, sent.boot_id, obeyed, sent_at, tx.now)
+    told = answer(edit state, name, sent.boot_id, obeyed, sent_at, tx.now)
     http.json_of(200, Instruction {
       now: tx.now,
-      unlocked_until: until.map(minute => clock.start_of(minute)),
-      computer: Flat(views.computer_with_lock(state, name, lock)),
+      unlocked_until: told.unlocked_until.map(minute => clock.start_of(minute)),
+      computer: Flat(views.computer_with_lock(state, name, told.locks_at)),
     })
   })
 }
 
+// The screen may stay unlocked until `unlocked_until` without another check-in, and until
+// `locks_at` if the check-ins go on. None means that it has no time.
+pub data Answer { unlocked_until: Minute?, locks_at: Minute? }
+
 // A check-in shows that its computer had power when it was sent, and may have been held up since.
-// The result is as for `check_in`.
 pub fn answer(
   edit state: State,
   name: Str,
@@ -63,7 +66,7 @@ pub fn answer(
   obeyed: Minute?,
   sent_at: Moment,
   now: Moment,
-) -> (Minute?, Minute?) {
+) -> Answer {
   // Nobody pays for a minute that hadn't ended when the check-in was sent.
   claim if is_in_contact(old state) {
     every id: Text {
@@ -99,20 +102,14 @@ pub fn answer(
   // If a held minute ended meanwhile, this one counts as lost, and leaves the screen as it is.
   sent = clock.minute_of(sent_at)
   if meter.held_minutes(state, name).any(minute => sent <= minute < state.minute) {
-    return (obeyed, screens.lock_time(state, name))
+    return Answer { unlocked_until: obeyed, locks_at: screens.lock_time(state, name) }
   }
 
   check_in(edit state, name, boot_id, obeyed)
 }
 
-// Returns how long the screen may stay unlocked without another check-in, and when it will lock if
-// the check-ins go on.
-pub fn check_in(
-  edit state: State,
-  name: Str,
-  boot_id: BootId,
-  obeyed: Minute?,
-) -> (Minute?, Minute?) {
+// Handles a check-in that doesn't count as lost.
+pub fn check_in(edit state: State, name: Str, boot_id: BootId, obeyed: Minute?) -> Answer {
   claim fails == ((old state).computers.row(name) is none)
 
   // The first check-in after a restart charges nothing.
@@ -145,16 +142,16 @@ pub fn check_in(
 
   // A screen is unlocked for at most three minutes, never past its predicted lock, and only for a
   // customer who isn't paused. The meter draws for just as long as the computer is told.
-  claim if succeeds and result.0 is some(until) {
-    result.1 is some(lock)
+  claim if succeeds and result.unlocked_until is some(until) {
+    result.locks_at is some(lock)
       and until == min(lock, state.minute + 3)
       and state.computers.row(name)?.sitting is some(sitting)
       and not sitting.is_paused
       and sitting.unlocked_until == until
   }
 
-  claim if succeeds and result.0 is none {
-    result.1 is none and state.computers.row(name)?.sitting?.unlocked_until is none
+  claim if succeeds and result.unlocked_until is none {
+    result.locks_at is none and state.computers.row(name)?.sitting?.unlocked_until is none
   }
 
   claim sells_nothing(old state, state), keeps_the_books(old state, state)
@@ -193,7 +190,7 @@ pub fn check_in(
   until = lock.map(minute => min(minute, now + meter.patience))
   if edit computer.sitting is some(sitting) { sitting.unlocked_until = until }
   state.computers.put(name, computer)
-  (until, lock)
+  Answer { unlocked_until: until, locks_at: lock }
 }
 
 // The seconds of this package that a check-in confirms: those of each held minute that's over, and

@@ -259,7 +259,7 @@ fn Room.deliver(edit self, at: Which, pc: Pc, delay: Int = 0) -> Int? {
   charged_before = @charges.size
   obeyed = pc.unlocked_until.map(end => end / 60)
   sent_at = Moment.from_seconds(@now - delay - pc.behind)
-  (until, _) = @change((state, tx) => {
+  answer = @change((state, tx) => {
     check_ins.answer(edit state, "pc{at}", "{pc.boots}", obeyed, sent_at, tx.now)
   }) else panic("a check-in is never refused")
 
@@ -267,7 +267,7 @@ fn Room.deliver(edit self, at: Which, pc: Pc, delay: Int = 0) -> Int? {
   if @now < (pc.unlocked_until else 0) { @last_active[at] = @now / 60 }
   paid = @charges[charged_before..].filter(it => it.computer == "pc{at}").map(it => it.minute)
   @tabs[at].owed.retain(minute => not paid.has(minute))
-  until
+  answer.unlocked_until
 }
 
 fn Room.check_in(edit self, at: Which, gets_reply: Bool = true) {

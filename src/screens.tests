@@ -80,7 +80,7 @@ fn check_in_all(edit state: State, friends: [Friend]) -> List<Minute?> {
   List.filled_by(friends.size, at => {
     if friends[at].presence is :switched_off { return none }
     obeyed = state.computers.get("pc{at}")?.sitting?.unlocked_until
-    check_ins.check_in(edit state, "pc{at}", "boot", obeyed).1
+    check_ins.check_in(edit state, "pc{at}", "boot", obeyed).locks_at
   })
 }
 
