@@ -14,7 +14,7 @@ import ./specs {
   bills_only, charges_nothing, draws_nothing, is_in_contact, is_priced, keeps_the_books,
   sells_nothing, used,
 }
-import ./state { BootId, Contact, State }
+import ./state { BootId, Computer, Contact, State }
 import ./views { ComputerView }
 
 pub fn add_routes(edit router: http.Router<Text>) {
@@ -176,14 +176,8 @@ pub fn check_in(edit state: State, name: Str, boot_id: BootId, obeyed: Minute?) 
 
   var computer = error.found(state.computers.get(name))
   now = state.minute
-  was_unlocked = computer.is_unlocked_for(now) and verdict(now, obeyed, now) is :under_way
   settle_minutes(edit state, name, obeyed)
-  computer.contact = Contact { minute: now, boot_id }
-  if edit computer.sitting is some(sitting) {
-    sitting.was_unlocked = was_unlocked
-    if obeyed is some(end) { sitting.since = max(sitting.since, min(end, now)) }
-  }
-
+  record_contact(edit computer, Contact { minute: now, boot_id }, obeyed)
   state.computers.put(name, computer)
 
   lock = screens.lock_time(state, name)
@@ -191,6 +185,22 @@ pub fn check_in(edit state: State, name: Str, boot_id: BootId, obeyed: Minute?) 
   if edit computer.sitting is some(sitting) { sitting.unlocked_until = until }
   state.computers.put(name, computer)
   Answer { unlocked_until: until, locks_at: lock }
+}
+
+// Records a check-in, and what it says about the screen since the last one.
+fn record_contact(edit computer: Computer, take contact: Contact, obeyed: Minute?) {
+  now = contact.minute
+  is_whole = computer.is_unlocked_for(now) and verdict(now, obeyed, now) is :under_way
+  computer.contact = contact
+  edit sitting = computer.sitting else return
+  sitting.is_check_in_minute_whole = is_whole
+
+  // The screen locked at `end`, or else is unlocked still.
+  end = obeyed else return
+  reached = min(end, now)
+
+  // A check-in that comes late may repeat an older reply, which mustn't undo a newer one's news.
+  sitting.last_unlocked = max(sitting.last_unlocked, reached)
 }
 
 // The seconds of this package that a check-in confirms: those of each held minute that's over, and

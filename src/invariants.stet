@@ -43,7 +43,7 @@ pub fn minutes_are_new(before: State, after: State) -> Bool {
     sitting = before.computers.get(name)?.sitting else return false
     last = before.computers.get(name)?.contact else return false
     sitting.customer == hold.customer
-      and (minute > last.minute or (minute == last.minute and sitting.was_unlocked))
+      and (minute > last.minute or (minute == last.minute and sitting.is_check_in_minute_whole))
       and minute <= after.minute
       and sitting.unlocked_until is some(end)
       and minute < end

@@ -34,9 +34,10 @@ pub fn lock_times(state: State, names: [Text]) -> Map<Text, Minute> {
       member = players[at].name
       seen.add(member)
 
-      // If the next minute is paid for, the rest of this one is free, unless all of it would be.
-      is_free = lock > next and not players[at].began_unlocked
-      if is_free or state.holds.has((member, state.minute)) { locks[member] = lock }
+      // A whole minute has to be paid for. Part of one is free, for someone who can pay for the
+      // next.
+      starts_free = players[at].starts_mid_minute and lock > next
+      if starts_free or state.holds.has((member, state.minute)) { locks[member] = lock }
     }
   }
 
@@ -53,7 +54,7 @@ pub fn abandoned(state: State, group: Str, buyer: Str) -> List<Text> {
     state.computers.get(name)?.sitting is some(sitting)
       and sitting.customer != buyer
       and sitting.unlocked_until is none
-      and sitting.since <= state.minute - longest_lock
+      and max(sitting.since, sitting.last_unlocked) <= state.minute - longest_lock
       and player_at(state, name) is some(player)
       and player.wallet.has(group)
   })
@@ -62,9 +63,13 @@ pub fn abandoned(state: State, group: Str, buyer: Str) -> List<Text> {
   names.filter(name => not locks.has(name))
 }
 
-// Someone whose time is running, or will be from their computer's next check-in. `began_unlocked`
-// says that their screen has been unlocked for them since this minute started.
-data Player { name: Text, seat: packages.Seat, wallet: List<Text>, began_unlocked: Bool }
+// Someone whose time is running, or will be from their computer's next check-in.
+data Player {
+  name: Text,
+  seat: packages.Seat,
+  wallet: List<Text>,
+  starts_mid_minute: Bool,  // They can have only what's left of the present minute.
+}
 
 spec fn is_playing(state: State, name: Str) -> Bool {
   state.computers.row(name)?.sitting?.is_paused == false
@@ -86,7 +91,7 @@ fn player_at(state: State, name: Str) -> Player? {
     name,
     seat: computer.seat,
     wallet: state.customer(sitting.customer).wallet,
-    began_unlocked: computer.is_unlocked_for(state.minute),
+    starts_mid_minute: not computer.is_unlocked_for(state.minute),
   }
 }
 

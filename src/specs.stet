@@ -366,6 +366,7 @@ pub spec fn is_locked_out_friend(state: State, id: Str, buyer: Str, name: Str) -
     and sitting.customer != buyer
     and is_in(state, id, sitting.customer)
     and sitting.since + 10 <= state.minute
+    and sitting.last_unlocked + 10 <= state.minute
     and sitting.unlocked_until is none
     and state.holds.row((name, state.minute)) is none
 }
@@ -394,7 +395,9 @@ pub spec fn started_unlocked(state: State, key: (Text, Minute)) -> Bool {
   state.computers.row(name) is some(computer)
     and computer.contact is some(last)
     and computer.sitting is some(sitting)
-    and last.minute + (if sitting.was_unlocked { 0 } else { 1 }) <= minute <= state.minute
+    and last.minute + (if sitting.is_check_in_minute_whole { 0 } else { 1 })
+      <= minute
+      <= state.minute
     and sitting.unlocked_until is some(end)
     and minute < end
 }

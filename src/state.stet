@@ -49,18 +49,24 @@ pub type ComputerName = Text
   where 1 <= it.size <= 32 and it.bytes.all(b => b is 'a'..='z' | '0'..='9' | '-'),
     "must be 1 to 32 lower-case letters, digits or dashes"
 
-// A customer's place at a computer. `unlocked_until` is what the computer was told at its last
-// check-in, and is none until it has been told to unlock for this customer. `was_unlocked` says
-// that the screen had been unlocked for them since the start of that check-in's minute.
+// A customer's place at a computer. They get a new one whenever an attendant seats, moves, pauses
+// or resumes them.
 pub data Sitting {
   customer: Text,
   is_paused: Bool = false,
+  // What the computer was told at its last check-in. It's none until that's to unlock for them.
   unlocked_until: Minute? = none,
-  was_unlocked: Bool = false,
-  // When they were last seated, moved, paused or resumed, or their screen was last known to be
-  // unlocked, if that's later. The oldest data has 0, so its waits are over.
+  // At that check-in, the screen had been unlocked for them since the minute started.
+  is_check_in_minute_whole: Bool = false,
+  // When the sitting began, and so any wait for its computer. The oldest data has 0, so its waits
+  // are over. Data from just before `last_unlocked` has the later of the two here.
   since: Minute = 0,
+  // The latest minute that the screen stayed unlocked up to, by its check-ins, or 0 if there's
+  // none.
+  last_unlocked: Minute = 0,
 }
+
+pub Sitting is store.Row { is_check_in_minute_whole as "was_unlocked" }
 
 // A computer makes up a new one whenever it starts.
 pub type BootId = Text where 1 <= it.size <= 100
@@ -74,7 +80,7 @@ pub data Computer { seat: Seat, sitting: Sitting? = none, contact: Contact? = no
 pub fn Computer.is_unlocked_for(self, minute: Minute) -> Bool {
   @contact is some(last)
     and @sitting is some(sitting)
-    and (last.minute < minute or (last.minute == minute and sitting.was_unlocked))
+    and (last.minute < minute or (last.minute == minute and sitting.is_check_in_minute_whole))
     and sitting.unlocked_until is some(end)
     and minute < end
 }
