@@ -7,7 +7,7 @@ import ./packages { Kind, Package, Seat }
 import ./shifts
 import ./state {
   BootId, Computer, Contact, Customer, Extension, Handover, Interruption, Money, Pesos, Sale,
-  Sitting, Void,
+  SaleKind, Sitting, Void,
 }
 
 const seat = Seat { tier: :standard, rate: 60 }
@@ -159,7 +159,7 @@ test "an interruption can't be put down to someone else, backdated, rewritten or
 // Jun sells Ana a minute for 20 pesos, and puts it down to this shift.
 fn sell_into(edit state: State, shift: Int?) {
   add_package(edit state, "hours", :ordinary, 60)
-  sale = Sale { offer: "Promo", price: 20, attendant: "jun", shift }
+  sale = Sale { offer: "Promo", price: 20, attendant: "jun", shift, kind: :plain }
   state.add_entry("ana", Entry {
     at: clock.start_of(102),
     package: "hours",
@@ -231,10 +231,10 @@ test "a void names who made it, matches its sale, and comes out of the right cas
 }
 
 // Jun sells Ana a minute for 20 pesos, and her group grows by these seconds.
-fn refill_by(edit state: State, seconds: Size, is_refill: Bool = true) {
+fn refill_by(edit state: State, seconds: Size, kind: SaleKind = :refill(1)) {
   state.edit_package("group", group => group.add(seconds))
   shift = shifts.add_cash(edit state, "jun", 20)
-  sale = Sale { offer: "Promo", price: 20, attendant: "jun", shift, is_refill }
+  sale = Sale { offer: "Promo", price: 20, attendant: "jun", shift, kind }
   state.add_entry("ana", Entry {
     at: clock.start_of(102),
     package: "group",
@@ -247,7 +247,7 @@ test "a group grows by just a refill's minutes, and never once it's voided" {
   rule = "a group keeps its size"
   expect broken_by(state => refill_by(edit state, 60)) == ""
   expect broken_by(state => refill_by(edit state, 120)) == rule
-  expect broken_by(state => refill_by(edit state, 60, is_refill: false)) == rule
+  expect broken_by(state => refill_by(edit state, 60, :plain)) == rule
 
   var voided = ana_playing()
   voided.packages.put("group", Package(:group(:standard)))
@@ -263,11 +263,11 @@ fn void_from_group(edit state: State, seconds: Size) {
 }
 
 test "a group that's been used shrinks by just a voided refill's minutes" {
-  (rule, is_refill) = ("a group keeps its size", each(true, false))
+  (rule, kind) = ("a group keeps its size", each(SaleKind.plain, :refill(1), :unnumbered_refill))
   var used = ana_playing()
-  refill_by(edit used, 60, is_refill)
+  refill_by(edit used, 60, kind)
   meter.settle(edit used, "pc", 101, :charged)
   expect broken_by(state => void_from_group(edit state, 60), before: used)
-    == if is_refill { "" } else { rule }
+    == if kind is :plain { rule } else { "" }
   expect broken_by(state => void_from_group(edit state, 120), before: used) == rule
 }

@@ -17,7 +17,7 @@ import ./specs {
   charges_nothing, keeps_own_time, moves_nobody, wallets_have_packages,
 }
 import ./staff { Attendant }
-import ./state { Entry, Offer, Sale, SpecialTerms, State, Terms }
+import ./state { Entry, Offer, Sale, SaleKind, SpecialTerms, State, Terms }
 import ./views { PackageView }
 import ./wallets
 
@@ -48,7 +48,8 @@ fn record_purchase(caller: Attendant, request: Request, id: Str, purchase: Purch
 // Returns the id of the package that has the time.
 pub fn sell(edit state: State, edit tx: Tx, customer: Str, offer_id: Str) -> Text {
   claim if succeeds {
-    is_rung_up(old state, state, old tx, customer, offer_id, result, false)
+    is_rung_up(old state, state, old tx, customer, offer_id, result)
+      and added_sale(old state, state, customer)?.kind is some(:plain)
   }
 
   // A group package starts out with just the minutes that are on the price list.
@@ -104,7 +105,7 @@ pub fn sell(edit state: State, edit tx: Tx, customer: Str, offer_id: Str) -> Tex
 
   offer = error.found(state.offers.get(offer_id))
   package = package_for(edit state, edit tx, customer, offer.gives)
-  ring_up(edit state, tx, customer, offer, package)
+  ring_up(edit state, tx, customer, offer, package, :plain)
 
   prove keeps_the_books(old state, state)
   prove moves_nobody(old state, state)
@@ -123,7 +124,8 @@ pub fn sell(edit state: State, edit tx: Tx, customer: Str, offer_id: Str) -> Tex
 pub fn refill(edit state: State, tx: Tx, customer: Str, offer_id: Str, group: Str) {
   claim if fails { identical(state, old state) }
   claim if succeeds {
-    is_rung_up(old state, state, tx, customer, offer_id, group, true)
+    is_rung_up(old state, state, tx, customer, offer_id, group)
+      and added_sale(old state, state, customer)?.kind is some(:refill(_))
   }
 
   // It's refused only for the offer, the group, or a newcomer's full wallet.
@@ -187,7 +189,8 @@ pub fn refill(edit state: State, tx: Tx, customer: Str, offer_id: Str, group: St
   wallets.check_balance(state.package(group), minutes_of(offer.gives) * 60)
   abandoned = screens.abandoned(state, group, customer)
   if not is_friend { wallets.admit(edit state, customer, group) }
-  ring_up(edit state, tx, customer, offer, group, is_refill: true)
+  number = state.entries.count_by(it => it.refilled_group, group) + 1
+  ring_up(edit state, tx, customer, offer, group, :refill(number))
   meter.draw_unpaid(edit state, group, :friends_of(group))
   meter.pause_locked(edit state, abandoned)
 }
@@ -204,28 +207,9 @@ spec fn fits(state: State, offer_id: Str, group: Str) -> Bool {
 
 // Puts the offer's time in the package, its price in the seller's cash, and the sale on the buyer's
 // statement.
-fn ring_up(
-  edit state: State,
-  tx: Tx,
-  customer: Str,
-  offer: Offer,
-  package: Str,
-  is_refill: Bool = false,
-) {
+fn ring_up(edit state: State, tx: Tx, customer: Str, offer: Offer, package: Str, kind: SaleKind) {
   shift = shifts.add_cash(edit state, tx.user_id, offer.price)
-  sale = Sale {
-    offer: offer.name,
-    price: offer.price,
-    attendant: tx.user_id,
-    shift,
-    is_refill,
-    refill_number: if is_refill {
-      state.entries.count_by(it => it.refilled_group, package) + 1
-    } else {
-      0
-    },
-  }
-
+  sale = Sale { offer: offer.name, price: offer.price, attendant: tx.user_id, shift, kind }
   wallets.credit(edit state, customer, Entry {
     at: tx.now,
     package,
@@ -243,7 +227,6 @@ spec fn is_rung_up(
   customer: Str,
   offer_id: Str,
   package: Str,
-  is_refill: Bool,
 ) -> Bool {
   Int.of(before.entries.count_in(:under(customer))) is some(line)
     and before.entries.row((customer, line)) is none
@@ -261,8 +244,13 @@ spec fn is_rung_up(
     and sold.offer == listed.name
     and sold.price == listed.price
     and sold.attendant == tx.user_id
-    and sold.is_refill == is_refill
     and specs.changes_only_open(before, after, sold.shift, sold.attendant)
+}
+
+// The sale that a change has added to the customer's statement.
+spec fn added_sale(before: State, after: State, customer: Str) -> Sale? {
+  line = try Int.of(before.entries.count_in(:under(customer)))
+  if after.entries.row((customer, line))?.event is some(:bought(sale)) { sale } else { none }
 }
 
 fn minutes_of(gives: Terms) -> Int {

@@ -114,9 +114,32 @@ pub type EntryKey = (Text, Int)
 
 pub type Event = bought(Sale) | extended(Extension) | ran(Run) | voided(Void)
 
-// A sale from before the till has no `shift`, and counts as handed over. A refill is a sale into a
-// group that was there already. A group's refills are numbered from 1, but older data has 0.
-pub data Sale {
+// A sale from before the till has no `shift`, and counts as handed over.
+pub data Sale { offer: Name, price: Pesos, attendant: Text, shift: Int?, kind: SaleKind }
+
+// A refill is a sale into a group that was there already. Each group's are numbered in the order of
+// their sale, except in older data.
+pub type SaleKind = plain | refill(RefillNumber) | unnumbered_refill
+pub type RefillNumber = Int where it >= 1
+
+pub fn Sale.is_refill(self) -> Bool { @kind is not :plain }
+
+pub Sale is store.Row {
+  version = 2
+
+  fn upgrade(take old: SaleV1) -> Sale {
+    kind: SaleKind = match (old.is_refill, RefillNumber.of(old.refill_number)) {
+      (false, _) => :plain
+      (true, some(number)) => :refill(number)
+      (true, none) => :unnumbered_refill
+    }
+
+    Sale { offer: old.offer, price: old.price, attendant: old.attendant, shift: old.shift, kind }
+  }
+}
+
+// A sale as earlier builds saved it.
+data SaleV1 {
   offer: Name,
   price: Pesos,
   attendant: Text,
@@ -124,6 +147,8 @@ pub data Sale {
   is_refill: Bool = false,
   refill_number: Int = 0,
 }
+
+pub SaleV1 is store.Row
 
 pub type Reason = Text
   where it.char_count() <= 500 and not unicode.trim(it).is_empty(), "must be 1 to 500 characters"
@@ -162,7 +187,7 @@ EntryIndexes is store.Indexes<(Text, Int), Entry> {
     match entry.event {
       :bought(sale) => {
         @report_place.add(entry.report_place(key))
-        if sale.is_refill { @refilled_group.add(entry.package) }
+        if sale.is_refill() { @refilled_group.add(entry.package) }
       }
       :extended(_) => @extended_at.add(entry.at)
       :ran(_) => {}

@@ -123,7 +123,7 @@ fn is_in_use(state: State, key: EntryKey, sold: Entry) -> Bool {
     :ordinary | :free => package.left() < sold.seconds
 
     // A group's minutes are used in the order of their sales, so what's left is the latest ones'.
-    :group(_) if sold.event is :bought(sale) and sale.is_refill =>
+    :group(_) if sold.event is :bought(sale) and sale.is_refill() =>
       package.left() < sold.seconds + seconds_of(state, later_refills(state, key))
     :group(_) => package.held + package.used > 0
 
@@ -148,7 +148,7 @@ fn later_refills(state: State, key: EntryKey) -> List<EntryKey> {
 fn turn_of(state: State, key: EntryKey) -> (Int, Moment, EntryKey) {
   entry = state.entry(key)
   :bought(sale) = entry.event else panic("only a sale has a turn")
-  (sale.refill_number, entry.at, key)
+  (if sale.kind is :refill(number) { number } else { 0 }, entry.at, key)
 }
 
 fn seconds_of(state: State, sales: [EntryKey]) -> Int {
@@ -203,7 +203,7 @@ spec fn is_unused(state: State, key: EntryKey) -> Bool {
     and state.packages.row(entry.package) is some(package)
     and match package.kind {
       :ordinary | :free => package.used + package.held + entry.seconds <= package.bought
-      :group(_) if entry.event is :bought(sale) and sale.is_refill => package.used
+      :group(_) if entry.event is :bought(sale) and sale.kind is not :plain => package.used
           + package.held
           + entry.seconds
           + total_seconds(state, later_refills(state, key))
@@ -223,9 +223,14 @@ spec fn is_later_refill(state: State, other: EntryKey, key: EntryKey) -> Bool {
     and sold.event is :bought(sale)
     and state.entries.row(other) is some(added)
     and added.event is :bought(refill)
-    and refill.is_refill
+    and refill.kind is not :plain
     and added.package == sold.package
-    and (sale.refill_number, sold.at, key) < (refill.refill_number, added.at, other)
+    and match (sale.kind, refill.kind) {
+      (:refill(own), :refill(number)) => (own, sold.at, key) < (number, added.at, other)
+      (:refill(_), _) => false
+      (_, :refill(_)) => true
+      else => (sold.at, key) < (added.at, other)
+    }
 }
 
 spec fn has_held_minute(state: State, package: Str) -> Bool {

@@ -218,7 +218,7 @@ test "refills in older data go by their times, after the first sale and before a
       barkada,
     )
     _ = state.entries.update(("ana", at + 1), entry => {
-      if at < 2 and edit entry.event is :bought(sale) { sale.refill_number = 0 }
+      if at < 2 and edit entry.event is :bought(sale) { sale.kind = :unnumbered_refill }
     })
   }
 
