@@ -1,5 +1,5 @@
-// Friends join and leave a group package. Its minutes belong to the package, so nobody brings any
-// in or takes any away.
+// Friends join and leave a group package, which neither adds minutes to it nor takes any away. Only
+// a refill (src/sales.stet) or a void (src/voids.stet) changes its size.
 import error
 import format { Flat }
 import json { Json }

@@ -75,7 +75,7 @@ pub fn specials_take_over(before: State, after: State) -> Bool {
 }
 
 // A group's size changes only by a refill or a void, and never once the group is voided.
-pub fn groups_keep_their_size(before: State, after: State) -> Bool {
+pub fn group_sizes_follow_sales(before: State, after: State) -> Bool {
   after.packages.all_changes(before.packages, (id, was, now) => {
     group = was else return true
     size = now?.bought else return false

@@ -110,7 +110,7 @@ test "a minute that has started is drawn for only if its screen has stayed unloc
 test "no time is made or lost" {
   expect broken_by(state => state.packages.remove("free")) == "customers and packages are kept"
   expect broken_by(state => state.edit_package("group", it => it.add(60)))
-    == "a group keeps its size"
+    == "only refills and voids resize a group"
   expect broken_by(state => state.edit_package("free", it => it.add(60)))
     == "time that's added is on a statement"
   expect broken_by(state => state.edit_package("group", it => it.confirm(60)))
@@ -227,7 +227,7 @@ test "a void names who made it, matches its sale, and comes out of the right cas
   expect broken_by(state => void_as(edit state, "jun", "jun", seconds: 59), before: sold) == rule
   expect broken_by(state => void_as(edit state, "jun", "jun", price: 21), before: sold) == rule
   expect broken_by(state => state.edit_package("group", it => it.take_back(60)))
-    == "a group keeps its size"
+    == "only refills and voids resize a group"
 }
 
 // Jun sells Ana a minute for 20 pesos, and her group grows by these seconds.
@@ -244,7 +244,7 @@ fn refill_by(edit state: State, seconds: Size, kind: SaleKind = :refill(1)) {
 }
 
 test "a group grows by just a refill's minutes, and never once it's voided" {
-  rule = "a group keeps its size"
+  rule = "only refills and voids resize a group"
   expect broken_by(state => refill_by(edit state, 60)) == ""
   expect broken_by(state => refill_by(edit state, 120)) == rule
   expect broken_by(state => refill_by(edit state, 60, :plain)) == rule
@@ -263,7 +263,8 @@ fn void_from_group(edit state: State, seconds: Size) {
 }
 
 test "a group that's been used shrinks by just a voided refill's minutes" {
-  (rule, kind) = ("a group keeps its size", each(SaleKind.plain, :refill(1), :unnumbered_refill))
+  (rule, kind) =
+    ("only refills and voids resize a group", each(SaleKind.plain, :refill(1), :unnumbered_refill))
   var used = ana_playing()
   refill_by(edit used, 60, kind)
   meter.settle(edit used, "pc", 101, :charged)

@@ -101,7 +101,7 @@ pub spec fn changes_only_open(before: State, after: State, shift: Int?, attendan
     }
 }
 
-pub spec fn is_voided(state: State, package: Str) -> Bool {
+pub spec fn has_voided_sale(state: State, package: Str) -> Bool {
   any key: (Text, Int) {
     state.entries.row(key) is some(entry) and entry.event is :voided(_) and entry.package == package
   }
@@ -315,7 +315,7 @@ pub spec fn keeps_own_time(before: State, after: State) -> Bool {
       after.customers.row(name) is some(now) and every id in was.wallet {
         if before.packages.row(id) is not none and after.packages.row(id) is some(package) {
           now.wallet.has(id) or match package.kind {
-            :special(_, window) => window.closes <= after.minute or is_voided(after, id)
+            :special(_, window) => window.closes <= after.minute or has_voided_sale(after, id)
             :group(_) => true
             :free | :ordinary => package.used == package.bought
           }

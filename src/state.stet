@@ -330,8 +330,10 @@ pub State is saved_state.Stored {
     )
     tx.guard_rule("a new special takes over at once", invariants.specials_take_over(before, after))
 
-    kept_sizes =
-      tx.keeps_rule("a group keeps its size", invariants.groups_keep_their_size(before, after))
+    kept_sizes = tx.keeps_rule(
+      "only refills and voids resize a group",
+      invariants.group_sizes_follow_sales(before, after),
+    )
     proved require kept_sizes
     tx.guard_rule(
       "a group pays minute for minute",

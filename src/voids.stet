@@ -121,15 +121,19 @@ fn is_in_use(state: State, key: EntryKey, sold: Entry) -> Bool {
   package = state.package(sold.package)
   match package.kind {
     :ordinary | :free => package.left() < sold.seconds
-
-    // A group's minutes are used in the order of their sales, so what's left is the latest ones'.
-    :group(_) if sold.event is :bought(sale) and sale.is_refill() =>
-      package.left() < sold.seconds + seconds_of(state, later_refills(state, key))
-    :group(_) => package.held + package.used > 0
+    :group(_) => package.held + package.used > seconds_ahead(state, key, package.bought)
 
     // A special has no balance to show its use, and pays only for its buyer.
     :special(_, _) => is_held(state, sold.package) or is_charged(state, key.0, sold.package)
   }
+}
+
+// A group's minutes are used in the order of their sales. Returns how many of the seconds that it
+// has bought come before this sale's.
+fn seconds_ahead(state: State, key: EntryKey, bought: Int) -> Int {
+  sold = state.entry(key)
+  if not (sold.event is :bought(sale) and sale.is_refill()) { return 0 }
+  bought - sold.seconds - seconds_of(state, later_refills(state, key))
 }
 
 // The group's refills that were sold after this one, and aren't voided.
