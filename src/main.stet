@@ -12,6 +12,7 @@ import ./check_ins
 import ./computers
 import ./customers
 import ./extensions
+import ./extensions_report
 import ./groups
 import ./offers
 import ./sales
@@ -38,6 +39,7 @@ fn add_routes(edit router: http.Router<Text>) {
   sales_report.add_routes(edit router)
   groups.add_routes(edit router)
   extensions.add_routes(edit router)
+  extensions_report.add_routes(edit router)
   seating.add_routes(edit router)
   check_ins.add_routes(edit router)
   router.health("/healthz", () => true)
