@@ -4,9 +4,9 @@ import server/http { Request }
 import server/members { Members }
 import server/verbs { Verbs }
 import ./interruptions { Tally }
-import ./periods { Period }
+import ./reports { Period }
 import ./staff { Owner }
-import ./state { Entry, EntryKey, State, database }
+import ./state { Entry, EntryKey, Extension, State }
 import ./views { AttendantSummary, CustomerSummary }
 
 pub fn add_routes(edit router: http.Router<Text>) { router.read("GET /reports/extensions", show) }
@@ -30,13 +30,7 @@ data Report is Json {
 }
 
 fn show(_: Owner, request: Request, period: Period) -> Report {
-  period.check_dates()
-
-  // The report doesn't depend on the meter. Accounts are read last, so that they include whoever
-  // gave one of these extensions or made one of these interruptions.
-  saved = database.state()
-  accounts = database.members()
-  request.compute(() => report(saved, accounts, period))
+  reports.read(request, period, (state, accounts) => report(state, accounts, period))
 }
 
 fn report(state: State, accounts: Members, period: Period) -> Report {
@@ -97,11 +91,12 @@ fn totals_of(state: State, accounts: Members, keys: [EntryKey]) -> List<Total> {
       state.entries.row(earlier)?.event is some(:extended(_))
     }
 
-    entry = state.entries.get(key) else panic("the index has only extensions")
-    line = line_for(state, accounts, key.0, entry)
-    edit total = totals.get_or_insert(line.attendant.id, Total { attendant: line.attendant })
+    entry = state.entry(key)
+    giver = extension_in(entry).attendant
+    edit total =
+      totals.get_or_insert_by(giver, () => Total { attendant: views.attendant(accounts, giver) })
     total.extensions += 1
-    total.minutes += line.minutes
+    total.minutes += entry.seconds / 60
   }
 
   all = totals.values()
@@ -136,7 +131,7 @@ spec fn adds_up(total: Total, state: State, keys: [EntryKey]) -> Bool {
 }
 
 fn line_for(state: State, accounts: Members, customer: Str, entry: Entry) -> Line {
-  :extended(extension) = entry.event else panic("the index has only extensions")
+  extension = extension_in(entry)
   Line {
     at: entry.at,
     attendant: views.attendant(accounts, extension.attendant),
@@ -144,4 +139,9 @@ fn line_for(state: State, accounts: Members, customer: Str, entry: Entry) -> Lin
     minutes: entry.seconds / 60,
     reason: extension.reason,
   }
+}
+
+fn extension_in(entry: Entry) -> read Extension {
+  :extended(extension) = entry.event else panic("the index has only extensions")
+  extension
 }

@@ -1,6 +1,6 @@
 // Counts the interruptions that src/seating.stet records.
-import unicode
 import server/members { Members }
+import ./reports
 import ./state { State }
 import ./views { AttendantSummary }
 
@@ -15,5 +15,5 @@ pub fn tallies(state: State, accounts: Members, start: Moment, end: Moment) -> L
 
   counts
     .map((id, count) => Tally { attendant: views.attendant(accounts, id), count })
-    .sorted_by(tally => (-tally.count, unicode.name_key(tally.attendant.name)))
+    .sorted_by(tally => (-tally.count, reports.name_order(tally.attendant)))
 }

@@ -1,14 +1,13 @@
 // The owner's report of the till.
 import codec
 import json { Json }
-import unicode
 import server/http { Request }
 import server/members { Members }
 import server/store { Page }
 import server/verbs { Verbs }
-import ./periods { Period }
+import ./reports { Period }
 import ./staff { Owner }
-import ./state { Money, ReportPlace, State, database }
+import ./state { Money, ReportPlace, State }
 import ./till_lines { Line }
 import ./views { AttendantSummary }
 
@@ -28,17 +27,11 @@ data OpenCash { attendant: AttendantSummary, expected: Money }
 data Report is Json { totals: List<Total>, open: List<OpenCash>, lines: List<Line>, next: Text? }
 
 fn show(_: Owner, request: Request, period: Period) -> Report {
-  period.check_dates()
-
-  // The report doesn't depend on the meter. Accounts are read last, so that they include everyone
-  // whom it names.
-  saved = database.state()
-  accounts = database.members()
-  request.compute(() => {
-    page = page_of(saved, accounts, period)
+  reports.read(request, period, (state, accounts) => {
+    page = page_of(state, accounts, period)
     Report {
-      totals: totals_of(saved, accounts, period),
-      open: open_cash(saved, accounts),
+      totals: totals_of(state, accounts, period),
+      open: open_cash(state, accounts),
       lines: page.items,
       next: page.next,
     }
@@ -94,7 +87,7 @@ fn totals_of(state: State, accounts: Members, period: Period) -> List<Total> {
     total.difference += shift.difference()
   }
 
-  totals.values().sorted_by(total => name_order(total.attendant))
+  totals.values().sorted_by(total => reports.name_order(total.attendant))
 }
 
 fn total_for(edit totals: Map<Text, Total>, accounts: Members, id: Str) -> edit Total {
@@ -109,7 +102,5 @@ fn open_cash(state: State, accounts: Members) -> List<OpenCash> {
       attendant: views.attendant(accounts, shift.attendant),
       expected: shift.expected,
     })
-    .sorted_by(cash => name_order(cash.attendant))
+    .sorted_by(cash => reports.name_order(cash.attendant))
 }
-
-fn name_order(attendant: AttendantSummary) -> Text { unicode.name_key(attendant.name) }
