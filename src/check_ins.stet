@@ -11,7 +11,7 @@ import ./clock { Minute }
 import ./meter
 import ./screens
 import ./specs {
-  bills_only, charges_nothing, draws_nothing, is_in_contact, is_priced, keeps_the_books,
+  bills_only, charges_nothing, draws_nothing, is_in_contact, is_fair_and_whole, keeps_the_books,
   sells_nothing, used,
 }
 import ./state { BootId, Computer, Contact, State }
@@ -155,7 +155,7 @@ pub fn check_in(edit state: State, name: Str, boot_id: BootId, obeyed: Minute?) 
   }
 
   claim sells_nothing(old state, state), keeps_the_books(old state, state)
-  claim if is_priced(old state) { is_priced(state) }
+  claim if is_fair_and_whole(old state) { is_fair_and_whole(state) }
   claim state.minute == (old state).minute and draws_nothing(old state, state)
   claim if succeeds and is_in_contact(old state) {
     is_in_contact(state)
@@ -224,7 +224,7 @@ fn settle_minutes(edit state: State, name: Str, obeyed: Minute?) {
   }
 
   claim sells_nothing(old state, state), keeps_the_books(old state, state)
-  claim if is_priced(old state) { is_priced(state) }
+  claim if is_fair_and_whole(old state) { is_fair_and_whole(state) }
   claim if every minute: Minute {
     minute >= state.minute or (old state).holds.row((name, minute)) is none
   } {

@@ -77,7 +77,7 @@ pub fn join(edit state: State, id: Str, customer: Str) {
   claim draws_only_unpaid(old state, state, :customer(customer)),
     specs.keeps_holds(old state, state)
   claim charges_nothing(old state, state), keeps_the_books(old state, state)
-  claim if specs.is_priced(old state) { specs.is_priced(state) }
+  claim if specs.is_fair_and_whole(old state) { specs.is_fair_and_whole(state) }
 
   // Anyone with room in their wallet may join while the group has any time that isn't used.
   claim if state.packages.row(id) is some(group)

@@ -154,7 +154,12 @@ pub fn held_adds_up(before: State, after: State) -> Bool {
 
 // A sale, a void or an extension names whoever made it, has the true time, and is never changed or
 // removed.
-pub fn credits_are_recorded(before: State, after: State, user: Str, now: Moment) -> Bool {
+pub fn sales_voids_and_extensions_are_recorded(
+  before: State,
+  after: State,
+  user: Str,
+  now: Moment,
+) -> Bool {
   after.entries.all_changes(before.entries, (_, was, changed) => {
     entry = changed else return false
     if was is some(earlier) {

@@ -8,7 +8,7 @@ import ./packages { Seat }
 import ./specs {
   bills_only, charges_nothing, contacts_are_recent, draws_only, changes_only_the_silent,
   holds_await_check_ins, is_in_contact, keeps_the_books, sells_nothing, used, has_special,
-  holds_are_fair, is_fair, groups_are_whole, is_drawn_for, has_no_time, left, is_priced,
+  holds_are_fair, is_fair, groups_are_whole, is_drawn_for, has_no_time, left, is_fair_and_whole,
 }
 import ./state { Entry, Hold, Outcome, Run, Sitting, State, database }
 import ./wallets
@@ -63,7 +63,7 @@ pub fn catch_up(edit state: State, now: Minute) {
     every name: Text { is_drawn_for(state, name, now) }
   }
 
-  claim if is_priced(old state) { is_priced(state) }
+  claim if is_fair_and_whole(old state) { is_fair_and_whole(state) }
   claim draws_only(old state, state, (old state).minute + 1, now)
   claim if is_in_contact(old state) { is_in_contact(state) }
   claim specs.waits_are_short(state)
@@ -134,7 +134,7 @@ fn start_minute(edit state: State, minute: Minute) {
   claim charges_nothing(old state, state)
   claim sells_nothing(old state, state), keeps_the_books(old state, state)
   claim state.minute == (old state).minute and changes_only_the_silent(old state, state)
-  claim if is_priced(old state) { is_priced(state) }
+  claim if is_fair_and_whole(old state) { is_fair_and_whole(state) }
   claim draws_only(old state, state, minute, minute)
 
   // The minute is held at every unlocked screen, unless its customer has no time left for that
@@ -184,7 +184,7 @@ pub fn lose_contact(edit state: State, name: Str) {
   }
 
   claim state.computers.differs_only_at((old state).computers, name)
-  claim if is_priced(old state) { is_priced(state) }
+  claim if is_fair_and_whole(old state) { is_fair_and_whole(state) }
   claim state.computers.row(name)?.contact is none
     and state.computers.row(name)?.sitting?.unlocked_until is none
   claim state.computers.row(name)?.sitting?.is_paused != false
@@ -220,7 +220,7 @@ fn hold(edit state: State, name: Str, minute: Minute, customer: Str, seat: Seat)
       and held.customer == customer
       and held.seat == seat
       and is_fair(state, minute, held))
-  claim if is_priced(old state) { is_priced(state) }
+  claim if is_fair_and_whole(old state) { is_fair_and_whole(state) }
   claim if (old state).holds.row((name, minute)) is none
       and state.holds.row((name, minute)) is some(held) {
     state.customers.row(customer) is some(found)
@@ -265,7 +265,7 @@ pub fn settle(edit state: State, name: Str, minute: Minute, outcome: Outcome) {
     }
   }
 
-  claim if is_priced(old state) { is_priced(state) }
+  claim if is_fair_and_whole(old state) { is_fair_and_whole(state) }
   claim bills_only(old state, state, name, minute, minute + 1)
   claim identical(state.computers, (old state).computers) and state.minute == (old state).minute
   claim state.holds.row((name, minute)) is none
@@ -330,7 +330,7 @@ pub fn draw_unpaid(edit state: State, package: Str, whose: Whose) {
   claim identical(state, State { ..old state, packages: state.packages, holds: state.holds })
   claim charges_nothing(old state, state)
   claim sells_nothing(old state, state), keeps_the_books(old state, state)
-  claim if is_priced(old state) { is_priced(state) }
+  claim if is_fair_and_whole(old state) { is_fair_and_whole(state) }
 
   keys = unlocked_minutes(state, computers_of(state, whose))
   for done, (name, minute) in keys {

@@ -13,8 +13,8 @@ import ./sale_ids
 import ./screens
 import ./shifts
 import ./specs {
-  groups_are_whole, groups_pay_by_the_minute, holds_are_fair, is_sound, keeps_the_books,
-  charges_nothing, keeps_own_time, moves_nobody, wallets_have_packages,
+  is_fair_and_whole, is_sound, keeps_the_books, charges_nothing, keeps_own_time, moves_nobody,
+  wallets_have_packages,
 }
 import ./staff { Attendant }
 import ./state { Entry, Offer, Sale, SaleKind, SpecialTerms, State, Terms }
@@ -99,9 +99,7 @@ pub fn sell(edit state: State, edit tx: Tx, customer: Str, offer_id: Str) -> Tex
   claim if succeeds { keeps_kinds_and_sizes(old state, state) }
   claim if succeeds { keeps_own_time(old state, state) }
   claim if succeeds and is_sound(old state) { wallets_have_packages(state) }
-  claim if succeeds and is_sound(old state) { holds_are_fair(state) }
-  claim if succeeds and is_sound(old state) { groups_are_whole(state) }
-  claim if succeeds and is_sound(old state) { groups_pay_by_the_minute(state) }
+  claim if succeeds and is_sound(old state) { is_fair_and_whole(state) }
 
   offer = error.found(state.offers.get(offer_id))
   package = package_for(edit state, edit tx, customer, offer.gives)
@@ -112,9 +110,7 @@ pub fn sell(edit state: State, edit tx: Tx, customer: Str, offer_id: Str) -> Tex
   prove keeps_kinds_and_sizes(old state, state)
   prove keeps_own_time(old state, state)
   prove if is_sound(old state) { wallets_have_packages(state) }
-  prove if is_sound(old state) { holds_are_fair(state) }
-  prove if is_sound(old state) { groups_are_whole(state) }
-  prove if is_sound(old state) { groups_pay_by_the_minute(state) }
+  prove if is_sound(old state) { is_fair_and_whole(state) }
   meter.draw_unpaid(edit state, package, :customer(customer))
   package
 }
@@ -176,7 +172,7 @@ pub fn refill(edit state: State, tx: Tx, customer: Str, offer_id: Str, group: St
   claim if succeeds { keeps_the_books(old state, state) }
   claim if succeeds { keeps_own_time(old state, state) }
   claim if succeeds and is_sound(old state) { wallets_have_packages(state) }
-  claim if succeeds and is_sound(old state) { specs.is_priced(state) }
+  claim if succeeds and is_sound(old state) { is_fair_and_whole(state) }
 
   is_friend = error.found(state.customers.get(customer)).wallet.has(group)
   offer = error.found(state.offers.get(offer_id))
@@ -287,7 +283,7 @@ fn package_for(edit state: State, edit tx: Tx, customer: Str, gives: Terms) -> T
   claim if succeeds { keeps_kinds_and_sizes(old state, state) }
   claim if succeeds { keeps_own_time(old state, state) }
   claim if succeeds and is_sound(old state) { wallets_have_packages(state) }
-  claim if succeeds and is_sound(old state) { specs.is_priced(state) }
+  claim if succeeds and is_sound(old state) { is_fair_and_whole(state) }
 
   match gives {
     :ordinary(_) => wallets.running_balance(edit state, edit tx, customer, :ordinary)
@@ -309,10 +305,7 @@ spec fn keeps_kinds_and_sizes(before: State, after: State) -> Bool {
 
 fn open_special(edit state: State, edit tx: Tx, customer: Str, terms: SpecialTerms) -> Text {
   // The special takes over at once, even from minutes that are held already.
-  claim if succeeds and is_sound(old state) { holds_are_fair(state) }
-  claim if succeeds and is_sound(old state) {
-    groups_are_whole(state) and groups_pay_by_the_minute(state)
-  }
+  claim if succeeds and is_sound(old state) { is_fair_and_whole(state) }
 
   claim if succeeds { moves_nobody(old state, state) }
   claim if succeeds {

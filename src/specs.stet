@@ -371,10 +371,6 @@ pub spec fn is_locked_out_friend(state: State, id: Str, buyer: Str, name: Str) -
     and state.holds.row((name, state.minute)) is none
 }
 
-pub spec fn is_priced(state: State) -> Bool {
-  holds_are_fair(state) and groups_are_whole(state) and groups_pay_by_the_minute(state)
-}
-
 // ## Unpaid minutes
 
 pub spec fn is_among(state: State, whose: Whose, customer: Str) -> Bool {
@@ -463,10 +459,16 @@ pub spec fn gives_only_by_extensions(before: State, after: State) -> Bool {
 
 // ## What's true of the data between any two changes
 
+// Each held minute has its right price, and groups are counted in whole minutes. Drawing or
+// settling a minute keeps one part true only if the others are, so they're claimed together.
+pub spec fn is_fair_and_whole(state: State) -> Bool {
+  holds_are_fair(state) and groups_are_whole(state) and groups_pay_by_the_minute(state)
+}
+
 pub spec fn is_sound(state: State) -> Bool {
   is_in_contact(state)
     and wallets_have_packages(state)
-    and is_priced(state)
+    and is_fair_and_whole(state)
     and sales_are_whole(state)
 }
 

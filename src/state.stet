@@ -346,7 +346,7 @@ pub State is saved_state.Stored {
 
     kept_credits = tx.keeps_rule(
       "sales, voids and extensions are on record",
-      invariants.credits_are_recorded(before, after, tx.user_id, tx.now),
+      invariants.sales_voids_and_extensions_are_recorded(before, after, tx.user_id, tx.now),
     )
     proved require kept_credits
 
