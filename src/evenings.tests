@@ -1,7 +1,7 @@
 // Plays out evenings, most of them generated. Every step is checked against the room's own record,
 // in src/rooms.tests.
 import ./packages { Tier }
-import ./rooms { Few, Step, Which, Who, busy_room, empty_room, opening }
+import ./rooms { Few, Room, Step, Which, Who, busy_room, empty_room, opening }
 
 test "neither a customer nor the cafe is wronged, whatever happens in an evening" (
   steps: List<(Step, Bool)>,
@@ -18,6 +18,29 @@ test "neither a customer nor the cafe is wronged, whatever happens in an evening
   room.expect_exact_groups()
 }
 
+// Three friends are seated, with no time but a group that has this many minutes for each.
+fn room_of_friends(minutes: Few) -> Room {
+  var room = empty_room()
+  room.take_step(:buy_group(0, :gaming, minutes))
+  for who in 0..3 {
+    for step in [Step.join(who, true), :seat(who, who)] { room.take_step(step) }
+  }
+
+  room
+}
+
+// Plays that many rounds of 10 seconds, and eight more to let things settle. By then every whole
+// minute at an unlocked screen should be paid for, apart from the one that's under way.
+fn expect_no_free_minute(take room: Room, rounds: Int, play_round: fn(edit Room, Int)) {
+  for round in 0..rounds + 8 {
+    room.wait(10)
+    play_round(edit room, round)
+  }
+
+  room.play(1)
+  for (_, _, minute), uncharged in room.usable { expect uncharged < 60 or minute == room.now / 60 }
+}
+
 type Shuffle = stay | join(Bool) | leave_all | buy(Tier) | refill(Bool) | next_minutes_special
 type Round = Int where 0 <= it <= 30
 type Rounds = List<[Shuffle; 3]> where it.size <= 30
@@ -30,14 +53,7 @@ test "however friends come and go, a group pays for every whole minute at an unl
   paused_in: Round?,
 ) {
   set_time_limit(120s)
-  var room = empty_room()
-  room.take_step(:buy_group(0, :gaming, 3))
-  for who in 0..3 {
-    for step in [Step.join(who, true), :seat(who, who)] { room.take_step(step) }
-  }
-
-  for round in 0..rounds.size + 8 {
-    room.wait(10)
+  expect_no_free_minute(room_of_friends(3), rounds.size, (room, round) => {
     if paused_in == round { room.take_step(:pause(0)) }
     for who in 0..3 {
       if round % 2 == 0 { room.check_in(who) }
@@ -51,10 +67,7 @@ test "however friends come and go, a group pays for every whole minute at an unl
         :next_minutes_special => room.buy_special(who, :gaming, length: 1, left: 2)
       }
     }
-  }
-
-  room.play(1)
-  for (_, _, minute), uncharged in room.usable { expect uncharged < 60 or minute == room.now / 60 }
+  })
 }
 
 type Deal = nothing | top_up(Few) | special | group | refill(Few) | extend | void_all
@@ -65,16 +78,15 @@ test "however sales are voided and made again, every whole minute at an unlocked
   rounds: Deals,
 ) {
   set_time_limit(120s)
-  var room = empty_room()
+  var start = empty_room()
   for who in 0..3 {
-    for step in [Step.top_up(who, 5), :seat(who, who)] { room.take_step(step) }
+    for step in [Step.top_up(who, 5), :seat(who, who)] { start.take_step(step) }
   }
 
   // The deals begin just before the first minute that could be charged.
-  room.play(1)
-  room.wait(10)
-  for round in 0..rounds.size + 8 {
-    room.wait(10)
+  start.play(1)
+  start.wait(10)
+  expect_no_free_minute(start, rounds.size, (room, round) => {
     for who in 0..3 {
       if round % 2 == 0 { room.check_in(who) }
       deal: Deal = if round < rounds.size { rounds[round][who] } else { :nothing }
@@ -94,10 +106,7 @@ test "however sales are voided and made again, every whole minute at an unlocked
         for _ in 0..room.sales.size { room.void(who, true) }
       }
     }
-  }
-
-  room.play(1)
-  for (_, _, minute), uncharged in room.usable { expect uncharged < 60 or minute == room.now / 60 }
+  })
 }
 
 type Refills = List<(Who, Few)?> where it.size <= 30
@@ -107,18 +116,13 @@ test "however refills are voided and made again, every friend's whole minutes ar
   rounds: Refills,
 ) {
   set_time_limit(120s)
-  var room = empty_room()
-  room.take_step(:buy_group(0, :gaming, 1))
-  for who in 0..3 {
-    for step in [Step.join(who, true), :seat(who, who)] { room.take_step(step) }
-  }
+  var start = room_of_friends(1)
 
   // As above, check-ins come at :10, :30 and :50. Replies take no time here, so the free part of a
   // minute in which a screen was unlocked at :00 would look like a whole one.
-  room.play(3)
-  room.wait(10)
-  for round in 0..rounds.size + 8 {
-    room.wait(10)
+  start.play(3)
+  start.wait(10)
+  expect_no_free_minute(start, rounds.size, (room, round) => {
     if round < rounds.size and rounds[round] is some((who, minutes)) {
       room.take_step(:refill(who, true, :gaming, minutes))
     }
@@ -129,10 +133,7 @@ test "however refills are voided and made again, every friend's whole minutes ar
         for _ in 0..room.sales.size { room.void(who, true) }
       }
     }
-  }
-
-  room.play(1)
-  for (_, _, minute), uncharged in room.usable { expect uncharged < 60 or minute == room.now / 60 }
+  })
 }
 
 // Someone refills the group, the friends play, the clock may be set back, and a sale is voided.
