@@ -129,8 +129,7 @@ test "a group gives out exactly its minutes while friends come and go" {
 
     play(edit pcs, 6)
     expect pcs.all(pc => pc.is_told_to_lock())
-    expect cafe.jun.get("/groups/{barkada}").json_at("seconds")
-      == `{"bought":1200,"used":1200,"unconfirmed":0,"left":0}`
+    expect cafe.group_seconds(barkada) == "1200 1200 0 0"
     expect cafe.join(barkada, friends[0]).text_at("error") == "used_up"
   })
 }

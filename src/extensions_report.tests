@@ -1,5 +1,5 @@
 import server/scenarios { move_clock }
-import ./scenes { field, give_minutes, hired, ordinary, play_to, rows, skip_to, with_cafe }
+import ./scenes { Cafe, field, give_minutes, hired, ordinary, play_to, rows, skip_to, with_cafe }
 
 with scenarios
 
@@ -13,20 +13,15 @@ test "the owner's report adds up each attendant's extensions by Philippine date"
     move_clock(1m)
     _ = give_minutes(cafe.jun, ana, 60)
 
-    monday = "/reports/extensions?from=2027-03-01&through=2027-03-01"
-    expect cafe.jun.get(monday).status() == 403
-    first = cafe.owner.get("{monday}&limit=2")
-    totals = [0, 1].map(
-      at => ["attendant.name", "extensions", "minutes"]
-        .map(part => first.json_at("totals.{at}.{part}"))
-        .join(" ")
-    )
-    expect totals == [`"mia" 2 25`, `"jun" 1 5`]
+    expect Cafe { ..cafe, owner: cafe.jun }.extensions_on(1).status() == 403
+    first = cafe.extensions_on(1, "&limit=2")
+    expect rows(first, "totals", ["attendant.name", "extensions", "minutes"])
+      == ["mia 2 25", "jun 1 5"]
     expect first.text_at("extensions.0.reason") == "The mouse broke"
 
     // Being dismissed doesn't take anyone out of it.
     expect cafe.owner.delete("/staff/{first.text_at("totals.0.attendant.id")}").status() == 204
-    second = cafe.owner.get("{monday}&cursor={first.text_at("next")}")
+    second = cafe.extensions_on(1, "&cursor={first.text_at("next")}")
     expect second.int_at("extensions.size") == 1 and second.int_at("extensions.0.minutes") == 15
     expect second.text_at("extensions.0.attendant.name") == "mia"
 
@@ -122,11 +117,7 @@ test "the report's pages and totals agree with a plain list" (
   })
 }
 
-fn interruptions_in(report: scenarios.Reply) -> List<(Text, Int)> {
-  List.filled_by(report.int_at("interruptions.size"), at => {
-    (report.text_at("interruptions.{at}.attendant.name"), report.int_at("interruptions.{at}.count"))
-  })
-}
+const tally = ["attendant.name", "count"]
 
 test "pauses and resumes keep a screen unlocked for free, and the report says who made them" {
   with_cafe(cafe => {
@@ -148,12 +139,11 @@ test "pauses and resumes keep a screen unlocked for free, and the report says wh
 
     expect cafe.balance(ana) == [0, 0, 3600]
     expect cafe.jun.get("/customers/{ana}/statement").int_at("lines.size") == 1
-    report = cafe.owner.get("/reports/extensions?from=2027-03-01&through=2027-03-01")
+    report = cafe.extensions_on(1)
     expect report.int_at("totals.size") == 0 and report.int_at("extensions.size") == 0
-    expect interruptions_in(report) == [("jun", 30), ("owner", 1)]
+    expect rows(report, "interruptions", tally) == ["jun 30", "owner 1"]
 
-    next_day = cafe.owner.get("/reports/extensions?from=2027-03-02&through=2027-03-02")
-    expect next_day.json_at("interruptions") == "[]"
+    expect cafe.extensions_on(2).json_at("interruptions") == "[]"
   })
 }
 
@@ -219,8 +209,8 @@ test "whatever the staff do, each reply that they cut short is in the report onc
     }
 
     wanted = counts.map((name, count) => (name, count)).sorted_by(((name, count)) => (-count, name))
-    report = cafe.owner.get("/reports/extensions?from=2027-03-01&through=2027-03-01")
-    expect interruptions_in(report) == wanted
+    expect rows(cafe.extensions_on(1), "interruptions", tally)
+      == wanted.map(((name, count)) => "{name} {count}")
   })
 }
 
@@ -235,10 +225,9 @@ test "every page has the whole period's interruptions, with ties in the order of
       _ = give_minutes(attendant, ana, 1)
     }
 
-    path = "/reports/extensions?from=2027-03-01&through=2027-03-01&limit=2"
-    first = cafe.owner.get(path)
-    for page in [first, cafe.owner.get("{path}&cursor={first.text_at("next")}")] {
-      expect interruptions_in(page) == [("jun", 2), ("abe", 1), ("Zed", 1)]
+    first = cafe.extensions_on(1, "&limit=2")
+    for page in [first, cafe.extensions_on(1, "&limit=2&cursor={first.text_at("next")}")] {
+      expect rows(page, "interruptions", tally) == ["jun 2", "abe 1", "Zed 1"]
       expect page.json_at("interruptions.0.attendant") == page.json_at("totals.0.attendant")
     }
   })

@@ -45,8 +45,7 @@ test "a friend who's out of the group as each minute starts gets just the minute
 
     play_to(edit pcs, 4, 5)
     expect pcs[0].is_told_to_lock() and cafe.charged_minutes(ana) == [1, 2, 3]
-    expect cafe.jun.get("/groups/{barkada}").json_at("seconds")
-      == `{"bought":180,"used":180,"unconfirmed":0,"left":0}`
+    expect cafe.group_seconds(barkada) == "180 180 0 0"
   })
 }
 

@@ -67,8 +67,7 @@ test "a refill puts off every friend's lock, and a buyer who isn't in the group 
     expect not barkada.pcs.any(pc => pc.is_unlocked())
     play_to(edit barkada.pcs, 61, 5)
     expect cafe.group_seconds(barkada.id) == "7200 7200 0 0"
-    report = cafe.owner.get("/reports/extensions?from=2027-03-01&through=2027-03-01")
-    expect report.json_at("interruptions") == "[]"
+    expect cafe.extensions_on(1).json_at("interruptions") == "[]"
   })
 }
 
@@ -158,8 +157,7 @@ test "a refill pauses a friend who ran out long ago, until they're resumed" {
 
     play_to(edit barkada.pcs, 65)
     expect cafe.charged_minutes(barkada.ben) == [1, 2]
-    report = cafe.owner.get("/reports/extensions?from=2027-03-01&through=2027-03-01")
-    expect report.json_at("interruptions") == "[]"
+    expect cafe.extensions_on(1).json_at("interruptions") == "[]"
   })
 }
 

@@ -96,8 +96,12 @@ pub fn Cafe.friends(self, package: Str) -> List<Text> {
 // The seconds that a group has bought, has used, has unconfirmed and has left.
 pub fn Cafe.group_seconds(self, package: Str) -> Text { seconds_in(@jun.get("/groups/{package}")) }
 
-pub fn seconds_in(package: Reply) -> Text {
-  parts(package, ["bought", "used", "unconfirmed", "left"], "seconds.")
+// The same, for the package that a reply is, or has `under` a path. It has to show just those four.
+pub fn seconds_in(reply: Reply, under: Str = "") -> Text {
+  names = ["bought", "used", "unconfirmed", "left"]
+  shown = Map.of(names, name => (Text(name), reply.int_at("{under}seconds.{name}")))
+  expect reply.json_at("{under}seconds") == json.encode(shown)
+  parts(reply, names, "{under}seconds.")
 }
 
 pub fn Cafe.show(self, customer: Str) -> Reply { @jun.get("/customers/{customer}") }

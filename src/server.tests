@@ -34,8 +34,7 @@ test "when friends check in at once for a group's last minutes, each minute goes
 
     for at, edit pc in pcs { pc.unlocked_until = replies[at].json_at("unlocked_until") }
     play(edit pcs, 1)
-    expect cafe.jun.get("/groups/{barkada}").json_at("seconds")
-      == `{"bought":240,"used":240,"unconfirmed":0,"left":0}`
+    expect cafe.group_seconds(barkada) == "240 240 0 0"
   })
 }
 
@@ -53,7 +52,7 @@ test "when the staff stop a customer at the same time, that's one interruption" 
 
     power_loss()
     start([])
-    report = cafe.owner.get("/reports/extensions?from=2027-03-01&through=2027-03-01")
+    report = cafe.extensions_on(1)
     expect report.int_at("interruptions.size") == 1 and report.int_at("interruptions.0.count") == 1
   })
 }
@@ -68,8 +67,7 @@ test "whatever fails, a top-up or an extension that's sent again counts once" {
     start([])
     shown = cafe.show(ana)
     expect [0, 1].map(at => shown.int_at("packages.{at}.minutes_left")).sorted() == [5, 60]
-    report = cafe.owner.get("/reports/extensions?from=2027-03-01&through=2027-03-01")
-    expect report.int_at("totals.0.minutes") == 5
+    expect cafe.extensions_on(1).int_at("totals.0.minutes") == 5
   })
 }
 
@@ -205,7 +203,7 @@ fn set_up_shift(name: Str) -> Customer {
   _ = cafe.sale(ben, ordinary(1))
   _ = pc.check_in()
   _ = pc.check_in()
-  _ = owner.get("/reports/extensions?from=2027-03-01&through=2027-03-01")
+  _ = cafe.extensions_on(1)
   _ = cafe.sales_on(1)
 
   Customer {

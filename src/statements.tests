@@ -1,14 +1,9 @@
-import server/scenarios { Reply, move_clock }
-import ./scenes { give_minutes, ordinary, play, special, time_at, with_cafe }
+import server/scenarios { move_clock }
+import ./scenes { give_minutes, ordinary, play, rows, special, time_at, with_cafe }
 
 with scenarios
 
-fn lines(statement: Reply) -> List<Text> {
-  List.filled_by(statement.int_at("lines.size"), at => {
-    line = "lines.{at}"
-    "{statement.text_at("{line}.what")} {statement.text_at("{line}.kind")} {statement.int_at("{line}.seconds")}"
-  })
-}
+const line = ["what", "kind", "seconds"]
 
 test "a statement shows who paid for each minute, and what a blackout returned" {
   with_cafe(cafe => {
@@ -21,7 +16,7 @@ test "a statement shows who paid for each minute, and what a blackout returned" 
     move_clock(1h)
 
     newest = cafe.jun.get("/customers/{ana}/statement?limit=5")
-    expect lines(newest) == [
+    expect rows(newest, "lines", line) == [
       "returned ordinary 180",
       "charged ordinary 120",
       "charged special 0",
@@ -33,8 +28,9 @@ test "a statement shows who paid for each minute, and what a blackout returned" 
       and newest.text_at("lines.2.until") == time_at(10)
 
     oldest = cafe.jun.get("/customers/{ana}/statement?cursor={newest.text_at("next")}")
-    expect lines(oldest) == ["extended free 60", "bought special 0", "bought ordinary 1800"]
-    expect oldest.json_at("lines.2.price") == "20.00"
+    expect rows(oldest, "lines", line)
+      == ["extended free 60", "bought special 0", "bought ordinary 1800"]
+    expect oldest.json_at("lines.2.price") == "20.00" and oldest.int_at("lines.2.seconds") == 1800
     expect cafe.jun.get("/customers/nobody/statement").status() == 404
   })
 }

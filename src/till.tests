@@ -1,5 +1,5 @@
 // Plays generated shifts through the real server, and holds each reply and the report against a
-// plain list of what was done. The list knows nothing of shifts, and is written from the ticket.
+// plain list of what was done. The list knows nothing of shifts, and is written from NOTES.md.
 import server/scenarios { Reply, TestClient, move_clock, power_loss, start }
 import ./scenes {
   Cafe, field, hand_over_for, hired, open_in, ordinary, parts, skip_to, totals_in, void, with_cafe,

@@ -2,7 +2,7 @@ import server/scenarios { move_clock }
 import ./sales
 import ./scenes {
   field, give_minutes, group, hand_over, hired, open_in, ordinary, parts, play_to, refusal, rows,
-  skip_to, special, time_at, totals_in, void, with_cafe,
+  seconds_in, skip_to, special, time_at, totals_in, void, with_cafe,
 }
 import ./state { Customer, GroupTerms, Offer, Terms }
 
@@ -24,8 +24,7 @@ test "a void takes back a top-up's time, once, and only if that much is left" {
     expect void(hired(cafe.owner, "mia"), each(first, second)).status() == 403
 
     shown = cafe.show(ana)
-    expect shown.json_at("packages.0.seconds")
-      == `{"bought":3600,"used":120,"unconfirmed":60,"left":3420}`
+    expect seconds_in(shown, "packages.0.") == "3600 120 60 3420"
     expect shown.text_at("computer.locks_at") == time_at(61)
 
     statement = cafe.jun.get("/customers/{ana}/statement")
@@ -121,8 +120,7 @@ test "a voided group leaves every wallet, unless a minute has been drawn from it
 
     expect parts(cafe.jun.get("/groups/{sold.text_at("id")}"), ["seconds.bought", "friends"])
       == "0 []"
-    report = cafe.owner.get("/reports/extensions?from=2027-03-01&through=2027-03-01")
-    expect report.json_at("interruptions") == "[]"
+    expect cafe.extensions_on(1).json_at("interruptions") == "[]"
   })
 }
 
