@@ -72,7 +72,7 @@ test "ordinary hours stand still under a special, except on a seat that it doesn
   with_cafe(cafe => {
     var pcs = [cafe.pc("pc-1"), cafe.pc("rig-1", "gaming")]
     ana = cafe.seated("Ana", "pc-1", ordinary(10))
-    night = cafe.sell(ana, special("17:03", "17:20"))
+    night = cafe.sell(ana, special("17:03", "17:20")).package
     expect pcs[0].check_in().text_at("locks_at") == time_at(28)
     play(edit pcs, 8)
     expect cafe.balance(ana) == [120, 0, 480]
@@ -113,7 +113,7 @@ test "a group gives out exactly its minutes while friends come and go" {
   with_cafe(cafe => {
     var pcs = ["pc-1", "pc-2", "pc-3"].map(name => cafe.pc(name))
     friends = ["Ana", "Ben", "Cai"].map(name => cafe.customer(name))
-    barkada = cafe.sell(friends[0], group(20))
+    barkada = cafe.sell(friends[0], group(20)).package
     for at, friend in friends { _ = cafe.seat(friend, "pc-{at + 1}") }
     expect pcs[0].check_in().text_at("locks_at") == time_at(21)
 
@@ -261,7 +261,7 @@ test "a friend who still has power gets the group's minutes that come back" {
   with_cafe(cafe => {
     var pcs = ["pc-1", "pc-2"].map(name => cafe.pc(name))
     (ana, ben) = (cafe.customer("Ana"), cafe.customer("Ben"))
-    barkada = cafe.sell(ana, group(10))
+    barkada = cafe.sell(ana, group(10)).package
     _ = cafe.join(barkada, ben)
     for at, friend in [ana, ben] { _ = cafe.seat(friend, "pc-{at + 1}") }
     for edit pc in pcs { _ = pc.check_in() }
@@ -380,7 +380,7 @@ test "a special outlasts a sale that's made while the clock is days ahead" {
   with_cafe(cafe => {
     var pcs = [cafe.pc("pc-1")]
     ana = cafe.seated("Ana", "pc-1", ordinary(30))
-    night = cafe.sell(ana, special("17:00", "23:00"))
+    night = cafe.sell(ana, special("17:00", "23:00")).package
     move_clock(48h)
     _ = cafe.sell(ana, group(10, "gaming"))
     move_clock(-48h)
@@ -410,7 +410,7 @@ test "a screen that doesn't hear that friends have drained its group stays unloc
   with_cafe(cafe => {
     var pcs = ["pc-1", "pc-2", "pc-3"].map(name => cafe.pc(name))
     friends = ["Ana", "Ben", "Cai"].map(name => cafe.customer(name))
-    barkada = cafe.sell(friends[2], group(2))
+    barkada = cafe.sell(friends[2], group(2)).package
     for at, friend in reverse friends {
       _ = cafe.join(barkada, friend)
       _ = cafe.seat(friend, "pc-{at + 1}")
@@ -443,7 +443,7 @@ test "the forecast and the meter give a group's last minutes to the same compute
     names = ["pc-2", "pc-10", "pc1", "pc"]
     var pcs = names.map(name => cafe.pc(name))
     friends = names.map(name => cafe.customer("At {name}"))
-    barkada = cafe.sell(friends[0], group(6))
+    barkada = cafe.sell(friends[0], group(6)).package
     for at, friend in friends {
       _ = cafe.join(barkada, friend)
       _ = cafe.seat(friend, names[at])

@@ -6,7 +6,7 @@ with scenarios
 test "friends join and leave, and the minutes stay with the package" {
   with_cafe(cafe => {
     (ana, ben) = (cafe.customer("Ana"), cafe.customer("Ben"))
-    barkada = cafe.sell(ana, group(300))
+    barkada = cafe.sell(ana, group(300)).package
     for _ in 0..2 { expect cafe.join(barkada, ben).int_at("friends.size") == 2 }
     expect cafe.show(ben).int_at("packages.size") == 1
 
@@ -21,7 +21,7 @@ test "friends join and leave, and the minutes stay with the package" {
 test "nobody can join someone's ordinary hours or special" {
   with_cafe(cafe => {
     (ana, ben) = (cafe.customer("Ana"), cafe.customer("Ben"))
-    package = cafe.sell(ana, each(ordinary(60), special("22:00", "06:00")))
+    package = cafe.sell(ana, each(ordinary(60), special("22:00", "06:00"))).package
     expect cafe.join(package, ben).status() == 404
     expect cafe.leave(package, ana).status() == 404
     expect cafe.jun.get("/groups/{package}").status() == 404
@@ -32,7 +32,7 @@ test "a friend who's out of the group as each minute starts gets just the minute
   with_cafe(cafe => {
     var pcs = [cafe.pc("pc-1")]
     ana = cafe.customer("Ana")
-    barkada = cafe.sell(ana, group(3))
+    barkada = cafe.sell(ana, group(3)).package
     _ = cafe.seat(ana, "pc-1")
     for minute in 1..=4 {
       play_to(edit pcs, minute - 1, 55)
@@ -53,7 +53,8 @@ test "the part-minute in which a screen is unlocked stays free for someone who j
   with_cafe(cafe => {
     var pcs = ["pc-1", "pc-2"].map(name => cafe.pc(name))
     (ana, ben) = (cafe.customer("Ana"), cafe.seated("Ben", "pc-2", ordinary(10)))
-    (barkada, other) = (cafe.sell(ana, group(10)), cafe.sell(cafe.customer("Cy"), group(10)))
+    (barkada, other) =
+      (cafe.sell(ana, group(10)).package, cafe.sell(cafe.customer("Cy"), group(10)).package)
     _ = cafe.seat(ana, "pc-1")
     play_to(edit pcs, 0, 30)
     expect cafe.join(other, ben).int_at("seconds.left") == 600
@@ -72,7 +73,7 @@ test "a minute that's drawn for late is confirmed or returned like any other" {
   with_cafe(cafe => {
     var pcs = [cafe.pc("pc-1")]
     ana = cafe.customer("Ana")
-    barkada = cafe.sell(ana, group(10))
+    barkada = cafe.sell(ana, group(10)).package
     _ = cafe.seat(ana, "pc-1")
     play_to(edit pcs, 0, 55)
     _ = cafe.leave(barkada, ana)
@@ -91,7 +92,7 @@ test "buying a group is joining it, so it pays for a minute that nothing else co
   with_cafe(cafe => {
     var pcs = [cafe.pc("pc-1")]
     ana = cafe.customer("Ana")
-    barkada = cafe.sell(ana, group(10))
+    barkada = cafe.sell(ana, group(10)).package
     _ = cafe.seat(ana, "pc-1")
     play_to(edit pcs, 0, 55)
     _ = cafe.leave(barkada, ana)
@@ -110,7 +111,7 @@ test "a group doesn't pay for a minute at a screen that had locked, whatever it 
   with_cafe(cafe => {
     var pcs = [cafe.pc("pc-1")]
     ana = cafe.seated("Ana", "pc-1", ordinary(10))
-    barkada = cafe.sell(cafe.customer("Ben"), group(10))
+    barkada = cafe.sell(cafe.customer("Ben"), group(10)).package
     _ = pcs[0].send()
     skip_to(1)
     play_to(edit pcs, 1, 30)
@@ -122,7 +123,7 @@ test "a screen locks in a minute that nothing pays for, though a special opens i
   with_cafe(cafe => {
     var pcs = [cafe.pc("pc-1")]
     ana = cafe.customer("Ana")
-    barkada = cafe.sell(ana, group(60))
+    barkada = cafe.sell(ana, group(60)).package
     _ = cafe.sell(ana, special("17:05", "20:00"))
     _ = cafe.seat(ana, "pc-1")
     play_to(edit pcs, 3, 55)

@@ -13,11 +13,11 @@ data Barkada { id: Text, sale: Text, ana: Text, ben: Text, pcs: List<Pc> }
 fn two_playing(cafe: Cafe, minutes: Int) -> Barkada {
   pcs = ["pc-1", "pc-2"].map(name => cafe.pc(name))
   (ana, ben) = (cafe.customer("Ana"), cafe.customer("Ben"))
-  sold = cafe.try_sell(ana, group(minutes), "50")
-  _ = cafe.join(sold.text_at("id"), ben)
+  sold = cafe.sell(ana, group(minutes), "50")
+  _ = cafe.join(sold.package, ben)
   _ = cafe.seat(ana, "pc-1")
   _ = cafe.seat(ben, "pc-2")
-  Barkada { id: sold.text_at("id"), sale: sold.text_at("sale"), ana, ben, pcs }
+  Barkada { id: sold.package, sale: sold.sale, ana, ben, pcs }
 }
 
 fn floor(cafe: Cafe, column: Str) -> List<Text> {
@@ -217,7 +217,7 @@ test "a refilled group keeps its turn to pay, even if it was used up" {
     var pcs = [cafe.pc("pc-1")]
     ana = cafe.customer("Ana")
     (minutes, second_seconds) = each((60, "3600 0 0 3600"), (5, "3600 300 0 3300"))
-    (first, second) = (cafe.sell(ana, group(minutes)), cafe.sell(ana, group(60)))
+    (first, second) = (cafe.sell(ana, group(minutes)).package, cafe.sell(ana, group(60)).package)
     _ = cafe.seat(ana, "pc-1")
     play_to(edit pcs, 10, 10)
     expect floor(cafe, "locks_at") == [time_at(minutes + 61)]
@@ -247,11 +247,13 @@ test "a refill after a power cut resumes nobody" {
 test "a refill needs a group that isn't voided and an offer of its tier, or it changes nothing" {
   with_cafe(cafe => {
     (ana, ben, cy) = (cafe.customer("Ana"), cafe.customer("Ben"), cafe.customer("Cy"))
-    (standard, gaming) = (cafe.sell(ana, group(60)), cafe.sell(ben, group(60, "gaming")))
-    (hour, night) = (cafe.sell(ana, ordinary(60)), cafe.sell(ana, special("22:00", "06:00")))
-    mistake = cafe.try_sell(cy, group(60))
-    _ = void(cafe.jun, mistake.text_at("sale"))
-    voided = mistake.text_at("id")
+    (standard, gaming) =
+      (cafe.sell(ana, group(60)).package, cafe.sell(ben, group(60, "gaming")).package)
+    (hour, night) =
+      (cafe.sell(ana, ordinary(60)).package, cafe.sell(ana, special("22:00", "06:00")).package)
+    mistake = cafe.sell(cy, group(60))
+    _ = void(cafe.jun, mistake.sale)
+    voided = mistake.package
     before = books(cafe, [ana, ben, cy])
 
     others: List<Text> = [ordinary(60), special("22:00", "06:00"), group(60, "gaming")]
@@ -279,29 +281,29 @@ test "a refill needs a group that isn't voided and an offer of its tier, or it c
 test "a refill keeps to the quotas, and a friend needs no room for another package" {
   with_cafe(cafe => {
     (ana, ben, cy) = (cafe.customer("Ana"), cafe.customer("Ben"), cafe.customer("Cy"))
-    own = List.filled_by(20, _ => cafe.sell(ana, group(100_000)))
+    own = List.filled_by(20, _ => cafe.sell(ana, group(100_000)).package)
     for _ in 0..9 {
       expect cafe.refill(ana, own[0], group(100_000)).status() == 201
     }
 
-    other = cafe.try_sell(ben, group(5))
+    other = cafe.sell(ben, group(5))
     before = books(cafe, [ana, ben, cy])
 
-    expect refusal(cafe.refill(ana, other.text_at("id"), group(5))) == "409 too_many_packages"
+    expect refusal(cafe.refill(ana, other.package, group(5))) == "409 too_many_packages"
     for buyer in [ana, cy] {
       expect refusal(cafe.refill(buyer, own[0], group(1))) == "409 balance_too_large"
     }
 
     expect books(cafe, [ana, ben, cy]) == before
-    _ = void(cafe.jun, other.text_at("sale"))
-    expect refusal(cafe.refill(ana, other.text_at("id"), group(5))) == "409 voided"
+    _ = void(cafe.jun, other.sale)
+    expect refusal(cafe.refill(ana, other.package, group(5))) == "409 voided"
   })
 }
 
 test "a purchase whose group is null makes a new one" {
   with_cafe(cafe => {
     ana = cafe.customer("Ana")
-    first = cafe.sell(ana, group(60))
+    first = cafe.sell(ana, group(60)).package
     body = `{"group":null,"offer":"` + cafe.offer(group(60)) + `"}`
     second = cafe.jun.post("/customers/{ana}/purchases", body).text_at("id")
     expect rows(cafe.show(ana), "packages", ["id", "minutes_left"]) == ["{first} 60", "{second} 60"]
@@ -359,7 +361,7 @@ test "a refill is in use from when its own first minute is drawn, unless that's 
   with_cafe(cafe => {
     var pcs = [cafe.pc("pc-1")]
     ana = cafe.customer("Ana")
-    barkada = cafe.sell(ana, group(10))
+    barkada = cafe.sell(ana, group(10)).package
     _ = cafe.seat(ana, "pc-1")
     play_to(edit pcs, 0, 10)
     bens = cafe.refill(cafe.customer("Ben"), barkada, group(10)).text_at("sale")
@@ -390,9 +392,9 @@ test "a refill is in use from when its own first minute is drawn, unless that's 
 test "a refilled group is voided only with its last sale, whichever goes first" {
   with_cafe(cafe => {
     (ana, ben, cy) = (cafe.customer("Ana"), cafe.customer("Ben"), cafe.customer("Cy"))
-    sold = cafe.try_sell(ana, group(60))
-    barkada = sold.text_at("id")
-    sales = [sold, cafe.refill(ben, barkada, group(30))].map(reply => reply.text_at("sale"))
+    sold = cafe.sell(ana, group(60))
+    barkada = sold.package
+    sales = [sold.sale, cafe.refill(ben, barkada, group(30)).text_at("sale")]
 
     (first, rest) = each((0, "1800 0 0 1800"), (1, "3600 0 0 3600"))
     expect void(cafe.jun, sales[first]).status() == 201 and cafe.group_seconds(barkada) == rest

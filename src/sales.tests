@@ -6,8 +6,8 @@ with scenarios
 test "top-ups add to one balance, and each group package has its own" {
   with_cafe(cafe => {
     ana = cafe.customer("Ana")
-    expect cafe.sell(ana, ordinary(60)) == cafe.sell(ana, ordinary(30))
-    expect cafe.sell(ana, group(300)) != cafe.sell(ana, group(120))
+    expect cafe.sell(ana, ordinary(60)).package == cafe.sell(ana, ordinary(30)).package
+    expect cafe.sell(ana, group(300)).package != cafe.sell(ana, group(120)).package
 
     shown = cafe.show(ana)
     expect [0, 1, 2].map(at => shown.int_at("packages.{at}.minutes_left")) == [90, 300, 120]
@@ -110,7 +110,7 @@ test "every sale and extension pays for a minute that started with nothing to pa
   with_cafe(cafe => {
     var pcs = [cafe.pc("pc-1")]
     ana = cafe.customer("Ana")
-    barkada = cafe.sell(ana, group(10))
+    barkada = cafe.sell(ana, group(10)).package
     _ = cafe.seat(ana, "pc-1")
     play_to(edit pcs, 0, 55)
     _ = cafe.leave(barkada, ana)
@@ -132,7 +132,7 @@ test "every sale and extension pays for a minute that started with nothing to pa
 test "each sale has its own id, in its reply and on its statement" {
   with_cafe(cafe => {
     (ana, ben) = (cafe.customer("Ana"), cafe.customer("Ben"))
-    ids = [ana, ben, ana].map(buyer => cafe.try_sell(buyer, ordinary(60)).text_at("sale"))
+    ids = [ana, ben, ana].map(buyer => cafe.sell(buyer, ordinary(60)).sale)
     expect Set.of(ids).size == 3
 
     statement = cafe.jun.get("/customers/{ana}/statement")

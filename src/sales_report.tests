@@ -92,7 +92,7 @@ test "lines of the same moment are each on one page" {
     // The store's time stands still through a small step back.
     move_clock(-30s)
     for customer in customers {
-      _ = void(cafe.jun, cafe.sale(customer, ordinary(60)))
+      _ = void(cafe.jun, cafe.sell(customer, ordinary(60)).sale)
       _ = hand_over(cafe.jun, if customer == customers[0] { "1" } else { "2" })
     }
 

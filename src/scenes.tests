@@ -63,18 +63,16 @@ pub fn Cafe.try_sell(self, customer: Str, terms: Str, price: Str = "20") -> Repl
   @jun.post("/customers/{customer}/purchases", field("offer", @offer(terms, price)))
 }
 
-// Returns the id of the sale.
-pub fn Cafe.sale(self, customer: Str, terms: Str, price: Str = "20") -> Text {
-  @try_sell(customer, terms, price).text_at("sale")
+// The ids of a sale, and of the package that has its time.
+pub data Sold { sale: Text, package: Text }
+
+pub fn Cafe.sell(self, customer: Str, terms: Str, price: Str = "20") -> Sold {
+  reply = @try_sell(customer, terms, price)
+  Sold { sale: reply.text_at("sale"), package: reply.text_at("id") }
 }
 
 pub fn void(caller: TestClient, sale: Str) -> Reply {
   caller.post("/sales/{sale}/void", field("reason", "Mistake"))
-}
-
-// Returns the id of the package that has the time.
-pub fn Cafe.sell(self, customer: Str, terms: Str) -> Text {
-  @try_sell(customer, terms).text_at("id")
 }
 
 pub fn refill_with(seller: TestClient, customer: Str, package: Str, offer: Str) -> Reply {

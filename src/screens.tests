@@ -9,7 +9,8 @@ test "a prediction counts friends' friends" with scenarios {
   with_cafe(cafe => {
     var pcs = ["pc-1", "pc-2", "pc-3"].map(name => cafe.new_pc(name))
     friends = ["Ana", "Ben", "Cy"].map(name => cafe.customer(name))
-    (long, short) = (cafe.sell(friends[0], group(20)), cafe.sell(friends[1], group(10)))
+    (long, short) =
+      (cafe.sell(friends[0], group(20)).package, cafe.sell(friends[1], group(10)).package)
     _ = cafe.join(long, friends[1])
     _ = cafe.join(short, friends[2])
     for at, friend in friends { _ = cafe.seat(friend, "pc-{at + 1}") }
@@ -33,7 +34,7 @@ test "a prediction doesn't count a friend whose computer is off" with scenarios 
     var pcs = [cafe.new_pc("pc-1")]
     cafe.set_up("pc-2")
     (ana, ben) = (cafe.customer("Ana"), cafe.customer("Ben"))
-    _ = cafe.join(cafe.sell(ana, group(10)), ben)
+    _ = cafe.join(cafe.sell(ana, group(10)).package, ben)
     for at, friend in [ana, ben] { _ = cafe.seat(friend, "pc-{at + 1}") }
 
     skip_to(0, 5)

@@ -15,7 +15,7 @@ test "when friends check in at once for a group's last minutes, each minute goes
   with_cafe(cafe => {
     var pcs = ["pc-1", "pc-2", "pc-3"].map(name => cafe.pc(name))
     friends = ["Ana", "Ben", "Cai"].map(name => cafe.customer(name))
-    barkada = cafe.sell(friends[0], group(4))
+    barkada = cafe.sell(friends[0], group(4)).package
     for at, friend in friends {
       _ = cafe.join(barkada, friend)
       _ = cafe.seat(friend, "pc-{at + 1}")
@@ -80,7 +80,7 @@ fn top_up_or_extend(cafe: Cafe, customer: Str, offer: Str, at: Int) -> Reply {
 test "when two void a sale as its seller hands over, it's refunded once and the cash adds up" {
   with_cafe(cafe => {
     ana = cafe.customer("Ana")
-    sales = [0, 1].map(_ => cafe.sale(ana, ordinary(60)))
+    sales = [0, 1].map(_ => cafe.sell(ana, ordinary(60)).sale)
     replies = simulate(only: [], () => tasks.map_index(3, at => match at {
       0 => void(cafe.jun, sales[0])
       1 => void(cafe.owner, sales[0])
@@ -96,7 +96,7 @@ test "when two void a sale as its seller hands over, it's refunded once and the 
 
 test "whatever fails, a void or a handover that's sent again counts once" {
   with_cafe(cafe => {
-    sale = cafe.sale(cafe.customer("Ana"), ordinary(60))
+    sale = cafe.sell(cafe.customer("Ana"), ordinary(60)).sale
     _ = simulate(() => tasks.map_index(2, at => void_or_hand_over(cafe, sale, at)))
     for at in 0..2 { expect void_or_hand_over(cafe, sale, at).status() == 201 }
 
@@ -119,12 +119,12 @@ fn void_or_hand_over(cafe: Cafe, sale: Str, at: Int) -> Reply {
 test "when two refill a group as its first sale is voided, it has both refills or is voided" {
   with_cafe(cafe => {
     buyers = ["Ana", "Ben"].map(name => cafe.customer(name))
-    (sold, offer) = (cafe.try_sell(buyers[0], group(60)), cafe.offer(group(10)))
-    barkada = sold.text_at("id")
+    (sold, offer) = (cafe.sell(buyers[0], group(60)), cafe.offer(group(10)))
+    barkada = sold.package
     replies = simulate(only: [], () => tasks.map_index(3, at => if at < 2 {
       refill_with(cafe.jun, buyers[at], barkada, offer)
     } else {
-      void(cafe.owner, sold.text_at("sale"))
+      void(cafe.owner, sold.sale)
     }))
 
     expect replies[2].status() == 201
@@ -140,7 +140,7 @@ test "when two refill a group as its first sale is voided, it has both refills o
 
 test "whatever fails, a refill that's sent again counts once" {
   with_cafe(cafe => {
-    (barkada, ben) = (cafe.sell(cafe.customer("Ana"), group(60)), cafe.customer("Ben"))
+    (barkada, ben) = (cafe.sell(cafe.customer("Ana"), group(60)).package, cafe.customer("Ben"))
     (jun, offer) = (cafe.jun.with_header("idempotency-key", "refill"), cafe.offer(group(10)))
     _ = simulate(() => refill_with(jun, ben, barkada, offer))
     expect refill_with(jun, ben, barkada, offer).status() == 201
@@ -190,7 +190,7 @@ fn set_up_shift(name: Str) -> Customer {
   cafe.set_up(rig_name, "gaming")
 
   (ana, ben) = (cafe.seated("{name} ana", pc_name, ordinary(2)), cafe.customer("{name} ben"))
-  barkada = cafe.sell(ana, group(2))
+  barkada = cafe.sell(ana, group(2)).package
   _ = cafe.sell(ben, special("17:02", "17:05"))
   _ = cafe.join(barkada, ben)
   _ = cafe.refill(ben, barkada, group(1))
@@ -198,9 +198,9 @@ fn set_up_shift(name: Str) -> Customer {
   _ = cafe.pause(ben)
   _ = cafe.resume(ben)
   _ = give_minutes(cafe.jun, ana, 1)
-  _ = void(cafe.jun, cafe.sale(ben, group(1)))
+  _ = void(cafe.jun, cafe.sell(ben, group(1)).sale)
   _ = hand_over(cafe.jun, "60")
-  _ = cafe.sale(ben, ordinary(1))
+  _ = cafe.sell(ben, ordinary(1))
   _ = pc.check_in()
   _ = pc.check_in()
   _ = cafe.extensions_on(1)

@@ -12,10 +12,10 @@ test "a void takes back a top-up's time, once, and only if that much is left" {
   with_cafe(cafe => {
     var pcs = [cafe.pc("pc-1")]
     ana = cafe.customer("Ana")
-    first = cafe.sale(ana, ordinary(60))
+    first = cafe.sell(ana, ordinary(60)).sale
     _ = cafe.seat(ana, "pc-1")
     play_to(edit pcs, 2, 10)
-    second = cafe.sale(ana, ordinary(60))
+    second = cafe.sell(ana, ordinary(60)).sale
     play_to(edit pcs, 3, 10)
     expect cafe.show(ana).text_at("computer.locks_at") == time_at(121)
     expect void(cafe.jun, second).status() == 201
@@ -64,7 +64,7 @@ test "attendants void their own sales for ten minutes, and the owner voids any" 
 
 test "a sale's age goes by the service's clock, even if that's set back" {
   with_cafe(cafe => {
-    sales = ["Ben", "Cy"].map(name => cafe.sale(cafe.customer(name), ordinary(60)))
+    sales = ["Ben", "Cy"].map(name => cafe.sell(cafe.customer(name), ordinary(60)).sale)
     move_clock(-1h)
     move_clock(69m + 59s)
     expect void(cafe.jun, sales[0]).status() == 201
@@ -78,7 +78,7 @@ test "a sale's age goes by the service's clock, even if that's set back" {
 test "a void needs a reason and a sale" {
   with_cafe(cafe => {
     ana = cafe.customer("Ana")
-    sale = cafe.sale(ana, ordinary(60))
+    sale = cafe.sell(ana, ordinary(60)).sale
     _ = give_minutes(cafe.jun, ana, 5)
     for reason in [" ", "x".repeat(501)] {
       expect cafe.jun.post("/sales/{sale}/void", field("reason", reason)).status() == 400
@@ -94,15 +94,15 @@ test "a voided group leaves every wallet, unless a minute has been drawn from it
   with_cafe(cafe => {
     var pcs = ["pc-1", "pc-2"].map(name => cafe.pc(name))
     friends = ["Ana", "Ben"].map(name => cafe.customer(name))
-    sold = cafe.try_sell(friends[0], group(60))
+    sold = cafe.sell(friends[0], group(60))
     for at, friend in friends {
-      _ = cafe.join(sold.text_at("id"), friend)
+      _ = cafe.join(sold.package, friend)
       _ = cafe.seat(friend, "pc-{at + 1}")
     }
 
     is_late = each(false, true)
     play_to(edit pcs, 0, if is_late { 62 } else { 30 })
-    reply = void(cafe.jun, sold.text_at("sale"))
+    reply = void(cafe.jun, sold.sale)
     if is_late {
       expect refusal(reply) == "409 in_use"
       return
@@ -115,11 +115,10 @@ test "a voided group leaves every wallet, unless a minute has been drawn from it
     }
 
     for customer in friends + [cafe.customer("Cy")] {
-      expect refusal(cafe.join(sold.text_at("id"), customer)) == "409 voided"
+      expect refusal(cafe.join(sold.package, customer)) == "409 voided"
     }
 
-    expect parts(cafe.jun.get("/groups/{sold.text_at("id")}"), ["seconds.bought", "friends"])
-      == "0 []"
+    expect parts(cafe.jun.get("/groups/{sold.package}"), ["seconds.bought", "friends"]) == "0 []"
     expect cafe.extensions_on(1).json_at("interruptions") == "[]"
   })
 }
@@ -128,7 +127,7 @@ test "a special can be voided once its minutes are returned, but never once one 
   with_cafe(cafe => {
     var pcs = [cafe.pc("pc-1")]
     (ana, evening) = (cafe.customer("Ana"), special("17:00", "20:00"))
-    sale = cafe.sale(ana, evening)
+    sale = cafe.sell(ana, evening).sale
     _ = cafe.seat(ana, "pc-1")
     is_charged = each(false, true)
     play_to(edit pcs, 0, if is_charged { 125 } else { 45 })
@@ -150,7 +149,7 @@ test "voiding and reselling doesn't play free" {
   with_cafe(cafe => {
     var pcs = [cafe.pc("pc-1")]
     ana = cafe.customer("Ana")
-    first = cafe.sale(ana, ordinary(60))
+    first = cafe.sell(ana, ordinary(60)).sale
     _ = cafe.seat(ana, "pc-1")
     play_to(edit pcs, 0, 55)
     expect void(cafe.jun, first).status() == 201
@@ -178,7 +177,7 @@ test "voiding and reselling doesn't play free" {
 test "a sale that's handed over is refunded from the owner's cash, on the day of the void" {
   with_cafe(cafe => {
     sales =
-      ["20", "12.50", "100"].map(price => cafe.sale(cafe.customer("Ana"), ordinary(60), price))
+      ["20", "12.50", "100"].map(price => cafe.sell(cafe.customer("Ana"), ordinary(60), price).sale)
     _ = void(cafe.jun, sales[1])
     for _ in 0..2 {
       reply = hand_over(cafe.jun.with_header("idempotency-key", "evening"), "115")

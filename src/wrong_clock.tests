@@ -20,7 +20,7 @@ test "a wrong date after a blackout costs nobody their special or their hours" {
   with_cafe(cafe => {
     var pcs = [cafe.pc("pc-1")]
     (ana, ben) = (cafe.customer("Ana"), cafe.customer("Ben"))
-    hour = cafe.sale(ana, ordinary(60))
+    hour = cafe.sell(ana, ordinary(60)).sale
     evening = field("offer", cafe.offer(special("17:00", "20:00")))
     _ = cafe.jun.post("/customers/{ana}/purchases", evening)
     _ = cafe.seat(ana, "pc-1")
