@@ -299,6 +299,8 @@ pub fn State.add_entry(edit self, customer: Str, take entry: Entry) {
 pub State is saved_state.Stored {
   keeps_members = true
 
+  // The three parts stay in one function, since only here is a `proved require` proved for each
+  // route. In a helper, it would have to hold of any two states.
   fn rules(before: State, after: State, edit tx: Tx) {
     // A new table won't compile until it's listed here.
     State {
@@ -314,117 +316,108 @@ pub State is saved_state.Stored {
       minute: _,
     } = after
 
-    guard_and_prove(before, after, edit tx)
-    guard(before, after, edit tx)
+    // ## Checked on every change, and proved never to fail
+    // These are about what a change itself does, so their proofs hold whatever data it starts from.
+    kept_rows =
+      tx.keeps_rule("customers and packages are kept", invariants.nothing_is_removed(before, after))
+    proved require kept_rows
 
-    // The `if` leaves out the tests that break a rule on purpose.
-    if not tx.skips_proof { prove_only(before, after, tx) }
-  }
-}
+    kept_minutes =
+      tx.keeps_rule("a minute is drawn for once", invariants.minutes_are_new(before, after))
+    proved require kept_minutes
 
-// These are checked on every change, and each check is also proved to pass on every route. They're
-// about what a change itself does, so that holds whatever data it starts from.
-inline fn guard_and_prove(before: State, after: State, edit tx: Tx) {
-  kept_rows =
-    tx.keeps_rule("customers and packages are kept", invariants.nothing_is_removed(before, after))
-  proved require kept_rows
+    kept_sizes = tx.keeps_rule(
+      "only refills and voids resize a group",
+      invariants.group_sizes_follow_sales(before, after),
+    )
+    proved require kept_sizes
 
-  kept_minutes =
-    tx.keeps_rule("a minute is drawn for once", invariants.minutes_are_new(before, after))
-  proved require kept_minutes
+    kept_entries = tx.keeps_rule(
+      "sales, voids and extensions are on record",
+      invariants.sales_voids_and_extensions_are_recorded(before, after, tx.user_id, tx.now),
+    )
+    proved require kept_entries
 
-  kept_sizes = tx.keeps_rule(
-    "only refills and voids resize a group",
-    invariants.group_sizes_follow_sales(before, after),
-  )
-  proved require kept_sizes
+    kept_interruptions = tx.keeps_rule(
+      "interruptions are on record",
+      invariants.interruptions_are_recorded(before, after, tx.user_id, tx.now),
+    )
+    proved require kept_interruptions
 
-  kept_entries = tx.keeps_rule(
-    "sales, voids and extensions are on record",
-    invariants.sales_voids_and_extensions_are_recorded(before, after, tx.user_id, tx.now),
-  )
-  proved require kept_entries
+    kept_voids = tx.keeps_rule(
+      "a void takes back just what its sale gave",
+      invariants.voids_match_sales(before, after),
+    )
+    proved require kept_voids
 
-  kept_interruptions = tx.keeps_rule(
-    "interruptions are on record",
-    invariants.interruptions_are_recorded(before, after, tx.user_id, tx.now),
-  )
-  proved require kept_interruptions
+    kept_cash =
+      tx.keeps_rule("cash goes into the right open shift", invariants.cash_is_open(before, after))
+    proved require kept_cash
 
-  kept_voids = tx.keeps_rule(
-    "a void takes back just what its sale gave",
-    invariants.voids_match_sales(before, after),
-  )
-  proved require kept_voids
+    kept_handovers = tx.keeps_rule(
+      "handovers are on record",
+      invariants.handovers_are_recorded(before, after, tx.user_id, tx.now),
+    )
+    proved require kept_handovers
 
-  kept_cash =
-    tx.keeps_rule("cash goes into the right open shift", invariants.cash_is_open(before, after))
-  proved require kept_cash
+    // ## Checked on every change, and proved below in other terms
+    // These proofs start from sound data, and nothing checks that an older version's is sound.
+    is_confirmed = invariants.charges_are_confirmed(before, after, tx.now)
+    tx.guard_rule("a charge lies between two check-ins", is_confirmed)
+    tx.guard_rule(
+      "no balance runs down under a special",
+      invariants.specials_pay_first(before, after),
+    )
+    tx.guard_rule("a new special takes over at once", invariants.specials_take_over(before, after))
+    tx.guard_rule(
+      "a group pays minute for minute",
+      invariants.groups_pay_by_the_minute(before, after),
+    )
 
-  kept_handovers = tx.keeps_rule(
-    "handovers are on record",
-    invariants.handovers_are_recorded(before, after, tx.user_id, tx.now),
-  )
-  proved require kept_handovers
-}
+    // These totals are proved as `specs.keeps_the_books`, which each step of a change can claim.
+    tx.guard_rule("time that's added is on a statement", invariants.bought_adds_up(before, after))
+    tx.guard_rule("time that's used is on a statement", invariants.used_adds_up(before, after))
+    tx.guard_rule("time that's held awaits a check-in", invariants.held_adds_up(before, after))
+    tx.guard_rule(
+      "a shift expects its sales less its voids",
+      invariants.cash_adds_up(before, after),
+    )
 
-// These are checked on every change too. `prove_only` proves the same rules in other terms.
-inline fn guard(before: State, after: State, edit tx: Tx) {
-  // The proofs of these start from sound data, and nothing checks that an older version's is sound.
-  tx.guard_rule(
-    "a charge lies between two check-ins",
-    invariants.charges_are_confirmed(before, after, tx.now),
-  )
-  tx.guard_rule(
-    "no balance runs down under a special",
-    invariants.specials_pay_first(before, after),
-  )
-  tx.guard_rule("a new special takes over at once", invariants.specials_take_over(before, after))
-  tx.guard_rule(
-    "a group pays minute for minute",
-    invariants.groups_pay_by_the_minute(before, after),
-  )
+    // ## Proved for every route, and never run
+    // These speak of every row in a table, which is too much to check on each change. The `if`
+    // leaves out the tests that break a rule on purpose.
+    if not tx.skips_proof {
+      // No time or cash comes or goes without a record.
+      proved require specs.keeps_the_books(before, after)
+      proved require specs.gives_only_by_extensions(before, after)
+      proved require specs.keeps_own_time(before, after)
 
-  // These totals are proved as `specs.keeps_the_books`, which each step of a change can claim.
-  tx.guard_rule("time that's added is on a statement", invariants.bought_adds_up(before, after))
-  tx.guard_rule("time that's used is on a statement", invariants.used_adds_up(before, after))
-  tx.guard_rule("time that's held awaits a check-in", invariants.held_adds_up(before, after))
-  tx.guard_rule("a shift expects its sales less its voids", invariants.cash_adds_up(before, after))
-}
+      // Any charge is for minutes between a computer's last check-in and one that it's making now.
+      proved require if specs.is_in_contact(before) {
+        specs.charges_nothing(before, after)
+          or any name: Text { specs.bills_a_check_in(before, after, name, tx.now) }
+      }
 
-// These are proved for every route, and never run, since they speak of every row in a table.
-inline fn prove_only(before: State, after: State, tx: Tx) {
-  // No time or cash comes or goes without a record.
-  proved require specs.keeps_the_books(before, after)
-  proved require specs.gives_only_by_extensions(before, after)
-  proved require specs.keeps_own_time(before, after)
+      proved require if specs.is_in_contact(before) { is_confirmed }
 
-  // Any charge is for minutes between a computer's last check-in and one that it's making now.
-  proved require if specs.is_in_contact(before) {
-    specs.charges_nothing(before, after)
-      or any name: Text { specs.bills_a_check_in(before, after, name, tx.now) }
-  }
+      // The data stays sound. That's claimed a part at a time, so that a failure names its part.
+      proved require if specs.is_in_contact(before) { specs.is_in_contact(after) }
+      proved require if specs.waits_are_short(before) { specs.waits_are_short(after) }
+      proved require if specs.sales_are_whole(before) { specs.sales_are_whole(after) }
+      proved require if specs.is_sound(before) { specs.wallets_have_packages(after) }
+      proved require if specs.is_sound(before) { specs.holds_are_fair(after) }
+      proved require if specs.is_sound(before) { specs.groups_are_whole(after) }
+      proved require if specs.is_sound(before) { specs.groups_pay_by_the_minute(after) }
 
-  proved require if specs.is_in_contact(before) {
-    invariants.charges_are_confirmed(before, after, tx.now)
-  }
+      // Before 2027 begins in the Philippines, nothing changes but who the owners are.
+      proved require if tx.now.seconds() < 1_798_732_800 {
+        identical(after, State { ..before, owners: after.owners })
+      }
 
-  // The data stays sound. That's claimed a part at a time, so that a failure names its part.
-  proved require if specs.is_in_contact(before) { specs.is_in_contact(after) }
-  proved require if specs.waits_are_short(before) { specs.waits_are_short(after) }
-  proved require if specs.sales_are_whole(before) { specs.sales_are_whole(after) }
-  proved require if specs.is_sound(before) { specs.wallets_have_packages(after) }
-  proved require if specs.is_sound(before) { specs.holds_are_fair(after) }
-  proved require if specs.is_sound(before) { specs.groups_are_whole(after) }
-  proved require if specs.is_sound(before) { specs.groups_pay_by_the_minute(after) }
-
-  // Before 2027 begins in the Philippines, nothing changes but who the owners are.
-  proved require if tx.now.seconds() < 1_798_732_800 {
-    identical(after, State { ..before, owners: after.owners })
-  }
-
-  // Nothing is charged unless a computer has just checked in.
-  proved require if specs.is_in_contact(before) and specs.hears_nothing(before, after) {
-    specs.charges_nothing(before, after)
+      // Nothing is charged unless a computer has just checked in.
+      proved require if specs.is_in_contact(before) and specs.hears_nothing(before, after) {
+        specs.charges_nothing(before, after)
+      }
+    }
   }
 }
