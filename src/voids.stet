@@ -62,6 +62,19 @@ pub fn void_sale(edit state: State, tx: Tx, key: EntryKey, reason: Reason) -> En
     }
   }
 
+  // The refund comes out of the seller's open shift if that still has the sale, and otherwise out
+  // of the voider's.
+  claim if succeeds {
+    (old state).entries.row(key)?.event is some(:bought(sale))
+      and state.entries.differs_only_at((old state).entries, result)
+      and state.entries.row(result)?.event is some(:voided(void))
+      and if sale.shift is some(number) and (old state).shifts.row(number)?.handover is none {
+        specs.changes_only_open(old state, state, void.shift, sale.attendant)
+      } else {
+        specs.changes_only_open(old state, state, void.shift, tx.user_id)
+      }
+  }
+
   // Nobody is interrupted.
   claim identical(state.computers, (old state).computers), identical(state.holds, (old state).holds)
   claim identical(state.interruptions, (old state).interruptions)
