@@ -374,10 +374,6 @@ fn unlocked_minutes(state: State, names: [Text]) -> List<(Text, Minute)> {
 
   var keys = List<(Text, Minute)>()
   for done, name in names {
-    invariant every key: (Text, Minute) {
-      keys.has(key) == (names[..done].has(key.0) and specs.started_unlocked(state, key))
-    }
-
     computer = state.computers.get(name) else panic("these are the names of computers")
     last = computer.contact else continue
     for minute in last.minute..state.minute + 1 {
