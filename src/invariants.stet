@@ -94,10 +94,10 @@ pub fn group_sizes_follow_sales(before: State, after: State) -> Bool {
 // group's first sale is voided only if nobody has used the group.
 fn explains(before: State, customer: Str, entry: Entry, growth: Int) -> Bool {
   match entry.event {
-    :bought(sale) => sale.kind is not :plain and growth == entry.seconds
+    :bought(sale) => sale.kind() is not :plain and growth == entry.seconds
     :voided(void) => growth == -entry.seconds
       and before.entries.get((customer, void.sale))?.event is some(:bought(sale))
-      and (sale.kind is not :plain or before.packages.get(entry.package)?.used == 0)
+      and (sale.kind() is not :plain or before.packages.get(entry.package)?.used == 0)
     :extended(_) | :ran(_) => false
   }
 }

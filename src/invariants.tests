@@ -159,7 +159,7 @@ test "an interruption can't be put down to someone else, backdated, rewritten or
 // Jun sells Ana a minute for 20 pesos, and puts it down to this shift.
 fn sell_into(edit state: State, shift: Int?) {
   add_package(edit state, "hours", :ordinary, 60)
-  sale = Sale { offer: "Promo", price: 20, attendant: "jun", shift, kind: :plain }
+  sale = Sale("Promo", 20, "jun", shift, :plain)
   state.add_entry("ana", Entry {
     at: clock.start_of(102),
     package: "hours",
@@ -234,7 +234,7 @@ test "a void names who made it, matches its sale, and comes out of the right cas
 fn refill_by(edit state: State, seconds: Size, kind: SaleKind = :refill(1)) {
   state.edit_package("group", group => group.add(seconds))
   shift = shifts.add_cash(edit state, "jun", 20)
-  sale = Sale { offer: "Promo", price: 20, attendant: "jun", shift, kind }
+  sale = Sale("Promo", 20, "jun", shift, kind)
   state.add_entry("ana", Entry {
     at: clock.start_of(102),
     package: "group",

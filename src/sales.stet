@@ -49,7 +49,7 @@ fn record_purchase(caller: Attendant, request: Request, id: Str, purchase: Purch
 pub fn sell(edit state: State, edit tx: Tx, customer: Str, offer_id: Str) -> Text {
   claim if succeeds {
     is_rung_up(old state, state, old tx, customer, offer_id, result)
-      and added_sale(old state, state, customer)?.kind is some(:plain)
+      and added_sale(old state, state, customer)?.kind() is some(:plain)
   }
 
   // A group package starts out with just the minutes that are on the price list.
@@ -121,7 +121,7 @@ pub fn refill(edit state: State, tx: Tx, customer: Str, offer_id: Str, group: St
   claim if fails { identical(state, old state) }
   claim if succeeds {
     is_rung_up(old state, state, tx, customer, offer_id, group)
-      and added_sale(old state, state, customer)?.kind is some(:refill(_))
+      and added_sale(old state, state, customer)?.kind() is some(:refill(_))
   }
 
   // It's refused only for the offer, the group, or a newcomer's full wallet.
@@ -205,7 +205,7 @@ spec fn fits(state: State, offer_id: Str, group: Str) -> Bool {
 // statement.
 fn ring_up(edit state: State, tx: Tx, customer: Str, offer: Offer, package: Str, kind: SaleKind) {
   shift = shifts.add_cash(edit state, tx.user_id, offer.price)
-  sale = Sale { offer: offer.name, price: offer.price, attendant: tx.user_id, shift, kind }
+  sale = Sale(offer.name, offer.price, tx.user_id, shift, kind)
   wallets.credit(edit state, customer, Entry {
     at: tx.now,
     package,

@@ -114,41 +114,41 @@ pub type EntryKey = (Text, Int)
 
 pub type Event = bought(Sale) | extended(Extension) | ran(Run) | voided(Void)
 
-// A sale from before the till has no `shift`, and counts as handed over.
-pub data Sale { offer: Name, price: Pesos, attendant: Text, shift: Int?, kind: SaleKind }
-
 // A refill is a sale into a group that was there already. Each group's are numbered in the order of
 // their sale, except in older data.
 pub type SaleKind = plain | refill(RefillNumber) | unnumbered_refill
 pub type RefillNumber = Int where it >= 1
 
-pub fn Sale.is_refill(self) -> Bool { @kind is not :plain }
-
-pub Sale is store.Row {
-  version = 2
-
-  fn upgrade(take old: SaleV1) -> Sale {
-    kind: SaleKind = match (old.is_refill, RefillNumber.of(old.refill_number)) {
-      (false, _) => :plain
-      (true, some(number)) => :refill(number)
-      (true, none) => :unnumbered_refill
-    }
-
-    Sale { offer: old.offer, price: old.price, attendant: old.attendant, shift: old.shift, kind }
-  }
-}
-
-// A sale as earlier builds saved it.
-data SaleV1 {
-  offer: Name,
-  price: Pesos,
-  attendant: Text,
-  shift: Int? = none,
+// A sale from before the till has no `shift`, and counts as handed over.
+pub type Sale {
+  pub offer: Name,
+  pub price: Pesos,
+  pub attendant: Text,
+  pub shift: Int? = none,
+  // These are just how its `kind` is saved. Converting older rows would slow every start.
   is_refill: Bool = false,
   refill_number: Int = 0,
 }
 
-pub SaleV1 is store.Row
+pub Sale is store.Row
+
+pub fn Sale.new(
+  take offer: Name,
+  price: Pesos,
+  attendant: Str,
+  shift: Int?,
+  kind: SaleKind,
+) -> Sale {
+  claim result.kind() == kind
+
+  refill_number = if kind is :refill(number) { number } else { 0 }
+  Sale { offer, price, attendant, shift, is_refill: kind is not :plain, refill_number }
+}
+
+pub fn Sale.kind(self) -> SaleKind {
+  if not @is_refill { return :plain }
+  if @refill_number >= 1 { :refill(@refill_number) } else { :unnumbered_refill }
+}
 
 pub type Reason = Text
   where it.char_count() <= 500 and not unicode.trim(it).is_empty(), "must be 1 to 500 characters"
@@ -187,7 +187,7 @@ EntryIndexes is store.Indexes<(Text, Int), Entry> {
     match entry.event {
       :bought(sale) => {
         @report_place.add(entry.report_place(key))
-        if sale.is_refill() { @refilled_group.add(entry.package) }
+        if sale.kind() is not :plain { @refilled_group.add(entry.package) }
       }
       :extended(_) => @extended_at.add(entry.at)
       :ran(_) => {}

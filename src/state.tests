@@ -1,10 +1,10 @@
-test "a sale that an earlier build saved keeps its details, and a refill its number" {
+test "each kind of sale is saved and read as earlier builds had it" {
   (is_refill, refill_number, kind) = each(
     (false, 0, SaleKind.plain),
     (true, 0, SaleKind.unnumbered_refill),
     (true, 1, SaleKind.refill(1)),
     (true, 7, SaleKind.refill(7)),
   )
-  saved = SaleV1 { offer: "Promo", price: 20, attendant: "jun", shift: 3, is_refill, refill_number }
-  expect Sale.upgrade(saved) == Sale { offer: "Promo", price: 20, attendant: "jun", shift: 3, kind }
+  saved = Sale { offer: "Promo", price: 20, attendant: "jun", is_refill, refill_number }
+  expect saved.kind() == kind and Sale("Promo", 20, "jun", none, kind) == saved
 }

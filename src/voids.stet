@@ -145,7 +145,7 @@ fn is_in_use(state: State, key: EntryKey, sold: Entry) -> Bool {
 // has bought come before this sale's.
 fn seconds_ahead(state: State, key: EntryKey, bought: Int) -> Int {
   sold = state.entry(key)
-  if not (sold.event is :bought(sale) and sale.is_refill()) { return 0 }
+  if not (sold.event is :bought(sale) and sale.kind() is not :plain) { return 0 }
   bought - sold.seconds - seconds_of(state, later_refills(state, key))
 }
 
@@ -165,7 +165,7 @@ fn later_refills(state: State, key: EntryKey) -> List<EntryKey> {
 fn turn_of(state: State, key: EntryKey) -> (Int, Moment, EntryKey) {
   entry = state.entry(key)
   :bought(sale) = entry.event else panic("only a sale has a turn")
-  (if sale.kind is :refill(number) { number } else { 0 }, entry.at, key)
+  (if sale.kind() is :refill(number) { number } else { 0 }, entry.at, key)
 }
 
 fn seconds_of(state: State, sales: [EntryKey]) -> Int {
@@ -220,7 +220,7 @@ spec fn is_unused(state: State, key: EntryKey) -> Bool {
     and state.packages.row(entry.package) is some(package)
     and match package.kind {
       :ordinary | :free => package.used + package.held + entry.seconds <= package.bought
-      :group(_) if entry.event is :bought(sale) and sale.kind is not :plain => package.used
+      :group(_) if entry.event is :bought(sale) and sale.kind() is not :plain => package.used
           + package.held
           + entry.seconds
           + total_seconds(state, later_refills(state, key))
@@ -240,9 +240,9 @@ spec fn is_later_refill(state: State, other: EntryKey, key: EntryKey) -> Bool {
     and sold.event is :bought(sale)
     and state.entries.row(other) is some(added)
     and added.event is :bought(refill)
-    and refill.kind is not :plain
+    and refill.kind() is not :plain
     and added.package == sold.package
-    and match (sale.kind, refill.kind) {
+    and match (sale.kind(), refill.kind()) {
       (:refill(own), :refill(number)) => (own, sold.at, key) < (number, added.at, other)
       (:refill(_), _) => false
       (_, :refill(_)) => true

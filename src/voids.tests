@@ -215,7 +215,9 @@ test "refills in older data go by their times, after the first sale and before a
       barkada,
     )
     _ = state.entries.update(("ana", at + 1), entry => {
-      if at < 2 and edit entry.event is :bought(sale) { sale.kind = :unnumbered_refill }
+      if at < 2 and edit entry.event is :bought(sale) {
+        sale = Sale(sale.offer, sale.price, sale.attendant, sale.shift, :unnumbered_refill)
+      }
     })
   }
 
