@@ -125,8 +125,8 @@ The numbers are those of the rules in NOTES.md. All of the proofs have these lim
 - **A group gives out exactly the minutes bought (3).** It starts with the minutes on the price list.
   Only a refill or a void changes its size, by just that sale's minutes, and nothing does once the group
   is voided. It pays minute for minute, never gives out more than was bought, and strands no part of a
-  minute. A request draws the present minute for every screen that had been told to stay unlocked, down
-  to the group's last one.
+  minute. The first request in a minute draws it for every screen that was told to stay unlocked, down
+  to the group's last minute.
 
 ### Running time down
 - **Check-ins (1, 4).** None charges for a minute that hadn't ended by its `sent_at`. One that's
