@@ -316,6 +316,13 @@ pub fn held_minutes(state: State, name: Str) -> List<Minute> {
 // other sale, an extension or a join gives it to one customer.
 pub type Whose = customer(Text) | friends_of(Text)
 
+fn Whose.includes(self, state: State, customer: Str) -> Bool {
+  match self {
+    :customer(id) => customer == id
+    :friends_of(group) => state.customer(customer).wallet.has(group)
+  }
+}
+
 // Time that has just come into a wallet will keep its screen unlocked. So it pays for the
 // unconfirmed minutes that started there with nothing to pay for them, in the order in which they
 // would have been drawn.
@@ -332,7 +339,7 @@ pub fn draw_unpaid(edit state: State, package: Str, whose: Whose) {
   claim sells_nothing(old state, state), keeps_the_books(old state, state)
   claim if is_fair_and_whole(old state) { is_fair_and_whole(state) }
 
-  keys = unlocked_minutes(state, computers_of(state, whose))
+  keys = unpaid_minutes(state, whose)
   for done, (name, minute) in keys {
     invariant every key: (Text, Minute) {
       if specs.is_payable(state, package, whose, key) { keys[done..].has(key) }
@@ -350,40 +357,33 @@ pub fn draw_unpaid(edit state: State, package: Str, whose: Whose) {
   }
 }
 
-// The names of the computers that these customers sit at, in order.
-fn computers_of(state: State, whose: Whose) -> List<Text> {
-  claim every name: Text { result.has(name) == specs.is_seat_of(state, whose, name) }
+// Returns each one's computer and minute, oldest first and then by the computer's name.
+fn unpaid_minutes(state: State, whose: Whose) -> List<(Text, Minute)> {
+  claim every key: (Text, Minute) { result.has(key) == specs.is_unpaid(state, whose, key) }
 
-  match whose {
+  // A group may have far more friends than the cafe has computers.
+  names: List<Text> = match whose {
     :customer(id) => [state.seat_of(id) else return []]
-
-    // A group may have far more friends than the cafe has computers.
-    :friends_of(group) => state.computers.all().keys().filter(name => {
-      state.computers.get(name)?.sitting is some(sitting)
-        and state.customers.get(sitting.customer) is some(customer)
-        and customer.wallet.has(group)
-    })
-  }
-}
-
-// The unconfirmed minutes that have started with these computers' screens unlocked, oldest first.
-fn unlocked_minutes(state: State, names: [Text]) -> List<(Text, Minute)> {
-  claim every key: (Text, Minute) {
-    result.has(key) == (names.has(key.0) and specs.started_unlocked(state, key))
+    :friends_of(_) => state.computers.all().keys()
   }
 
   var keys = List<(Text, Minute)>()
   for done, name in names {
     computer = state.computers.get(name) else panic("these are the names of computers")
     last = computer.contact else continue
+    sitting = computer.sitting else continue
     for minute in last.minute..state.minute + 1 {
       invariant every key: (Text, Minute) {
         keys.has(key)
           == ((names[..done].has(key.0) or (key.0 == name and key.1 < minute))
-            and specs.started_unlocked(state, key))
+            and specs.is_unpaid(state, whose, key))
       }
 
-      if computer.is_unlocked_for(minute) { keys.push((name, minute)) }
+      if computer.is_unlocked_for(minute)
+          and not state.holds.has((name, minute))
+          and whose.includes(state, sitting.customer) {
+        keys.push((name, minute))
+      }
     }
   }
 

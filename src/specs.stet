@@ -380,13 +380,13 @@ pub spec fn is_among(state: State, whose: Whose, customer: Str) -> Bool {
   }
 }
 
-pub spec fn is_seat_of(state: State, whose: Whose, name: Str) -> Bool {
+spec fn is_seat_of(state: State, whose: Whose, name: Str) -> Bool {
   state.computers.row(name)?.sitting is some(sitting) and is_among(state, whose, sitting.customer)
 }
 
 // This computer's minute started with the screen unlocked for the customer who's there. It hasn't
 // been told to lock since, and hasn't checked in after the minute's end.
-pub spec fn started_unlocked(state: State, key: (Text, Minute)) -> Bool {
+spec fn started_unlocked(state: State, key: (Text, Minute)) -> Bool {
   (name, minute) = key
   state.computers.row(name) is some(computer)
     and computer.contact is some(last)
@@ -398,7 +398,7 @@ pub spec fn started_unlocked(state: State, key: (Text, Minute)) -> Bool {
     and minute < end
 }
 
-spec fn is_unpaid(state: State, whose: Whose, key: (Text, Minute)) -> Bool {
+pub spec fn is_unpaid(state: State, whose: Whose, key: (Text, Minute)) -> Bool {
   is_seat_of(state, whose, key.0) and started_unlocked(state, key) and state.holds.row(key) is none
 }
 
